@@ -1,0 +1,161 @@
+// Trains, their cars and their doors, and what it means to turn one round.
+import json { Json }
+import ./units { Millimeters }
+
+pub const most_cars = 12
+pub const most_doors = 8
+
+pub type CarLength = Int where 6000 <= it <= 26_000
+pub type CarWidth = Int where 2000 <= it <= 3400
+pub type DoorWidth = Int where 600 <= it <= 2400
+
+// Left and right are as the driver sees them, facing the way that the train is going.
+pub type Sides = both | left | right
+
+// `at` is the distance from the front of the car to the middle of the door.
+pub data Door { at: Millimeters, sides: Sides = :both }
+
+// A car rests on two bogies, which are `wheelbase` apart and equally far from its ends.
+pub data Car {
+  key id: Int,
+  length: CarLength,
+  wheelbase: Millimeters,
+  door_width: DoorWidth,
+  doors: List<Door>,
+}
+  where wheelbase_fits(wheelbase, length)
+    and doors.size <= most_doors
+    and doors_fit(doors, door_width, length)
+    and doors_are_apart(doors, door_width)
+
+// The cars are in order from the front, and so are each car's doors.
+pub data Train { width: CarWidth, cars: List<Car> } where 1 <= cars.size <= most_cars
+
+pub Train is Json
+
+pub fn wheelbase_fits(wheelbase: Millimeters, length: CarLength) -> Bool {
+  length <= 2 * wheelbase and wheelbase <= length
+}
+
+pub fn doors_fit(doors: [Door], width: DoorWidth, length: CarLength) -> Bool {
+  doors.all(door => width <= 2 * door.at and 2 * door.at + width <= 2 * length)
+}
+
+// The doors are in order, and no two on the same side overlap.
+pub fn doors_are_apart(doors: [Door], width: DoorWidth) -> Bool {
+  for later in 0..doors.size {
+    for earlier in 0..later {
+      if not are_apart(doors[earlier], doors[later], width) { return false }
+    }
+  }
+
+  true
+}
+
+fn are_apart(front: Door, back: Door, width: DoorWidth) -> Bool {
+  is_shared = front.sides == :both or back.sides == :both or front.sides == back.sides
+  back.at - front.at >= if is_shared { width } else { 0 }
+}
+
+table opposite(sides: Sides) -> Sides {
+  :both  => :both
+  :left  => :right
+  :right => :left
+}
+
+pub fn Car.reversed(self) -> Car {
+  doors = @doors.reversed().map(door => Door { at: @length - door.at, sides: opposite(door.sides) })
+  Car { ..self, doors }
+}
+
+// The same train, turned end for end.
+pub fn Train.reversed(self) -> Train {
+  claim result.width == @width and result.cars.size == @cars.size
+  claim every i in 0..@cars.size { is_turned(result.cars[i], @cars[@cars.size - 1 - i]) }
+
+  Train { ..self, cars: @cars.reversed().map(car => car.reversed()) }
+}
+
+// It's the same car with its doors in the opposite order. Each door is as far from the front as it
+// was from the back, and is on the other hand.
+spec fn is_turned(turned: Car, car: Car) -> Bool {
+  (turned.id, turned.length, turned.wheelbase) == (car.id, car.length, car.wheelbase)
+    and turned.door_width == car.door_width
+    and turned.doors.size == car.doors.size
+    and every i in 0..car.doors.size {
+      (now, was) = (turned.doors[i], car.doors[car.doors.size - 1 - i])
+      now.at + was.at == car.length
+        and (now.sides == :left) == (was.sides == :right)
+        and (now.sides == :right) == (was.sides == :left)
+    }
+}
+
+pub proof fn reversing_twice_changes_nothing(train: Train) {
+  claim if train.reversed() returns turned {
+    if turned.reversed() returns back { back == train }
+  }
+}
+
+pub fn Train.length(self) -> Int { @cars.sum(car => Int(car.length)) }
+
+// The platform is north of the track, so it's on an eastbound driver's left.
+pub table Direction | label: Str  | sign: Int | platform_side: Sides {
+  east              | "Eastbound" | 1         | :left
+  west              | "Westbound" | -1        | :right
+}
+
+// A door's place in its train. Both numbers count from 0 at the front.
+pub data DoorId { car: Size, door: Size }
+
+// The first door of the third car is "3A".
+pub fn DoorId.label(self) -> Text { "{@car + 1}{door_letter(@door)}" }
+
+pub fn door_letter(index: Size) -> Text { "ABCDEFGH".first_bytes(index + 1)[index..] }
+
+pub spec fn Train.has_door(self, id: DoorId) -> Bool {
+  id.car < @cars.size and id.door < @cars[id.car].doors.size
+}
+
+// Whether the train has such a door, and it faces the platform.
+pub spec fn Train.faces_platform(self, id: DoorId, direction: Direction) -> Bool {
+  far_side = if direction == :east { Sides.right } else { Sides.left }
+  @has_door(id) and @cars[id.car].doors[id.door].sides != far_side
+}
+
+spec fn is_ahead(a: DoorId, b: DoorId) -> Bool {
+  a.car < b.car or (a.car == b.car and a.door < b.door)
+}
+
+// They run from the front of the train to the back, so none is there twice.
+pub spec fn are_in_order(ids: [DoorId]) -> Bool {
+  every later in 0..ids.size {
+    every earlier in 0..later { is_ahead(ids[earlier], ids[later]) }
+  }
+}
+
+pub fn Train.platform_doors(self, direction: Direction) -> List<DoorId> {
+  claim every id: DoorId { result.has(id) == @faces_platform(id, direction) }
+  claim are_in_order(result)
+
+  var ids = List<DoorId>()
+  for car_index, car in @cars {
+    invariant are_in_order(ids)
+    invariant every id: DoorId {
+      ids.has(id) == (id.car < car_index and @faces_platform(id, direction))
+    }
+
+    for door_index, door in car.doors {
+      invariant are_in_order(ids)
+      invariant every id: DoorId {
+        is_done = is_ahead(id, DoorId { car: car_index, door: door_index })
+        ids.has(id) == (is_done and @faces_platform(id, direction))
+      }
+
+      if door.sides == :both or door.sides == direction.platform_side {
+        ids.push(DoorId { car: car_index, door: door_index })
+      }
+    }
+  }
+
+  ids
+}

@@ -1,0 +1,48 @@
+const cab = Car {
+  id: 1,
+  length: 16_000,
+  wheelbase: 11_000,
+  door_width: 1400,
+  doors: [Door { at: 4000 }, Door { at: 9000, sides: :left }, Door { at: 14_000 }],
+}
+
+const trailer = Car {
+  id: 2,
+  length: 12_000,
+  wheelbase: 8000,
+  door_width: 1200,
+  doors: [Door { at: 3000, sides: :right }, Door { at: 10_000 }],
+}
+
+const pair = Train { width: 2800, cars: [cab, trailer] }
+
+fn labels(train: Train, direction: Direction) -> List<Text> {
+  train.platform_doors(direction).map(id => id.label())
+}
+
+test "a reversed train has its last door first, and on the other side" {
+  turned = pair.reversed()
+  expect turned.cars.map(car => car.id) == [2, 1]
+  expect turned.cars[0].doors == [Door { at: 2000 }, Door { at: 9000, sides: :left }]
+  expect turned.cars[1].doors
+    == [Door { at: 2000 }, Door { at: 7000, sides: :right }, Door { at: 12_000 }]
+  expect turned.reversed() == pair
+}
+
+test "a door on one side faces the platform in one direction only" {
+  expect labels(pair, :east) == ["1A", "1B", "1C", "2B"]
+  expect labels(pair, :west) == ["1A", "1C", "2A", "2B"]
+}
+
+test "doors may touch, and may face each other, but may not overlap" {
+  expect doors_are_apart([Door { at: 2000 }, Door { at: 3400 }], 1400)
+  expect not doors_are_apart([Door { at: 2000 }, Door { at: 3399, sides: :left }], 1400)
+  expect doors_are_apart([Door { at: 2000, sides: :right }, Door { at: 2000, sides: :left }], 1400)
+  expect not doors_are_apart([Door { at: 9000 }, Door { at: 2000 }], 1400)
+}
+
+test "a door has to be wholly within its car" {
+  expect doors_fit([Door { at: 700 }, Door { at: 15_300 }], 1400, 16_000)
+  expect not doors_fit([Door { at: 699 }], 1400, 16_000)
+  expect not doors_fit([Door { at: 15_301 }], 1400, 16_000)
+}
