@@ -1,5 +1,6 @@
 // Shapes that several files' tests use, whose answers can be worked out by hand.
 import ./edge { Edge, Point }
+import ./train { Car, Door, Train }
 import ./units { from_meters }
 
 pub fn straight_edge(meters: Int) -> Edge {
@@ -15,4 +16,18 @@ pub fn circular_edge(radius: F64) -> Edge {
   })
 
   Edge { points }
+}
+
+// Each car is 18 m long and 2.8 m wide, with doors 1.4 m wide at 2 m, 9 m and 15 m.
+pub fn plain_train(car_count: Int) -> Train {
+  doors: List<Door> = [Door { at: 2000 }, Door { at: 9000 }, Door { at: 15_000 }]
+  cars = List.filled_by(car_count, id => Car {
+    id,
+    length: 18_000,
+    wheelbase: 12_000,
+    door_width: 1400,
+    doors,
+  })
+
+  Train { width: 2800, cars }
 }

@@ -1,0 +1,106 @@
+// Seats rigid cars on the curved track, and measures from their sides to the platform's edge.
+import ./curve { Curve, Place }
+import ./train { Car, Direction, DoorId, Train }
+import ./units { Millimeters, from_meters, to_meters }
+import ./vector { Vector }
+
+// The track's center line runs `offset` meters from the edge, all the way along.
+pub data Track { curve: Curve, offset: F64 }
+
+pub fn Track.point(self, along: F64) -> Vector { @curve.point(along, across: -@offset) }
+
+// Where a car stands. `eastward` is its axis, and `along` is roughly how far along its middle is.
+pub data Seat { center: Vector, eastward: Vector, along: F64 }
+
+// A point on the car, so many meters east of its middle and toward the platform.
+pub fn Seat.point(self, east: F64, out: F64 = 0.0) -> Vector {
+  @center + @eastward * east + @eastward.turned_left() * out
+}
+
+fn Track.locate(self, seat: Seat, east: F64, out: F64 = 0.0) -> Place {
+  @curve.locate(seat.point(east, out), seat.along + east)
+}
+
+// Stands a car with both bogies on the track, and its front end level with `front`. Each round
+// corrects the bogies by what the last one missed, and leaves about a twentieth of the error.
+pub fn Track.seat_car(self, car: Car, direction: Direction, front: F64) -> Seat {
+  (wheelbase, reach) = (to_meters(car.wheelbase), F64(direction.sign) * to_meters(car.length) / 2.0)
+  var middle = front - reach, spread = wheelbase, rounds = 0
+  loop {
+    (west, east) = (@point(middle - spread / 2.0), @point(middle + spread / 2.0))
+    seat = Seat { center: (west + east) / 2.0, eastward: (east - west).unit(), along: middle }
+    stretch = (east - west).length() - wheelbase
+    overshoot = @locate(seat, reach).along - front
+    rounds += 1
+    if stretch.abs() + overshoot.abs() < 0.0002 or rounds == 20 { return seat }
+    spread -= stretch
+    middle -= overshoot
+  }
+}
+
+// Each car begins where the one ahead of it ends.
+pub fn Track.seat_train(self, train: Train, direction: Direction, nose: F64) -> List<Seat> {
+  claim result.size == train.cars.size
+
+  var seats = List<Seat>(), front = nose
+  for car in train.cars {
+    seat = @seat_car(car, direction, front)
+    front = @locate(seat, -F64(direction.sign) * to_meters(car.length) / 2.0).along
+    seats.push(seat)
+  }
+
+  seats
+}
+
+// How many meters east of its car's middle a door is.
+pub fn door_offset(car: Car, door: train.Door, direction: Direction) -> F64 {
+  F64(direction.sign) * (to_meters(car.length) / 2.0 - to_meters(door.at))
+}
+
+// The stretch of edge that a doorway faces, and the least and the greatest gap along its sill.
+pub data Reading { from: Millimeters, to: Millimeters, narrowest: Millimeters, widest: Millimeters }
+
+// The gap is taken at both sides of the doorway and in its middle.
+pub fn Track.read_door(
+  self,
+  train: Train,
+  direction: Direction,
+  seat: Seat,
+  id: DoorId,
+) -> Reading {
+  car = train.cars[id.car]
+  at = door_offset(car, car.doors[id.door], direction)
+  (half_door, side) = (to_meters(car.door_width) / 2.0, to_meters(train.width) / 2.0)
+  west = @locate(seat, at - half_door, out: side)
+  middle = @locate(seat, at, out: side)
+  east = @locate(seat, at + half_door, out: side)
+  Reading {
+    from: from_meters(west.along),
+    to: from_meters(east.along),
+    narrowest: from_meters(-max(middle.across, max(west.across, east.across))),
+    widest: from_meters(-min(middle.across, min(west.across, east.across))),
+  }
+}
+
+// The closest that a train's side comes to the edge, and where. A negative gap is a collision.
+pub data Pinch { gap: Millimeters, at: Millimeters }
+
+// Runs each car past the whole platform, since it has to get by wherever it's going to stop.
+pub fn Track.find_pinch(self, train: Train) -> Pinch {
+  var pinch = Pinch { gap: from_meters(@offset), at: 0 }
+  for car in train.cars {
+    length = to_meters(car.length)
+    for front in 0..=(@curve.length + length).to_int_clamped(0, 1000) {
+      seat = @seat_car(car, :east, F64(front))
+      for sixteenth in -8..=8 {
+        place = @locate(seat, length * F64(sixteenth) / 16.0, out: to_meters(train.width) / 2.0)
+        gap = from_meters(-place.across)
+        if gap < pinch.gap and 0.0 <= place.along <= @curve.length {
+          pinch = Pinch { gap, at: from_meters(place.along) }
+        }
+      }
+    }
+  }
+
+  pinch
+}
