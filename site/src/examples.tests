@@ -1,5 +1,8 @@
 // Shapes that several files' tests use, whose answers can be worked out by hand.
+import ./clearance { Limits, Obstacle, Site }
+import ./curve { Curve }
 import ./edge { Edge, Point }
+import ./seating { Track }
 import ./train { Car, Door, Train }
 import ./units { from_meters }
 
@@ -30,4 +33,18 @@ pub fn plain_train(car_count: Int) -> Train {
   })
 
   Train { width: 2800, cars }
+}
+
+pub fn track_along(edge: Edge) -> Track { Track { curve: Curve(edge), offset: 1.55 } }
+
+pub fn site_with(meters: Int, obstacles: [Obstacle]) -> Site {
+  Site {
+    length: meters * 1000,
+    limits: Limits { widest_gap: 200, side_room: 300, depth: 1500 },
+    obstacles,
+  }
+}
+
+pub fn barrier(from: Int, to: Int, setback: Int = 0) -> Obstacle {
+  Obstacle { id: from, kind: :barrier, from, to, setback }
 }

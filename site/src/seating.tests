@@ -1,7 +1,5 @@
 import ./edge { Edge, Point }
-import ./examples { circular_edge, plain_train, straight_edge }
-
-fn track_along(edge: Edge) -> Track { Track { curve: Curve(edge), offset: 1.55 } }
+import ./examples { circular_edge, plain_train, straight_edge, track_along }
 
 fn read_all(track: Track, train: Train, direction: Direction, nose: F64) -> List<Reading> {
   seats = track.seat_train(train, direction, nose)

@@ -1,0 +1,46 @@
+// Readings of a train's doors, with the train stopped at each of a run of places.
+import ./seating { Reading, Track }
+import ./train { Direction, DoorId, Train }
+
+// A train's nose is placed in steps of 10 cm from the platform's west end.
+pub const step = 100
+
+pub type Stop = Int where -5000 <= it <= 5000
+
+// How many steps short of its mark, or past it, a train may stop.
+pub type Tolerance = Int where 0 <= it <= 30
+
+pub fn stop_meters(stop: Int) -> F64 { F64(stop) / 10.0 }
+
+// `rows[i][j]` is the reading of `doors[j]`, with the nose at the stop `first + i`.
+pub type Survey {
+  pub readonly doors: List<DoorId>,
+  pub readonly first: Stop,
+  pub readonly rows: List<List<Reading>>,
+}
+  claim every row in @rows { row.size == @doors.size }
+
+pub fn Survey.of(
+  track: Track,
+  train: Train,
+  direction: Direction,
+  first: Stop,
+  last: Stop,
+) -> Survey {
+  require first <= last
+  claim result.doors == train.platform_doors(direction)
+  claim result.first == first and result.rows.size == last - first + 1
+  claim every i, row in result.rows { row == read_doors(track, train, direction, first + i) }
+
+  var rows = List<List<Reading>>()
+  for stop in first..=last { rows.push(read_doors(track, train, direction, stop)) }
+  Survey { doors: train.platform_doors(direction), first, rows }
+}
+
+// Reads each door that faces the platform, from the front of the train to the back.
+pub fn read_doors(track: Track, train: Train, direction: Direction, stop: Int) -> List<Reading> {
+  claim result.size == train.platform_doors(direction).size
+
+  seats = track.seat_train(train, direction, stop_meters(stop))
+  train.platform_doors(direction).map(id => track.read_door(train, direction, seats[id.car], id))
+}

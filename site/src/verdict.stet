@@ -1,0 +1,115 @@
+// Decides which doors may open when a train stops at a mark.
+import ./clearance { Fault, Site }
+import ./seating { Reading, Track }
+import ./survey { Stop, Survey, Tolerance, read_doors }
+import ./train { Direction, DoorId, Train, are_in_order }
+
+pub type Mark = Int where -200 <= it <= 4500
+
+// The fault that's nearest to the mark, with the train `drift` steps east of it.
+pub data Trouble { fault: Fault, drift: Int }
+
+// `swept` takes in every reading across the tolerance.
+pub data Verdict { key id: DoorId, at_mark: Reading, swept: Reading, trouble: Trouble? }
+
+pub fn Verdict.is_open(self) -> Bool { @trouble is none }
+
+pub fn judge(
+  track: Track,
+  site: Site,
+  train: Train,
+  direction: Direction,
+  mark: Mark,
+  tolerance: Tolerance,
+) -> List<Verdict> {
+  claim result.map(it => it.id) == train.platform_doors(direction)
+
+  // A door is open just when it's clear at every stop in the tolerance, on both sides of the mark.
+  claim every door, verdict in result {
+    verdict.is_open() == every stop in mark - tolerance..=mark + tolerance {
+      site.is_clear(read_doors(track, train, direction, stop)[door])
+    }
+  }
+
+  nearby = Survey.of(track, train, direction, mark - tolerance, mark + tolerance)
+  List.filled_by(nearby.doors.size, door => {
+    judge_door(site, nearby.doors[door], nearby.rows.map(row => row[door]), tolerance)
+  })
+}
+
+// The readings run from west to east, and the middle one is at the mark.
+fn judge_door(site: Site, id: DoorId, readings: [Reading], tolerance: Tolerance) -> Verdict {
+  require readings.size == 2 * tolerance + 1
+  claim result.id == id and result.at_mark == readings[tolerance]
+  claim result.is_open() == every reading in readings { site.is_clear(reading) }
+
+  trouble = nearest_trouble(site, readings, tolerance)
+  Verdict { id, at_mark: readings[tolerance], swept: sweep(readings), trouble }
+}
+
+fn nearest_trouble(site: Site, readings: [Reading], tolerance: Tolerance) -> Trouble? {
+  require readings.size == 2 * tolerance + 1
+  claim (result is none) == every reading in readings { site.is_clear(reading) }
+
+  for drift in 0..=tolerance {
+    invariant every i in 0..readings.size {
+      if (i - tolerance).abs() < drift { site.is_clear(readings[i]) }
+    }
+
+    if site.fault(readings[tolerance + drift]) is some(fault) { return Trouble { fault, drift } }
+    if site.fault(readings[tolerance - drift]) is some(fault) {
+      return Trouble { fault, drift: -drift }
+    }
+  }
+
+  none
+}
+
+fn sweep(readings: [Reading]) -> Reading {
+  require not readings.is_empty()
+
+  var swept = readings[0]
+  for reading in readings {
+    swept = Reading {
+      from: min(swept.from, reading.from),
+      to: max(swept.to, reading.to),
+      narrowest: min(swept.narrowest, reading.narrowest),
+      widest: max(swept.widest, reading.widest),
+    }
+  }
+
+  swept
+}
+
+pub fn open_doors(verdicts: [Verdict]) -> List<DoorId> {
+  claim every id: DoorId {
+    result.has(id) == any it in verdicts { it.id == id and it.is_open() }
+  }
+
+  verdicts.filter(it => it.is_open()).map(it => it.id)
+}
+
+pub fn shut_doors(verdicts: [Verdict]) -> List<DoorId> {
+  claim every id: DoorId {
+    result.has(id) == any it in verdicts { it.id == id and not it.is_open() }
+  }
+
+  verdicts.filter(it => not it.is_open()).map(it => it.id)
+}
+
+// A door on the platform's side is on one list or the other, never both. No other door is on
+// either.
+pub proof fn each_door_is_open_or_shut(
+  track: Track,
+  site: Site,
+  train: Train,
+  direction: Direction,
+  mark: Mark,
+  tolerance: Tolerance,
+  id: DoorId,
+) {
+  claim if judge(track, site, train, direction, mark, tolerance) returns verdicts {
+    (is_open, is_shut) = (open_doors(verdicts).has(id), shut_doors(verdicts).has(id))
+    (is_open or is_shut) == train.faces_platform(id, direction) and not (is_open and is_shut)
+  }
+}

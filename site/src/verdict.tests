@@ -1,0 +1,67 @@
+import ./edge { Edge, Point }
+import ./examples { barrier, circular_edge, plain_train, site_with, straight_edge, track_along }
+import ./survey { stop_meters }
+
+fn labels(ids: [DoorId]) -> Text { ids.map(id => id.label()).join(" ") }
+
+test "a door that's clear at the mark is still shut if it isn't clear at the tolerance's end" {
+  // At 60 m, door 1B takes up 50.3 m to 51.7 m, and needs the floor as far as 52 m.
+  (track, site) = (track_along(straight_edge(100)), site_with(100, [barrier(52_400, 54_000)]))
+  expect judge(track, site, plain_train(2), :east, 600, 4).all(it => it.is_open())
+
+  verdicts = judge(track, site, plain_train(2), :east, 600, 5)
+  expect labels(shut_doors(verdicts)) == "1B"
+  expect labels(open_doors(verdicts)) == "1A 1C 2A 2B 2C"
+  expect verdicts[1].trouble == Trouble { fault: :barrier, drift: 5 }
+  expect (verdicts[1].swept.from, verdicts[1].swept.to) == (49_800, 52_200)
+}
+
+test "a door is shut for a pillar that it passes partway, with both extremes clear" {
+  (track, site) = (track_along(straight_edge(100)), site_with(100, [barrier(52_500, 52_600)]))
+  for mark in [570, 630] {
+    expect judge(track, site, plain_train(1), :east, mark, 0)[1].is_open()
+  }
+
+  expect judge(track, site, plain_train(1), :east, 600, 0)[1].is_open()
+  expect judge(track, site, plain_train(1), :east, 600, 30)[1].trouble?.drift == 6
+}
+
+test "the end doors are shut on a bulge, and the middle ones in a hollow" {
+  site = site_with(110, [])
+  bulge = judge(track_along(circular_edge(200.0)), site, plain_train(2), :west, 300, 5)
+  expect labels(shut_doors(bulge)) == "1A 2A"
+  hollow = judge(track_along(circular_edge(-200.0)), site, plain_train(2), :west, 300, 5)
+  expect labels(shut_doors(hollow)) == "1B 2B"
+}
+
+// The verdict rests on readings 10 cm apart. This stops the train at places in between.
+test "between the stops, a door stays within what it swept" (
+  heights: [i8; 5],
+  meters: u8,
+  direction: Direction,
+) {
+  points = List.filled_by(5, i => Point { x: i * 25_000, y: Int(heights[i]) * 20 })
+  track = track_along(Edge.through(points) catch _ { return })
+  (train, mark) = (plain_train(2), Int(meters) * 4)
+  verdicts = judge(track, site_with(100, []), train, direction, mark, 3)
+  for centimeters in -30..=30 by 3 {
+    seats = track.seat_train(train, direction, stop_meters(mark) + F64(centimeters) / 100.0)
+    for verdict in verdicts {
+      (now, swept) =
+        (track.read_door(train, direction, seats[verdict.id.car], verdict.id), verdict.swept)
+      expect swept.from <= now.from and now.to <= swept.to
+      expect swept.narrowest - 1 <= now.narrowest and now.widest <= swept.widest + 1
+    }
+  }
+}
+
+test "each reading of a door overlaps the next" (
+  heights: [i8; 5],
+  meters: u8,
+  direction: Direction,
+) {
+  points = List.filled_by(5, i => Point { x: i * 25_000, y: Int(heights[i]) * 20 })
+  track = track_along(Edge.through(points) catch _ { return })
+  rows = Survey.of(track, plain_train(6), direction, Int(meters) * 4, Int(meters) * 4 + 1).rows
+  for door, here in rows[0] { expect 80 <= rows[1][door].from - here.from <= 120 }
+}
