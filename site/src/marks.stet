@@ -1,0 +1,145 @@
+// Scores every mark along the platform, and picks out the best.
+import ./clearance { Site }
+import ./survey { Survey, Tolerance }
+
+// How many doors can open at each mark. The first count is for the first mark whose whole tolerance
+// is in the survey, which is `survey.first + tolerance`.
+pub fn count_open_doors(site: Site, survey: Survey, tolerance: Tolerance) -> List<Int> {
+  require survey.rows.size > 2 * tolerance
+  claim result.size == survey.rows.size - 2 * tolerance
+  claim every i, count in result {
+    count == open_count(site, survey, i, i + 2 * tolerance, survey.doors.size)
+  }
+
+  var counts = List.filled(survey.rows.size - 2 * tolerance, 0)
+  for door in 0..survey.doors.size {
+    invariant counts.size == survey.rows.size - 2 * tolerance
+    invariant every i, count in counts {
+      count == open_count(site, survey, i, i + 2 * tolerance, door)
+    }
+
+    for i, is_usable in usable_marks(site, survey, door, tolerance) {
+      invariant counts.size == survey.rows.size - 2 * tolerance
+      invariant every j, count in counts {
+        count == open_count(site, survey, j, j + 2 * tolerance, if j < i { door + 1 } else { door })
+      }
+
+      if is_usable { counts[i] += 1 }
+    }
+  }
+
+  counts
+}
+
+spec fn stays_clear(site: Site, survey: Survey, door: Int, first: Int, last: Int) -> Bool {
+  0 <= door < survey.doors.size and every at, row in survey.rows {
+    if first <= at <= last { site.is_clear(row[door]) }
+  }
+}
+
+// How many of the first `doors` doors stay clear from one row to another.
+spec fn open_count(site: Site, survey: Survey, first: Int, last: Int, doors: Int) -> Int {
+  range_list(0, doors).count(door => stays_clear(site, survey, door, first, last))
+}
+
+// This looks at each reading once, by remembering where the door last had a fault.
+fn usable_marks(site: Site, survey: Survey, door: Size, tolerance: Tolerance) -> List<Bool> {
+  require door < survey.doors.size and survey.rows.size > 2 * tolerance
+  claim result.size == survey.rows.size - 2 * tolerance
+  claim every i, is_usable in result {
+    is_usable == stays_clear(site, survey, door, i, i + 2 * tolerance)
+  }
+
+  var usable = List<Bool>(), last_fault = -1
+  for at, row in survey.rows {
+    invariant usable.size == max(0, at - 2 * tolerance) and -1 <= last_fault < at
+    invariant last_fault < 0 or not site.is_clear(survey.rows[last_fault][door])
+    invariant stays_clear(site, survey, door, last_fault + 1, at - 1)
+    invariant every i, is_usable in usable {
+      is_usable == stays_clear(site, survey, door, i, i + 2 * tolerance)
+    }
+
+    if site.fault(row[door]) is not none { last_fault = at }
+    if at >= 2 * tolerance { usable.push(last_fault < at - 2 * tolerance) }
+  }
+
+  usable
+}
+
+// A run of neighboring marks that all open the same number of doors. `first` and `last` are
+// positions in a list of counts.
+pub data Plateau { first: Int, last: Int, count: Int }
+
+// A mark in the middle has the most room for a driver who misses by more than the tolerance.
+pub fn Plateau.middle(self) -> Int { (@first + @last) / 2 }
+
+pub fn Plateau.slack(self) -> Int { @middle() - @first }
+
+spec fn is_level(counts: [Int], plateau: Plateau) -> Bool {
+  0 <= plateau.first <= plateau.last < counts.size
+    and every i in plateau.first..=plateau.last { counts[i] == plateau.count }
+}
+
+// The run of marks that opens the most doors. A tie goes to the longest run, and then the first.
+pub fn best_plateau(counts: [Int]) -> Plateau {
+  require not counts.is_empty()
+  claim is_level(counts, result)
+  claim every count in counts { count <= result.count }
+
+  var best = Plateau { first: 0, last: 0, count: counts[0] }, first = 0
+  for at, count in counts {
+    invariant is_level(counts, best) and 0 <= first <= at
+    invariant every i in 0..at { counts[i] <= best.count }
+    invariant every i in first..at { counts[i] == counts[first] }
+
+    if count != counts[first] { first = at }
+    is_longer = at - first > best.last - best.first
+    if count > best.count or (count == best.count and is_longer) {
+      best = Plateau { first, last: at, count }
+    }
+  }
+
+  best
+}
+
+// Marks within 3 m of a better one aren't a real choice.
+const least_separation = 30
+
+// Up to three marks, best first. None is offered that would open no door at all.
+pub fn recommend(counts: [Int]) -> List<Plateau> {
+  claim result.is_empty() == counts.all(count => count <= 0)
+  claim every plateau in result { is_level(counts, plateau) and plateau.count > 0 }
+  claim if result.first() is some(best) { counts.all(count => count <= best.count) }
+
+  if counts.is_empty() { return [] }
+  var chosen = List<Plateau>(), left: List<Int> = counts
+  while chosen.size < 3 {
+    invariant left.size == counts.size
+    invariant every i, count in left { count == counts[i] or (count == 0 and chosen.size > 0) }
+    invariant every plateau in chosen { is_level(counts, plateau) and plateau.count > 0 }
+    invariant if chosen.first() is some(best) { counts.all(count => count <= best.count) }
+
+    next = best_plateau(left)
+    if next.count <= 0 { break }
+    chosen.push(next)
+    left = List.filled_by(left.size, i => {
+      if next.first - least_separation <= i <= next.last + least_separation { 0 } else { left[i] }
+    })
+  }
+
+  chosen
+}
+
+// The mark that opens the most doors in all, if every train has to stop at the same one. Each list
+// has one train's counts.
+pub fn best_shared(each_train: [List<Int>]) -> Plateau {
+  require not each_train.is_empty() and not each_train[0].is_empty()
+  require each_train.all(counts => counts.size == each_train[0].size)
+  claim every i in result.first..=result.last {
+    each_train.sum(counts => counts[i]) == result.count
+  }
+
+  claim every i in 0..each_train[0].size { each_train.sum(counts => counts[i]) <= result.count }
+
+  best_plateau(List.filled_by(each_train[0].size, i => each_train.sum(counts => counts[i])))
+}
