@@ -1,0 +1,22 @@
+import ./examples { straight_edge }
+import ./samples { Sample }
+
+test "each sample can be saved and read back, and its trains clear the edge" {
+  for sample in Sample.all {
+    it = sample.plan()
+    expect json.try_decode<Plan>(json.encode(it)) == it
+    track = lay_track(it.edge, it.track_offset)
+    expect it.train_types.all(each => track.find_pinch(each.train).gap > 0)
+  }
+}
+
+test "a file with two obstacles that share an id isn't a plan" {
+  text = json.encode(Sample.foundry.plan())
+  expect json.try_decode<Plan>(text.replace(`"id":4,"kind"`, `"id":3,"kind"`)) is none
+}
+
+test "a mark stays on a platform that's been shortened, and comes back if it grows" {
+  eight_car = Sample.foundry.plan().train_types[0]
+  expect eight_car.mark(lay_track(straight_edge(60), 1550), :east) == 650
+  expect eight_car.mark(lay_track(straight_edge(150), 1550), :east) == 1450
+}
