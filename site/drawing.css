@@ -1,0 +1,38 @@
+/* The plan and the close-up share these styles. Their lengths are in meters. */
+.drawing { display: block; width: 100%; background: var(--night); user-select: none }
+.drawing text { text-anchor: middle; font-variant-numeric: tabular-nums }
+
+.ballast { fill: none; stroke: #16212f; stroke-width: 3.4 }
+.sleepers { fill: none; stroke: #253448; stroke-width: 2.3; stroke-dasharray: 0.25 0.5 }
+.rail { fill: none; stroke: #62748c; stroke-width: 0.11 }
+.floor { fill: #2c3a4d }
+.warning-strip { fill: #d9b23a }
+.tick path { stroke: #71849c; stroke-width: 0.1 }
+.tick text { fill: #8fa1b8; font-size: 1.2px }
+
+.hazard-ground { fill: #4a3018 }
+.hazard-stripe { fill: #f08a24 }
+.obstacle.barrier { fill: url(#hazard); stroke: #ffa347; stroke-width: 0.1 }
+.obstacle.pillar { fill: #c3a6ff }
+
+.landing { fill: var(--open); opacity: 0.26; pointer-events: none }
+.landing.shut { fill: var(--shut); opacity: 0.5 }
+
+.car .body { fill: #dbe3ee }
+.car .coupler { stroke: #8fa1b8; stroke-width: 1.2 }
+.car .windshield { fill: #1d2b3d }
+.car .bogie { fill: #9fadc0 }
+.car-number { fill: #4b5c73; font-size: 1.4px; font-weight: 700 }
+
+.door .doorway { fill: #12a86d }
+.door.shut .doorway { fill: #e5323f }
+.tag rect { fill: transparent }
+.tag .name { fill: var(--open); font-size: 1.25px; font-weight: 650 }
+.tag .gap { fill: #9badc4; font-size: 1.1px }
+.shut .tag rect { fill: #d92d3a }
+.shut .tag .name { fill: white }
+
+.flag path { stroke: var(--mark); stroke-width: 0.14 }
+.flag .tolerance { fill: var(--mark); opacity: 0.35 }
+.flag .sign { fill: var(--mark) }
+.flag text { fill: #1a1500; font-size: 1.4px; font-weight: 700 }

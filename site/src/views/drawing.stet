@@ -1,0 +1,68 @@
+// The plan of the platform, with the chosen train standing at its mark.
+import extra/zoomable { Zoomable }
+import ../rules/framing { Frame, platform_depth }
+import ../rules/plan { mark_text }
+import ../rules/survey { stop_meters }
+import ../state/document
+import ../state/focus
+import ./rolling_stock { CarBody, DoorTag, Doorway, Landing, at_sill }
+import ./scenery { ObstacleShape, Patterns, Platform, Rails, Ruler }
+import ./shapes { at_place }
+
+pub view Drawing() {
+  live frame = Frame.around(document.plan.edge)
+
+  <Zoomable label="Platform plan" class="board">
+    <svg
+      id="plan"
+      class="drawing"
+      viewBox="{@frame.x} {@frame.y} {@frame.width} {@frame.height}"
+      role="img"
+      aria-label="The platform, with the train at its mark"
+    >
+      <Patterns/>
+      <Rails track={focus.track}/>
+      <Platform curve={focus.track.curve}/>
+      <Ruler curve={focus.track.curve}/>
+      for obstacle in document.plan.obstacles {
+        <ObstacleShape curve={focus.track.curve} obstacle={obstacle}/>
+      }
+      for verdict in focus.verdicts {
+        <Landing curve={focus.track.curve} limits={focus.site.limits} verdict={verdict}/>
+      }
+      <StandingTrain/>
+      <MarkFlag/>
+    </svg>
+  </Zoomable>
+}
+
+view StandingTrain() {
+  live seats = focus.track.seat_train(focus.train, focus.direction, stop_meters(focus.mark))
+
+  <g class="train">
+    for index, seat in @seats key index {
+      <CarBody train={focus.train} index={index} seat={seat} direction={focus.direction}/>
+    }
+    for verdict in focus.verdicts {
+      <g
+        class="door"
+        class.shut={not verdict.is_open()}
+        transform={at_sill(focus.train, verdict, @seats[verdict.id.car], focus.direction)}
+      >
+        <Doorway car={focus.train.cars[verdict.id.car]}/>
+        <DoorTag train={focus.train} verdict={verdict}/>
+      </g>
+    }
+  </g>
+}
+
+view MarkFlag() {
+  tolerance = stop_meters(document.plan.tolerance)
+
+  <g class="flag" transform={at_place(focus.track.curve, stop_meters(focus.mark))}>
+    <rect class="tolerance" x={-tolerance} y="-0.6" width={2.0 * tolerance} height="4.4"/>
+    <path d="M 0 3.8 V {-platform_depth - 3.0}"/>
+    <rect class="sign" x="-5.6" y={-platform_depth - 5.6} width="11.2" height="2.7" rx="0.6"/>
+    <text y={-platform_depth - 3.75}>"Stop {mark_text(focus.mark)}"</text>
+  </g>
+}
