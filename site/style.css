@@ -19,7 +19,8 @@
   padding: 0.6rem var(--gutter);
 }
 
-.masthead h1 { margin: 0; font-size: 1.15rem }
+.masthead h1 { display: flex; align-items: center; gap: 0.5rem; margin: 0; font-size: 1.15rem }
+.masthead-buttons { display: flex; gap: 0.25rem; margin-inline-start: auto }
 .station { margin: 0; color: var(--muted-foreground); overflow-wrap: anywhere }
 
 /* The plan is on a dark ground by day and by night, as a control room's screens are. */
@@ -34,3 +35,24 @@
 }
 
 .stage-bar .segmented { flex-wrap: wrap }
+
+.tally { display: flex; gap: 0.9rem; margin: 0 0 0 0.5rem; white-space: nowrap }
+.tally strong { font-size: 1.5rem; line-height: 1; font-variant-numeric: tabular-nums }
+.opens { color: var(--open) }
+.shuts { color: var(--shut) }
+
+.desk { padding: 0.25rem var(--gutter) 2rem }
+.desk h2 { margin: 0 0 0.5rem; font-size: 1rem }
+.desk section { min-width: 0 }
+
+.door-chip {
+  display: inline-block;
+  min-width: 2.3rem;
+  padding: 0.05rem 0.3rem;
+  border-radius: 0.3rem;
+  color: var(--open);
+  font-weight: 650;
+  text-align: center;
+}
+
+.door-chip.shut { background: #d92d3a; color: white }

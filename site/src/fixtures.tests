@@ -1,0 +1,43 @@
+// A plan for page tests, which is simple enough that its answers can be worked out by hand.
+import json
+import test_tabs { BrowserTab, css, open_blank_tab }
+import ./rules/clearance { Limits, Obstacle }
+import ./rules/examples { barrier, plain_train, straight_edge }
+import ./rules/plan { Plan, TrainType }
+
+// The platform is straight and 60 m long, and every gap is 150 mm. With their side room, the
+// barrier rules out 29.7 m to 34.3 m, and the pillar 49.7 m to 51.3 m. The Pair's doors are 2, 9,
+// 15, 20, 27 and 33 m behind its nose, and each reaches 0.7 m either way, or 1.2 m with the
+// tolerance.
+pub fn test_plan() -> Plan {
+  Plan {
+    name: "Test Road",
+    edge: straight_edge(60),
+    track_offset: 1550,
+    limits: Limits { widest_gap: 200, side_room: 300, depth: 1500 },
+    tolerance: 5,
+    obstacles: [
+      Obstacle { ..barrier(30_000, 34_000), id: 1 },
+      Obstacle { id: 2, kind: :pillar, from: 50_000, to: 51_000, setback: 1000 },
+    ],
+    train_types: [
+      TrainType { id: 1, name: "Pair", train: plain_train(2), east_mark: 506, west_mark: 300 },
+      TrainType { id: 2, name: "Single", train: plain_train(1), east_mark: 200, west_mark: 50 },
+    ],
+  }
+}
+
+pub fn open_plan(plan: Plan = test_plan()) -> BrowserTab {
+  tab = open_blank_tab()
+  tab.store(:local, "plan", json.encode(plan))
+  tab.visit("/")
+  tab
+}
+
+pub fn saved_plan(tab: BrowserTab) -> Plan {
+  json.try_decode<Plan>(tab.stored(:local, "plan") else "") else panic("no plan is saved")
+}
+
+pub fn shut_list(tab: BrowserTab) -> List<Text> { tab.texts(css(".shut-list li")) }
+
+pub fn flag(tab: BrowserTab) -> Text { tab.texts(css("#plan .flag")).join("") }

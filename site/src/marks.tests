@@ -1,0 +1,75 @@
+import test_tabs { css, open_blank_tab, open_tab }
+import ./fixtures { flag, open_plan, saved_plan, shut_list }
+
+with test_tabs
+
+test "the lists, the tally and the drawing agree on which doors are shut" {
+  // 1A reaches 49.3 m at the mark, and 2A stands at 30.6 m.
+  tab = open_plan()
+  expect shut_list(tab) == ["1A Pillar, if it stops 0.5 m long", "2A Barrier"]
+  expect tab.texts(css(".open-list")) == ["1B, 1C, 2B, 2C"]
+  expect tab.texts(css(".tally")) == ["4 open 2 shut"]
+  expect tab.texts(css("#plan .door.shut .name")) == ["1A", "2A"]
+  expect tab.count(css("#plan .landing.shut")) == 2
+  expect tab.texts(css("#plan .gap")) == List.filled(6, "150")
+
+  tab.click("10 cm west")
+  expect flag(tab) == "Stop 50.5 m" and shut_list(tab) == ["2A Barrier"]
+}
+
+test "each direction has its own mark, and its own idea of short and long" {
+  // The doors are at 32, 39, 45, 50, 57 and 63 m.
+  tab = open_plan()
+  tab.click("Westbound")
+  expect shut_list(tab) == ["1A Barrier", "2A Pillar", "2C Off the platform"]
+  expect tab.texts(css("#plan .gap")).last() == "–"
+
+  // Now 1A begins at 34.5 m, and 2B ends at 60.9 m.
+  tab.type("Mark", "332")
+  expect shut_list(tab)[0] == "1A Barrier, if it stops 0.3 m long"
+  tab.click("Eastbound")
+  expect flag(tab) == "Stop 50.6 m"
+}
+
+test "a mark is saved, and can be undone and redone" {
+  tab = open_plan()
+  expect tab.is_disabled("Undo")
+  tab.type("Mark", "400")
+  tab.click("10 cm east")
+  expect saved_plan(tab).train_types[0].east_mark == 401
+  tab.click("Undo")
+  tab.click("Undo")
+  expect flag(tab) == "Stop 50.6 m" and tab.is_disabled("Undo")
+  tab.click("Redo")
+  tab.reload()
+  expect flag(tab) == "Stop 40.0 m"
+}
+
+test "a mark can't be nudged more than 5 m past the end" {
+  tab = open_plan()
+  tab.type("Mark", "650")
+  tab.click("10 cm east")
+  expect flag(tab) == "Stop 65.0 m"
+}
+
+test "Undo doesn't erase another tab's work" {
+  first = open_plan()
+  first.click("10 cm east")
+  second = open_tab("/")
+  second.type("Mark", "400")
+  expect flag(first) == "Stop 40.0 m" and first.is_disabled("Undo")
+}
+
+test "the page goes on working when its storage is full" {
+  tab = open_plan()
+  tab.set_storage_full(true)
+  tab.click("10 cm east")
+  expect flag(tab) == "Stop 50.7 m"
+}
+
+test "a saved plan that can't be read is owned up to" {
+  tab = open_blank_tab()
+  tab.store(:local, "plan", "not a plan")
+  tab.visit("/")
+  expect tab.is_visible("The plan that was saved here couldn't be read, so this is a sample.")
+}

@@ -1,0 +1,49 @@
+// Where the planner slides the stopping mark, and sees what comes of it.
+import icons { Icon }
+import ../rules/plan { first_mark, last_mark, mark_text }
+import ../state/document
+import ../state/focus
+import ./door_lists { DoorLists }
+
+pub view MarkPanel() {
+  <div class="mark-panel">
+    <section><MarkSlider/></section>
+    <DoorLists/>
+  </div>
+}
+
+view MarkSlider() {
+  <div class="mark-heading">
+    <h2>"Nose stops at " <output>{mark_text(focus.mark)}</output></h2>
+    <button
+      class="icon small"
+      aria-label="10 cm west"
+      data-tip="10 cm west"
+      on.click={focus.set_mark(focus.mark - 1)}
+    >
+      <Icon name={icons.chevron_left}/>
+    </button>
+    <button
+      class="icon small"
+      aria-label="10 cm east"
+      data-tip="10 cm east"
+      on.click={focus.set_mark(focus.mark + 1)}
+    >
+      <Icon name={icons.chevron_right}/>
+    </button>
+    <small class="muted">
+      "from the west end, give or take {mark_text(document.plan.tolerance)}"
+    </small>
+  </div>
+  <input
+    type="range"
+    class="mark-slider"
+    aria-label="Mark"
+    aria-valuetext={mark_text(focus.mark)}
+    min={first_mark}
+    max={last_mark(focus.track)}
+    value={Int(focus.mark)}
+    on.input={focus.slide_mark(value)}
+    on.change={focus.set_mark(value)}
+  />
+}
