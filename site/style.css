@@ -6,9 +6,15 @@
 :root {
   --night: #0e1621;
   --mark: #ffd23f;
-  --open: light-dark(#0c8154, #3ddc97);
-  --shut: light-dark(#cf2f3c, #ff6470);
+  --open: #0c8154;
+  --shut: #cf2f3c;
   --gutter: clamp(0.75rem, 2vw, 1.75rem);
+}
+
+.dark { --open: #3ddc97; --shut: #ff6470 }
+
+@media screen and (prefers-color-scheme: dark) {
+  :root { --open: #3ddc97; --shut: #ff6470 }
 }
 
 .masthead {
@@ -24,7 +30,7 @@
 .station { margin: 0; color: var(--muted-foreground); overflow-wrap: anywhere }
 
 /* The plan is on a dark ground by day and by night, as a control room's screens are. */
-.stage { background: var(--night); color: var(--foreground) }
+.stage { position: relative; background: var(--night); color: var(--foreground) }
 
 .stage-bar {
   display: flex;
@@ -48,6 +54,7 @@
 .door-chip {
   display: inline-block;
   min-width: 2.3rem;
+  margin-inline-end: 0.25rem;
   padding: 0.05rem 0.3rem;
   border-radius: 0.3rem;
   color: var(--open);
@@ -56,3 +63,17 @@
 }
 
 .door-chip.shut { background: #d92d3a; color: white }
+
+.rank {
+  display: inline-grid;
+  place-items: center;
+  width: 1.3rem;
+  height: 1.3rem;
+  border-radius: 50%;
+  background: var(--mark);
+  color: #1a1500;
+  font-size: 0.8rem;
+  font-weight: 700;
+}
+
+.stale { opacity: 0.35; transition: opacity 0.15s }

@@ -1,6 +1,7 @@
 // A planner for where trains should stop at a curved platform. The rules are in rules/, what the
 // page remembers is in state/, and what it draws is in views/.
 import widgets/tooltips
+import ./views/advice { StrikeWarning }
 import ./views/door_lists { Tally }
 import ./views/drawing { Drawing }
 import ./views/mark_panel { MarkPanel }
@@ -14,6 +15,7 @@ view Page() {
       <section class="stage dark" aria-label="Plan">
         <div class="stage-bar"><TrainBar/><Tally/></div>
         <Drawing/>
+        <StrikeWarning/>
       </section>
       <div class="desk"><MarkPanel/></div>
     </main>

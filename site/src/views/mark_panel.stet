@@ -3,12 +3,14 @@ import icons { Icon }
 import ../rules/plan { first_mark, last_mark, mark_text }
 import ../state/document
 import ../state/focus
+import ./advice { Advice }
+import ./chart { Chart }
 import ./door_lists { DoorLists }
 
 pub view MarkPanel() {
   <div class="mark-panel">
-    <section><MarkSlider/></section>
-    <DoorLists/>
+    <section><MarkSlider/><Chart/></section>
+    <div class="findings"><Advice/><DoorLists/></div>
   </div>
 }
 

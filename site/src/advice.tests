@@ -1,0 +1,71 @@
+import test_tabs { css }
+import ./fixtures { flag, open_plan, saved_plan, shut_list, test_plan }
+import ./rules/examples { barrier, circular_edge }
+import ./rules/plan { Plan }
+
+with test_tabs
+
+// The Single's doors are 2, 9 and 15 m behind its nose. Eastbound, all three are on the platform
+// and short of the barrier from 16.2 m to 30.5 m.
+test "the best mark is the middle of the longest clear run, and a click takes the train there" {
+  tab = open_plan()
+  tab.click("Single")
+  expect tab.texts(css(".own"))[0] == "1 23.3 m 3 of 3 doors 7.1 m to spare"
+  tab.click(css(".own", showing: "23.3 m"))
+  expect flag(tab) == "Stop 23.3 m" and shut_list(tab).is_empty()
+
+  // Westbound the run is from -0.8 m to 13.5 m.
+  tab.click("Westbound")
+  expect tab.texts(css(".own"))[0] == "1 6.3 m 3 of 3 doors 7.1 m to spare"
+}
+
+test "the shared mark moves every train, in this direction only" {
+  // With nothing in the way, the Pair fits from 34.2 m to 60.8 m, and so does the Single.
+  tab = open_plan(Plan { ..test_plan(), obstacles: [] })
+  expect tab.texts(css(".shared")) == ["= 47.5 m 9 of 9 doors one mark for all trains"]
+  tab.click(css(".shared"))
+  marks = saved_plan(tab).train_types.map(it => (Int(it.east_mark), Int(it.west_mark)))
+  expect marks == [(475, 300), (475, 50)]
+  expect tab.attribute(css(".shared"), "aria-pressed") == "true"
+}
+
+test "the chart shows how many doors open at each mark" {
+  // A door at d is on the platform from d + 1.2 m to d + 58.8 m.
+  tab = open_plan(Plan { ..test_plan(), obstacles: [] })
+  tab.click("Single")
+  expect tab.attribute(css(".counts path"), "d")
+    == "M -50.5 3 H -50.5 V 3 H 31.5 V 2 H 101.5 V 1 H 161.5 V 0 H 608.5 V 1 H 650.5 V 3 Z"
+}
+
+test "the chart shows what shuts each door" {
+  // The pillar shuts a door at d between d + 48.5 m and d + 52.5 m.
+  tab = open_plan()
+  tab.click("Single")
+  expect tab.attribute(css(".lanes .fault-pillar"), "d")
+    == "M 505.5 0 H 544.5 v 1 H 505.5 Z M 575.5 1 H 614.5 v 1 H 575.5 Z M 635.5 2 H 660.5 v 1 H 635.5 Z"
+}
+
+test "dragging across the chart slides the mark, as one step" {
+  tab = open_plan()
+  box = tab.bounding_box(css("#chart"))
+  tab.point_at(css("#chart"), 5.0, 50.0)
+  tab.pointer_down()
+  tab.point_at(css("#chart"), box.width / 2.0, 50.0)
+  tab.pointer_up()
+  tab.point_at(css("#chart"), 5.0, 50.0)
+  expect flag(tab) == "Stop 30.0 m"
+  tab.click("Undo")
+  expect flag(tab) == "Stop 50.6 m"
+}
+
+test "nothing is recommended on a platform that's closed from end to end" {
+  tab = open_plan(Plan { ..test_plan(), obstacles: [barrier(0, 60_000)] })
+  expect tab.is_visible("No door of this train can open at any mark.")
+  expect tab.count(css(".suggestion")) == 0
+}
+
+test "a bend that a car can't get round is warned of" {
+  expect open_plan().count(css(".strike")) == 0
+  tab = open_plan(Plan { ..test_plan(), edge: circular_edge(90.0) })
+  expect tab.has_text(css(".strike"), "Pair would strike the edge near")
+}

@@ -1,0 +1,34 @@
+// What every other mark would mean, in the chosen direction.
+//
+// Surveying a whole platform is too slow to do at each move of a drag. So the surveys follow the
+// settled plan, and only the parts of it that they need. Scoring them is quick, and follows a
+// barrier as it's dragged.
+import ../rules/outlook { Outlook, find_closures, shared_suggestion, survey_platform }
+import ../rules/plan { lay_track }
+import ./document
+import ./focus
+
+live edge = document.settled.edge
+live track_offset = document.settled.track_offset
+live tolerance = document.settled.tolerance
+live trains = document.settled.train_types.map(it => it.train)
+
+pub live track = lay_track(@edge, @track_offset)
+live surveys = @trains.map(train => survey_platform(@track, train, focus.direction, @tolerance))
+
+live site = document.plan.site(@track)
+pub live outlooks = @surveys.map(whole => Outlook(@site, whole, @tolerance))
+pub live outlook = @outlooks[focus.index]
+pub live closures = find_closures(@site, @surveys[focus.index], @tolerance)
+pub live shared = shared_suggestion(@outlooks)
+
+// Where the chosen train comes closest to the edge.
+pub live pinch = @track.find_pinch(focus.train)
+
+// While the edge is being dragged, all of this is still about the old one.
+pub live is_stale = document.plan.edge != @edge
+
+pub fn use_shared_mark() {
+  (direction, mark) = (focus.direction, @shared.mark)
+  document.change(plan => for edit each in plan.train_types { each.set_mark(direction, mark) })
+}
