@@ -36,3 +36,15 @@
 .flag .tolerance { fill: var(--mark); opacity: 0.35 }
 .flag .sign { fill: var(--mark) }
 .flag text { fill: #1a1500; font-size: 1.4px; font-weight: 700 }
+
+.picked .tag rect { stroke: white; stroke-width: 0.18 }
+
+.close-up { margin: 0; overflow: hidden; border-radius: var(--radius); background: var(--night) }
+.close-up figcaption { padding: 0.75rem 1rem; color: var(--muted-foreground) }
+.close-up .obstacle { stroke-width: 0.03 }
+.close-up .car-number, .close-up .bogie { display: none }
+.drifted .doorway { fill: none; stroke: #4b5c73; stroke-width: 0.02; stroke-dasharray: 0.07 0.05 }
+.door-name { fill: white; font-size: 28px; font-weight: 700 }
+.dimension path { fill: none; stroke: white; stroke-width: 2 }
+.dimension rect { fill: white }
+.dimension text { fill: var(--night); font-size: 22px; font-weight: 650 }

@@ -77,3 +77,13 @@
 }
 
 .stale { opacity: 0.35; transition: opacity 0.15s }
+
+.panel { margin: 0; padding: 0.75rem 0 0 }
+
+.doors-panel { display: grid; grid-template-columns: minmax(0, 1fr) 30rem; align-items: start; gap: 1.5rem }
+.door-table { max-height: 27rem }
+
+@media (width < 64rem) {
+  .doors-panel { grid-template-columns: minmax(0, 1fr) }
+  .doors-panel .close-up { order: -1; max-width: 30rem }
+}

@@ -1,8 +1,11 @@
 // A planner for where trains should stop at a curved platform. The rules are in rules/, what the
 // page remembers is in state/, and what it draws is in views/.
+import widgets/tabs
 import widgets/tooltips
+import ./state/layout { Panel }
 import ./views/advice { StrikeWarning }
 import ./views/door_lists { Tally }
+import ./views/doors_panel { DoorsPanel }
 import ./views/drawing { Drawing }
 import ./views/mark_panel { MarkPanel }
 import ./views/masthead { Masthead }
@@ -17,8 +20,28 @@ view Page() {
         <Drawing/>
         <StrikeWarning/>
       </section>
-      <div class="desk"><MarkPanel/></div>
+      <Desk/>
     </main>
     <tooltips.Tooltips/>
+  </div>
+}
+
+view Desk() {
+  <div class="desk">
+    <tabs.Tabs
+      id="panels"
+      aria-label="Panels"
+      items={Panel.all}
+      selected={layout.panel}
+      on.select={layout.show(value)}
+    >
+      view label(panel) { {panel.title} }
+    </tabs.Tabs>
+    <tabs.Panel id="panels" class="panel">
+      match layout.panel {
+        :marks => <MarkPanel/>
+        :doors => <DoorsPanel/>
+      }
+    </tabs.Panel>
   </div>
 }

@@ -59,6 +59,11 @@ pub fn Site.fault(self, door: Reading) -> Fault? {
   none
 }
 
+// The widest gap along a sill. It's none if there's no edge to measure some of it to.
+pub fn Site.gap(self, door: Reading) -> Int? {
+  if door.from < 0 or door.to > @length { none } else { door.widest }
+}
+
 fn Site.blocks(self, obstacle: Obstacle, door: Reading) -> Bool {
   obstacle.setback < @limits.depth
     and obstacle.from < door.to + @limits.side_room

@@ -18,7 +18,7 @@ pub const overrun = 50
 pub type Name = Text where 1 <= it.size <= 120
 pub type TrackOffset = Int where 1000 <= it <= 2500
 
-pub data TrainType { key id: u16, name: Name, train: Train, east_mark: Mark, west_mark: Mark }
+pub data TrainType { key id: Int, name: Name, train: Train, east_mark: Mark, west_mark: Mark }
 
 pub data Plan {
   name: Name,

@@ -1,10 +1,11 @@
 // Which train the planner is looking at, and what the plan means for it.
 import ../rules/plan { lay_track, nearest_mark }
-import ../rules/train { Direction }
+import ../rules/train { Direction, DoorId }
 import ./document
 
-var chosen_id: u16 = 0
+var chosen_id: Int? = none
 pub var direction = Direction.east
+var picked_id: DoorId? = none
 
 // If the chosen type has been removed, the first one stands in.
 pub live index = document.plan.train_types.find_where(it => it.id == @chosen_id) else 0
@@ -19,7 +20,12 @@ pub live train = @chosen.train
 pub live mark = @chosen.mark(@track, @direction)
 pub live verdicts = document.plan.verdicts(@track, @chosen, @direction)
 
-pub fn choose_train(id: u16) { @chosen_id = id }
+// The door to look at closely. Until one is picked, it's the one with the widest gap.
+pub live picked = @verdicts.max_by(it => (it.id == @picked_id, @site.gap(it.at_mark) else 0))
+
+pub fn pick_door(id: DoorId) { @picked_id = id }
+
+pub fn choose_train(id: Int) { @chosen_id = id }
 
 pub fn choose_direction(next: Direction) { @direction = next }
 

@@ -5,6 +5,7 @@ import ../rules/plan { mark_text }
 import ../rules/survey { stop_meters }
 import ../state/document
 import ../state/focus
+import ../state/layout
 import ./rolling_stock { CarBody, DoorTag, Doorway, Landing, at_sill }
 import ./scenery { ObstacleShape, Patterns, Platform, Rails, Ruler }
 import ./shapes { at_place }
@@ -47,10 +48,11 @@ view StandingTrain() {
       <g
         class="door"
         class.shut={not verdict.is_open()}
+        class.picked={layout.panel == :doors and focus.picked?.id == verdict.id}
         transform={at_sill(focus.train, verdict, @seats[verdict.id.car], focus.direction)}
       >
         <Doorway car={focus.train.cars[verdict.id.car]}/>
-        <DoorTag train={focus.train} verdict={verdict}/>
+        <DoorTag train={focus.train} verdict={verdict} gap={focus.site.gap(verdict.at_mark)}/>
       </g>
     }
   </g>

@@ -62,19 +62,12 @@ pub view Landing(curve: Curve, limits: Limits, verdict: Verdict) {
   />
 }
 
-pub view DoorTag(train: Train, verdict: Verdict) {
+pub view DoorTag(train: Train, verdict: Verdict, gap: Int?) {
   <g class="tag" transform="translate(0 {to_meters(train.width) + 0.8})">
     <rect x="-1.7" width="3.4" height="1.9" rx="0.45"/>
     <text class="name" y="1.38">{verdict.id.label()}</text>
-    <text class="gap" y="3.3">{gap_text(verdict)}</text>
+    <text class="gap" y="3.3">
+      if gap is some(width) { "{width}" } else { "–" }
+    </text>
   </g>
-}
-
-// Beyond the platform's end there's no edge to measure to.
-pub fn gap_text(verdict: Verdict) -> Text {
-  if verdict.trouble is some(trouble) and trouble.fault == :off_platform and trouble.drift == 0 {
-    return "–"
-  }
-
-  "{verdict.at_mark.widest}"
 }

@@ -1,0 +1,45 @@
+import test_tabs { css }
+import ./fixtures { open_plan, test_plan }
+import ./rules/examples { circular_edge }
+import ./rules/plan { Plan }
+
+with test_tabs
+
+fn column(tab: test_tabs.BrowserTab, number: Int) -> Text {
+  tab.texts(css(".door-table tbody td:nth-child({number})")).join("|")
+}
+
+test "the table has each door once, with its order, its place and its gap" {
+  tab = open_plan()
+  tab.click("Westbound")
+  tab.click("Doors")
+  expect column(tab, 1) == "1A|1B|1C|2A|2B|2C"
+  expect column(tab, 2) == "Shut|Open|Open|Shut|Open|Shut"
+  expect column(tab, 3) == "Barrier|||Pillar||Off the platform"
+  expect column(tab, 4) == "32.0|39.0|45.0|50.0|57.0|63.0"
+  expect column(tab, 5) == "150|150|150|150|150|–"
+}
+
+test "the close-up starts at the widest gap, and moves to the door that's picked" {
+  // By Pythagoras, the gaps on this bend are 208.8, 61.9 and 172.8 mm.
+  tab = open_plan(Plan { ..test_plan(), edge: circular_edge(200.0), obstacles: [] })
+  tab.click("Single")
+  tab.type("Mark", "640")
+  tab.click("Doors")
+  expect column(tab, 5) == "209|62|173"
+  expect tab.texts(css(".close-up strong")) == ["Keep door 1A shut: wide gap."]
+  expect tab.texts(css(".dimension")) == ["209 mm gap"]
+
+  tab.click("Look at door 1B")
+  expect tab.texts(css(".close-up strong")) == ["Door 1B may open."]
+  expect tab.texts(css(".dimension")) == ["62 mm gap"]
+  expect tab.texts(css("#plan .picked .name")) == ["1B"]
+}
+
+test "a picked door that the next train doesn't have is let go" {
+  tab = open_plan()
+  tab.click("Doors")
+  tab.click("Look at door 2C")
+  tab.click("Single")
+  expect tab.texts(css(".door-name"))[0].starts_with("1")
+}

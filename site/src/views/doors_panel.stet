@@ -1,0 +1,88 @@
+// Every door on the platform's side, with its measurements.
+import fields
+import extra/data_table
+import ../rules/train { DoorId }
+import ../rules/units { to_meters }
+import ../rules/verdict { Verdict }
+import ../state/document
+import ../state/focus
+import ./close_up { CloseUp }
+import ./wording { reason }
+
+// The gaps are none for a door that's past the end of the platform.
+data DoorRow {
+  position: Int,
+  name: Text,
+  is_open: Bool,
+  reason: Text,
+  along: Int,
+  gap: Int?,
+  widest: Int?,
+}
+
+pub DoorRow is fields.Fields
+
+const columns = [
+  data_table.column("position", "Door", width: 84),
+  data_table.column("is_open", "Order", width: 90),
+  data_table.column("reason", "Why", width: 290),
+  data_table.column("along", "Along (m)", width: 116),
+  data_table.column("gap", "Gap (mm)", width: 116),
+  data_table.column("widest", "Worst in tolerance", width: 170),
+]
+
+fn row_for(position: Int, verdict: Verdict) -> DoorRow {
+  DoorRow {
+    position,
+    name: verdict.id.label(),
+    is_open: verdict.is_open(),
+    reason: reason(verdict, focus.direction),
+    along: (verdict.at_mark.from + verdict.at_mark.to) / 2,
+    gap: focus.site.gap(verdict.at_mark),
+    widest: focus.site.gap(verdict.swept),
+  }
+}
+
+pub view DoorsPanel() {
+  live rows = List.filled_by(focus.verdicts.size, i => row_for(i, focus.verdicts[i]))
+  live table = data_table.table(@rows, row => row.name, columns, is_paged: false)
+
+  <div class="doors-panel">
+    <data_table.Table
+      table={@table}
+      label="Doors"
+      class="door-table"
+      cards={false}
+      empty="This train has no doors on the platform's side."
+    >
+      view cell(row, field) { <Cell row={row} field={field}/> }
+    </data_table.Table>
+    if focus.picked is some(verdict) { <CloseUp verdict={verdict}/> }
+  </div>
+}
+
+view Cell(row: DoorRow, field: Str) {
+  match field {
+    "position" => <button
+      class="plain row-link"
+      aria-label="Look at door {row.name}"
+      aria-current={focus.picked?.id.label() == row.name}
+      on.click={focus.pick_door(focus.verdicts[row.position].id)}
+    >
+      <span class="door-chip" class.shut={not row.is_open}>{row.name}</span>
+    </button>
+    "is_open" => if row.is_open { "Open" } else { <strong class="shuts">"Shut"</strong> }
+    "reason" => "{row.reason}"
+    "along" => "{to_meters(row.along).to_fixed(1)}"
+    "gap" => <GapCell gap={row.gap}/>
+    else => <GapCell gap={row.widest}/>
+  }
+}
+
+view GapCell(gap: Int?) {
+  if gap is some(width) {
+    <span class.shuts={width > document.plan.limits.widest_gap or width <= 0}>"{width}"</span>
+  } else {
+    "–"
+  }
+}
