@@ -1,0 +1,114 @@
+// The changes that are made by drawing on the plan.
+import ./clearance { Kind, Obstacle, Setback }
+import ./curve { Place }
+import ./edge { Edge, Flaw, Point }
+import ./units { Millimeters, from_meters, to_meters }
+import ./vector { Vector }
+
+pub const least_size = 200
+pub const pillar_size = 900
+
+// A pointer is no more exact than this, and round numbers are easier to read back.
+pub fn snap(meters: F64) -> Millimeters { from_meters((meters * 10.0).round() / 10.0) }
+
+pub fn unused_id(ids: [Int]) -> Int {
+  claim not ids.has(result)
+
+  var id = 1
+  while ids.has(id) { id += 1 }
+  id
+}
+
+fn nearest_setback(length: Int) -> Setback { length.clamp(0, 5000) }
+
+// It's centered on the place, as nearly as the platform allows.
+pub fn new_pillar(id: Int, place: Place, platform: Millimeters) -> Obstacle {
+  from = (snap(place.along) - pillar_size / 2).clamp(0, platform - pillar_size)
+  setback = nearest_setback(snap(place.across - to_meters(pillar_size) / 2.0))
+  Obstacle { id, kind: Kind.pillar, from, to: from + pillar_size, setback }
+}
+
+// It runs between two distances along the platform, which may be in either order.
+pub fn new_barrier(id: Int, one: F64, other: F64, platform: Millimeters) -> Obstacle {
+  from = snap(min(one, other)).clamp(0, platform - least_size)
+  to = snap(max(one, other)).clamp(from + least_size, platform)
+  Obstacle { id, kind: Kind.barrier, from, to, setback: 0 }
+}
+
+pub type Part = whole | west_side | east_side
+
+// A drag can't take an obstacle further off the platform, or turn it inside out.
+pub fn dragged(
+  it: Obstacle,
+  part: Part,
+  east: Millimeters,
+  inward: Millimeters,
+  platform: Millimeters,
+) -> Obstacle {
+  claim result.from >= min(it.from, 0) and result.to <= max(it.to, platform)
+  claim if part == :whole { result.to - result.from == it.to - it.from }
+
+  (most_west, most_east) = (min(-it.from, 0), max(platform - it.to, 0))
+  spare = max(it.to - it.from - least_size, 0)
+  match part {
+    :west_side => Obstacle { ..it, from: it.from + east.clamp(most_west, spare) }
+    :east_side => Obstacle { ..it, to: it.to + east.clamp(-spare, most_east) }
+    :whole => {
+      shift = east.clamp(most_west, most_east)
+      Obstacle {
+        ..it,
+        from: it.from + shift,
+        to: it.to + shift,
+        setback: nearest_setback(it.setback + inward),
+      }
+    }
+  }
+}
+
+pub fn snapped_point(at: Vector) -> Point { Point { x: snap(at.x), y: snap(at.y) } }
+
+pub fn with_point_at(edge: Edge, index: Size, point: Point) -> Edge {
+  var points = edge.points
+  points[index] = point
+  Edge.through(points)
+}
+
+// The new point is on the edge as it stands, so the shape hardly changes.
+pub fn with_point_added(edge: Edge, x: F64) -> Edge {
+  point = Point { x: snap(x), y: from_meters(edge.spline().at(to_meters(snap(x))).y) }
+  Edge.through((edge.points + [point]).sorted_by(it => it.x))
+}
+
+pub fn without_point(edge: Edge, index: Size) -> Edge {
+  Edge.through(edge.points[..index] + edge.points[index + 1..])
+}
+
+// The edge that follows a freehand stroke. If that's too shaky for a train, fewer points are used,
+// which smooths it. It's never flattened to a straight line, since that isn't what was drawn.
+pub fn sketched_edge(stroke: [Vector]) -> Edge {
+  require not stroke.is_empty()
+
+  path = stroke.sorted_by(point => from_meters(point.x))
+  (west, east) = (path[0].x, path[path.size - 1].x)
+  if east - west < to_meters(edge.least_span) { fail Flaw.too_short }
+
+  var pieces = ((east - west) / 35.0).round().to_int_clamped(2, 7)
+  loop {
+    points = List.filled_by(pieces + 1, i => {
+      snapped_point(point_on(path, west + (east - west) * F64(i) / F64(pieces)))
+    })
+
+    return Edge.through(points) catch flaw {
+      if pieces == 2 { fail flaw }
+      pieces -= 1
+      continue
+    }
+  }
+}
+
+fn point_on(path: [Vector], x: F64) -> Vector {
+  next = path.partition_point(point => point.x < x).clamp(1, path.size - 1)
+  (before, after) = (path[next - 1], path[next])
+  if after.x - before.x < 0.001 { return after }
+  before + (after - before) * ((x - before.x) / (after.x - before.x))
+}

@@ -1,0 +1,43 @@
+import ./examples { barrier, straight_edge }
+
+fn extent(it: Obstacle) -> (Int, Int, Int) { (it.from, it.to, it.setback) }
+
+test "a new obstacle is kept on the platform" {
+  expect extent(new_pillar(1, Place { along: 20.03, across: 2.45 }, 60_000))
+    == (19_550, 20_450, 2000)
+  expect extent(new_pillar(1, Place { along: 60.0, across: 0.1 }, 60_000)) == (59_100, 60_000, 0)
+  expect extent(new_barrier(1, 12.0, -40.0, 60_000)) == (0, 12_000, 0)
+  expect extent(new_barrier(1, 70.0, 70.0, 60_000)) == (59_800, 60_000, 0)
+}
+
+test "a barrier's side stops short of its other side" {
+  it = barrier(10_000, 14_000)
+  expect extent(dragged(it, :west_side, 9000, 700, 60_000)) == (13_800, 14_000, 0)
+  expect extent(dragged(it, :east_side, 2000, 700, 60_000)) == (10_000, 16_000, 0)
+  expect extent(dragged(it, :whole, -11_000, 700, 60_000)) == (0, 4000, 700)
+}
+
+test "points are added in order, and the last two can't be removed" {
+  three = with_point_added(straight_edge(60), 21.02)
+  expect three.points.map(it => Int(it.x)) == [0, 21_000, 60_000]
+  expect with_point_added(three, 25.0) fails Flaw.crowded
+  expect without_point(three, 1) == straight_edge(60)
+  expect without_point(straight_edge(60), 0) fails Flaw.too_few
+}
+
+test "a stroke becomes an edge, whichever way it's drawn" {
+  stroke = List.filled_by(71, i => Vector { x: F64(70 - i), y: F64((35 - i).abs()) / 10.0 })
+  expect sketched_edge(stroke).points
+    == [Point { x: 0, y: 3500 }, Point { x: 35_000, y: 0 }, Point { x: 70_000, y: 3500 }]
+  expect sketched_edge(stroke[..20]) fails Flaw.too_short
+}
+
+test "a zigzag is smoothed, and a hairpin is refused" {
+  zigzag = List.filled_by(5, i => Vector { x: F64(i * 35), y: F64(i % 2 * 9) })
+  expect sketched_edge(zigzag).points.size == 4
+  expect sketched_edge([
+    Vector {},
+    Vector { x: 20.0, y: 15.0 },
+    Vector { x: 40.0 },
+  ]) fails Flaw.too_tight
+}
