@@ -87,3 +87,15 @@
   .doors-panel { grid-template-columns: minmax(0, 1fr) }
   .doors-panel .close-up { order: -1; max-width: 30rem }
 }
+
+.toolbox { display: flex; flex-wrap: wrap; gap: 0.5rem; margin-inline-start: auto }
+
+.hint {
+  position: absolute;
+  inset: auto 9rem 0.6rem var(--gutter);
+  margin: 0;
+  font-size: 0.85rem;
+  pointer-events: none;
+}
+
+.hint:not(.shuts) { color: var(--muted-foreground) }

@@ -1,7 +1,9 @@
 // A planner for where trains should stop at a curved platform. The rules are in rules/, what the
 // page remembers is in state/, and what it draws is in views/.
 import widgets/tabs
+import widgets/toasts
 import widgets/tooltips
+import ./state/commands
 import ./state/layout { Panel }
 import ./views/advice { StrikeWarning }
 import ./views/door_lists { Tally }
@@ -9,19 +11,22 @@ import ./views/doors_panel { DoorsPanel }
 import ./views/drawing { Drawing }
 import ./views/mark_panel { MarkPanel }
 import ./views/masthead { Masthead }
+import ./views/toolbox { Hint, Toolbox }
 import ./views/train_bar { TrainBar }
 
 view Page() {
-  <div class="app">
+  <div class="app" on.keydown={commands.press(event)}>
     <Masthead/>
     <main>
       <section class="stage dark" aria-label="Plan">
-        <div class="stage-bar"><TrainBar/><Tally/></div>
+        <div class="stage-bar"><TrainBar/><Tally/><Toolbox/></div>
         <Drawing/>
+        <Hint/>
         <StrikeWarning/>
       </section>
       <Desk/>
     </main>
+    <toasts.ToastList/>
     <tooltips.Tooltips/>
   </div>
 }

@@ -3,36 +3,50 @@ import extra/zoomable { Zoomable }
 import ../rules/framing { Frame, platform_depth }
 import ../rules/plan { mark_text }
 import ../rules/survey { stop_meters }
+import ../rules/vector { Vector }
 import ../state/document
 import ../state/focus
+import ../state/gesture
 import ../state/layout
+import ../state/tools
+import ./handles { EdgeHandles, MovableObstacle }
 import ./rolling_stock { CarBody, DoorTag, Doorway, Landing, at_sill }
-import ./scenery { ObstacleShape, Patterns, Platform, Rails, Ruler }
+import ./scenery { Patterns, Platform, Rails, Ruler }
 import ./shapes { at_place }
 
 pub view Drawing() {
-  live frame = Frame.around(document.plan.edge)
+  // The frame holds still during a drag, and fits itself to the edge afterward.
+  live frame = Frame.around(document.settled.edge)
+
+  fn point_under(event: PointerEvent) -> Vector {
+    @frame.point(event.x / event.width, event.y / event.height)
+  }
 
   <Zoomable label="Platform plan" class="board">
     <svg
       id="plan"
-      class="drawing"
+      class="drawing tool-{tools.tool.name}"
       viewBox="{@frame.x} {@frame.y} {@frame.width} {@frame.height}"
       role="img"
       aria-label="The platform, with the train at its mark"
+      on.pointerdown={if gesture.begin(event, point_under(event)) { event.stop_propagation() }}
+      on.pointermove={gesture.follow(event, point_under(event))}
+      on.pointerup={gesture.finish(event)}
+      on.pointercancel={gesture.cancel()}
     >
       <Patterns/>
       <Rails track={focus.track}/>
       <Platform curve={focus.track.curve}/>
       <Ruler curve={focus.track.curve}/>
       for obstacle in document.plan.obstacles {
-        <ObstacleShape curve={focus.track.curve} obstacle={obstacle}/>
+        <MovableObstacle obstacle={obstacle}/>
       }
       for verdict in focus.verdicts {
         <Landing curve={focus.track.curve} limits={focus.site.limits} verdict={verdict}/>
       }
       <StandingTrain/>
       <MarkFlag/>
+      if tools.tool == :edge { <EdgeHandles/> }
     </svg>
   </Zoomable>
 }
@@ -40,13 +54,14 @@ pub view Drawing() {
 view StandingTrain() {
   live seats = focus.track.seat_train(focus.train, focus.direction, stop_meters(focus.mark))
 
-  <g class="train">
+  <g class="train" on.pointerdown={gesture.touch(:train)}>
     for index, seat in @seats key index {
       <CarBody train={focus.train} index={index} seat={seat} direction={focus.direction}/>
     }
     for verdict in focus.verdicts {
       <g
         class="door"
+        on.pointerdown={gesture.touch(:door(verdict.id))}
         class.shut={not verdict.is_open()}
         class.picked={layout.panel == :doors and focus.picked?.id == verdict.id}
         transform={at_sill(focus.train, verdict, @seats[verdict.id.car], focus.direction)}
@@ -61,7 +76,11 @@ view StandingTrain() {
 view MarkFlag() {
   tolerance = stop_meters(document.plan.tolerance)
 
-  <g class="flag" transform={at_place(focus.track.curve, stop_meters(focus.mark))}>
+  <g
+    class="flag"
+    on.pointerdown={gesture.touch(:train)}
+    transform={at_place(focus.track.curve, stop_meters(focus.mark))}
+  >
     <rect class="tolerance" x={-tolerance} y="-0.6" width={2.0 * tolerance} height="4.4"/>
     <path d="M 0 3.8 V {-platform_depth - 3.0}"/>
     <rect class="sign" x="-5.6" y={-platform_depth - 5.6} width="11.2" height="2.7" rx="0.6"/>

@@ -1,0 +1,128 @@
+// The test plan's edge runs along y = 0, so a point of the drawing is so many meters along, and
+// minus so many in from the edge.
+import test_tabs { BrowserTab, css }
+import ./fixtures { flag, open_plan, saved_plan, shut_list, test_plan }
+
+with test_tabs
+
+fn hold(tab: BrowserTab, path: [(F64, F64)]) {
+  for i, (x, y) in path {
+    tab.point_at(css("#plan"), x, y)
+    if i == 0 { tab.pointer_down() }
+  }
+}
+
+fn stroke(tab: BrowserTab, path: [(F64, F64)]) {
+  hold(tab, path)
+  tab.pointer_up()
+}
+
+fn obstacles(tab: BrowserTab) -> List<Text> {
+  saved_plan(tab).obstacles.map(it => "{it.kind.name} {it.from} {it.to} {it.setback}")
+}
+
+fn points(tab: BrowserTab) -> List<(Int, Int)> {
+  saved_plan(tab).edge.points.map(it => (Int(it.x), Int(it.y)))
+}
+
+test "the train is dragged to a new mark, and its doors are judged on the way" {
+  tab = open_plan()
+  hold(tab, [(45.0, 1.5), (44.0, 1.5)])
+  expect flag(tab) == "Stop 49.6 m" and shut_list(tab) == ["1C Barrier", "2A Barrier"]
+  tab.point_at(css("#plan"), 35.0, 9.0)
+  tab.pointer_up()
+  expect saved_plan(tab).train_types[0].east_mark == 406
+  tab.press("ctrl+z")
+  expect flag(tab) == "Stop 50.6 m" and tab.is_disabled("Undo")
+}
+
+test "a drag that's called off leaves no trace" {
+  set_time_limit(120s)
+  key = each("escape", "ctrl+z", "delete", "p")
+  tab = open_plan()
+  hold(tab, [(32.0, -3.0), (12.0, -3.0)])
+  expect shut_list(tab).size == 1
+  tab.press(key)
+  tab.point_at(css("#plan"), 5.0, -3.0)
+  tab.pointer_up()
+  expect saved_plan(tab) == test_plan() and shut_list(tab).size == 2 and tab.is_disabled("Undo")
+}
+
+test "a second finger doesn't disturb a drag, and a canceled touch undoes it" {
+  tab = open_plan()
+  tab.finger_down(css("#plan"), 45.0, 1.5)
+  tab.finger_down(css("#plan"), 32.0, -3.0, finger: 2)
+  tab.finger_move(css("#plan"), 40.0, 1.5)
+  tab.finger_move(css("#plan"), 10.0, -3.0, finger: 2)
+  tab.finger_up(finger: 2)
+  expect flag(tab) == "Stop 45.6 m"
+  tab.cancel_touch()
+  expect flag(tab) == "Stop 50.6 m" and saved_plan(tab) == test_plan()
+}
+
+test "a barrier is moved, stretched and removed" {
+  tab = open_plan()
+  stroke(tab, [(32.0, -3.0), (22.0, -4.0)])
+  expect obstacles(tab)[0] == "barrier 20000 24000 1000"
+  stroke(tab, [(24.0, -4.0), (27.5, -2.0)])
+  expect obstacles(tab)[0] == "barrier 20000 27500 1000"
+  tab.press("delete")
+  expect obstacles(tab) == ["pillar 50000 51000 1000"] and tab.is_disabled("Remove")
+}
+
+test "pillars and barriers are drawn on the platform, and nowhere else" {
+  tab = open_plan()
+  tab.click("Pillar")
+  stroke(tab, [(10.0, -2.45)])
+  stroke(tab, [(5.0, 8.0)])
+  tab.click("Barrier")
+  stroke(tab, [(25.0, -3.0), (18.0, -5.0)])
+  stroke(tab, [(42.0, -3.0)])
+  expect obstacles(tab)[2..]
+    == ["pillar 9550 10450 2000", "barrier 18000 25000 0", "barrier 39500 44500 0"]
+}
+
+test "a point is added to the edge and dragged, and stops where the bend gets too tight" {
+  tab = open_plan()
+  tab.click("Edge")
+  stroke(tab, [(30.0, 0.5)])
+  hold(tab, [(30.0, 0.0), (30.0, -2.0), (30.0, -9.0)])
+  expect tab.is_visible("That bend is too tight for a train. The least radius is 60 m.")
+  tab.pointer_up()
+  expect points(tab) == [(0, 0), (30_000, -2000), (60_000, 0)]
+  expect tab.texts(css("#plan .gap")) != List.filled(6, "150")
+  tab.click("Remove")
+  expect points(tab) == [(0, 0), (60_000, 0)]
+}
+
+test "a whole edge is sketched, unless the stroke is too short" {
+  tab = open_plan()
+  tab.click("Edge")
+  stroke(tab, [(10.0, -5.0), (20.0, -5.0)])
+  expect tab.is_visible("The platform has to run at least 30 m from west to east.")
+  stroke(tab, [(-10.0, 6.0), (30.0, 3.0), (70.0, 6.0)])
+  expect points(tab) == [(-10_000, 6000), (30_000, 3000), (70_000, 6000)]
+}
+
+test "a click on a door shows it from close by" {
+  tab = open_plan()
+  stroke(tab, [(30.6, 4.7)])
+  expect tab.texts(css(".close-up strong")) == ["Keep door 2A shut: barrier."]
+  expect tab.is_disabled("Undo")
+}
+
+test "a drag follows the pointer when the plan is zoomed in" {
+  tab = open_plan()
+  tab.click("Zoom in")
+  test_tabs.wait(1s)
+  stroke(tab, [(32.0, -3.0), (22.0, -3.0)])
+  expect obstacles(tab)[0] == "barrier 20000 24000 0"
+}
+
+test "the recommendations follow a barrier while it's held" {
+  // The Single's nose is clear from 16.2 m up to 34.5 m, once the barrier begins at 34 m.
+  tab = open_plan()
+  tab.click("Single")
+  hold(tab, [(32.0, -3.0), (36.0, -3.0)])
+  expect tab.texts(css(".own"))[0] == "1 25.3 m 3 of 3 doors 9.1 m to spare"
+}

@@ -1,0 +1,35 @@
+// The keyboard's shortcuts.
+import widgets/shortcuts { Command }
+import ./document
+import ./gesture
+import ./tools { Tool }
+
+pub type Action = undo | redo | remove | escape | take_up(Tool)
+
+pub const commands: List<Command<Action>> = [
+  Command { id: :take_up(:move), label: "Move things", keys: "m" },
+  Command { id: :take_up(:edge), label: "Draw the edge", keys: "e" },
+  Command { id: :take_up(:pillar), label: "Add pillars", keys: "p" },
+  Command { id: :take_up(:barrier), label: "Add barriers", keys: "b" },
+  Command { id: :remove, label: "Remove what's selected", keys: "delete" },
+  Command { id: :remove, label: "Remove what's selected", keys: "backspace" },
+  Command { id: :escape, label: "Call off a drag, or put the tool down", keys: "escape" },
+  Command { id: :undo, label: "Undo", keys: "mod+z" },
+  Command { id: :redo, label: "Redo", keys: "mod+shift+z" },
+]
+
+var listener = shortcuts.Listener()
+
+pub fn press(key: KeyEvent) {
+  action = @listener.press(key, commands) else return
+
+  // In the middle of a drag, any shortcut only calls it off.
+  if gesture.is_active { return gesture.cancel() }
+  match action {
+    :undo => document.undo()
+    :redo => document.redo()
+    :remove => tools.remove_selected()
+    :escape => tools.take_up(:move)
+    :take_up(tool) => tools.take_up(tool)
+  }
+}

@@ -1,0 +1,53 @@
+// The tool that's in hand, and what's selected on the plan.
+import widgets/toasts
+import ../rules/drafting { without_point }
+import ./document
+
+pub table Tool | label: Str | hint: Str {
+  move         | "Move"     | "Drag the train, a pillar or a barrier. Under each door is its gap in mm."
+  edge         | "Edge"     | "Drag a point, click to add one, or sketch a whole new edge in one stroke."
+  pillar       | "Pillar"   | "Click the platform to put up a pillar."
+  barrier      | "Barrier"  | "Drag along the platform to close off a stretch of it."
+}
+
+pub type Selection = nothing | obstacle(id: Int) | point(index: Size)
+
+pub var tool = Tool.move
+var chosen = Selection.nothing
+
+// An Undo may have taken away what was chosen.
+pub live selection: Selection = match @chosen {
+  :obstacle(id) if document.plan.obstacles.any(it => it.id == id) => @chosen
+  :point(index) if index < document.plan.edge.points.size => @chosen
+  else => :nothing
+}
+
+pub fn take_up(next: Tool) {
+  @tool = next
+  @chosen = :nothing
+}
+
+pub fn select(next: Selection) { @chosen = next }
+
+pub fn remove_selected() {
+  match @selection {
+    :obstacle(id) => remove_obstacle(id)
+    :point(index) => remove_point(index)
+    :nothing => {}
+  }
+}
+
+pub fn remove_obstacle(id: Int) {
+  document.change(plan => plan.obstacles.retain(it => it.id != id))
+  @chosen = :nothing
+}
+
+pub fn remove_point(index: Size) {
+  edge = without_point(document.settled.edge, index) catch flaw {
+    toasts.show(flaw.message, kind: :warning)
+    return
+  }
+
+  document.change(plan => plan.edge = edge)
+  @chosen = :nothing
+}

@@ -1,0 +1,68 @@
+// The parts of the drawing that are there to be taken hold of.
+import ../rules/clearance { Obstacle }
+import ../rules/drafting { Part }
+import ../rules/framing { platform_depth }
+import ../rules/units { to_meters }
+import ../state/document
+import ../state/focus
+import ../state/gesture
+import ../state/tools
+import ./scenery { ObstacleShape }
+import ./shapes { at_place, coordinates }
+
+pub view MovableObstacle(obstacle: Obstacle) {
+  <g
+    class="movable"
+    class.selected={tools.selection == :obstacle(obstacle.id)}
+    on.pointerdown={gesture.touch(:obstacle(obstacle.id, :whole))}
+  >
+    <ObstacleShape curve={focus.track.curve} obstacle={obstacle}/>
+    match obstacle.kind {
+      // A pillar is only a few pixels wide, so it can be caught from a little way off.
+      :pillar => {
+        middle = to_meters(obstacle.from + obstacle.to) / 2.0
+        depth = to_meters(obstacle.setback) + to_meters(obstacle.to - obstacle.from) / 2.0
+        <circle
+          class="halo"
+          r="1.2"
+          transform={at_place(focus.track.curve, middle, across: depth)}
+        />
+      }
+      :barrier => {
+        <BarrierSide obstacle={obstacle} part={:west_side} along={obstacle.from}/>
+        <BarrierSide obstacle={obstacle} part={:east_side} along={obstacle.to}/>
+      }
+    }
+  </g>
+}
+
+view BarrierSide(obstacle: Obstacle, part: Part, along: Int) {
+  middle = (to_meters(obstacle.setback) + platform_depth) / 2.0
+
+  <rect
+    class="barrier-side"
+    x="-0.35"
+    y="-1.1"
+    width="0.7"
+    height="2.2"
+    rx="0.35"
+    transform={at_place(focus.track.curve, to_meters(along), across: middle)}
+    on.pointerdown={gesture.touch(:obstacle(obstacle.id, part))}
+  />
+}
+
+pub view EdgeHandles() {
+  for index, point in document.plan.edge.points key index {
+    <circle
+      class="edge-point"
+      class.selected={tools.selection == :point(index)}
+      cx={point.vector().x}
+      cy={point.vector().y}
+      r="1"
+      on.pointerdown={gesture.touch(:point(index))}
+    />
+  }
+  if gesture.stroke.size > 1 {
+    <path class="stroke" d="M {gesture.stroke.map(coordinates).join(" L ")}"/>
+  }
+}
