@@ -99,3 +99,17 @@
 }
 
 .hint:not(.shuts) { color: var(--muted-foreground) }
+
+.section-heading { display: flex; flex-wrap: wrap; align-items: center; gap: 0.4rem; margin-bottom: 0.25rem }
+.section-heading h2 { margin: 0 auto 0 0 }
+
+.platform-panel { display: flex; flex-wrap: wrap; gap: 1.5rem 2.5rem }
+.platform-panel .settings { flex: 1 1 22rem }
+.platform-panel .obstacles { flex: 2 1 30rem }
+.platform-panel .edge { flex: 1 1 21rem }
+.setting-fields { display: grid; grid-template-columns: 1fr 1fr; align-items: start; gap: 0.9rem 1rem }
+.length input { width: 100%; min-width: 0; font-variant-numeric: tabular-nums }
+.figures { max-height: 22rem }
+.figures td { padding-block: 0.25rem }
+.figures [aria-pressed="true"] { color: var(--primary-text); font-weight: 700 }
+.edge-facts { margin-top: 0.5rem }

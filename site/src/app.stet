@@ -11,6 +11,7 @@ import ./views/doors_panel { DoorsPanel }
 import ./views/drawing { Drawing }
 import ./views/mark_panel { MarkPanel }
 import ./views/masthead { Masthead }
+import ./views/platform_panel { PlatformPanel }
 import ./views/toolbox { Hint, Toolbox }
 import ./views/train_bar { TrainBar }
 
@@ -46,6 +47,7 @@ view Desk() {
       match layout.panel {
         :marks => <MarkPanel/>
         :doors => <DoorsPanel/>
+        :platform => <PlatformPanel/>
       }
     </tabs.Panel>
   </div>

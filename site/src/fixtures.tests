@@ -41,3 +41,8 @@ pub fn saved_plan(tab: BrowserTab) -> Plan {
 pub fn shut_list(tab: BrowserTab) -> List<Text> { tab.texts(css(".shut-list li")) }
 
 pub fn flag(tab: BrowserTab) -> Text { tab.texts(css("#plan .flag")).join("") }
+
+pub fn enter(tab: BrowserTab, field: Str, text: Str) {
+  tab.type(field, text)
+  tab.press("enter")
+}

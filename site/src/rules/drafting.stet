@@ -79,6 +79,12 @@ pub fn with_point_added(edge: Edge, x: F64) -> Edge {
   Edge.through((edge.points + [point]).sorted_by(it => it.x))
 }
 
+pub fn with_widest_span_split(edge: Edge) -> Edge {
+  spans = List.filled_by(edge.points.size - 1, i => (edge.points[i].x, edge.points[i + 1].x))
+  (west, east) = spans.max_by(((from, to)) => to - from) else panic("an edge has two points")
+  with_point_added(edge, to_meters(west + east) / 2.0)
+}
+
 pub fn without_point(edge: Edge, index: Size) -> Edge {
   Edge.through(edge.points[..index] + edge.points[index + 1..])
 }

@@ -26,6 +26,16 @@ pub fn read_meters(text: Str) -> Millimeters? {
   Millimeters.of(meters.units)
 }
 
+pub type Unit = m | mm
+
+pub fn Unit.write(self, length: Int) -> Text {
+  if self == :m { meters_text(length) } else { "{length}" }
+}
+
+pub fn Unit.read(self, text: Str) -> Millimeters? {
+  if self == :m { read_meters(text) } else { Millimeters.of(try text.trim().to_int()) }
+}
+
 expect meters_text(17_500) == "17.5"
 expect meters_text(100_000) == "100"
 expect meters_text(-50) == "-0.05"
@@ -34,6 +44,6 @@ expect read_meters(" 2.45 ") == 2450
 expect read_meters("2.4567") is none
 expect read_meters("long") is none
 
-test "a length reads back as it was written" (length: Millimeters) {
-  expect read_meters(meters_text(length)) == length
+test "a length reads back as it was written" (length: Millimeters, unit: Unit) {
+  expect unit.read(unit.write(length)) == length
 }

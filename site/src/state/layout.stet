@@ -3,6 +3,7 @@
 pub table Panel | title: Str {
   marks         | "Stopping mark"
   doors         | "Doors"
+  platform      | "Platform"
 }
 
 pub var panel = Panel.marks

@@ -1,0 +1,80 @@
+import test_tabs { BrowserTab, css }
+import ./fixtures { enter, open_plan, saved_plan, test_plan }
+import ./rules/settings { Setting }
+
+with test_tabs
+
+fn open_platform() -> BrowserTab {
+  tab = open_plan()
+  tab.click("Platform")
+  tab
+}
+
+fn shut(tab: BrowserTab) -> Text { tab.texts(css("#plan .door.shut .name")).join(" ") }
+
+test "each limit changes which doors are shut" {
+  tab = open_platform()
+  enter(tab, "Stopping tolerance", "0.4")
+  expect shut(tab) == "2A"
+  enter(tab, "Side room", "0.35")
+  expect shut(tab) == "1A 2A"
+  enter(tab, "Clear floor", "1")
+  expect shut(tab) == "2A"
+  enter(tab, "Track offset", "1601")
+  expect shut(tab) == "1A 1B 1C 2A 2B 2C"
+  enter(tab, "Widest gap", "201")
+  expect shut(tab) == "2A"
+}
+
+test "a tolerance is rounded up, and never down" {
+  tab = open_platform()
+  enter(tab, "Stopping tolerance", "0.21")
+  expect tab.value("Stopping tolerance") == "0.3"
+}
+
+test "every setting takes the limits that it states" {
+  set_time_limit(120s)
+  tab = open_platform()
+  for setting in Setting.all {
+    for length in [setting.least, setting.most] {
+      enter(tab, setting.label, setting.unit.write(length))
+      expect setting.get(saved_plan(tab)) == length
+    }
+  }
+}
+
+test "an entry that can't be used is explained, and the field goes back" {
+  tab = open_platform()
+  enter(tab, "Widest gap", "wide")
+  expect tab.is_visible("Widest gap has to be from 20 to 600 mm.")
+    and tab.value("Widest gap") == "200"
+  enter(tab, "Station name", "  ")
+  expect tab.is_visible("Station name can't be blank.") and tab.value("Station name") == "Test Road"
+  enter(tab, "Easting of point 2", "20")
+  expect tab.is_visible("The platform has to run at least 30 m from west to east.")
+  expect tab.value("Easting of point 2") == "60" and saved_plan(tab) == test_plan()
+}
+
+test "an obstacle is added, placed by its figures and removed" {
+  tab = open_platform()
+  tab.click("Add a barrier")
+  enter(tab, "Start of Barrier 3", "10")
+  enter(tab, "Length of Barrier 3", "7.25")
+  enter(tab, "Setback of Barrier 3", "0.4")
+  added = saved_plan(tab).obstacles[2]
+  expect (added.from, added.to, added.setback) == (10_000, 17_250, 400)
+  expect shut(tab) == "1A 2A 2C"
+  tab.click("Remove Barrier 1")
+  expect shut(tab) == "1A 2C"
+}
+
+test "the edge is bent by its figures" {
+  tab = open_platform()
+  expect tab.is_visible("It's 60.0 m long, and straight.")
+  tab.click("Add a point")
+  enter(tab, "Northing of point 2", "1.5")
+
+  // The radius is 30² / (2 × 1.5), and the arc is 8 × 1.5² / (3 × 60) longer than its chord.
+  expect tab.is_visible("It's 60.1 m long, and its tightest bend has a radius of 300 m.")
+  expect saved_plan(tab).edge.points[1].y == -1500
+}
