@@ -113,3 +113,18 @@
 .figures td { padding-block: 0.25rem }
 .figures [aria-pressed="true"] { color: var(--primary-text); font-weight: 700 }
 .edge-facts { margin-top: 0.5rem }
+
+.trains-panel { display: grid; grid-template-columns: 13rem minmax(0, 1fr); align-items: start; gap: 1.5rem 2.5rem }
+.trains-panel p.muted { margin: 0 0 0.4rem }
+.type-details { display: grid; gap: 0.6rem }
+.cars > li { padding-block: 0.3rem }
+
+@media (width < 44rem) {
+  .trains-panel { grid-template-columns: minmax(0, 1fr) }
+}
+
+/* The plan stays in sight while a long list is scrolled, if there's room for both. */
+@media screen and (width >= 60rem) and (height >= 46rem) and (aspect-ratio <= 2) {
+  .stage { position: sticky; top: 0; z-index: 5 }
+  html { scroll-padding-top: calc(22vw + 5rem) }
+}

@@ -14,6 +14,7 @@ import ./views/masthead { Masthead }
 import ./views/platform_panel { PlatformPanel }
 import ./views/toolbox { Hint, Toolbox }
 import ./views/train_bar { TrainBar }
+import ./views/trains_panel { TrainsPanel }
 
 view Page() {
   <div class="app" on.keydown={commands.press(event)}>
@@ -48,6 +49,7 @@ view Desk() {
         :marks => <MarkPanel/>
         :doors => <DoorsPanel/>
         :platform => <PlatformPanel/>
+        :trains => <TrainsPanel/>
       }
     </tabs.Panel>
   </div>

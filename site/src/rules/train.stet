@@ -29,7 +29,8 @@ pub data Car {
     and doors_are_apart(doors, door_width)
 
 // The cars are in order from the front, and so are each car's doors.
-pub data Train { width: CarWidth, cars: List<Car> } where 1 <= cars.size <= most_cars
+pub data Train { width: CarWidth, cars: List<Car> }
+  where 1 <= cars.size <= most_cars and Set.of(cars.map(car => car.id)).size == cars.size
 
 pub Train is Json
 

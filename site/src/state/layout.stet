@@ -4,6 +4,7 @@ pub table Panel | title: Str {
   marks         | "Stopping mark"
   doors         | "Doors"
   platform      | "Platform"
+  trains        | "Trains"
 }
 
 pub var panel = Panel.marks

@@ -1,0 +1,64 @@
+// A car as it's typed in. Its figures depend on each other, so they're checked all together.
+import ./train { Car, CarLength, Door, DoorWidth, Sides, most_doors }
+import ./units { meters_text, read_meters }
+
+// `doors` is a list such as "2.8, 8.5L, 14.2", in which L or R marks a door on one side only.
+pub data CarSheet { length: Text, wheelbase: Text, door_width: Text, doors: Text }
+
+pub table Mistake | message: Str {
+  length          | "The length has to be from 6 to 26 m."
+  wheelbase       | "The bogies have to be from half the car's length to its whole length apart."
+  door_width      | "The doors have to be from 0.6 to 2.4 m wide."
+  unreadable_door | "Give each door in meters from the front, as in 2.8, 8.5L, 14.2."
+  too_many_doors  | "A car can have at most 8 doors."
+  door_outside    | "A door sticks out past the end of the car."
+  doors_overlap   | "Two doors overlap."
+}
+
+table suffix(sides: Sides) -> Str {
+  :both  => ""
+  :left  => "L"
+  :right => "R"
+}
+
+pub fn CarSheet.new(car: Car) -> CarSheet {
+  CarSheet {
+    length: meters_text(car.length),
+    wheelbase: meters_text(car.wheelbase),
+    door_width: meters_text(car.door_width),
+    doors: car.doors.map(door => meters_text(door.at) + suffix(door.sides)).join(", "),
+  }
+}
+
+pub fn CarSheet.car(self, id: Int) -> Car {
+  length = CarLength.of(read_meters(@length) else fail Mistake.length) else fail Mistake.length
+  wheelbase = read_meters(@wheelbase) else fail Mistake.wheelbase
+  if not train.wheelbase_fits(wheelbase, length) { fail Mistake.wheelbase }
+  width = read_meters(@door_width) else fail Mistake.door_width
+  door_width = DoorWidth.of(width) else fail Mistake.door_width
+
+  doors = read_doors(@doors)
+  if doors.size > most_doors { fail Mistake.too_many_doors }
+  if not train.doors_fit(doors, door_width, length) { fail Mistake.door_outside }
+  if not train.doors_are_apart(doors, door_width) { fail Mistake.doors_overlap }
+  Car { id, length, wheelbase, door_width, doors }
+}
+
+// They may be typed in any order.
+fn read_doors(text: Str) -> List<Door> {
+  var doors = List<Door>()
+  for word in text.replace(",", " ").upper_ascii().words() {
+    sides: Sides = if word.ends_with("L") {
+      :left
+    } else if word.ends_with("R") {
+      :right
+    } else {
+      :both
+    }
+
+    at = read_meters(word.strip_suffix(suffix(sides)) else word) else fail Mistake.unreadable_door
+    doors.push(Door { at, sides })
+  }
+
+  doors.sorted_by(door => door.at)
+}

@@ -1,0 +1,58 @@
+// Changes to the train types. Apart from adding one, they're all made to the chosen type.
+import ../rules/drafting { unused_id }
+import ../rules/plan { Name, TrainType }
+import ../rules/train { Car, CarWidth, Train }
+import ./document
+import ./focus
+
+fn change_type(make_change: fn(edit TrainType)) {
+  index = focus.index
+  document.change(plan => make_change(edit plan.train_types[index]))
+}
+
+pub fn change_cars(make_change: fn(edit List<Car>)) {
+  var cars = focus.train.cars
+  make_change(edit cars)
+  change_type(it => it.train = Train { width: it.train.width, cars })
+}
+
+pub fn rename(name: Name) { change_type(it => it.name = name) }
+
+pub fn set_width(width: CarWidth) { change_type(it => it.train.width = width) }
+
+pub fn reverse() { change_type(it => it.train = it.train.reversed()) }
+
+pub fn replace_car(car: Car) {
+  change_cars(
+    cars => for edit it in cars {
+      if it.id == car.id { it = car }
+    }
+  )
+}
+
+pub fn copy_to_all(car: Car) {
+  change_cars(cars => for edit it in cars { it = Car { ..car, id: it.id } })
+}
+
+// The new car is like the last.
+pub fn add_car() {
+  change_cars(cars => cars.push(Car {
+    ..cars[cars.size - 1],
+    id: unused_id(cars.map(it => it.id)),
+  }))
+}
+
+pub fn remove_car(id: Int) { change_cars(cars => cars.retain(it => it.id != id)) }
+
+// The new type starts as a copy of the chosen one, since a line's trains tend to be alike.
+pub fn add_type() {
+  id = unused_id(document.settled.train_types.map(it => it.id))
+  added = TrainType { ..focus.chosen, id, name: "Train {id}" }
+  document.change(plan => plan.train_types.push(added))
+  focus.choose_train(id)
+}
+
+pub fn remove_type() {
+  id = focus.chosen.id
+  document.change(plan => plan.train_types.retain(it => it.id != id))
+}

@@ -1,0 +1,104 @@
+import test_tabs { BrowserTab, css }
+import ./fixtures { enter, open_plan, saved_plan, test_plan }
+
+with test_tabs
+
+fn open_trains() -> BrowserTab {
+  tab = open_plan()
+  tab.click("Trains")
+  tab
+}
+
+fn doors_drawn(tab: BrowserTab) -> Text { tab.texts(css("#plan .tag .name")).join(" ") }
+
+fn lengths(tab: BrowserTab) -> List<Int> {
+  saved_plan(tab).train_types[0].train.cars.map(car => Int(car.length))
+}
+
+test "reversing a train mirrors its cars and doors, and doing it twice changes nothing" {
+  tab = open_trains()
+  enter(tab, "Length of car 2", "20")
+  enter(tab, "Doors of car 2", "4L, 12")
+  before = saved_plan(tab)
+  expect doors_drawn(tab) == "1A 1B 1C 2A 2B"
+
+  tab.click("Reverse the train")
+  expect tab.value("Length of car 1") == "20" and tab.value("Doors of car 1") == "8, 16R"
+  expect tab.value("Length of car 2") == "18" and tab.value("Doors of car 2") == "3, 9, 16"
+  expect doors_drawn(tab) == "1A 2A 2B 2C"
+  tab.click("Reverse the train")
+  expect saved_plan(tab) == before
+}
+
+test "a car that's half changed isn't used until its figures fit together" {
+  tab = open_trains()
+  enter(tab, "Length of car 1", "10")
+  expect tab.has_text(css(".mistake"), "The bogies have to be")
+  enter(tab, "Bogies apart in car 1", "7")
+  expect tab.has_text(css(".mistake"), "A door sticks out") and saved_plan(tab) == test_plan()
+  enter(tab, "Doors of car 1", "7 3")
+  expect tab.count(css(".mistake")) == 0 and tab.value("Doors of car 1") == "3, 7"
+  expect tab.texts(css(".train-facts")) == ["2 cars, 28 m long"]
+
+  tab.click("Undo")
+  expect tab.value("Length of car 1") == "18" and tab.value("Doors of car 1") == "2, 9, 15"
+}
+
+test "a mistake can be put back, and doesn't follow the planner to another train" {
+  tab = open_trains()
+  enter(tab, "Doors of car 1", "front")
+  tab.click("Put them back")
+  expect tab.value("Doors of car 1") == "2, 9, 15"
+  enter(tab, "Doors of car 1", "front")
+  tab.click("Single")
+  expect tab.value("Doors of car 1") == "2, 9, 15" and tab.count(css(".mistake")) == 0
+}
+
+test "an entry that's left by choosing another train goes to the train that it was typed for" {
+  tab = open_trains()
+  tab.type("Length of car 1", "19")
+  tab.click("Single")
+  expect saved_plan(tab).train_types.map(it => Int(it.train.cars[0].length)) == [19_000, 18_000]
+}
+
+test "cars are added, moved, copied and removed, but the last one stays" {
+  tab = open_trains()
+  enter(tab, "Length of car 2", "20")
+  tab.click("Add a car")
+  expect lengths(tab) == [18_000, 20_000, 20_000]
+  tab.focus(css(".cars > li:first-child > button"))
+  for key in ["space", "down", "space"] { tab.press(key) }
+  expect lengths(tab) == [20_000, 18_000, 20_000]
+  tab.click("Make every car like car 2")
+  expect lengths(tab) == [18_000, 18_000, 18_000]
+  tab.click("Remove car 3")
+  tab.click("Remove car 1")
+  expect lengths(tab) == [18_000] and tab.is_disabled("Remove car 1")
+}
+
+test "a narrower train has wider gaps" {
+  tab = open_trains()
+  enter(tab, "Car width", "2.6")
+  expect tab.texts(css("#plan .gap")) == List.filled(6, "250")
+  expect tab.texts(css(".tally")) == ["0 open 6 shut"]
+}
+
+test "train types are added and removed, within limits" {
+  tab = open_trains()
+  for _ in 0..4 { tab.click("Add a train type") }
+  expect tab.is_disabled("Add a train type") and tab.value("Train name") == "Train 6"
+  enter(tab, "Train name", " Night ")
+  expect saved_plan(tab).train_types[5].name == "Night"
+  for _ in 0..5 { tab.click("Remove this type") }
+  expect tab.is_disabled("Remove this type") and tab.value("Train name") == "Train 5"
+}
+
+test "a train with no doors is no trouble to any panel" {
+  tab = open_trains()
+  enter(tab, "Doors of car 1", "")
+  tab.click("Make every car like car 1")
+  tab.click("Stopping mark")
+  expect tab.is_visible("This train has no doors on the platform's side.")
+  tab.click("Doors")
+  expect tab.is_visible("This train has no doors on the platform's side.")
+}
