@@ -128,3 +128,20 @@
   .stage { position: sticky; top: 0; z-index: 5 }
   html { scroll-padding-top: calc(22vw + 5rem) }
 }
+
+.notice > p { margin: 0 0 0.75rem }
+.directions { display: grid; grid-template-columns: repeat(auto-fit, minmax(min(32rem, 100%), 1fr)); gap: 1rem 2.5rem }
+.orders h3 { margin: 0.5rem 0 0; font-size: 1.1rem }
+
+.mark-sign {
+  padding: 0.15rem 0.45rem;
+  border-radius: 0.3rem;
+  background: var(--mark);
+  color: #1a1500;
+  font-weight: 700;
+}
+
+@media print {
+  .masthead, .stage, [role="tablist"], .notice .section-heading button { display: none }
+  .notice h2 { font-size: 1.5rem }
+}

@@ -11,6 +11,7 @@ import ./views/doors_panel { DoorsPanel }
 import ./views/drawing { Drawing }
 import ./views/mark_panel { MarkPanel }
 import ./views/masthead { Masthead }
+import ./views/notice_panel { NoticePanel }
 import ./views/platform_panel { PlatformPanel }
 import ./views/toolbox { Hint, Toolbox }
 import ./views/train_bar { TrainBar }
@@ -50,6 +51,7 @@ view Desk() {
         :doors => <DoorsPanel/>
         :platform => <PlatformPanel/>
         :trains => <TrainsPanel/>
+        :notice => <NoticePanel/>
       }
     </tabs.Panel>
   </div>

@@ -82,8 +82,10 @@ pub fn Track.read_door(
   }
 }
 
-// The closest that a train's side comes to the edge, and where. A negative gap is a collision.
+// The closest that a train's side comes to the edge, and where.
 pub data Pinch { gap: Millimeters, at: Millimeters }
+
+pub fn Pinch.is_strike(self) -> Bool { @gap <= 0 }
 
 // Runs each car past the whole platform, since it has to get by wherever it's going to stop.
 pub fn Track.find_pinch(self, train: Train) -> Pinch {

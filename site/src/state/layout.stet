@@ -5,6 +5,7 @@ pub table Panel | title: Str {
   doors         | "Doors"
   platform      | "Platform"
   trains        | "Trains"
+  notice        | "Notice"
 }
 
 pub var panel = Panel.marks

@@ -66,7 +66,7 @@ view SharedMark() {
 
 // No choice of mark helps with this, since the train has to pass the place to get there.
 pub view StrikeWarning() {
-  if forecast.pinch.gap <= 0 {
+  if forecast.pinch.is_strike() {
     <p class="alert danger strike" role="alert">
       "{focus.chosen.name} would strike the edge near {to_meters(forecast.pinch.at).to_fixed(0)} m, "
       "overlapping it by {-forecast.pinch.gap} mm. Ease the bend, or move the track out."

@@ -1,7 +1,8 @@
 // The doors to keep shut at the present mark, and those that may open.
+import ../rules/notice { door_list }
 import ../rules/verdict { open_doors }
 import ../state/focus
-import ./wording { door_list, reason }
+import ./wording { reason }
 
 pub view Tally() {
   live open_count = open_doors(focus.verdicts).size

@@ -1,11 +1,7 @@
 // The page's words for what the rules have found.
 import ../rules/plan { mark_text }
-import ../rules/train { Direction, DoorId }
+import ../rules/train { Direction }
 import ../rules/verdict { Verdict }
-
-pub fn door_list(ids: [DoorId]) -> Text {
-  if ids.is_empty() { "None" } else { ids.map(id => id.label()).join(", ") }
-}
 
 // Why a door is shut, as in "Pillar, if it stops 0.3 m short".
 pub fn reason(verdict: Verdict, direction: Direction) -> Text {

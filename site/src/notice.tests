@@ -1,0 +1,69 @@
+import test_tabs { BrowserTab, css }
+import ./fixtures { open_plan, test_plan }
+import ./rules/examples { circular_edge }
+import ./rules/plan { Plan }
+
+with test_tabs
+
+fn open_notice(plan: Plan) -> BrowserTab {
+  tab = open_plan(plan)
+  tab.click("Notice")
+  tab
+}
+
+fn cells(tab: BrowserTab, direction: Str) -> Text {
+  tab.texts(css(".orders.{direction} tbody td")).join(" | ")
+}
+
+test "the notice has every train in each direction, on the screen and when it's copied" {
+  tab = open_notice(test_plan())
+  expect cells(tab, "east")
+    == "Pair | 50.6 m | 1A, 2A | 1B, 1C, 2B, 2C | Single | 20.0 m | None | 1A, 1B, 1C"
+  expect cells(tab, "west")
+    == "Pair | 30.0 m | 1A, 2A, 2C | 1B, 1C, 2B | Single | 5.0 m | None | 1A, 1B, 1C"
+  expect tab.count(css(".notice .alert")) == 0
+
+  tab.click("Copy")
+  lines = (tab.copied() else "").lines()
+  expect lines[0] == "Test Road: stopping marks and doors"
+  expect lines[1].starts_with("Stop with the nose within 0.5 m of the mark")
+  expect lines[2..].join("\n") == """
+
+    Eastbound
+    Pair: stop at 50.6 m. Keep shut: 1A, 2A. Open: 1B, 1C, 2B, 2C.
+    Single: stop at 20.0 m. Keep shut: None. Open: 1A, 1B, 1C.
+
+    Westbound
+    Pair: stop at 30.0 m. Keep shut: 1A, 2A, 2C. Open: 1B, 1C, 2B.
+    Single: stop at 5.0 m. Keep shut: None. Open: 1A, 1B, 1C.
+    """
+}
+
+test "one button moves every train to its best marks, and says what that gained" {
+  // With nothing in the way, only the westbound Pair has a door shut, which is off the platform.
+  tab = open_notice(Plan { ..test_plan(), obstacles: [] })
+  tab.click("Use the best mark for every train")
+  expect tab.is_visible("That opens 1 more door.")
+  expect tab.texts(css(".mark-sign")) == ["12.5 m", "21.5 m", "47.5 m", "38.5 m"]
+  tab.click("Use the best mark for every train")
+  expect tab.is_visible("No marks would open more doors than these.")
+  tab.click("Undo")
+  expect tab.texts(css(".mark-sign")) == ["30.0 m", "5.0 m", "50.6 m", "20.0 m"]
+}
+
+test "the notice names each train that would strike the platform" {
+  var plan = Plan { ..test_plan(), edge: circular_edge(90.0) }
+  plan.train_types[0].train.width = 2400
+  tab = open_notice(plan)
+  warning = "Single would strike the platform, and must not run through it."
+  expect tab.texts(css(".notice .alert")) == [warning]
+  tab.click("Copy")
+  expect (tab.copied() else "").contains(warning)
+}
+
+test "a printout has the notice without the controls" {
+  tab = open_notice(test_plan())
+  tab.set_printing(true)
+  expect tab.is_visible("Test Road: stopping marks and doors")
+  expect not tab.is_visible("Print") and not tab.is_visible("Undo")
+}
