@@ -1,10 +1,10 @@
 // The notice for drivers: where each train stops in each direction, and which doors stay shut.
 import ./outlook { Outlook, survey_platform }
 import ./plan { Plan, lay_track, mark_text }
-import ./train { Direction, DoorId }
+import ./train { Direction }
 import ./verdict { Mark, open_doors, shut_doors }
 
-pub data Order { train: Text, mark: Mark, shut: List<DoorId>, open: List<DoorId> }
+pub data Order { train: Text, mark: Mark, shut: Text, open: Text, open_count: Int }
 
 pub fn orders(plan: Plan, direction: Direction) -> List<Order> {
   track = lay_track(plan.edge, plan.track_offset)
@@ -13,8 +13,9 @@ pub fn orders(plan: Plan, direction: Direction) -> List<Order> {
     Order {
       train: it.name,
       mark: it.mark(track, direction),
-      shut: shut_doors(verdicts),
-      open: open_doors(verdicts),
+      shut: it.train.list(shut_doors(verdicts), direction),
+      open: it.train.list(open_doors(verdicts), direction),
+      open_count: open_doors(verdicts).size,
     }
   })
 }
@@ -26,15 +27,12 @@ pub fn warnings(plan: Plan) -> List<Text> {
   })
 }
 
-pub fn door_list(ids: [DoorId]) -> Text {
-  if ids.is_empty() { "None" } else { ids.map(id => id.label()).join(", ") }
-}
-
 pub fn title(plan: Plan) -> Text { "{plan.name}: stopping marks and doors" }
 
 pub fn preamble(plan: Plan) -> Text {
-  "Stop with the nose within {mark_text(plan.tolerance)} of the mark, which is measured from the "
-    + "platform's west end. Cars and doors are counted from the front, so 2A is the second car's first door."
+  "Stop with the nose within {mark_text(plan.tolerance)} of the mark, which is measured east from the "
+    + "platform's west end. Cars and doors are counted from the front, so 2A is the second car's first "
+    + "door on the platform's side."
 }
 
 pub fn plain_text(plan: Plan) -> Text {
@@ -43,7 +41,7 @@ pub fn plain_text(plan: Plan) -> Text {
     lines.extend(["", direction.label])
     for order in orders(plan, direction) {
       lines.push(
-        "{order.train}: stop at {mark_text(order.mark)}. Keep shut: {door_list(order.shut)}. Open: {door_list(order.open)}."
+        "{order.train}: stop at {mark_text(order.mark)}. Keep shut: {order.shut}. Open: {order.open}."
       )
     }
   }
@@ -68,5 +66,5 @@ pub fn with_best_marks(plan: Plan) -> Plan {
 }
 
 pub fn total_open(plan: Plan) -> Int {
-  Direction.all.sum(direction => orders(plan, direction).sum(order => order.open.size))
+  Direction.all.sum(direction => orders(plan, direction).sum(order => order.open_count))
 }

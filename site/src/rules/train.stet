@@ -108,10 +108,20 @@ pub table Direction | label: Str  | sign: Int | platform_side: Sides {
 // A door's place in its train. Both numbers count from 0 at the front.
 pub data DoorId { car: Size, door: Size }
 
-// The first door of the third car is "3A".
-pub fn DoorId.label(self) -> Text { "{@car + 1}{door_letter(@door)}" }
+fn Door.faces_platform(self, direction: Direction) -> Bool {
+  @sides == :both or @sides == direction.platform_side
+}
 
-pub fn door_letter(index: Size) -> Text { "ABCDEFGH".first_bytes(index + 1)[index..] }
+// The third car's first door is "3A". The letters skip any door that's only on the far side, since
+// someone on the platform can't see it to count it.
+pub fn Train.label(self, id: DoorId, direction: Direction) -> Text {
+  ahead = @cars[id.car].doors[..id.door].count(door => door.faces_platform(direction))
+  "{id.car + 1}{"ABCDEFGH"[ahead..ahead + 1]}"
+}
+
+pub fn Train.list(self, ids: [DoorId], direction: Direction) -> Text {
+  if ids.is_empty() { "None" } else { ids.map(id => @label(id, direction)).join(", ") }
+}
 
 pub spec fn Train.has_door(self, id: DoorId) -> Bool {
   id.car < @cars.size and id.door < @cars[id.car].doors.size
@@ -152,9 +162,7 @@ pub fn Train.platform_doors(self, direction: Direction) -> List<DoorId> {
         ids.has(id) == (is_done and @faces_platform(id, direction))
       }
 
-      if door.sides == :both or door.sides == direction.platform_side {
-        ids.push(DoorId { car: car_index, door: door_index })
-      }
+      if door.faces_platform(direction) { ids.push(DoorId { car: car_index, door: door_index }) }
     }
   }
 

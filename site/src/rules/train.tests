@@ -17,7 +17,7 @@ const trailer = Car {
 const pair = Train { width: 2800, cars: [cab, trailer] }
 
 fn labels(train: Train, direction: Direction) -> List<Text> {
-  train.platform_doors(direction).map(id => id.label())
+  train.platform_doors(direction).map(id => train.label(id, direction))
 }
 
 test "a reversed train has its last door first, and on the other side" {
@@ -30,8 +30,10 @@ test "a reversed train has its last door first, and on the other side" {
 }
 
 test "a door on one side faces the platform in one direction only" {
-  expect labels(pair, :east) == ["1A", "1B", "1C", "2B"]
-  expect labels(pair, :west) == ["1A", "1C", "2A", "2B"]
+  expect labels(pair, :east) == ["1A", "1B", "1C", "2A"]
+  expect labels(pair, :west) == ["1A", "1B", "2A", "2B"]
+  expect pair.platform_doors(:east).map(id => Int(id.door)) == [0, 1, 2, 1]
+  expect pair.platform_doors(:west).map(id => Int(id.door)) == [0, 2, 0, 1]
 }
 
 test "doors may touch, and may face each other, but may not overlap" {

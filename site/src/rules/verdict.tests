@@ -2,7 +2,7 @@ import ./edge { Edge, Point }
 import ./examples { barrier, circular_edge, plain_train, site_with, straight_edge, track_along }
 import ./survey { stop_meters }
 
-fn labels(ids: [DoorId]) -> Text { ids.map(id => id.label()).join(" ") }
+fn labels(ids: [DoorId]) -> Text { ids.map(id => plain_train(2).label(id, :east)).join(" ") }
 
 test "a door that's clear at the mark is still shut if it isn't clear at the tolerance's end" {
   // At 60 m, door 1B takes up 50.3 m to 51.7 m, and needs the floor as far as 52 m.

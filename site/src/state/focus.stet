@@ -23,6 +23,8 @@ pub live verdicts = document.plan.verdicts(@track, @chosen, @direction)
 // The door to look at closely. Until one is picked, it's the one with the widest gap.
 pub live picked = @verdicts.max_by(it => (it.id == @picked_id, @site.gap(it.at_mark) else 0))
 
+pub fn label(id: DoorId) -> Text { @train.label(id, @direction) }
+
 pub fn pick_door(id: DoorId) { @picked_id = id }
 
 pub fn choose_train(id: Int) { @chosen_id = id }

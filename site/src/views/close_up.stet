@@ -22,7 +22,7 @@ pub view CloseUp(verdict: Verdict) {
       class="drawing"
       viewBox="-330 -270 660 400"
       role="img"
-      aria-label="Door {verdict.id.label()} from above"
+      aria-label="Door {focus.label(verdict.id)} from above"
     >
       <g transform="scale(100) {centered_on(verdict, seat)}">
         <Platform curve={focus.track.curve}/>
@@ -55,15 +55,15 @@ pub view CloseUp(verdict: Verdict) {
           <Doorway car={car}/>
         </g>
       </g>
-      <text class="door-name" y="38">{verdict.id.label()}</text>
+      <text class="door-name" y="38">{focus.label(verdict.id)}</text>
       if focus.site.gap(verdict.at_mark) is some(gap) { <Dimension gap={gap}/> }
     </svg>
     <figcaption>
       <strong class={if verdict.is_open() { "opens" } else { "shuts" }}>
         if verdict.is_open() {
-          "Door {verdict.id.label()} may open."
+          "Door {focus.label(verdict.id)} may open."
         } else {
-          "Keep door {verdict.id.label()} shut: {reason(verdict, focus.direction).lower_ascii()}."
+          "Keep door {focus.label(verdict.id)} shut: {reason(verdict, focus.direction).lower_ascii()}."
         }
       </strong>
       " The dashes show where it could be within the tolerance, and the tint is the floor that it needs."

@@ -1,5 +1,4 @@
 // The doors to keep shut at the present mark, and those that may open.
-import ../rules/notice { door_list }
 import ../rules/verdict { open_doors }
 import ../state/focus
 import ./wording { reason }
@@ -28,12 +27,12 @@ pub view DoorLists() {
     <ul class="shut-list">
       for verdict in @shut {
         <li>
-          <span class="door-chip shut">{verdict.id.label()}</span>
+          <span class="door-chip shut">{focus.label(verdict.id)}</span>
           " {reason(verdict, focus.direction)}"
         </li>
       }
     </ul>
     <h2>"Open"</h2>
-    <p class="open-list">{door_list(open_doors(focus.verdicts))}</p>
+    <p class="open-list">{focus.train.list(open_doors(focus.verdicts), focus.direction)}</p>
   </section>
 }

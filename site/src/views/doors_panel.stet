@@ -2,6 +2,7 @@
 import fields
 import extra/data_table
 import ../rules/train { DoorId }
+import ../rules/train { DoorId }
 import ../rules/units { to_meters }
 import ../rules/verdict { Verdict }
 import ../state/document
@@ -11,6 +12,7 @@ import ./wording { reason }
 
 // The gaps are none for a door that's past the end of the platform.
 data DoorRow {
+  id: DoorId,
   position: Int,
   name: Text,
   is_open: Bool,
@@ -33,8 +35,9 @@ const columns = [
 
 fn row_for(position: Int, verdict: Verdict) -> DoorRow {
   DoorRow {
+    id: verdict.id,
     position,
-    name: verdict.id.label(),
+    name: focus.label(verdict.id),
     is_open: verdict.is_open(),
     reason: reason(verdict, focus.direction),
     along: (verdict.at_mark.from + verdict.at_mark.to) / 2,
@@ -66,8 +69,8 @@ view Cell(row: DoorRow, field: Str) {
     "position" => <button
       class="plain row-link"
       aria-label="Look at door {row.name}"
-      aria-current={focus.picked?.id.label() == row.name}
-      on.click={focus.pick_door(focus.verdicts[row.position].id)}
+      aria-current={focus.picked?.id == row.id}
+      on.click={focus.pick_door(row.id)}
     >
       <span class="door-chip" class.shut={not row.is_open}>{row.name}</span>
     </button>

@@ -67,7 +67,11 @@ view StandingTrain() {
         transform={at_sill(focus.train, verdict, @seats[verdict.id.car], focus.direction)}
       >
         <Doorway car={focus.train.cars[verdict.id.car]}/>
-        <DoorTag train={focus.train} verdict={verdict} gap={focus.site.gap(verdict.at_mark)}/>
+        <DoorTag
+          train={focus.train}
+          label={focus.label(verdict.id)}
+          gap={focus.site.gap(verdict.at_mark)}
+        />
       </g>
     }
   </g>

@@ -3,7 +3,7 @@ import fields
 import icons { Icon }
 import extra/data_table
 import widgets/toasts
-import ../rules/notice { Order, door_list }
+import ../rules/notice { Order }
 import ../rules/plan { mark_text }
 import ../rules/train { Direction }
 import ../state/document
@@ -65,8 +65,8 @@ fn row_for(position: Int, order: Order) -> OrderRow {
     position,
     train: order.train,
     mark: mark_text(order.mark),
-    shut: door_list(order.shut),
-    open: door_list(order.open),
+    shut: order.shut,
+    open: order.open,
   }
 }
 

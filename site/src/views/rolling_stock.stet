@@ -62,10 +62,10 @@ pub view Landing(curve: Curve, limits: Limits, verdict: Verdict) {
   />
 }
 
-pub view DoorTag(train: Train, verdict: Verdict, gap: Int?) {
+pub view DoorTag(train: Train, label: Str, gap: Int?) {
   <g class="tag" transform="translate(0 {to_meters(train.width) + 0.8})">
     <rect x="-1.7" width="3.4" height="1.9" rx="0.45"/>
-    <text class="name" y="1.38">{verdict.id.label()}</text>
+    <text class="name" y="1.38">{label}</text>
     <text class="gap" y="3.3">
       if gap is some(width) { "{width}" } else { "–" }
     </text>
