@@ -12,7 +12,7 @@ pub const commands: List<Command<Action>> = [
   Command { id: :take_up(:pillar), label: "Add pillars", keys: "p" },
   Command { id: :take_up(:barrier), label: "Add barriers", keys: "b" },
   Command { id: :remove, label: "Remove what's selected", keys: "delete" },
-  Command { id: :remove, label: "Remove what's selected", keys: "backspace" },
+  Command { id: :remove, label: "Remove it, with the other key", keys: "backspace" },
   Command { id: :escape, label: "Call off a drag, or put the tool down", keys: "escape" },
   Command { id: :undo, label: "Undo", keys: "mod+z" },
   Command { id: :redo, label: "Redo", keys: "mod+shift+z" },

@@ -1,0 +1,24 @@
+// What the page assumes, and its keys.
+import widgets/dialog
+import widgets/shortcuts
+import ../state/commands
+
+pub view Help(on.close) {
+  <dialog.Dialog aria-label="How it works" class="help" on.close={on.close()}>
+    <h2>"How it works"</h2>
+    <p>
+      "A car is rigid, and only its two bogies follow the track. So on a bend its middle swings one "
+      "way and its ends the other, and the gap differs from door to door."
+    </p>
+    <p>
+      "A door may open only if it's on the platform, within the widest gap, and clear of every "
+      "pillar and barrier, wherever in the tolerance the train stops. A recommended mark opens the "
+      "most doors, and is in the middle of a run of marks that open as many."
+    </p>
+    <p>
+      "The plan is flat. It knows nothing of sway, cant or step height, so check its marks on site."
+    </p>
+    <shortcuts.Sheet commands={commands.commands}/>
+    <footer><button class="primary" on.click={on.close()}>"Close"</button></footer>
+  </dialog.Dialog>
+}
