@@ -61,3 +61,8 @@
 .edge-point { fill: var(--night); stroke: white; stroke-width: 0.3 }
 .edge-point.selected { fill: var(--mark) }
 .stroke { fill: none; stroke: white; stroke-width: 0.3; stroke-linejoin: round; pointer-events: none }
+
+/* The doors are only judged where the train stands still. */
+.landing, .tag { transition: opacity 0.2s }
+.rolling :is(.landing, .tag) { opacity: 0; transition: none }
+.rolling .door .doorway { fill: #71849c }

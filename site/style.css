@@ -42,7 +42,7 @@
 
 .stage-bar .segmented { flex-wrap: wrap }
 
-.tally { display: flex; gap: 0.9rem; margin: 0 0 0 0.5rem; white-space: nowrap }
+.tally { display: flex; gap: 0.9rem; min-width: 9rem; margin: 0 0 0 0.5rem; white-space: nowrap }
 .tally strong { font-size: 1.5rem; line-height: 1; font-variant-numeric: tabular-nums }
 .opens { color: var(--open) }
 .shuts { color: var(--shut) }
@@ -144,4 +144,16 @@
 @media print {
   .masthead, .stage, [role="tablist"], .notice .section-heading button { display: none }
   .notice h2 { font-size: 1.5rem }
+}
+
+.board-frame { width: 100%; aspect-ratio: var(--shape) }
+
+@media (width < 44rem) {
+  .masthead-buttons { margin-inline: -0.5rem 0 }
+  .board-frame { height: 15rem; aspect-ratio: auto }
+  .toolbox { flex-direction: row-reverse; margin-inline-start: 0 }
+  .toolbox > button { padding-inline: 0.4rem }
+  .tally { margin: 0; gap: 0.5rem }
+  .stage-bar .segmented svg { display: none }
+  .hint { position: static; min-height: 3.2em; padding: 0 var(--gutter) 0.5rem }
 }

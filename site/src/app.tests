@@ -1,4 +1,5 @@
-import test_tabs { css, open_tab }
+import test_tabs { css, open_tab, wait }
+import ./fixtures { open_plan }
 
 with test_tabs
 
@@ -13,4 +14,34 @@ test "the drawing shows the chosen train, facing the chosen way" {
   tab.click("Westbound")
   expect tab.texts(css("#plan .tag .name")).join(" ") == "1A 1B 1C 2A 3A 3B 3C"
   expect tab.texts(css("#plan .flag")) == ["Stop 53.0 m"]
+}
+
+test "the train rolls in, and comes to rest with its doors showing" {
+  tab = open_tab("/")
+  wait(200ms)
+  expect tab.count(css(".rolling")) == 1
+  wait(1s)
+  expect tab.count(css(".rolling")) == 0
+}
+
+test "a train that's sent to a mark ends up drawn exactly there, however it was interrupted" {
+  tab = open_plan()
+  tab.set_reduced_motion(false)
+  tab.click("Single")
+  wait(300ms)
+  tab.click(css(".own", showing: "23.3 m"))
+  wait(2s)
+
+  // Its middle is 9 m behind its nose, on a track that's 1.55 m from the edge.
+  expect tab.attribute(css("#plan .car"), "transform") == "translate(14.300 1.550) rotate(0.0000)"
+}
+
+test "every panel fits a phone" {
+  set_time_limit(120s)
+  tab = open_tab("/")
+  tab.resize(390, 800)
+  for panel in ["Stopping mark", "Doors", "Platform", "Trains", "Notice"] {
+    tab.click(panel)
+    expect not tab.overflows_horizontally(css("html"))
+  }
 }

@@ -30,6 +30,7 @@ pub fn test_plan() -> Plan {
 pub fn open_plan(plan: Plan = test_plan()) -> BrowserTab {
   tab = open_blank_tab()
   tab.store(:local, "plan", json.encode(plan))
+  tab.set_reduced_motion(true)
   tab.visit("/")
   tab
 }

@@ -5,6 +5,7 @@ import ../rules/units { to_meters }
 import ../state/document
 import ../state/focus
 import ../state/forecast
+import ../state/motion
 
 pub view Advice() {
   <section class="advice" class.stale={forecast.is_stale}>
@@ -23,7 +24,7 @@ view OwnMark(rank: Int, suggestion: Suggestion) {
   <button
     class="plain suggestion own"
     aria-pressed={focus.mark == suggestion.mark}
-    on.click={focus.set_mark(suggestion.mark)}
+    on.click={motion.roll_after(() => focus.set_mark(suggestion.mark))}
   >
     <span class="rank">"{rank}"</span>
     " "
@@ -52,7 +53,7 @@ view SharedMark() {
   <button
     class="plain suggestion shared"
     aria-pressed={@is_used}
-    on.click={forecast.use_shared_mark()}
+    on.click={motion.roll_after(() => forecast.use_shared_mark())}
   >
     <span class="rank">"="</span>
     " "

@@ -55,7 +55,6 @@ pub view DoorsPanel() {
       table={@table}
       label="Doors"
       class="door-table"
-      cards={false}
       empty="This train has no doors on the platform's side."
     >
       view cell(row, field) { <Cell row={row} field={field}/> }

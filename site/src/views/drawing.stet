@@ -8,6 +8,7 @@ import ../state/document
 import ../state/focus
 import ../state/gesture
 import ../state/layout
+import ../state/motion
 import ../state/tools
 import ./handles { EdgeHandles, MovableObstacle }
 import ./rolling_stock { CarBody, DoorTag, Doorway, Landing, at_sill }
@@ -18,41 +19,61 @@ pub view Drawing() {
   // The frame holds still during a drag, and fits itself to the edge afterward.
   live frame = Frame.around(document.settled.edge)
 
+  // A phone starts zoomed in, since the whole platform would be too small to read.
+  var zoom = zoomable.Zoom.new(scale: if Window.size().0 < 700 { 3.0 } else { 1.0 })
+
+  // The view goes with the train, unless the planner has hold of something in it.
+  task keep_nose_in_view {
+    restart on focus.mark, focus.direction, @frame
+
+    if @zoom.scale > 1.0 and not gesture.is_active { @zoom = zoom_on_nose(@frame, @zoom.scale) }
+  }
+
   fn point_under(event: PointerEvent) -> Vector {
     @frame.point(event.x / event.width, event.y / event.height)
   }
 
-  <Zoomable label="Platform plan" class="board">
-    <svg
-      id="plan"
-      class="drawing tool-{tools.tool.name}"
-      viewBox="{@frame.x} {@frame.y} {@frame.width} {@frame.height}"
-      role="img"
-      aria-label="The platform, with the train at its mark"
-      on.pointerdown={if gesture.begin(event, point_under(event)) { event.stop_propagation() }}
-      on.pointermove={gesture.follow(event, point_under(event))}
-      on.pointerup={gesture.finish(event)}
-      on.pointercancel={gesture.cancel()}
-    >
-      <Patterns/>
-      <Rails track={focus.track}/>
-      <Platform curve={focus.track.curve}/>
-      <Ruler curve={focus.track.curve}/>
-      for obstacle in document.plan.obstacles {
-        <MovableObstacle obstacle={obstacle}/>
-      }
-      for verdict in focus.verdicts {
-        <Landing curve={focus.track.curve} limits={focus.site.limits} verdict={verdict}/>
-      }
-      <StandingTrain/>
-      <MarkFlag/>
-      if tools.tool == :edge { <EdgeHandles/> }
-    </svg>
-  </Zoomable>
+  <div class="board-frame" style.--shape="{@frame.width / @frame.height}">
+    <Zoomable label="Platform plan" class="board" zoom={edit @zoom} fills>
+      <svg
+        id="plan"
+        class="drawing tool-{tools.tool.name}"
+        viewBox="{@frame.x} {@frame.y} {@frame.width} {@frame.height}"
+        class.rolling={motion.lag.abs() > 0.3}
+        role="img"
+        aria-label="The platform, with the train at its mark"
+        on.pointerdown={if gesture.begin(event, point_under(event)) { event.stop_propagation() }}
+        on.pointermove={gesture.follow(event, point_under(event))}
+        on.pointerup={gesture.finish(event)}
+        on.pointercancel={gesture.cancel()}
+      >
+        <Patterns/>
+        <Rails track={focus.track}/>
+        <Platform curve={focus.track.curve}/>
+        <Ruler curve={focus.track.curve}/>
+        for obstacle in document.plan.obstacles {
+          <MovableObstacle obstacle={obstacle}/>
+        }
+        for verdict in focus.verdicts {
+          <Landing curve={focus.track.curve} limits={focus.site.limits} verdict={verdict}/>
+        }
+        <StandingTrain/>
+        <MarkFlag/>
+        if tools.tool == :edge { <EdgeHandles/> }
+      </svg>
+    </Zoomable>
+  </div>
+}
+
+fn zoom_on_nose(frame: Frame, scale: F64) -> zoomable.Zoom {
+  behind = F64(focus.direction.sign) * frame.width / scale / 4.0
+  middle = focus.track.curve.point(stop_meters(focus.mark) - behind)
+  zoomable.Zoom.new(scale, (middle.x - frame.x) / frame.width, (middle.y - frame.y) / frame.height)
 }
 
 view StandingTrain() {
-  live seats = focus.track.seat_train(focus.train, focus.direction, stop_meters(focus.mark))
+  live seats =
+    focus.track.seat_train(focus.train, focus.direction, stop_meters(focus.mark) + motion.lag)
 
   <g class="train" on.pointerdown={gesture.touch(:train)}>
     for index, seat in @seats key index {

@@ -12,7 +12,7 @@ pub view Help(on.close) {
     </p>
     <p>
       "A door may open only if it's on the platform, within the widest gap, and clear of every "
-      "pillar and barrier, wherever in the tolerance the train stops. A recommended mark opens the "
+      "pillar and barrier, wherever in the tolerance the train stops. The best mark opens the "
       "most doors, and is in the middle of a run of marks that open as many."
     </p>
     <p>
