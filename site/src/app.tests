@@ -1,5 +1,5 @@
 import test_tabs { css, open_tab, wait }
-import ./fixtures { open_plan }
+import ./fixtures { largest_plan, open_plan }
 
 with test_tabs
 
@@ -44,4 +44,22 @@ test "every panel fits a phone" {
     tab.click(panel)
     expect not tab.overflows_horizontally(css("html"))
   }
+}
+
+test "the largest plan is drawn, and can't be added to" {
+  set_time_limit(120s)
+  tab = open_plan(largest_plan())
+  expect tab.count(css("#plan .door")) == 96
+  tab.click("Pillar")
+  tab.point_at(css("#plan"), 102.2, -1.2)
+  tab.pointer_down()
+  tab.pointer_up()
+  expect tab.is_visible("A plan can have at most 60 pillars and barriers.")
+  tab.click("Trains")
+  expect tab.is_disabled("Add a car") and tab.is_disabled("Add a train type")
+}
+
+test "nothing that's clicked or typed at random breaks the page" {
+  set_time_limit(120s)
+  open_plan().run_random_steps(120)
 }

@@ -3,7 +3,9 @@ import json
 import test_tabs { BrowserTab, css, open_blank_tab }
 import ./rules/clearance { Limits, Obstacle }
 import ./rules/examples { barrier, plain_train, straight_edge }
-import ./rules/plan { Plan, TrainType }
+import ./rules/edge { Edge, Point }
+import ./rules/plan { Plan, TrainType, most_obstacles, most_train_types }
+import ./rules/train { Car, Door, Train, most_cars, most_doors }
 
 // The platform is straight and 60 m long, and every gap is 150 mm. With their side room, the
 // barrier rules out 29.7 m to 34.3 m, and the pillar 49.7 m to 51.3 m. The Pair's doors are 2, 9,
@@ -46,4 +48,23 @@ pub fn flag(tab: BrowserTab) -> Text { tab.texts(css("#plan .flag")).join("") }
 pub fn enter(tab: BrowserTab, field: Str, text: Str) {
   tab.type(field, text)
   tab.press("enter")
+}
+
+// As much as a plan may hold, on a long platform that winds as tightly as it may.
+pub fn largest_plan() -> Plan {
+  doors = List.filled_by(most_doors, i => Door { at: 1500 + i * 3200 })
+  cars = List.filled_by(most_cars, id => Car { id, length: 26_000, wheelbase: 13_000, door_width: 600, doors })
+  Plan {
+    ..test_plan(),
+    edge: Edge { points: List.filled_by(11, i => Point { x: i * 25_000, y: i % 2 * 1500 }) },
+    tolerance: 30,
+    obstacles: List.filled_by(most_obstacles, i => barrier(i * 4000, i * 4000 + 300, setback: i * 80)),
+    train_types: List.filled_by(most_train_types, id => TrainType {
+      id,
+      name: "The very long train, number {id + 1}",
+      train: Train { width: 2000, cars },
+      east_mark: 2500,
+      west_mark: 0,
+    }),
+  }
 }
