@@ -40,7 +40,7 @@
   padding: 0.75rem var(--gutter) 0;
 }
 
-.stage-bar .segmented { flex-wrap: wrap }
+.stage-bar .segmented { flex-wrap: wrap; max-width: 100%; height: auto }
 
 .tally { display: flex; gap: 0.9rem; min-width: 9rem; margin: 0 0 0 0.5rem; white-space: nowrap }
 .tally strong { font-size: 1.5rem; line-height: 1; font-variant-numeric: tabular-nums }
@@ -80,7 +80,7 @@
 
 .panel { margin: 0; padding: 0.75rem 0 0 }
 
-.doors-panel { display: grid; grid-template-columns: minmax(0, 1fr) 30rem; align-items: start; gap: 1.5rem }
+.doors-panel { display: grid; grid-template-columns: minmax(0, 1fr) min(30rem, 34%); align-items: start; gap: 1.5rem }
 .door-table { max-height: 27rem }
 
 @media (width < 64rem) {

@@ -1,5 +1,6 @@
 import test_tabs { css }
-import ./fixtures { open_plan, test_plan }
+import ./fixtures { largest_plan, open_plan, test_plan }
+import ./rules/edge { Edge, Point }
 import ./rules/examples { circular_edge }
 import ./rules/plan { Plan }
 
@@ -42,4 +43,27 @@ test "a picked door that the next train doesn't have is let go" {
   tab.click("Look at door 2C")
   tab.click("Single")
   expect tab.texts(css(".door-name"))[0].starts_with("1")
+}
+
+test "the table has all the doors of the longest train" {
+  set_time_limit(120s)
+  tab = open_plan(largest_plan())
+  tab.click("Doors")
+  expect tab.count(css(".door-table tbody tr")) == 96
+}
+
+test "the worst gap is the widest anywhere in the tolerance" {
+  // The bend tightens toward the west, so the middle door's gap is widest 3 m short of the mark.
+  points =
+    [(0, 3000), (30, 0), (60, 0), (90, 0), (120, 0)].map(((x, y)) => Point { x: x * 1000, y })
+  tab = open_plan(Plan { ..test_plan(), edge: Edge { points }, tolerance: 30 })
+  tab.click("Single")
+  tab.type("Mark", "510")
+  tab.click("Doors")
+  worst = column(tab, 6).split('|').list()[1]
+  expect worst != column(tab, 5).split('|').list()[1]
+
+  tab.click("Stopping mark")
+  tab.type("Mark", "480")
+  expect tab.texts(css("#plan .gap"))[1] == worst
 }

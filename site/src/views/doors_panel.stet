@@ -1,8 +1,8 @@
 // Every door on the platform's side, with its measurements.
 import fields
 import extra/data_table
-import ../rules/train { DoorId }
-import ../rules/train { DoorId }
+import ../rules/train { DoorId, most_cars, most_doors }
+import ../rules/train { DoorId, most_cars, most_doors }
 import ../rules/units { to_meters }
 import ../rules/verdict { Verdict }
 import ../state/document
@@ -25,12 +25,12 @@ data DoorRow {
 pub DoorRow is fields.Fields
 
 const columns = [
-  data_table.column("position", "Door", width: 84),
-  data_table.column("is_open", "Order", width: 90),
-  data_table.column("reason", "Why", width: 290),
-  data_table.column("along", "Along (m)", width: 116),
-  data_table.column("gap", "Gap (mm)", width: 116),
-  data_table.column("widest", "Worst in tolerance", width: 170),
+  data_table.column("position", "Door"),
+  data_table.column("is_open", "Order"),
+  data_table.column("reason", "Why"),
+  data_table.column("along", "Along (m)"),
+  data_table.column("gap", "Gap (mm)"),
+  data_table.column("widest", "Worst in tolerance (mm)"),
 ]
 
 fn row_for(position: Int, verdict: Verdict) -> DoorRow {
@@ -47,8 +47,10 @@ fn row_for(position: Int, verdict: Verdict) -> DoorRow {
 }
 
 pub view DoorsPanel() {
+  // One page has room for every door.
+  var query = data_table.Query { page_size: most_cars * most_doors }
   live rows = List.filled_by(focus.verdicts.size, i => row_for(i, focus.verdicts[i]))
-  live table = data_table.table(@rows, row => row.name, columns, is_paged: false)
+  live table = data_table.table(@rows, row => row.name, columns, @query, on.query: @query = value)
 
   <div class="doors-panel">
     <data_table.Table
