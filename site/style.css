@@ -94,11 +94,12 @@
   position: absolute;
   inset: auto 9rem 0.6rem var(--gutter);
   margin: 0;
+  color: var(--muted-foreground);
   font-size: 0.85rem;
   pointer-events: none;
 }
 
-.hint:not(.shuts) { color: var(--muted-foreground) }
+.hint.alarm { width: fit-content; padding: 0.3rem 0.7rem; border-radius: var(--radius); background: #c22633; color: white }
 
 .section-heading { display: flex; flex-wrap: wrap; align-items: center; gap: 0.4rem; margin-bottom: 0.25rem }
 .section-heading h2 { margin: 0 auto 0 0 }

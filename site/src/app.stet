@@ -5,7 +5,6 @@ import widgets/toasts
 import widgets/tooltips
 import ./state/commands
 import ./state/layout { Panel }
-import ./views/advice { StrikeWarning }
 import ./views/door_lists { Tally }
 import ./views/doors_panel { DoorsPanel }
 import ./views/drawing { Drawing }
@@ -25,7 +24,6 @@ view Page() {
         <div class="stage-bar"><TrainBar/><Tally/><Toolbox/></div>
         <Drawing/>
         <Hint/>
-        <StrikeWarning/>
       </section>
       <Desk/>
     </main>

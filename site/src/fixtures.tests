@@ -53,12 +53,22 @@ pub fn enter(tab: BrowserTab, field: Str, text: Str) {
 // As much as a plan may hold, on a long platform that winds as tightly as it may.
 pub fn largest_plan() -> Plan {
   doors = List.filled_by(most_doors, i => Door { at: 1500 + i * 3200 })
-  cars = List.filled_by(most_cars, id => Car { id, length: 26_000, wheelbase: 13_000, door_width: 600, doors })
+  cars = List.filled_by(most_cars, id => Car {
+    id,
+    length: 26_000,
+    wheelbase: 13_000,
+    door_width: 600,
+    doors,
+  })
+
   Plan {
     ..test_plan(),
     edge: Edge { points: List.filled_by(11, i => Point { x: i * 25_000, y: i % 2 * 1500 }) },
     tolerance: 30,
-    obstacles: List.filled_by(most_obstacles, i => barrier(i * 4000, i * 4000 + 300, setback: i * 80)),
+    obstacles: List.filled_by(
+      most_obstacles,
+      i => barrier(i * 4000, i * 4000 + 300, setback: i * 80),
+    ),
     train_types: List.filled_by(most_train_types, id => TrainType {
       id,
       name: "The very long train, number {id + 1}",

@@ -20,6 +20,9 @@ pub live train = @chosen.train
 pub live mark = @chosen.mark(@track, @direction)
 pub live verdicts = document.plan.verdicts(@track, @chosen, @direction)
 
+// Where the chosen train comes closest to the edge.
+pub live pinch = @track.find_pinch(@train)
+
 // The door to look at closely. Until one is picked, it's the one with the widest gap.
 pub live picked = @verdicts.max_by(it => (it.id == @picked_id, @site.gap(it.at_mark) else 0))
 

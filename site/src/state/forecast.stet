@@ -13,7 +13,7 @@ live track_offset = document.settled.track_offset
 live tolerance = document.settled.tolerance
 live trains = document.settled.train_types.map(it => it.train)
 
-pub live track = lay_track(@edge, @track_offset)
+live track = lay_track(@edge, @track_offset)
 live surveys = @trains.map(train => survey_platform(@track, train, focus.direction, @tolerance))
 
 live site = document.plan.site(@track)
@@ -21,9 +21,6 @@ pub live outlooks = @surveys.map(whole => Outlook(@site, whole, @tolerance))
 pub live outlook = @outlooks[focus.index]
 pub live closures = find_closures(@site, @surveys[focus.index], @tolerance)
 pub live shared = shared_suggestion(@outlooks)
-
-// Where the chosen train comes closest to the edge.
-pub live pinch = @track.find_pinch(focus.train)
 
 // While the edge is being dragged, all of this is still about the old one.
 pub live is_stale = document.plan.edge != @edge

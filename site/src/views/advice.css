@@ -22,6 +22,3 @@
 }
 
 .shared .rank { background: var(--muted); color: var(--foreground) }
-
-/* It lies over the drawing, so that nothing moves under the pointer when it appears. */
-.strike { position: absolute; bottom: 0.5rem; left: var(--gutter); max-width: calc(100% - 10rem); margin: 0; pointer-events: none }

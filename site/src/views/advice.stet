@@ -1,7 +1,6 @@
 // The marks that the page recommends.
 import ../rules/outlook { Suggestion }
 import ../rules/plan { mark_text }
-import ../rules/units { to_meters }
 import ../state/document
 import ../state/focus
 import ../state/forecast
@@ -63,14 +62,4 @@ view SharedMark() {
     " "
     <small>"one mark for all trains"</small>
   </button>
-}
-
-// No choice of mark helps with this, since the train has to pass the place to get there.
-pub view StrikeWarning() {
-  if forecast.pinch.is_strike() {
-    <p class="alert danger strike" role="alert">
-      "{focus.chosen.name} would strike the edge near {to_meters(forecast.pinch.at).to_fixed(0)} m, "
-      "overlapping it by {-forecast.pinch.gap} mm. Ease the bend, or move the track out."
-    </p>
-  }
 }

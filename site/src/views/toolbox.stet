@@ -1,5 +1,7 @@
 // The tools for drawing on the plan, and a line that says how to use the one in hand.
 import icons { Icon }
+import ../rules/units { to_meters }
+import ../state/focus
 import ../state/gesture
 import ../state/tools { Tool }
 
@@ -25,8 +27,16 @@ pub view Toolbox() {
   </div>
 }
 
+// No choice of mark helps a train that strikes the edge, so that comes before any advice.
 pub view Hint() {
-  <p class="hint" class.shuts={gesture.flaw is not none}>
-    {gesture.flaw?.message else tools.tool.hint}
-  </p>
+  if gesture.flaw is some(flaw) {
+    <p class="hint alarm" role="alert">{flaw.message}</p>
+  } else if focus.pinch.is_strike() {
+    <p class="hint alarm strike" role="alert">
+      "{focus.chosen.name} would strike the edge near {to_meters(focus.pinch.at).to_fixed(0)} m, "
+      "overlapping it by {-focus.pinch.gap} mm. Ease the bend, or widen the track offset."
+    </p>
+  } else {
+    <p class="hint">{tools.tool.hint}</p>
+  }
 }
