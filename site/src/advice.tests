@@ -69,3 +69,26 @@ test "a bend that a car can't get round is warned of" {
   tab = open_plan(Plan { ..test_plan(), edge: circular_edge(90.0) })
   expect tab.has_text(css(".strike"), "Pair would strike the edge near")
 }
+
+test "Escape calls off a drag across the chart" {
+  tab = open_plan()
+  tab.point_at(css("#chart"), 5.0, 50.0)
+  tab.pointer_down()
+  expect flag(tab) != "Stop 50.6 m"
+  tab.press("escape")
+  tab.point_at(css("#chart"), 90.0, 50.0)
+  tab.pointer_up()
+  expect flag(tab) == "Stop 50.6 m" and tab.is_disabled("Undo")
+}
+
+test "dragging the slider's thumb is one step" {
+  tab = open_plan()
+  box = tab.bounding_box("Mark")
+  tab.point_at("Mark", box.width * 0.79, 12.0)
+  tab.pointer_down()
+  for share in [0.7, 0.6, 0.5] { tab.point_at("Mark", box.width * share, 12.0) }
+  tab.pointer_up()
+  expect saved_plan(tab).train_types[0].east_mark == 300
+  tab.click("Undo")
+  expect flag(tab) == "Stop 50.6 m" and tab.is_disabled("Undo")
+}

@@ -24,7 +24,11 @@ pub fn press(key: KeyEvent) {
   action = @listener.press(key, commands) else return
 
   // In the middle of a drag, any shortcut only calls it off.
-  if gesture.is_active { return gesture.cancel() }
+  if gesture.is_active or document.has_draft {
+    document.drop_draft()
+    return gesture.cancel()
+  }
+
   match action {
     :undo => document.undo()
     :redo => document.redo()

@@ -14,6 +14,7 @@ var history = undo.History<Plan>.new(max_steps: 200)
 
 pub live settled = @saved.value
 pub live plan = @draft else @settled
+pub live has_draft = @draft is not none
 pub live is_unreadable = @saved.is_unreadable
 pub live can_undo = @history.can_undo()
 pub live can_redo = @history.can_redo()

@@ -32,7 +32,7 @@ pub view Chart() {
       @is_sliding = true
       slide(event)
     }
-    on.pointermove={if @is_sliding { slide(event) }}
+    on.pointermove={if @is_sliding and document.has_draft { slide(event) }}
     on.pointerup={if replace(edit @is_sliding, false) { document.keep_draft() }}
     on.pointercancel={if replace(edit @is_sliding, false) { document.drop_draft() }}
   >

@@ -47,5 +47,7 @@ view MarkSlider() {
     value={Int(focus.mark)}
     on.input={focus.slide_mark(value)}
     on.change={focus.set_mark(value)}
+    // A thumb that's put back where it began sends no change.
+    on.pointerup={document.keep_draft()}
   />
 }
