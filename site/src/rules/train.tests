@@ -48,3 +48,17 @@ test "a door has to be wholly within its car" {
   expect not doors_fit([Door { at: 699 }], 1400, 16_000)
   expect not doors_fit([Door { at: 15_301 }], 1400, 16_000)
 }
+
+// The proofs say what a reversed train is. This checks that there always is one.
+test "any car that can be built can be reversed" (wanted: List<(u8, Sides)>) {
+  var doors = List<Door>()
+  for (decimeters, sides) in wanted.sorted_by(it => it.0) {
+    more = doors + [Door { at: Int(decimeters) * 100, sides }]
+    if more.size <= most_doors and doors_fit(more, 1400, 16_000) and doors_are_apart(more, 1400) {
+      doors = more
+    }
+  }
+
+  train = Train { width: 2800, cars: [Car { ..cab, doors }, trailer] }
+  expect train.reversed().reversed() == train
+}
