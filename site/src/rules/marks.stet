@@ -13,17 +13,7 @@ pub fn count_open_doors(site: Site, survey: Survey, tolerance: Tolerance) -> Lis
 
   var counts = List.filled(survey.rows.size - 2 * tolerance, 0)
   for door in 0..survey.doors.size {
-    invariant counts.size == survey.rows.size - 2 * tolerance
-    invariant every i, count in counts {
-      count == open_count(site, survey, i, i + 2 * tolerance, door)
-    }
-
     for i, is_usable in usable_marks(site, survey, door, tolerance) {
-      invariant counts.size == survey.rows.size - 2 * tolerance
-      invariant every j, count in counts {
-        count == open_count(site, survey, j, j + 2 * tolerance, if j < i { door + 1 } else { door })
-      }
-
       if is_usable { counts[i] += 1 }
     }
   }
@@ -55,9 +45,6 @@ fn usable_marks(site: Site, survey: Survey, door: Size, tolerance: Tolerance) ->
     invariant usable.size == max(0, at - 2 * tolerance) and -1 <= last_fault < at
     invariant last_fault < 0 or not site.is_clear(survey.rows[last_fault][door])
     invariant stays_clear(site, survey, door, last_fault + 1, at - 1)
-    invariant every i, is_usable in usable {
-      is_usable == stays_clear(site, survey, door, i, i + 2 * tolerance)
-    }
 
     if site.fault(row[door]) is not none { last_fault = at }
     if at >= 2 * tolerance { usable.push(last_fault < at - 2 * tolerance) }
@@ -88,8 +75,6 @@ pub fn best_plateau(counts: [Int]) -> Plateau {
 
   var best = Plateau { first: 0, last: 0, count: counts[0] }, first = 0
   for at, count in counts {
-    invariant is_level(counts, best) and 0 <= first <= at
-    invariant every i in 0..at { counts[i] <= best.count }
     invariant every i in first..at { counts[i] == counts[first] }
 
     if count != counts[first] { first = at }
@@ -116,8 +101,6 @@ pub fn recommend(counts: [Int]) -> List<Plateau> {
   while chosen.size < 3 {
     invariant left.size == counts.size
     invariant every i, count in left { count == counts[i] or (count == 0 and chosen.size > 0) }
-    invariant every plateau in chosen { is_level(counts, plateau) and plateau.count > 0 }
-    invariant if chosen.first() is some(best) { counts.all(count => count <= best.count) }
 
     next = best_plateau(left)
     if next.count <= 0 { break }

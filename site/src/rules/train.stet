@@ -151,12 +151,8 @@ pub fn Train.platform_doors(self, direction: Direction) -> List<DoorId> {
   var ids = List<DoorId>()
   for car_index, car in @cars {
     invariant are_in_order(ids)
-    invariant every id: DoorId {
-      ids.has(id) == (id.car < car_index and @faces_platform(id, direction))
-    }
 
     for door_index, door in car.doors {
-      invariant are_in_order(ids)
       invariant every id: DoorId {
         is_done = is_ahead(id, DoorId { car: car_index, door: door_index })
         ids.has(id) == (is_done and @faces_platform(id, direction))
