@@ -1,5 +1,5 @@
 import test_tabs { css }
-import ./fixtures { flag, open_plan, saved_plan, shut_list, test_plan }
+import ./fixtures { enter, flag, open_plan, saved_plan, shut_list, test_plan }
 import ./rules/examples { barrier, circular_edge }
 import ./rules/plan { Plan }
 
@@ -17,6 +17,26 @@ test "the best mark is the middle of the longest clear run, and a click takes th
   // Westbound the run is from -0.8 m to 13.5 m.
   tab.click("Westbound")
   expect tab.texts(css(".own"))[0] == "1 6.3 m 3 of 3 doors 7.1 m to spare"
+}
+
+test "the recommendations follow each of the plan's settings" {
+  set_time_limit(120s)
+  (field, entry, best) = each(
+    // Every gap is now 1 mm too wide.
+    ("Track offset", "1601", ""),
+    ("Widest gap", "149", ""),
+    // The Single's clear run was from 16.2 m to 30.5 m. These make it 17.2 m to 29.5 m, and 16.2 m
+    // to 29.5 m.
+    ("Stopping tolerance", "1.5", "1 23.3 m 3 of 3 doors 6.1 m to spare"),
+    ("Side room", "1.3", "1 22.8 m 3 of 3 doors 6.6 m to spare"),
+  )
+
+  tab = open_plan()
+  tab.click("Single")
+  tab.click("Platform")
+  enter(tab, field, entry)
+  tab.click("Stopping mark")
+  expect (tab.texts(css(".own")).first() else "") == best
 }
 
 test "the shared mark moves every train, in this direction only" {

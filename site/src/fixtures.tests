@@ -2,7 +2,7 @@
 import json
 import test_tabs { BrowserTab, css, open_blank_tab }
 import ./rules/clearance { Limits, Obstacle }
-import ./rules/examples { barrier, plain_train, straight_edge }
+import ./rules/examples { barrier, mixed_train, plain_train, straight_edge }
 import ./rules/edge { Edge, Point }
 import ./rules/plan { Plan, TrainType, most_obstacles, most_train_types }
 import ./rules/train { Car, Door, Train, most_cars, most_doors }
@@ -26,6 +26,20 @@ pub fn test_plan() -> Plan {
       TrainType { id: 1, name: "Pair", train: plain_train(2), east_mark: 506, west_mark: 300 },
       TrainType { id: 2, name: "Single", train: plain_train(1), east_mark: 200, west_mark: 50 },
     ],
+  }
+}
+
+// The same platform, with a train whose doors differ from car to car and from side to side. The
+// track is further out and the train is wider to match, so the gaps are still 150 mm.
+//
+// Eastbound, its doors are at 38.1, 34.1, 28.1, 20.1 and 12.1 m. Westbound, they're at 28, 32, 50
+// and 58 m. With the tolerance, car 1's reach 0.9 m either way, and car 2's reach 1.7 m.
+pub fn mixed_plan() -> Plan {
+  train = Train { ..mixed_train(), width: 3200 }
+  Plan {
+    ..test_plan(),
+    track_offset: 1750,
+    train_types: [TrainType { id: 1, name: "Mixed", train, east_mark: 441, west_mark: 260 }],
   }
 }
 

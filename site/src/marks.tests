@@ -1,5 +1,5 @@
 import test_tabs { css, open_blank_tab, open_tab }
-import ./fixtures { flag, open_plan, saved_plan, shut_list }
+import ./fixtures { flag, mixed_plan, open_plan, saved_plan, shut_list }
 
 with test_tabs
 
@@ -29,6 +29,23 @@ test "each direction has its own mark, and its own idea of short and long" {
   expect shut_list(tab)[0] == "1A Barrier, if it stops 0.3 m long"
   tab.click("Eastbound")
   expect flag(tab) == "Stop 50.6 m"
+}
+
+test "a wide door is shut where a narrow one would have been clear" {
+  expect shut_list(open_plan(mixed_plan())) == ["1B Barrier", "2A Barrier, if it stops 0.5 m long"]
+}
+
+test "a westbound door has the same name wherever it's shown" {
+  tab = open_plan(mixed_plan())
+  tab.click("Westbound")
+  expect shut_list(tab) == ["1B Barrier", "2A Pillar"]
+  expect tab.texts(css(".open-list")) == ["1A, 2B"]
+  expect tab.texts(css("#plan .tag .name")) == ["1A", "1B", "2A", "2B"]
+
+  tab.click("Doors")
+  expect tab.texts(css(".door-table .door-chip")) == ["1A", "1B", "2A", "2B"]
+  tab.click("Look at door 2A")
+  expect tab.texts(css(".close-up strong")) == ["Keep door 2A shut: pillar."]
 }
 
 test "a mark is saved, and can be undone and redone" {

@@ -1,5 +1,5 @@
 import test_tabs { BrowserTab, css }
-import ./fixtures { open_plan, test_plan }
+import ./fixtures { mixed_plan, open_plan, test_plan }
 import ./rules/examples { circular_edge }
 import ./rules/plan { Plan }
 
@@ -37,6 +37,13 @@ test "the notice has every train in each direction, on the screen and when it's 
     Pair: stop at 30.0 m. Keep shut: 1A, 2A, 2C. Open: 1B, 1C, 2B.
     Single: stop at 5.0 m. Keep shut: None. Open: 1A, 1B, 1C.
     """
+}
+
+test "the notice names the doors by the side that faces the platform in each direction" {
+  tab = open_notice(mixed_plan())
+  expect cells(tab, "east") == "Mixed | 44.1 m | 1B, 2A | 1A, 2B, 2C"
+  expect cells(tab, "west") == "Mixed | 26.0 m | 1B, 2A | 1A, 2B"
+  expect tab.count(css(".notice .alert")) == 0
 }
 
 test "one button moves every train to its best marks, and says what that gained" {

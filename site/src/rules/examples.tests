@@ -35,6 +35,29 @@ pub fn plain_train(car_count: Int) -> Train {
   Train { width: 2800, cars }
 }
 
+// Its two cars have nothing in common, so it shows up any figure that's taken from the wrong car or
+// the wrong side. Behind the nose, the doors on its left are at 6, 10, 16, 24 and 32 m, and those
+// on its right are at 2, 6, 24 and 32 m.
+pub fn mixed_train() -> Train {
+  short = Car {
+    id: 7,
+    length: 12_000,
+    wheelbase: 8000,
+    door_width: 800,
+    doors: [Door { at: 2000, sides: :right }, Door { at: 6000 }, Door { at: 10_000, sides: :left }],
+  }
+
+  long = Car {
+    id: 3,
+    length: 24_000,
+    wheelbase: 18_000,
+    door_width: 2400,
+    doors: [Door { at: 4000, sides: :left }, Door { at: 12_000 }, Door { at: 20_000 }],
+  }
+
+  Train { width: 2800, cars: [short, long] }
+}
+
 pub fn track_along(edge: Edge) -> Track { Track { curve: Curve(edge), offset: 1.55 } }
 
 pub fn site_with(meters: Int, obstacles: [Obstacle]) -> Site {

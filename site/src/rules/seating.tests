@@ -1,5 +1,5 @@
 import ./edge { Edge, Point }
-import ./examples { circular_edge, plain_train, straight_edge, track_along }
+import ./examples { circular_edge, mixed_train, plain_train, straight_edge, track_along }
 
 fn read_all(track: Track, train: Train, direction: Direction, nose: F64) -> List<Reading> {
   seats = track.seat_train(train, direction, nose)
@@ -15,6 +15,14 @@ test "on a straight, doors are measured back from the nose, and every gap is the
   expect (east + west).all(
     it => it.to - it.from == 1400 and it.narrowest == 150 and it.widest == 150
   )
+}
+
+test "each doorway has the place and the width that its own car gives it" {
+  track = track_along(straight_edge(100))
+  expect read_all(track, mixed_train(), :east, 60.0).map(it => (Int(it.from), Int(it.to)))
+    == [(53_600, 54_400), (49_600, 50_400), (42_800, 45_200), (34_800, 37_200), (26_800, 29_200)]
+  expect read_all(track, mixed_train(), :west, 60.0).map(it => (Int(it.from), Int(it.to)))
+    == [(61_600, 62_400), (65_600, 66_400), (82_800, 85_200), (90_800, 93_200)]
 }
 
 // The gap in millimeters by Pythagoras, for a point on the side of a plain car `east` of its
@@ -81,4 +89,24 @@ test "the pinch is at a car's middle on a bulge, and at its corner in a hollow" 
   hollow = track_along(circular_edge(-300.0)).find_pinch(plain_train(1))
   expect F64(hollow.gap).is_near(gap_on_circle(-300.0, 9.0), 3.0)
   expect track_along(circular_edge(90.0)).find_pinch(plain_train(1)).gap < 0
+}
+
+test "one long car strikes the edge, wherever it is in the train" {
+  // A car's middle swings in by wheelbase² / (8 × 201.55 m). That's 40 mm for the short car and 201
+  // mm for the long one, and there are 150 to spare.
+  track = track_along(circular_edge(200.0))
+  [short, long] = mixed_train().cars else panic("it has two cars")
+  cars = List.filled_by(3, id => Car { ..short, id })
+  expect F64(track.find_pinch(Train { width: 2800, cars }).gap).is_near(110.0, 3.0)
+
+  for place in 0..=3 {
+    pinch = track.find_pinch(Train { width: 2800, cars: cars[..place] + [long] + cars[place..] })
+    expect pinch.is_strike() and F64(pinch.gap).is_near(-51.0, 3.0)
+  }
+}
+
+test "a car that just touches the edge strikes it" {
+  track = track_along(straight_edge(100))
+  expect track.find_pinch(Train { ..plain_train(1), width: 3100 }).is_strike()
+  expect not track.find_pinch(Train { ..plain_train(1), width: 3098 }).is_strike()
 }
