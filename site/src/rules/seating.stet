@@ -1,6 +1,6 @@
 // Seats rigid cars on the curved track, and measures from their sides to the platform's edge.
 import ./curve { Curve, Place }
-import ./train { Car, Direction, DoorId, Train }
+import ./train { Car, CarWidth, Direction, DoorId, Train }
 import ./units { Millimeters, from_meters, to_meters }
 import ./vector { Vector }
 
@@ -60,7 +60,6 @@ pub fn door_offset(car: Car, door: train.Door, direction: Direction) -> F64 {
 // The stretch of edge that a doorway faces, and the least and the greatest gap along its sill.
 pub data Reading { from: Millimeters, to: Millimeters, narrowest: Millimeters, widest: Millimeters }
 
-// The gap is taken at both sides of the doorway and in its middle.
 pub fn Track.read_door(
   self,
   train: Train,
@@ -74,12 +73,20 @@ pub fn Track.read_door(
   west = @locate(seat, at - half_door, out: side)
   middle = @locate(seat, at, out: side)
   east = @locate(seat, at + half_door, out: side)
+  inside = turning_point(west.across, middle.across, east.across)
   Reading {
     from: from_meters(west.along),
     to: from_meters(east.along),
-    narrowest: from_meters(-max(middle.across, max(west.across, east.across))),
-    widest: from_meters(-min(middle.across, min(west.across, east.across))),
+    narrowest: from_meters(-max(inside, max(west.across, east.across))),
+    widest: from_meters(-min(inside, min(west.across, east.across))),
   }
+}
+
+// On a bend, the gap may peak or dip partway along a sill. This is its value there, by the parabola
+// through the sill's ends and its middle. If there's no such place, it's the value at the middle.
+fn turning_point(west: F64, middle: F64, east: F64) -> F64 {
+  (slope, bend) = ((east - west) / 2.0, (west + east) / 2.0 - middle)
+  if slope.abs() < 2.0 * bend.abs() { middle - slope * slope / (4.0 * bend) } else { middle }
 }
 
 // The closest that a train's side comes to the edge, and where.
@@ -87,22 +94,41 @@ pub data Pinch { gap: Millimeters, at: Millimeters }
 
 pub fn Pinch.is_strike(self) -> Bool { @gap <= 0 }
 
-// Runs each car past the whole platform, since it has to get by wherever it's going to stop.
+// Every car has to get past the whole platform, wherever the train is going to stop.
 pub fn Track.find_pinch(self, train: Train) -> Pinch {
+  pinches = train.cars.map(car => @run_past(car, train.width))
+  pinches.min_by(it => it.gap) else panic("a train has a car")
+}
+
+// Watches 17 points down a car's side, as it's moved past the platform a meter at a time.
+fn Track.run_past(self, car: Car, width: CarWidth) -> Pinch {
+  (length, side) = (to_meters(car.length), to_meters(width) / 2.0)
+  points = List.filled_by(17, i => length * F64(i - 8) / 16.0)
   var pinch = Pinch { gap: from_meters(@offset), at: 0 }
-  for car in train.cars {
-    length = to_meters(car.length)
-    for front in 0..=(@curve.length + length).to_int_clamped(0, 1000) {
-      seat = @seat_car(car, :east, F64(front))
-      for sixteenth in -8..=8 {
-        place = @locate(seat, length * F64(sixteenth) / 16.0, out: to_meters(train.width) / 2.0)
-        gap = from_meters(-place.across)
-        if gap < pinch.gap and 0.0 <= place.along <= @curve.length {
-          pinch = Pinch { gap, at: from_meters(place.along) }
-        }
-      }
+  for front in 0..=(@curve.length + length).to_int_clamped(0, 1000) {
+    seat = @seat_car(car, :east, F64(front))
+    for east in points {
+      place = @locate(seat, east, out: side)
+      if 0.0 <= place.along <= @curve.length { pinch.narrow_to(place) }
     }
   }
 
+  // The gap may still be closing where the platform ends, so each point is also tried right there.
+  for end in [0.0, @curve.length] {
+    for east in points { pinch.narrow_to(@bring_level(car, east, side, end)) }
+  }
+
   pinch
+}
+
+fn Pinch.narrow_to(edit self, place: Place) {
+  gap = from_meters(-place.across)
+  if gap < @gap { self = Pinch { gap, at: from_meters(place.along) } }
+}
+
+// The place of a point on a car, when the car stands so that the point is level with `along`.
+fn Track.bring_level(self, car: Car, east: F64, out: F64, along: F64) -> Place {
+  front = along + to_meters(car.length) / 2.0 - east
+  miss = @locate(@seat_car(car, :east, front), east, out).along - along
+  Place { along, across: @locate(@seat_car(car, :east, front - miss), east, out).across }
 }

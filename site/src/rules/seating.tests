@@ -1,5 +1,10 @@
+import random
 import ./edge { Edge, Point }
 import ./examples { circular_edge, mixed_train, plain_train, straight_edge, track_along }
+import ./generated { any_plan }
+import ./plan { lay_track }
+import ./slow_geometry { Ground }
+import ./train { Door }
 
 fn read_all(track: Track, train: Train, direction: Direction, nose: F64) -> List<Reading> {
   seats = track.seat_train(train, direction, nose)
@@ -43,6 +48,16 @@ test "on a circle, the gaps are those that Pythagoras gives" {
       expect F64(reading.widest).is_near(gaps.max() else 0.0, 1.5)
     }
   }
+}
+
+test "the widest gap is found when it's between a doorway's middle and its side" {
+  // The car's middle is 0.6 m from the door's, and the gap there is 2 mm wider than at either.
+  car = Car { ..plain_train(1).cars[0], door_width: 2400, doors: [Door { at: 8400 }] }
+  train = Train { width: 2800, cars: [car] }
+  hollow = read_all(track_along(circular_edge(-80.0)), train, :east, 64.0)[0]
+  bulging = read_all(track_along(circular_edge(80.0)), train, :east, 64.0)[0]
+  expect F64(hollow.widest).is_near(gap_on_circle(-80.0, 0.0), 1.0)
+  expect F64(bulging.narrowest).is_near(gap_on_circle(80.0, 0.0), 1.0)
 }
 
 test "a bulging platform is far from the end doors, and a hollow one from the middle door" {
@@ -109,4 +124,82 @@ test "a car that just touches the edge strikes it" {
   track = track_along(straight_edge(100))
   expect track.find_pinch(Train { ..plain_train(1), width: 3100 }).is_strike()
   expect not track.find_pinch(Train { ..plain_train(1), width: 3098 }).is_strike()
+}
+
+test "a car that only catches the platform's very end strikes it" {
+  surveyed = [
+    (0, 24_110), (16_215, 16_576), (31_654, 6528), (44_561, -361), (69_213, -13_170),
+    (84_843, -24_401),
+  ]
+  track = lay_track(Edge { points: surveyed.map(((x, y)) => Point { x, y }) }, 1689)
+  car = Car { id: 0, length: 24_721, wheelbase: 18_985, door_width: 1400, doors: [] }
+  pinch = track.find_pinch(Train { width: 2080, cars: [car] })
+  expect pinch.is_strike() and pinch.at == 0
+}
+
+test "on any plan, each doorway is where the slow geometry puts it" (
+  seed: u32,
+  direction: Direction,
+) {
+  var rng = random.new(seed)
+  it = any_plan(edit rng)
+  (track, ground) = (lay_track(it.edge, it.track_offset), Ground(it.edge, it.track_offset))
+  expect track.curve.length.is_near(ground.along(ground.east), 0.002)
+
+  (train, nose) = (it.train_types[0].train, rng.float() * track.curve.length)
+  var readings = read_all(track, train, direction, nose).reversed(), front = ground.x_at(nose)
+  for car in train.cars {
+    if not (ground.west <= front <= ground.east) { break }
+    body = ground.body(car, direction == :east, front)
+    front = ground.foot(if direction == :east { body.west } else { body.east })
+
+    for door in car.doors.filter(
+      each => each.sides is :both or each.sides == direction.platform_side
+    ) {
+      reading = readings.pop() else panic("a door wasn't read")
+      middle = if direction == :east { car.length - door.at } else { door.at }
+      sill =
+        body.side(F64(middle) - F64(car.door_width) / 2.0, car.door_width, train.width, pieces: 24)
+      (west, east) = (ground.foot(sill[0]), ground.foot(sill[24]))
+      if west < ground.west or east > ground.east {
+        expect reading.from < 2 or reading.to > from_meters(track.curve.length) - 2
+        continue
+      }
+
+      gaps = sill.map(point => ground.gap(point)).sorted()
+      expect to_meters(reading.from).is_near(ground.along(west), 0.002)
+      expect to_meters(reading.to).is_near(ground.along(east), 0.002)
+      expect F64(reading.narrowest).is_near(gaps[0], 1.0)
+        and F64(reading.widest).is_near(gaps[24], 1.0)
+    }
+  }
+
+  // The rest of the train is past the end.
+  expect readings.all(each => each.from < 2 or each.to > from_meters(track.curve.length) - 2)
+}
+
+test "on any plan, no car comes closer to the edge than the pinch says" (seed: u32) {
+  set_time_limit(120s)
+  var rng = random.new(seed)
+  it = any_plan(edit rng)
+  (ground, train) = (Ground(it.edge, it.track_offset), it.train_types[0].train)
+  pinch = lay_track(it.edge, it.track_offset).find_pinch(train)
+
+  var least = F64(it.track_offset)
+  for car in train.cars {
+    var bogie = ground.west - 25.0
+    while bogie < ground.east + 8.0 {
+      for point in ground.body_on_west_bogie(car, bogie)
+          .side(0.0, car.length, train.width, pieces: 40) {
+        if ground.west <= ground.foot(point) <= ground.east {
+          least = min(least, ground.gap(point))
+        }
+      }
+
+      bogie += 0.3
+    }
+  }
+
+  // This search can itself pass over the platform's very end, so it may find a little more room.
+  expect least - 15.0 <= F64(pinch.gap) <= least + 3.0
 }

@@ -1,5 +1,8 @@
+import random
 import ./edge { Edge, Point }
 import ./examples { barrier, circular_edge, plain_train, site_with, straight_edge, track_along }
+import ./generated { any_plan }
+import ./plan { lay_track }
 import ./survey { stop_meters }
 
 fn labels(ids: [DoorId]) -> Text { ids.map(id => plain_train(2).label(id, :east)).join(" ") }
@@ -64,4 +67,42 @@ test "each reading of a door overlaps the next" (
   track = track_along(Edge.through(points) catch _ { return })
   rows = Survey.of(track, plain_train(6), direction, Int(meters) * 4, Int(meters) * 4 + 1).rows
   for door, here in rows[0] { expect 80 <= rows[1][door].from - here.from <= 120 }
+}
+
+// The two tests above have gentle bends and one kind of car. This has any that a plan may.
+test "on any plan, an open door is clear wherever in the tolerance the train stops" (
+  seed: u32,
+  direction: Direction,
+) {
+  var rng = random.new(seed)
+  it = any_plan(edit rng)
+  (track, train) = (lay_track(it.edge, it.track_offset), it.train_types[0].train)
+  (site, mark) = (it.site(track), it.train_types[0].mark(track, direction))
+  open = it.verdicts(track, it.train_types[0], direction).filter(each => each.is_open())
+
+  // Rounding may put a gap 1 mm beyond those at the steps.
+  for centimeters in -10 * it.tolerance..=10 * it.tolerance by 3 {
+    seats = track.seat_train(train, direction, stop_meters(mark) + F64(centimeters) / 100.0)
+    for verdict in open {
+      now = track.read_door(train, direction, seats[verdict.id.car], verdict.id)
+      expect site.fault(Reading { ..now, narrowest: now.narrowest + 1, widest: now.widest - 1 })
+        is none
+    }
+  }
+}
+
+test "on any plan, a doorway moves east with the train, and overlaps where it was" (
+  seed: u32,
+  direction: Direction,
+) {
+  var rng = random.new(seed)
+  it = any_plan(edit rng)
+  (track, stop) = (lay_track(it.edge, it.track_offset), rng.between(-80, 1000))
+  rows = Survey.of(track, it.train_types[0].train, direction, stop, stop + 20).rows
+  for i in 1..rows.size {
+    for door, next in rows[i] {
+      here = rows[i - 1][door]
+      expect here.from < next.from < here.to < next.to
+    }
+  }
 }
