@@ -71,6 +71,7 @@ pub fn Car.reversed(self) -> Car {
 
 // The same train, turned end for end.
 pub fn Train.reversed(self) -> Train {
+  claim never panics
   claim result.width == @width and result.cars.size == @cars.size
   claim every i in 0..@cars.size { is_turned(result.cars[i], @cars[@cars.size - 1 - i]) }
 
@@ -115,8 +116,32 @@ fn Door.faces_platform(self, direction: Direction) -> Bool {
 // The third car's first door is "3A". The letters skip any door that's only on the far side, since
 // someone on the platform can't see it to count it.
 pub fn Train.label(self, id: DoorId, direction: Direction) -> Text {
+  require id.car < @cars.size and id.door < @cars[id.car].doors.size
+  claim never panics
+  claim result == @door_name(id, direction)
+
   ahead = @cars[id.car].doors[..id.door].count(door => door.faces_platform(direction))
   "{id.car + 1}{"ABCDEFGH"[ahead..ahead + 1]}"
+}
+
+// What someone on the platform would call a door: its car's number, and then A if they pass no
+// other door of that car on the way from its front, B if they pass one, and so on.
+pub spec fn Train.door_name(self, id: DoorId, direction: Direction) -> [u8] {
+  require @has_door(id)
+
+  passed = @cars[id.car].doors[..id.door].count(door => door.sides != far_side(direction))
+  signed_decimal(id.car + 1) + [u8(65 + passed)]
+}
+
+// A driver goes by a door's name, so it has to pick out just one door on the platform's side.
+pub proof fn no_two_doors_share_a_name(
+  train: Train,
+  direction: Direction,
+  one: DoorId,
+  other: DoorId,
+) {
+  require train.faces_platform(one, direction) and train.faces_platform(other, direction)
+  claim (train.door_name(one, direction) == train.door_name(other, direction)) == (one == other)
 }
 
 pub fn Train.list(self, ids: [DoorId], direction: Direction) -> Text {
@@ -129,8 +154,11 @@ pub spec fn Train.has_door(self, id: DoorId) -> Bool {
 
 // Whether the train has such a door, and it faces the platform.
 pub spec fn Train.faces_platform(self, id: DoorId, direction: Direction) -> Bool {
-  far_side = if direction == :east { Sides.right } else { Sides.left }
-  @has_door(id) and @cars[id.car].doors[id.door].sides != far_side
+  @has_door(id) and @cars[id.car].doors[id.door].sides != far_side(direction)
+}
+
+spec fn far_side(direction: Direction) -> Sides {
+  if direction == :east { :right } else { :left }
 }
 
 spec fn is_ahead(a: DoorId, b: DoorId) -> Bool {
