@@ -18,6 +18,7 @@ pub data Place { along: F64, across: F64 = 0.0 }
 pub data Station { point: Vector, heading: Vector }
 
 pub type Curve { pub readonly length: F64, stations: List<Station> }
+  claim @stations.size >= 2
 
 pub fn Curve.new(edge: Edge) -> Curve {
   spline = edge.spline()
@@ -39,7 +40,9 @@ fn station_at(spline: Spline, x: F64) -> Station {
 }
 
 // Adds stations that are each `step` further along the curve than the last.
-fn walk(spline: Spline, edit stations: List<Station>, step: F64, count: Int) {
+fn walk(spline: Spline, edit stations: List<Station>, step: F64, count: Size) {
+  claim stations.size == old stations.size + count
+
   for _ in 0..count {
     last = stations[stations.size - 1]
     halfway = station_at(spline, last.point.x + last.heading.x * step / 2.0)

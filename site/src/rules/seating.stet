@@ -40,16 +40,26 @@ pub fn Track.seat_car(self, car: Car, direction: Direction, front: F64) -> Seat 
 
 // Each car begins where the one ahead of it ends.
 pub fn Track.seat_train(self, train: Train, direction: Direction, nose: F64) -> List<Seat> {
+  claim never panics
+  claim terminates
   claim result.size == train.cars.size
+  claim every i, seat in result {
+    front = if i == 0 { nose } else { @back_of(train.cars[i - 1], direction, result[i - 1]) }
+    identical(seat, @seat_car(train.cars[i], direction, front))
+  }
 
   var seats = List<Seat>(), front = nose
   for car in train.cars {
     seat = @seat_car(car, direction, front)
-    front = @locate(seat, -F64(direction.sign) * to_meters(car.length) / 2.0).along
+    front = @back_of(car, direction, seat)
     seats.push(seat)
   }
 
   seats
+}
+
+fn Track.back_of(self, car: Car, direction: Direction, seat: Seat) -> F64 {
+  @locate(seat, -F64(direction.sign) * to_meters(car.length) / 2.0).along
 }
 
 // How many meters east of its car's middle a door is.
@@ -67,6 +77,10 @@ pub fn Track.read_door(
   seat: Seat,
   id: DoorId,
 ) -> Reading {
+  require id.car < train.cars.size and id.door < train.cars[id.car].doors.size
+  claim never panics
+  claim terminates
+
   car = train.cars[id.car]
   at = door_offset(car, car.doors[id.door], direction)
   (half_door, side) = (to_meters(car.door_width) / 2.0, to_meters(train.width) / 2.0)
@@ -89,6 +103,24 @@ fn turning_point(west: F64, middle: F64, east: F64) -> F64 {
   if slope.abs() < 2.0 * bend.abs() { middle - slope * slope / (4.0 * bend) } else { middle }
 }
 
+// No figure of another car goes into a door's reading, wherever in whichever train its car is.
+pub proof fn a_door_is_read_by_its_own_car(
+  track: Track,
+  direction: Direction,
+  seat: Seat,
+  train: Train,
+  id: DoorId,
+  other_train: Train,
+  other_id: DoorId,
+) {
+  require train.has_door(id) and other_train.has_door(other_id)
+  require train.width == other_train.width
+  require train.cars[id.car] == other_train.cars[other_id.car] and id.door == other_id.door
+
+  claim track.read_door(train, direction, seat, id)
+    == track.read_door(other_train, direction, seat, other_id)
+}
+
 // The closest that a train's side comes to the edge, and where.
 pub data Pinch { gap: Millimeters, at: Millimeters }
 
@@ -96,12 +128,18 @@ pub fn Pinch.is_strike(self) -> Bool { @gap <= 0 }
 
 // Every car has to get past the whole platform, wherever the train is going to stop.
 pub fn Track.find_pinch(self, train: Train) -> Pinch {
+  claim never panics
+  claim every car in train.cars { result.gap <= @run_past(car, train.width).gap }
+  claim any car in train.cars { result == @run_past(car, train.width) }
+
   pinches = train.cars.map(car => @run_past(car, train.width))
   pinches.min_by(it => it.gap) else panic("a train has a car")
 }
 
 // Watches 17 points down a car's side, as it's moved past the platform a meter at a time.
 fn Track.run_past(self, car: Car, width: CarWidth) -> Pinch {
+  claim never panics
+
   (length, side) = (to_meters(car.length), to_meters(width) / 2.0)
   points = List.filled_by(17, i => length * F64(i - 8) / 16.0)
   var pinch = Pinch { gap: from_meters(@offset), at: 0 }

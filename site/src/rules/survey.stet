@@ -39,7 +39,15 @@ pub fn Survey.of(
 
 // Reads each door that faces the platform, from the front of the train to the back.
 pub fn read_doors(track: Track, train: Train, direction: Direction, stop: Int) -> List<Reading> {
+  claim never panics
+  claim terminates
   claim result.size == train.platform_doors(direction).size
+
+  // Each reading is of the door in that place in the list, on the seat of that door's own car.
+  claim every i, id in train.platform_doors(direction) {
+    seat = track.seat_train(train, direction, F64(stop) / 10.0)[id.car]
+    result[i] == track.read_door(train, direction, seat, id)
+  }
 
   seats = track.seat_train(train, direction, stop_meters(stop))
   train.platform_doors(direction).map(id => track.read_door(train, direction, seats[id.car], id))
