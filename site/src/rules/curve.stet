@@ -17,7 +17,8 @@ pub data Place { along: F64, across: F64 = 0.0 }
 // A point on the edge, and the way that the edge runs there.
 pub data Station { point: Vector, heading: Vector }
 
-pub type Curve { pub readonly length: F64, stations: List<Station> }
+// An edge runs at most 250 m east, at no more than 45°, so it's never over 354 m long.
+pub type Curve { pub readonly length: F64, stations: List<Station> } where 0.0 <= length <= 400.0
   claim @stations.size >= 2
 
 pub fn Curve.new(edge: Edge) -> Curve {

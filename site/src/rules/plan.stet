@@ -7,7 +7,7 @@ import ./seating { Track }
 import ./survey { Tolerance, step }
 import ./train { Direction, Train }
 import ./units { from_meters, to_meters }
-import ./verdict { Mark, Verdict, judge }
+import ./verdict { Mark, Verdict, is_usable, judge, open_doors, usable_count }
 
 pub const most_train_types = 6
 pub const most_obstacles = 60
@@ -41,26 +41,85 @@ pub fn lay_track(edge: Edge, offset: TrackOffset) -> Track {
 }
 
 pub fn Plan.site(self, track: Track) -> Site {
+  claim result.limits == @limits and result.obstacles == @obstacles
+
   Site { length: from_meters(track.curve.length), limits: @limits, obstacles: @obstacles }
 }
 
 pub const first_mark: Mark = -overrun
 
-pub fn last_mark(track: Track) -> Mark { from_meters(track.curve.length) / step + overrun }
+pub fn last_mark(track: Track) -> Mark {
+  claim never panics
+  claim result >= overrun
+
+  from_meters(track.curve.length) / step + overrun
+}
 
 // The nearest mark that this platform has.
 pub fn nearest_mark(track: Track, stop: Int) -> Mark { stop.clamp(first_mark, last_mark(track)) }
 
 // A mark that's been left beyond the end of a shortened platform counts as being at that end.
 pub fn TrainType.mark(self, track: Track, direction: Direction) -> Mark {
+  claim first_mark <= result <= last_mark(track)
+  claim if first_mark <= @entered_mark(direction) <= last_mark(track) {
+    result == @entered_mark(direction)
+  }
+
   nearest_mark(track, if direction == :east { @east_mark } else { @west_mark })
 }
 
+pub spec fn TrainType.entered_mark(self, direction: Direction) -> Mark {
+  match direction {
+    :east => @east_mark
+    :west => @west_mark
+  }
+}
+
 pub fn TrainType.set_mark(edit self, direction: Direction, mark: Mark) {
+  claim every way: Direction {
+    @entered_mark(way) == if way == direction { mark } else { (old self).entered_mark(way) }
+  }
+
+  claim (@id, @name, @train) == old (@id, @name, @train)
+
   if direction == :east { @east_mark = mark } else { @west_mark = mark }
 }
 
+// Whether a door is usable at its train's mark, by this plan's obstacles, limits and tolerance.
+pub spec fn Plan.may_open(
+  self,
+  track: Track,
+  chosen: TrainType,
+  direction: Direction,
+  door: Int,
+) -> Bool {
+  is_usable(
+    track,
+    @site(track),
+    chosen.train,
+    direction,
+    chosen.mark(track, direction),
+    @tolerance,
+    door,
+  )
+}
+
+// How many doors would be usable if the train stopped at this mark.
+pub spec fn Plan.score(self, track: Track, train: Train, direction: Direction, mark: Mark) -> Int {
+  usable_count(track, @site(track), train, direction, mark, @tolerance)
+}
+
 pub fn Plan.verdicts(self, track: Track, chosen: TrainType, direction: Direction) -> List<Verdict> {
+  claim never panics
+  claim terminates
+  claim result.map(it => it.id) == chosen.train.platform_doors(direction)
+  claim every door, verdict in result {
+    verdict.is_open() == @may_open(track, chosen, direction, door)
+  }
+
+  claim open_doors(result).size
+    == @score(track, chosen.train, direction, chosen.mark(track, direction))
+
   judge(track, @site(track), chosen.train, direction, chosen.mark(track, direction), @tolerance)
 }
 

@@ -14,6 +14,35 @@ pub data Verdict { key id: DoorId, at_mark: Reading, swept: Reading, trouble: Tr
 
 pub fn Verdict.is_open(self) -> Bool { @trouble is none }
 
+// Whether the door at this place in `platform_doors` is clear at every stop in the tolerance, on
+// both sides of the mark.
+pub spec fn is_usable(
+  track: Track,
+  site: Site,
+  train: Train,
+  direction: Direction,
+  mark: Mark,
+  tolerance: Tolerance,
+  door: Int,
+) -> Bool {
+  0 <= door < train.platform_doors(direction).size
+    and every stop in mark - tolerance..=mark + tolerance {
+      site.is_clear(read_doors(track, train, direction, stop)[door])
+    }
+}
+
+pub spec fn usable_count(
+  track: Track,
+  site: Site,
+  train: Train,
+  direction: Direction,
+  mark: Mark,
+  tolerance: Tolerance,
+) -> Int {
+  range_list(0, train.platform_doors(direction).size)
+    .count(door => is_usable(track, site, train, direction, mark, tolerance, door))
+}
+
 pub fn judge(
   track: Track,
   site: Site,
@@ -22,19 +51,40 @@ pub fn judge(
   mark: Mark,
   tolerance: Tolerance,
 ) -> List<Verdict> {
+  claim never panics
+  claim terminates
   claim result.map(it => it.id) == train.platform_doors(direction)
-
-  // A door is open just when it's clear at every stop in the tolerance, on both sides of the mark.
   claim every door, verdict in result {
-    verdict.is_open() == every stop in mark - tolerance..=mark + tolerance {
-      site.is_clear(read_doors(track, train, direction, stop)[door])
-    }
+    verdict.is_open() == is_usable(track, site, train, direction, mark, tolerance, door)
+  }
+
+  claim open_doors(result).size == usable_count(track, site, train, direction, mark, tolerance)
+
+  // The figures that are shown beside a door are its own, and leave out no stop in the tolerance.
+  claim every door, verdict in result {
+    verdict.at_mark == read_doors(track, train, direction, mark)[door]
+      and every stop in mark - tolerance..=mark + tolerance {
+        takes_in(verdict.swept, read_doors(track, train, direction, stop)[door])
+      }
   }
 
   nearby = Survey.of(track, train, direction, mark - tolerance, mark + tolerance)
-  List.filled_by(nearby.doors.size, door => {
+  verdicts = List.filled_by(nearby.doors.size, door => {
     judge_door(site, nearby.doors[door], nearby.rows.map(row => row[door]), tolerance)
   })
+
+  proof count_by_place(
+    verdicts,
+    door => is_usable(track, site, train, direction, mark, tolerance, door),
+  )
+  verdicts
+}
+
+proof fn count_by_place(verdicts: [Verdict], is_open: fn(Int) -> Bool) {
+  require every door, verdict in verdicts { verdict.is_open() == is_open(door) }
+  claim verdicts.count(it => it.is_open()) == range_list(0, verdicts.size).count(is_open)
+
+  if verdicts.size > 0 { count_by_place(verdicts[..verdicts.size - 1], is_open) }
 }
 
 // The readings run from west to east, and the middle one is at the mark.
@@ -42,6 +92,7 @@ fn judge_door(site: Site, id: DoorId, readings: [Reading], tolerance: Tolerance)
   require readings.size == 2 * tolerance + 1
   claim result.id == id and result.at_mark == readings[tolerance]
   claim result.is_open() == every reading in readings { site.is_clear(reading) }
+  claim every reading in readings { takes_in(result.swept, reading) }
 
   trouble = nearest_trouble(site, readings, tolerance)
   Verdict { id, at_mark: readings[tolerance], swept: sweep(readings), trouble }
@@ -50,6 +101,15 @@ fn judge_door(site: Site, id: DoorId, readings: [Reading], tolerance: Tolerance)
 fn nearest_trouble(site: Site, readings: [Reading], tolerance: Tolerance) -> Trouble? {
   require readings.size == 2 * tolerance + 1
   claim (result is none) == every reading in readings { site.is_clear(reading) }
+
+  // The reason that's given is a real one, and the door is clear at every stop nearer the mark.
+  claim if result is some(Trouble { fault, drift }) {
+    drift.abs() <= tolerance
+      and site.fault(readings[tolerance + drift]) == fault
+      and every i, reading in readings {
+        (i - tolerance).abs() >= drift.abs() or site.is_clear(reading)
+      }
+  }
 
   for drift in 0..=tolerance {
     invariant every i in 0..readings.size {
@@ -65,8 +125,16 @@ fn nearest_trouble(site: Site, readings: [Reading], tolerance: Tolerance) -> Tro
   none
 }
 
+spec fn takes_in(swept: Reading, reading: Reading) -> Bool {
+  swept.from <= reading.from
+    and reading.to <= swept.to
+    and swept.narrowest <= reading.narrowest
+    and reading.widest <= swept.widest
+}
+
 fn sweep(readings: [Reading]) -> Reading {
   require not readings.is_empty()
+  claim every reading in readings { takes_in(result, reading) }
 
   var swept = readings[0]
   for reading in readings {
@@ -85,6 +153,8 @@ pub fn open_doors(verdicts: [Verdict]) -> List<DoorId> {
   claim every id: DoorId {
     result.has(id) == any it in verdicts { it.id == id and it.is_open() }
   }
+
+  claim result.size == verdicts.count(it => it.is_open())
 
   verdicts.filter(it => it.is_open()).map(it => it.id)
 }
