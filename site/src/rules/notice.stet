@@ -1,30 +1,84 @@
 // The notice for drivers: where each train stops in each direction, and which doors stay shut.
 import ./outlook { Outlook, survey_platform }
-import ./plan { Plan, lay_track, mark_text }
-import ./train { Direction }
-import ./verdict { Mark, open_doors, shut_doors }
+import ./plan { Name, Plan, TrainType, lay_track, mark_text }
+import ./seating { Track }
+import ./train { Direction, Train, list_names, no_two_doors_share_a_name }
+import ./verdict { Mark, Verdict, open_doors, shut_doors }
 
-pub data Order { train: Text, mark: Mark, shut: Text, open: Text, open_count: Int }
+// `shut` and `open` have the doors' names, from the front of the train to the back.
+pub data Order { train: Text, mark: Mark, shut: List<Text>, open: List<Text> }
 
 pub fn orders(plan: Plan, direction: Direction) -> List<Order> {
+  claim result.size == plan.train_types.size
+  claim if lay_track(plan.edge, plan.track_offset) returns track {
+    every i, it in plan.train_types { result[i] == order_for(plan, track, it, direction) }
+  }
+
   track = lay_track(plan.edge, plan.track_offset)
-  plan.train_types.map(it => {
-    verdicts = plan.verdicts(track, it, direction)
-    Order {
-      train: it.name,
-      mark: it.mark(track, direction),
-      shut: it.train.list(shut_doors(verdicts), direction),
-      open: it.train.list(open_doors(verdicts), direction),
-      open_count: open_doors(verdicts).size,
+  plan.train_types.map(it => order_for(plan, track, it, direction))
+}
+
+fn order_for(plan: Plan, track: Track, it: TrainType, direction: Direction) -> Order {
+  claim never panics
+  claim terminates
+  claim result.train == it.name and result.mark == it.mark(track, direction)
+
+  // Each door on the platform's side is named on the list that it belongs on, and not on the other.
+  claim every door, id in it.train.platform_doors(direction) {
+    (name, may_open) = (it.train.label(id, direction), plan.may_open(track, it, direction, door))
+    result.open.has(name) == may_open and result.shut.has(name) == not may_open
+  }
+
+  // That leaves no room for another name, or for one to be there twice.
+  claim result.open.size + result.shut.size == it.train.platform_doors(direction).size
+  claim result.open.size == plan.score(track, it.train, direction, result.mark)
+
+  // A driver is never told both to open a door and to keep it shut.
+  claim every name in result.open { not result.shut.has(name) }
+
+  verdicts = plan.verdicts(track, it, direction)
+  (shut, open) = name_doors(it.train, direction, verdicts)
+  Order { train: it.name, mark: it.mark(track, direction), shut, open }
+}
+
+// The names of the doors to keep shut, and of those to open.
+fn name_doors(train: Train, direction: Direction, verdicts: [Verdict]) -> (List<Text>, List<Text>) {
+  proved require verdicts.map(it => it.id) == train.platform_doors(direction)
+  claim never panics
+  claim result.0.size == shut_doors(verdicts).size and result.1.size == open_doors(verdicts).size
+  claim every it in verdicts {
+    name = train.label(it.id, direction)
+    result.0.has(name) == not it.is_open() and result.1.has(name) == it.is_open()
+  }
+
+  claim every name in result.1 { not result.0.has(name) }
+
+  prove every it in verdicts { train.faces_platform(it.id, direction) }
+  prove every i, one in verdicts {
+    every j, other in verdicts {
+      if train.label(one.id, direction) == train.label(other.id, direction) { i == j }
     }
-  })
+  } by {
+    no_two_doors_share_a_name(train, direction, one.id, other.id)
+  }
+
+  (train.labels(shut_doors(verdicts), direction), train.labels(open_doors(verdicts), direction))
 }
 
 pub fn warnings(plan: Plan) -> List<Text> {
+  claim if lay_track(plan.edge, plan.track_offset) returns track {
+    result.size == plan.train_types.count(it => track.find_pinch(it.train).gap <= 0)
+      and every it in plan.train_types {
+        if track.find_pinch(it.train).gap <= 0 { result.has(warning(it.name)) }
+      }
+  }
+
   track = lay_track(plan.edge, plan.track_offset)
-  plan.train_types.filter(it => track.find_pinch(it.train).is_strike()).map(it => {
-    "{it.name} would strike the platform, and must not run through it."
-  })
+  plan.train_types.filter(it => track.find_pinch(it.train).is_strike()).map(it => warning(it.name))
+}
+
+fn warning(train: Name) -> Text {
+  "{train} would strike the platform, and must not run through it."
 }
 
 pub fn title(plan: Plan) -> Text { "{plan.name}: stopping marks and doors" }
@@ -40,9 +94,8 @@ pub fn plain_text(plan: Plan) -> Text {
   for direction in Direction.all {
     lines.extend(["", direction.label])
     for order in orders(plan, direction) {
-      lines.push(
-        "{order.train}: stop at {mark_text(order.mark)}. Keep shut: {order.shut}. Open: {order.open}."
-      )
+      (shut, open) = (list_names(order.shut), list_names(order.open))
+      lines.push("{order.train}: stop at {mark_text(order.mark)}. Keep shut: {shut}. Open: {open}.")
     }
   }
 
@@ -66,5 +119,5 @@ pub fn with_best_marks(plan: Plan) -> Plan {
 }
 
 pub fn total_open(plan: Plan) -> Int {
-  Direction.all.sum(direction => orders(plan, direction).sum(order => order.open_count))
+  Direction.all.sum(direction => orders(plan, direction).sum(order => order.open.size))
 }

@@ -144,8 +144,16 @@ pub proof fn no_two_doors_share_a_name(
   claim (train.door_name(one, direction) == train.door_name(other, direction)) == (one == other)
 }
 
-pub fn Train.list(self, ids: [DoorId], direction: Direction) -> Text {
-  if ids.is_empty() { "None" } else { ids.map(id => @label(id, direction)).join(", ") }
+pub fn Train.labels(self, ids: [DoorId], direction: Direction) -> List<Text> {
+  proved require every id in ids { @has_door(id) }
+  claim never panics
+  claim result.size == ids.size and every i, id in ids { result[i] == @label(id, direction) }
+
+  ids.map(id => @label(id, direction))
+}
+
+pub fn list_names(names: [Text]) -> Text {
+  if names.is_empty() { "None" } else { names.join(", ") }
 }
 
 pub spec fn Train.has_door(self, id: DoorId) -> Bool {

@@ -164,6 +164,8 @@ pub fn shut_doors(verdicts: [Verdict]) -> List<DoorId> {
     result.has(id) == any it in verdicts { it.id == id and not it.is_open() }
   }
 
+  claim result.size == verdicts.size - verdicts.count(it => it.is_open())
+
   verdicts.filter(it => not it.is_open()).map(it => it.id)
 }
 

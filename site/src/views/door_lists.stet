@@ -1,4 +1,5 @@
 // The doors to keep shut at the present mark, and those that may open.
+import ../rules/train { list_names }
 import ../rules/verdict { open_doors }
 import ../state/focus
 import ./wording { reason }
@@ -33,6 +34,6 @@ pub view DoorLists() {
       }
     </ul>
     <h2>"Open"</h2>
-    <p class="open-list">{focus.train.list(open_doors(focus.verdicts), focus.direction)}</p>
+    <p class="open-list">{list_names(open_doors(focus.verdicts).map(id => focus.label(id)))}</p>
   </section>
 }

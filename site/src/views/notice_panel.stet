@@ -5,7 +5,7 @@ import extra/data_table
 import widgets/toasts
 import ../rules/notice { Order }
 import ../rules/plan { mark_text }
-import ../rules/train { Direction }
+import ../rules/train { Direction, list_names }
 import ../state/document
 
 data OrderRow { position: Int, train: Text, mark: Text, shut: Text, open: Text }
@@ -65,8 +65,8 @@ fn row_for(position: Int, order: Order) -> OrderRow {
     position,
     train: order.train,
     mark: mark_text(order.mark),
-    shut: order.shut,
-    open: order.open,
+    shut: list_names(order.shut),
+    open: list_names(order.open),
   }
 }
 
