@@ -21,14 +21,14 @@ pub fn count_open_doors(site: Site, survey: Survey, tolerance: Tolerance) -> Lis
   counts
 }
 
-spec fn stays_clear(site: Site, survey: Survey, door: Int, first: Int, last: Int) -> Bool {
+pub spec fn stays_clear(site: Site, survey: Survey, door: Int, first: Int, last: Int) -> Bool {
   0 <= door < survey.doors.size and every at, row in survey.rows {
     if first <= at <= last { site.is_clear(row[door]) }
   }
 }
 
 // How many of the first `doors` doors stay clear from one row to another.
-spec fn open_count(site: Site, survey: Survey, first: Int, last: Int, doors: Int) -> Int {
+pub spec fn open_count(site: Site, survey: Survey, first: Int, last: Int, doors: Int) -> Int {
   range_list(0, doors).count(door => stays_clear(site, survey, door, first, last))
 }
 

@@ -1,6 +1,6 @@
 // The notice for drivers: where each train stops in each direction, and which doors stay shut.
-import ./outlook { Outlook, survey_platform }
-import ./plan { Name, Plan, TrainType, lay_track, mark_text }
+import ./outlook { outlook_for }
+import ./plan { Name, Plan, TrainType, first_mark, last_mark, lay_track, mark_text, nearest_mark }
 import ./seating { Track }
 import ./train { Direction, Train, list_names, no_two_doors_share_a_name }
 import ./verdict { Mark, Verdict, open_doors, shut_doors }
@@ -102,20 +102,44 @@ pub fn plain_text(plan: Plan) -> Text {
   lines.join("\n")
 }
 
-// A train keeps its mark if no door could open at any other.
 pub fn with_best_marks(plan: Plan) -> Plan {
+  claim identical(result, Plan { ..plan, train_types: result.train_types })
+  claim result.train_types.size == plan.train_types.size
+  claim if lay_track(plan.edge, plan.track_offset) returns track {
+    every i, it in plan.train_types { result.train_types[i] == at_best_marks(plan, track, it) }
+  }
+
   track = lay_track(plan.edge, plan.track_offset)
-  var improved = plan
-  for edit it in improved.train_types {
-    for direction in Direction.all {
-      whole = survey_platform(track, it.train, direction, plan.tolerance)
-      if Outlook(plan.site(track), whole, plan.tolerance).suggestions.first() is some(best) {
-        it.set_mark(direction, best.mark)
-      }
+  Plan { ..plan, train_types: plan.train_types.map(it => at_best_marks(plan, track, it)) }
+}
+
+fn at_best_marks(plan: Plan, track: Track, it: TrainType) -> TrainType {
+  claim never panics
+  claim terminates
+  claim (result.id, result.name, result.train) == (it.id, it.name, it.train)
+  claim every direction: Direction {
+    every mark in first_mark..=last_mark(track) {
+      plan.score(track, it.train, direction, mark)
+        <= plan.score(track, it.train, direction, result.mark(track, direction))
     }
   }
 
-  improved
+  TrainType {
+    ..it,
+    east_mark: best_mark(plan, track, it, :east),
+    west_mark: best_mark(plan, track, it, :west),
+  }
+}
+
+// A train keeps its mark if no door could open at any other.
+fn best_mark(plan: Plan, track: Track, it: TrainType, direction: Direction) -> Mark {
+  claim every mark in first_mark..=last_mark(track) {
+    plan.score(track, it.train, direction, mark)
+      <= plan.score(track, it.train, direction, nearest_mark(track, result))
+  }
+
+  outlook_for(plan, track, it.train, direction).suggestions.first()?.mark
+    else it.entered_mark(direction)
 }
 
 pub fn total_open(plan: Plan) -> Int {

@@ -1,12 +1,12 @@
 // What each mark on the platform would mean for a train, in terms of marks and not of positions in
 // a list.
 import ./clearance { Fault, Site }
-import ./marks { Plateau, best_shared, count_open_doors, recommend }
-import ./plan { first_mark, last_mark }
+import ./marks { Plateau, best_shared, count_open_doors, open_count, recommend, stays_clear }
+import ./plan { Plan, TrainType, first_mark, last_mark }
 import ./seating { Track }
-import ./survey { Survey, Tolerance }
+import ./survey { Survey, Tolerance, read_doors }
 import ./train { Direction, Train }
-import ./verdict { Mark }
+import ./verdict { Mark, is_usable, open_doors, usable_count }
 
 // As many doors would open at any mark within `slack` steps of this one.
 pub data Suggestion { key mark: Mark, open_count: Int, slack: Int }
@@ -25,8 +25,99 @@ pub fn survey_platform(
 }
 
 pub fn Outlook.new(site: Site, whole: Survey, tolerance: Tolerance) -> Outlook {
+  claim result.door_count == whole.doors.size
+  claim result.counts == count_open_doors(site, whole, tolerance)
+  claim result.is_well_advised()
+
   counts = count_open_doors(site, whole, tolerance)
   Outlook { door_count: whole.doors.size, counts, suggestions: recommend(counts).map(suggest) }
+}
+
+// The page does these two steps apart, so that it can keep the survey while a barrier is dragged.
+pub fn outlook_for(plan: Plan, track: Track, train: Train, direction: Direction) -> Outlook {
+  claim never panics
+  claim terminates
+  claim result.counts.size == last_mark(track) - first_mark + 1
+  claim every mark in first_mark..=last_mark(track) {
+    result.counts[mark - first_mark] == plan.score(track, train, direction, mark)
+  }
+
+  claim result.is_well_advised()
+
+  whole = survey_platform(track, train, direction, plan.tolerance)
+  prove every mark in first_mark..=last_mark(track) {
+    open_count(
+      plan.site(track),
+      whole,
+      mark - first_mark,
+      mark - first_mark + 2 * plan.tolerance,
+      whole.doors.size,
+    ) == plan.score(track, train, direction, mark)
+  } by {
+    survey_agrees(track, plan.site(track), train, direction, whole, mark, plan.tolerance)
+  }
+
+  Outlook(plan.site(track), whole, plan.tolerance)
+}
+
+// Counting doors in a survey of the whole platform comes to the same as judging them at one mark.
+proof fn survey_agrees(
+  track: Track,
+  site: Site,
+  train: Train,
+  direction: Direction,
+  whole: Survey,
+  mark: Mark,
+  tolerance: Tolerance,
+) {
+  require whole.doors == train.platform_doors(direction)
+  require every i, row in whole.rows { row == read_doors(track, train, direction, whole.first + i) }
+  require whole.first <= mark - tolerance and mark + tolerance < whole.first + whole.rows.size
+  claim open_count(
+    site,
+    whole,
+    mark - tolerance - whole.first,
+    mark + tolerance - whole.first,
+    whole.doors.size,
+  ) == usable_count(track, site, train, direction, mark, tolerance)
+
+  prove every door in 0..whole.doors.size {
+    stays_clear(site, whole, door, mark - tolerance - whole.first, mark + tolerance - whole.first)
+      == is_usable(track, site, train, direction, mark, tolerance, door)
+  }
+}
+
+// Every mark within a suggestion's slack has the count that it gives, and none beats the first.
+// There's no suggestion only if no mark opens a door.
+pub spec fn Outlook.is_well_advised(self) -> Bool {
+  best = @suggestions.first()?.open_count else 0
+  (every count in @counts { count <= best }) and every it in @suggestions {
+    (from, to) = (it.mark - it.slack - first_mark, it.mark + it.slack - first_mark)
+    it.open_count > 0
+      and 0 <= from <= to < @counts.size
+      and every i in from..=to { @counts[i] == it.open_count }
+  }
+}
+
+// This ties the advice to the door lists. Wherever the planner has put a train's mark, the number
+// of doors that are listed as open is what the chart shows there, and what any suggestion for that
+// place promised. It's never more than the first suggestion opens.
+pub proof fn advice_matches_the_door_lists(
+  plan: Plan,
+  track: Track,
+  chosen: TrainType,
+  direction: Direction,
+) {
+  claim if outlook_for(plan, track, chosen.train, direction) returns outlook {
+    mark = chosen.mark(track, direction)
+    listed = open_doors(plan.verdicts(track, chosen, direction)).size
+    listed == outlook.counts[mark - first_mark]
+      and listed <= (outlook.suggestions.first()?.open_count else 0)
+      and every it in outlook.suggestions {
+        first_mark <= it.mark <= last_mark(track)
+          and if (mark - it.mark).abs() <= it.slack { listed == it.open_count }
+      }
+  }
 }
 
 fn suggest(plateau: Plateau) -> Suggestion {
@@ -38,7 +129,44 @@ fn suggest(plateau: Plateau) -> Suggestion {
 }
 
 pub fn shared_suggestion(outlooks: [Outlook]) -> Suggestion {
+  claim 0 <= result.mark - first_mark < outlooks[0].counts.size
+  claim result.open_count == outlooks.sum(it => it.counts[result.mark - first_mark])
+  claim every i in 0..outlooks[0].counts.size {
+    outlooks.sum(it => it.counts[i]) <= result.open_count
+  }
+
   suggest(best_shared(outlooks.map(it => it.counts)))
+}
+
+// If all of a plan's trains stop at one mark, their lists never open more doors in all than the
+// shared suggestion says. At the mark that it suggests, they open just that many.
+pub proof fn shared_advice_matches_the_door_lists(
+  plan: Plan,
+  track: Track,
+  direction: Direction,
+  outlooks: [Outlook],
+  mark: Mark,
+) {
+  require outlooks.size == plan.train_types.size
+  require every i, it in plan.train_types {
+    outlooks[i] == outlook_for(plan, track, it.train, direction)
+  }
+
+  require every it in plan.train_types { it.mark(track, direction) == mark }
+
+  claim if shared_suggestion(outlooks) returns shared {
+    listed = plan.train_types.sum(it => open_doors(plan.verdicts(track, it, direction)).size)
+    first_mark <= shared.mark <= last_mark(track)
+      and listed <= shared.open_count
+      and if mark == shared.mark { listed == shared.open_count }
+  }
+
+  promised = outlooks.map(it => it.counts[mark - first_mark])
+  opened = plan.train_types.map(it => open_doors(plan.verdicts(track, it, direction)).size)
+  prove promised == opened
+  prove promised.sum() == outlooks.sum(it => it.counts[mark - first_mark])
+  prove opened.sum()
+    == plan.train_types.sum(it => open_doors(plan.verdicts(track, it, direction)).size)
 }
 
 // A fault shuts one door at every mark from `first` to `last`. Those may be beyond the last mark.

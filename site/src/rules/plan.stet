@@ -6,7 +6,7 @@ import ./edge { Edge }
 import ./seating { Track }
 import ./survey { Tolerance, step }
 import ./train { Direction, Train }
-import ./units { from_meters, to_meters }
+import ./units { from_meters, read_meters, to_meters }
 import ./verdict { Mark, Verdict, is_usable, judge, open_doors, usable_count }
 
 pub const most_train_types = 6
@@ -68,7 +68,7 @@ pub fn TrainType.mark(self, track: Track, direction: Direction) -> Mark {
   nearest_mark(track, if direction == :east { @east_mark } else { @west_mark })
 }
 
-pub spec fn TrainType.entered_mark(self, direction: Direction) -> Mark {
+pub fn TrainType.entered_mark(self, direction: Direction) -> Mark {
   match direction {
     :east => @east_mark
     :west => @west_mark
@@ -124,3 +124,12 @@ pub fn Plan.verdicts(self, track: Track, chosen: TrainType, direction: Direction
 }
 
 pub fn mark_text(mark: Int) -> Text { "{survey.stop_meters(mark).to_fixed(1)} m" }
+
+// A mark's text is the very distance at which the nose is put. There are few enough marks for the
+// build to try them all.
+const marks_read_true: Bool = List.filled_by(4701, i => i - 200).all(mark => {
+  written = read_meters(mark_text(mark).strip_suffix(" m") else "")
+  written == mark * step and written == from_meters(survey.stop_meters(mark))
+})
+
+pub proof fn a_mark_is_written_exactly() { claim marks_read_true }
