@@ -1,3 +1,5 @@
+import random
+import ./generated { any_plan }
 import ./plan { lay_track }
 import ./samples { Sample }
 import ./verdict { judge, open_doors }
@@ -33,6 +35,31 @@ test "a door is in a closure at just the marks where it's shut" {
       } else {
         faults.is_empty()
       }
+    }
+  }
+}
+
+test "on any plan, the chart's closures and counts agree with the door lists" (
+  seed: u32,
+  direction: Direction,
+) {
+  set_time_limit(120s)
+  var rng = random.new(seed)
+  it = any_plan(edit rng)
+  track = lay_track(it.edge, it.track_offset)
+  (site, train) = (it.site(track), it.train_types[0].train)
+  whole = survey_platform(track, train, direction, it.tolerance)
+  (outlook, closures) =
+    (Outlook(site, whole, it.tolerance), find_closures(site, whole, it.tolerance))
+  expect outlook.door_count == train.platform_doors(direction).size
+
+  for mark in first_mark..=last_mark(track) by 17 {
+    verdicts = judge(track, site, train, direction, mark, it.tolerance)
+    expect outlook.counts[mark - first_mark] == open_doors(verdicts).size
+    for door, verdict in verdicts {
+      faults = closures.filter(c => c.door == door and c.first <= mark <= c.last).map(c => c.fault)
+      expect faults.is_empty() == verdict.is_open()
+      if verdict.trouble is some(trouble) { expect faults.has(trouble.fault) }
     }
   }
 }

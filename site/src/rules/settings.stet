@@ -25,8 +25,12 @@ pub fn Setting.get(self, plan: Plan) -> Int {
 pub fn Setting.set(self, edit plan: Plan, length: Int) {
   require @least <= length <= @most
 
+  claim never panics
+
   // A tolerance that was rounded down could open a door that isn't safe.
   claim length <= @get(plan) < length + step
+  claim self == :tolerance or @get(plan) == length
+  claim every other: Setting { other == self or other.get(plan) == other.get(old plan) }
 
   match self {
     :tolerance => plan.tolerance = length.ceil_div(step)

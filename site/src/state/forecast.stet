@@ -4,7 +4,8 @@
 // settled plan, and only the parts of it that they need. Scoring them is quick, and follows a
 // barrier as it's dragged.
 import ../rules/outlook { Outlook, find_closures, shared_suggestion, survey_platform }
-import ../rules/plan { lay_track }
+import ../rules/plan { first_mark, lay_track }
+import ../rules/verdict { open_doors }
 import ./document
 import ./focus
 
@@ -24,6 +25,11 @@ pub live shared = shared_suggestion(@outlooks)
 
 // While the edge is being dragged, all of this is still about the old one.
 pub live is_stale = document.plan.edge != @edge
+
+// The proofs tie the advice to the door lists only if both are given the same plan, train and
+// direction. This file and focus.stet each pick those out for themselves.
+tested claim @is_stale
+  or @outlook.counts[focus.mark - first_mark] == open_doors(focus.verdicts).size
 
 pub fn use_shared_mark() {
   (direction, mark) = (focus.direction, @shared.mark)
