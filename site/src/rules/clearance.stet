@@ -61,6 +61,9 @@ pub fn Site.fault(self, door: Reading) -> Fault? {
 
 // The widest gap along a sill. It's none if there's no edge to measure some of it to.
 pub fn Site.gap(self, door: Reading) -> Int? {
+  claim (result is none) == (@fault(door) == :off_platform)
+  claim if result is some(gap) { gap == door.widest }
+
   if door.from < 0 or door.to > @length { none } else { door.widest }
 }
 

@@ -42,6 +42,7 @@ pub fn lay_track(edge: Edge, offset: TrackOffset) -> Track {
 
 pub fn Plan.site(self, track: Track) -> Site {
   claim result.limits == @limits and result.obstacles == @obstacles
+  claim (F64(result.length) - track.curve.length * 1000.0).abs() <= 0.51
 
   Site { length: from_meters(track.curve.length), limits: @limits, obstacles: @obstacles }
 }

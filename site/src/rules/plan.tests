@@ -1,4 +1,5 @@
-import ./examples { straight_edge }
+import ./edge { Point }
+import ./examples { circular_edge, straight_edge }
 import ./samples { Sample }
 
 test "each sample can be saved and read back, and its trains clear the edge" {
@@ -19,4 +20,12 @@ test "a mark stays on a platform that's been shortened, and comes back if it gro
   eight_car = Sample.foundry.plan().train_types[0]
   expect eight_car.mark(lay_track(straight_edge(60), 1550), :east) == 650
   expect eight_car.mark(lay_track(straight_edge(150), 1550), :east) == 1450
+}
+
+test "a platform ends where its edge does, measured round the bend" {
+  // The bend is 110.5 m long, though its ends are only 108 m apart.
+  var edge = circular_edge(150.0)
+  edge = Edge.through(edge.points[..11] + [Point { x: 54_242, y: -10_151 }])
+  it = Plan { ..Sample.blank.plan(), edge }
+  expect it.site(lay_track(edge, 1550)).length is 110_495..=110_505
 }

@@ -135,6 +135,11 @@ test "a car that only catches the platform's very end strikes it" {
   car = Car { id: 0, length: 24_721, wheelbase: 18_985, door_width: 1400, doors: [] }
   pinch = track.find_pinch(Train { width: 2080, cars: [car] })
   expect pinch.is_strike() and pinch.at == 0
+
+  mirrored =
+    lay_track(Edge { points: surveyed.reversed().map(((x, y)) => Point { x: -x, y }) }, 1689)
+  at_east_end = mirrored.find_pinch(Train { width: 2080, cars: [car] })
+  expect at_east_end == Pinch { gap: pinch.gap, at: from_meters(mirrored.curve.length) }
 }
 
 test "on any plan, each doorway is where the slow geometry puts it" (

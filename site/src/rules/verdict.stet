@@ -136,6 +136,11 @@ fn sweep(readings: [Reading]) -> Reading {
   require not readings.is_empty()
   claim every reading in readings { takes_in(result, reading) }
 
+  // It takes in no more than it has to.
+  claim readings.any(it => it.from == result.from) and readings.any(it => it.to == result.to)
+  claim readings.any(it => it.narrowest == result.narrowest)
+  claim readings.any(it => it.widest == result.widest)
+
   var swept = readings[0]
   for reading in readings {
     swept = Reading {
