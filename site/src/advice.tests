@@ -1,7 +1,7 @@
 import test_tabs { css }
-import ./fixtures { enter, flag, open_plan, saved_plan, shut_list, test_plan }
+import ./fixtures { enter, flag, mixed_plan, open_plan, saved_plan, shut_list, test_plan }
 import ./rules/examples { barrier, circular_edge }
-import ./rules/plan { Plan }
+import ./rules/plan { Plan, TrainType }
 
 with test_tabs
 
@@ -49,6 +49,35 @@ test "the shared mark moves every train, in this direction only" {
   expect tab.attribute(css(".shared"), "aria-pressed") == "true"
 }
 
+test "the shared mark counts every train, and westbound it sets the westbound marks" {
+  // The last doorway of both the Pair and the Mixed has to be on the platform, and so does each
+  // first one. That's from -0.8 m to 25.8 m for the Pair, and from -1.1 m to 26.3 m for the Mixed.
+  mixed = TrainType { ..mixed_plan().train_types[0], id: 3, west_mark: 125 }
+  var plan = Plan { ..test_plan(), obstacles: [] }
+  plan.train_types.push(mixed)
+  plan.train_types[2].train.width = 2800
+
+  tab = open_plan(plan)
+  tab.click("Westbound")
+  expect tab.texts(css(".shared")) == ["= 12.5 m 13 of 13 doors one mark for all trains"]
+  expect tab.attribute(css(".shared"), "aria-pressed") == "false"
+  tab.click(css(".shared"))
+  marks = saved_plan(tab).train_types.map(it => (Int(it.east_mark), Int(it.west_mark)))
+  expect marks == [(506, 125), (200, 125), (441, 125)]
+}
+
+test "the chart's lanes follow the direction and the tolerance" {
+  // Westbound, the pillar shuts car 1's door at d from 48.3 m - d to 52.7 m - d, and car 2's from
+  // 0.8 m further each way. The doors are at 2, 6, 24 and 32 m.
+  tab = open_plan(Plan { ..mixed_plan(), tolerance: 10 })
+  tab.click("Westbound")
+  expect tab.attribute(css(".lanes .fault-pillar"), "d")
+    == "M 463.5 0 H 506.5 v 1 H 463.5 Z M 423.5 1 H 466.5 v 1 H 423.5 Z "
+      + "M 235.5 2 H 294.5 v 1 H 235.5 Z M 155.5 3 H 214.5 v 1 H 155.5 Z"
+  expect tab.count(css(".car-lanes[style*='flex-grow: 2']")) == 2
+  expect tab.is_visible("from the west end, give or take 1.0 m")
+}
+
 test "the chart shows how many doors open at each mark" {
   // A door at d is on the platform from d + 1.2 m to d + 58.8 m.
   tab = open_plan(Plan { ..test_plan(), obstacles: [] })
@@ -88,6 +117,15 @@ test "a bend that a car can't get round is warned of" {
   expect open_plan().count(css(".strike")) == 0
   tab = open_plan(Plan { ..test_plan(), edge: circular_edge(90.0) })
   expect tab.has_text(css(".strike"), "Pair would strike the edge near")
+}
+
+test "the warning is about the train that's chosen" {
+  var plan = Plan { ..test_plan(), edge: circular_edge(90.0) }
+  plan.train_types[0].train.width = 2400
+  tab = open_plan(plan)
+  expect tab.count(css(".strike")) == 0
+  tab.click("Single")
+  expect tab.has_text(css(".strike"), "Single would strike the edge near")
 }
 
 test "Escape calls off a drag across the chart" {

@@ -1,5 +1,5 @@
 import test_tabs { css }
-import ./fixtures { largest_plan, open_plan, test_plan }
+import ./fixtures { largest_plan, mixed_plan, open_plan, test_plan }
 import ./rules/edge { Edge, Point }
 import ./rules/examples { circular_edge }
 import ./rules/plan { Plan }
@@ -19,6 +19,20 @@ test "the table has each door once, with its order, its place and its gap" {
   expect column(tab, 3) == "Barrier|||Pillar||Off the platform"
   expect column(tab, 4) == "32.0|39.0|45.0|50.0|57.0|63.0"
   expect column(tab, 5) == "150|150|150|150|150|–"
+}
+
+test "westbound, a train that stops east of its mark has stopped short" {
+  // The doors are at 29, 33, 51 and 59 m. So 1A has 0.3 m to spare before it's too near the
+  // barrier.
+  tab = open_plan(mixed_plan())
+  tab.click("Westbound")
+  tab.type("Mark", "270")
+  tab.click("Doors")
+  expect column(tab, 3) == "Barrier, if it stops 0.4 m short|Barrier|Pillar|Off the platform"
+  expect column(tab, 4) == "29.0|33.0|51.0|59.0"
+  tab.click("Look at door 1A")
+  expect tab.texts(css(".close-up strong"))
+    == ["Keep door 1A shut: barrier, if it stops 0.4 m short."]
 }
 
 test "the close-up starts at the widest gap, and moves to the door that's picked" {
@@ -62,6 +76,8 @@ test "the worst gap is the widest anywhere in the tolerance" {
   tab.click("Doors")
   worst = column(tab, 6).split('|').list()[1]
   expect worst != column(tab, 5).split('|').list()[1]
+  tab.click("Look at door 1B")
+  expect tab.texts(css(".dimension")) == ["{column(tab, 5).split('|').list()[1]} mm gap"]
 
   tab.click("Stopping mark")
   tab.type("Mark", "480")

@@ -36,6 +36,15 @@ test "the train is dragged to a new mark, and its doors are judged on the way" {
   expect flag(tab) == "Stop 50.6 m" and tab.is_disabled("Undo")
 }
 
+test "a drag starts from the mark of the chosen train, in the chosen direction" {
+  tab = open_plan()
+  tab.click("Single")
+  tab.click("Westbound")
+  stroke(tab, [(10.0, 1.5), (13.0, 1.5)])
+  marks = saved_plan(tab).train_types.map(it => (Int(it.east_mark), Int(it.west_mark)))
+  expect marks == [(506, 300), (200, 80)]
+}
+
 test "a drag that's called off leaves no trace" {
   set_time_limit(120s)
   key = each("escape", "ctrl+z", "delete", "p")

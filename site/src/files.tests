@@ -1,6 +1,6 @@
 import json
 import test_tabs { BrowserTab, css }
-import ./fixtures { open_plan, saved_plan, test_plan }
+import ./fixtures { mixed_plan, open_plan, saved_plan, test_plan }
 
 with test_tabs
 
@@ -11,7 +11,8 @@ fn open_file(tab: BrowserTab, contents: Str) {
 }
 
 test "a downloaded plan opens again as it was" {
-  tab = open_plan()
+  plan = each(test_plan(), mixed_plan())
+  tab = open_plan(plan)
   tab.click("Download")
   file = tab.downloads()[0]
   expect file.name == "Test Road.json"
@@ -19,7 +20,7 @@ test "a downloaded plan opens again as it was" {
   tab.click("A bare, straight platform")
   expect tab.texts(css(".station")) == ["New platform"]
   open_file(tab, file.text())
-  expect saved_plan(tab) == test_plan()
+  expect saved_plan(tab) == plan
 }
 
 test "a file that breaks a rule is refused, and the plan is left alone" {

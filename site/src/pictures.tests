@@ -1,7 +1,9 @@
 // Reads the drawings back. The test plan is straight, so x is the distance along the platform, and
 // y is the distance from the edge toward the track.
 import test_tabs { BrowserTab, css }
-import ./fixtures { enter, open_plan }
+import ./fixtures { enter, mixed_plan, open_plan }
+import ./rules/clearance { Limits }
+import ./rules/plan { Plan }
 
 with test_tabs
 
@@ -29,6 +31,37 @@ test "a door is drawn on the platform's side, with all the floor that it needs" 
     == "translate(30.500 0.150) rotate(0.0000)"
   expect tab.attribute(css("#plan .door.shut .doorway"), "width") == "1.4"
   expect extent(tab, "#plan .landing.shut") == (29.0, -1.5, 32.0, 0.0)
+}
+
+fn placed_at(tab: BrowserTab, selector: Str) -> Text {
+  (tab.attribute(css(selector), "transform") else "").replace(" rotate(0.0000)", "")
+}
+
+test "a westbound train trails to the east, with each door as wide as its own car's" {
+  tab = open_plan(mixed_plan())
+  tab.click("Westbound")
+  parts = List.filled_by(6, i => "#plan .train > g:nth-child({i + 1})")
+  (cars, doors) = (parts[..2], parts[2..])
+  expect cars.map(it => placed_at(tab, it))
+    == ["translate(32.000 1.750)", "translate(50.000 1.750)"]
+  expect doors.map(it => placed_at(tab, it))
+    == [28, 32, 50, 58].map(x => "translate({x}.000 0.150)")
+  expect doors.map(it => tab.attribute(css("{it} .doorway"), "width") else "")
+    == ["0.8", "0.8", "2.4", "2.4"]
+}
+
+test "the close-up and the flag follow the plan's own tolerance and limits" {
+  // Westbound, 2A is 2.4 m wide and stands at 50 m.
+  limits = Limits { widest_gap: 200, side_room: 100, depth: 2000 }
+  tab = open_plan(Plan { ..mixed_plan(), tolerance: 12, limits })
+  tab.click("Westbound")
+  tab.click("Doors")
+  tab.click("Look at door 2A")
+  expect placed_at(tab, ".close-up .door") == "translate(50.000 0.150)"
+  expect placed_at(tab, ".close-up .car + .drifted") == "translate(48.800 0.150)"
+  expect placed_at(tab, ".close-up .drifted + .drifted") == "translate(51.200 0.150)"
+  expect extent(tab, ".close-up .landing") == (47.5, -2.0, 52.5, 0.0)
+  expect tab.attribute(css(".tolerance"), "width") == "2.4"
 }
 
 test "the flag stands at the mark, with the tolerance on both sides" {

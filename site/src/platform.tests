@@ -68,6 +68,13 @@ test "an obstacle is added, placed by its figures and removed" {
   expect shut(tab) == "1A 2C"
 }
 
+test "an obstacle keeps its length when its start is changed" {
+  tab = open_platform()
+  enter(tab, "Start of Barrier 1", "12.5")
+  moved = saved_plan(tab).obstacles[0]
+  expect (moved.from, moved.to, moved.setback) == (12_500, 16_500, 0)
+}
+
 test "the edge is bent by its figures" {
   tab = open_platform()
   expect tab.is_visible("It's 60.0 m long, and straight.")

@@ -1,5 +1,6 @@
 import test_tabs { BrowserTab, css }
-import ./fixtures { enter, open_plan, saved_plan, test_plan }
+import ./fixtures { enter, mixed_plan, open_plan, saved_plan, test_plan }
+import ./rules/plan { TrainType }
 
 with test_tabs
 
@@ -28,6 +29,23 @@ test "reversing a train mirrors its cars and doors, and doing it twice changes n
   expect doors_drawn(tab) == "1A 2A 2B 2C"
   tab.click("Reverse the train")
   expect saved_plan(tab) == before
+}
+
+test "a change to one type leaves its width, its marks and the other types alone" {
+  var plan = test_plan()
+  plan.train_types.push(TrainType { ..mixed_plan().train_types[0], id: 3 })
+  tab = open_plan(plan)
+  tab.click("Mixed")
+  tab.click("Trains")
+
+  tab.click("Reverse the train")
+  expect tab.value("Doors of car 1") == "4, 12, 20R" and tab.value("Doors of car 2") == "2R, 6, 10L"
+  plan.train_types[2].train = plan.train_types[2].train.reversed()
+  expect saved_plan(tab) == plan
+
+  enter(tab, "Door width of car 2", "1")
+  plan.train_types[2].train.cars[1].door_width = 1000
+  expect saved_plan(tab) == plan
 }
 
 test "a car that's half changed isn't used until its figures fit together" {
