@@ -53,6 +53,7 @@ fn name_doors(train: Train, direction: Direction, verdicts: [Verdict]) -> (List<
 
   claim every name in result.1 { not result.0.has(name) }
 
+  // Each of these doors faces the platform, so no other has its name.
   prove every it in verdicts { train.faces_platform(it.id, direction) }
   prove every i, one in verdicts {
     every j, other in verdicts {

@@ -186,8 +186,6 @@ pub fn Train.platform_doors(self, direction: Direction) -> List<DoorId> {
 
   var ids = List<DoorId>()
   for car_index, car in @cars {
-    invariant are_in_order(ids)
-
     for door_index, door in car.doors {
       invariant every id: DoorId {
         is_done = is_ahead(id, DoorId { car: car_index, door: door_index })

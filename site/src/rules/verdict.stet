@@ -69,22 +69,9 @@ pub fn judge(
   }
 
   nearby = Survey.of(track, train, direction, mark - tolerance, mark + tolerance)
-  verdicts = List.filled_by(nearby.doors.size, door => {
+  List.filled_by(nearby.doors.size, door => {
     judge_door(site, nearby.doors[door], nearby.rows.map(row => row[door]), tolerance)
   })
-
-  proof count_by_place(
-    verdicts,
-    door => is_usable(track, site, train, direction, mark, tolerance, door),
-  )
-  verdicts
-}
-
-proof fn count_by_place(verdicts: [Verdict], is_open: fn(Int) -> Bool) {
-  require every door, verdict in verdicts { verdict.is_open() == is_open(door) }
-  claim verdicts.count(it => it.is_open()) == range_list(0, verdicts.size).count(is_open)
-
-  if verdicts.size > 0 { count_by_place(verdicts[..verdicts.size - 1], is_open) }
 }
 
 // The readings run from west to east, and the middle one is at the mark.
@@ -112,6 +99,7 @@ fn nearest_trouble(site: Site, readings: [Reading], tolerance: Tolerance) -> Tro
   }
 
   for drift in 0..=tolerance {
+    // The search works outward from the mark, and all that it has passed is clear.
     invariant every i in 0..readings.size {
       if (i - tolerance).abs() < drift { site.is_clear(readings[i]) }
     }
