@@ -27,29 +27,60 @@ Changes can be undone, and a plan can be downloaded and opened again.
 A doorway is *clear* if it's wholly beside the platform, its gap is above zero and within the limit,
 and no pillar or barrier stands on the floor that it needs.
 
-These are proved, for every call that returns an answer.
+### Proved
+
+The proofs take the geometry as given: they hold for whatever places and gaps it reports. They stop
+at the values that the rules hand to the page. Once a track is laid, judging the doors, naming them,
+scoring a train's marks and reversing a train are proved never to panic. The other claims are about
+calls that return.
 
 - **A door opens only if it stays clear across the whole tolerance.** It's open exactly when it's
-  clear at the mark and at every 10 cm step of the tolerance, both short and long.
+  clear at the mark and at every 10 cm step of the tolerance, both short and long, by the plan's own
+  obstacles, limits and tolerance.
+- **Each door is judged by its own reading,** taken on its own car's seat. No other car's door width
+  or doors go into that reading. Each car is seated where the one ahead of it ends.
 - **Nothing hides between two steps.** If two clear positions of a doorway overlap, nobody who steps
   out anywhere over that stretch meets an obstacle or the platform's end. That neighboring positions
   do overlap is only tested.
 - **Every door on the platform's side is open or shut, never both,** and no other door is listed.
+- **No two doors on the platform's side share a name.** For each train and direction, the notice has
+  each such door's name once, on the list that it belongs on, and has no other name. Joining those
+  lists into lines and tables is only tested.
 - **Reversing a train reverses its cars and doors exactly.** Each door ends up as far from the front
   of its car as it was from the back, and on the other hand. Reversing twice changes nothing.
-- **No mark opens more doors than the first one recommended,** by the same rule of staying clear. Nor
-  does any mark open more in all than the one that's offered for all trains. This is proved of a
-  list of scores, and turning a place in that list into meters is only tested.
-- **A tolerance that's typed in is never rounded down.**
+- **A recommended mark opens as many doors as it says.** The door lists open just that many there,
+  and anywhere within its room to spare. No mark opens more than the first one recommended, and
+  there's no recommendation only if no mark opens a door. The count for every other mark agrees with
+  the door lists too.
+- **The mark for all trains opens as many doors as it says,** and no other shared mark opens more.
+- **Using the best mark for every train** leaves none with a better mark in either direction, and
+  changes nothing but marks.
+- **A mark is written exactly.** Its text, in meters, is the distance at which the nose is placed.
+  The build tries every mark, though not in the browser's JavaScript.
+- **Every car is tried for a strike,** and the notice warns of just the trains for which one is
+  found. Finding how close one car comes is only tested.
+- **A tolerance that's typed in is never rounded down,** and no setting changes another.
 
-These are only tested.
+### Checked as it runs
 
-- **All of the geometry,** which the proofs take as given: the curve, seating the cars, measuring the
-  gaps, and the warning that a car would strike the edge. On circles, the gaps are within 1.5 mm of
-  what Pythagoras gives. They're taken to the nearest millimeter, at a doorway's sides and its
-  middle. Between two steps, tests have found none more than 1 mm beyond those at the steps.
-- Which mark wins a tie, and the runners-up. A tie goes to the middle of the longest run of marks.
-- Everything on the screen, including the doors' names, the notice, dragging, Undo and saving.
+An edge, a car, a train or a plan that breaks the limits below can't be built or read from a file.
+A curve is checked to be at most 400 m long, which the proofs about marks rely on.
+
+### Only tested
+
+- **All of the geometry:** the curve, seating the cars, measuring the gaps, and how close a car comes
+  to the edge. On circles it's compared with Pythagoras. On generated plans, with tight bends and
+  unlike cars, it's compared with a slow version that shares only the spline.
+  - A doorway's place is within 2 mm of that, and its gaps are within 1 mm all along the sill.
+  - Between two steps, tests have found no gap more than 1 mm beyond those at the steps.
+  - A car may come up to 3 mm closer to the edge than is found, so a graze that slight may get no
+    warning.
+- Which mark wins a tie, and which runners-up are offered. A tie goes to the middle of the longest
+  run of marks.
+- The chart's lanes, which show what shuts each door.
+- That the page gives the rules the right plan, train and direction. After every event in every page
+  test, the chart's count at the mark has to match the door lists, unless the edge is being dragged.
+- Everything on the screen, and reading what's typed, dragging, Undo and saving.
 
 ## What it assumes
 
@@ -64,6 +95,8 @@ The brief leaves these open.
   westbound one its right. *Reverse the train* puts the other end in front. To plan for a train that
   may come either way round, add a second type and reverse that.
 - Doors are named from the front, along the platform's side. So 2A is the second car's first.
+- Two train types may have the same name. The notice then has a line for each under that name, so
+  it's for the planner to tell them apart.
 - An edge runs 30 to 250 m from west to east, with no bend tighter than a 60 m radius. A plan holds
   60 obstacles, and 6 train types of up to 12 cars with 8 doors each. With all of that, a change of
   edge, train or direction pauses the page for about 1.5 s. With the first sample it's about 0.1 s.
@@ -72,7 +105,9 @@ The brief leaves these open.
 
 site/src/rules has the geometry and the rules, with no page in them. Start at verdict.stet.
 site/src/state has what the page remembers, and site/src/views has what it draws. The page tests are
-in site/src, and most use a straight platform whose answers can be worked out by hand.
+in site/src, and most use a straight platform whose answers can be worked out by hand. For a new
+test, `mixed_train` and `mixed_plan` show up a figure that's taken from the wrong car or side, and
+`any_plan` generates plans. Keep slow_geometry.tests apart from the code that it checks.
 
 It uses Stet's own look, tables, sortable list, zoomable frame, Undo, tabs, menus, dialog, toasts,
 tooltips, shortcuts, file button and icons. It leaves out two parts that might have fitted.
