@@ -63,7 +63,7 @@ calls that return.
 
 ### Checked as it runs
 
-An edge, a car, a train or a plan that breaks the limits below can't be built or read from a file.
+An edge, a car, a train or a plan that breaks its limits can't be built or read from a file.
 A curve is checked to be at most 400 m long, which the proofs about marks rely on.
 
 ### Only tested
@@ -73,8 +73,8 @@ A curve is checked to be at most 400 m long, which the proofs about marks rely o
   unlike cars, it's compared with a slow version that shares only the spline.
   - A doorway's place is within 2 mm of that, and its gaps are within 1 mm all along the sill.
   - Between two steps, tests have found no gap more than 1 mm beyond those at the steps.
-  - A car may come up to 3 mm closer to the edge than is found, so a graze that slight may get no
-    warning.
+  - Tests allow a car to come 3 mm closer to the edge than is found, so a graze that slight may get
+    no warning.
 - Which mark wins a tie, and which runners-up are offered. A tie goes to the middle of the longest
   run of marks.
 - The chart's lanes, which show what shuts each door.
