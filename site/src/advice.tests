@@ -19,6 +19,16 @@ test "the best mark is the middle of the longest clear run, and a click takes th
   expect tab.texts(css(".own"))[0] == "1 6.3 m 3 of 3 doors 7.1 m to spare"
 }
 
+test "there's no room to spare where one door shuts just as another opens" {
+  // The barriers leave room for one door at a time. That's 1A from 23.5 m to 30.4 m, and then 1B
+  // from 30.5 m to 37.4 m.
+  var plan = Plan { ..test_plan(), obstacles: [barrier(0, 20_000), barrier(29_900, 60_000)] }
+  plan.train_types[1].train.cars[0].doors.truncate(2)
+  tab = open_plan(plan)
+  tab.click("Single")
+  expect tab.texts(css(".own"))[0] == "1 26.9 m 1 of 2 doors 3.4 m to spare"
+}
+
 test "the recommendations follow each of the plan's settings" {
   set_time_limit(120s)
   (field, entry, best) = each(
