@@ -120,6 +120,26 @@ pub proof fn advice_matches_the_door_lists(
   }
 }
 
+// A driver opens the doors that are listed for the mark, wherever the train has stopped. So within
+// the room to spare, the usable doors have to be the very same ones, and not just as many.
+pub proof fn room_to_spare_keeps_the_same_doors(
+  plan: Plan,
+  track: Track,
+  train: Train,
+  direction: Direction,
+  nearby: Mark,
+  door: Int,
+) {
+  claim if outlook_for(plan, track, train, direction) returns outlook {
+    every it in outlook.suggestions {
+      if (nearby - it.mark).abs() <= it.slack {
+        is_usable(track, plan.site(track), train, direction, nearby, plan.tolerance, door)
+          == is_usable(track, plan.site(track), train, direction, it.mark, plan.tolerance, door)
+      }
+    }
+  }
+}
+
 fn suggest(plateau: Plateau) -> Suggestion {
   Suggestion {
     mark: first_mark + plateau.middle(),
