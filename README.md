@@ -49,9 +49,9 @@ calls that return.
 - **Reversing a train reverses its cars and doors exactly.** Each door ends up as far from the front
   of its car as it was from the back, and on the other hand. Reversing twice changes nothing.
 - **A recommended mark opens as many doors as it says.** The door lists open just that many there,
-  and anywhere within its room to spare. No mark opens more than the first one recommended, and
-  there's no recommendation only if no mark opens a door. The count for every other mark agrees with
-  the door lists too.
+  and the very same doors anywhere within its room to spare. No mark opens more than the first one
+  recommended, and there's no recommendation only if no mark opens a door. The count for every other
+  mark agrees with the door lists too.
 - **The mark for all trains opens as many doors as it says,** and no other shared mark opens more.
 - **Using the best mark for every train** leaves none with a better mark in either direction, and
   changes nothing but marks.
@@ -76,7 +76,8 @@ A curve is checked to be at most 400 m long, which the proofs about marks rely o
   - Tests allow a car to come 3 mm closer to the edge than is found, so a graze that slight may get
     no warning.
 - Which mark wins a tie, and which runners-up are offered. A tie goes to the middle of the longest
-  run of marks.
+  run of marks that open the same doors. A runner-up's run is cut off 3 m from a better one, so it
+  may have more room to spare than it says.
 - The chart's lanes, which show what shuts each door.
 - That the page gives the rules the right plan, train and direction. After every event in every page
   test, the chart's count at the mark has to match the door lists, unless the edge is being dragged.

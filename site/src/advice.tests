@@ -27,6 +27,10 @@ test "there's no room to spare where one door shuts just as another opens" {
   tab = open_plan(plan)
   tab.click("Single")
   expect tab.texts(css(".own"))[0] == "1 26.9 m 1 of 2 doors 3.4 m to spare"
+
+  // The mark for all trains keeps away from that place too.
+  plan.train_types[0].train = plan.train_types[1].train
+  expect open_plan(plan).texts(css(".shared strong")) == ["26.9 m"]
 }
 
 test "the recommendations follow each of the plan's settings" {

@@ -2,23 +2,39 @@
 import ./clearance { Site }
 import ./survey { Survey, Tolerance }
 
-// How many doors can open at each mark. The first count is for the first mark whose whole tolerance
-// is in the survey, which is `survey.first + tolerance`.
-pub fn count_open_doors(site: Site, survey: Survey, tolerance: Tolerance) -> List<Int> {
+// Whether one door can open, at each mark.
+pub type Lane = List<Bool>
+
+// How many doors can open at each mark, and which.
+pub data Scores { counts: List<Int>, lanes: List<Lane> }
+
+// The scores begin at the first mark whose whole tolerance is in the survey, which is
+// `survey.first + tolerance`.
+pub fn score_marks(site: Site, survey: Survey, tolerance: Tolerance) -> Scores {
   require survey.rows.size > 2 * tolerance
-  claim result.size == survey.rows.size - 2 * tolerance
-  claim every i, count in result {
+  claim never panics
+  claim terminates
+  claim result.counts.size == survey.rows.size - 2 * tolerance
+  claim every i, count in result.counts {
     count == open_count(site, survey, i, i + 2 * tolerance, survey.doors.size)
   }
 
+  claim result.lanes.size == survey.doors.size
+  claim every door, lane in result.lanes {
+    lane.size == result.counts.size and every i, is_usable in lane {
+      is_usable == stays_clear(site, survey, door, i, i + 2 * tolerance)
+    }
+  }
+
+  lanes = List.filled_by(survey.doors.size, door => usable_marks(site, survey, door, tolerance))
   var counts = List.filled(survey.rows.size - 2 * tolerance, 0)
-  for door in 0..survey.doors.size {
-    for i, is_usable in usable_marks(site, survey, door, tolerance) {
+  for lane in lanes {
+    for i, is_usable in lane {
       if is_usable { counts[i] += 1 }
     }
   }
 
-  counts
+  Scores { counts, lanes }
 }
 
 pub spec fn stays_clear(site: Site, survey: Survey, door: Int, first: Int, last: Int) -> Bool {
@@ -33,7 +49,7 @@ pub spec fn open_count(site: Site, survey: Survey, first: Int, last: Int, doors:
 }
 
 // This looks at each reading once, by remembering where the door last had a fault.
-fn usable_marks(site: Site, survey: Survey, door: Size, tolerance: Tolerance) -> List<Bool> {
+fn usable_marks(site: Site, survey: Survey, door: Size, tolerance: Tolerance) -> Lane {
   require door < survey.doors.size and survey.rows.size > 2 * tolerance
   claim result.size == survey.rows.size - 2 * tolerance
   claim every i, is_usable in result {
@@ -53,8 +69,8 @@ fn usable_marks(site: Site, survey: Survey, door: Size, tolerance: Tolerance) ->
   usable
 }
 
-// A run of neighboring marks that all open the same number of doors. `first` and `last` are
-// positions in a list of counts.
+// A run of neighboring marks that all open the same doors. `first` and `last` are positions in a
+// list of counts.
 pub data Plateau { first: Int, last: Int, count: Int }
 
 // A mark in the middle has the most room for a driver who misses by more than the tolerance.
@@ -62,22 +78,31 @@ pub fn Plateau.middle(self) -> Int { (@first + @last) / 2 }
 
 pub fn Plateau.slack(self) -> Int { @middle() - @first }
 
+pub spec fn keeps_the_same_doors(lanes: [Lane], first: Int, last: Int) -> Bool {
+  every lane in lanes {
+    0 <= first and last < lane.size and every i in first..=last { lane[i] == lane[first] }
+  }
+}
+
 spec fn is_level(counts: [Int], plateau: Plateau) -> Bool {
   0 <= plateau.first <= plateau.last < counts.size
     and every i in plateau.first..=plateau.last { counts[i] == plateau.count }
 }
 
 // The run of marks that opens the most doors. A tie goes to the longest run, and then the first.
-pub fn best_plateau(counts: [Int]) -> Plateau {
-  require not counts.is_empty()
+pub fn best_plateau(counts: [Int], lanes: [Lane]) -> Plateau {
+  require not counts.is_empty() and lanes.all(lane => lane.size == counts.size)
   claim is_level(counts, result)
+  claim keeps_the_same_doors(lanes, result.first, result.last)
   claim every count in counts { count <= result.count }
 
   var best = Plateau { first: 0, last: 0, count: counts[0] }, first = 0
   for at, count in counts {
     invariant every i in first..at { counts[i] == counts[first] }
+    invariant keeps_the_same_doors(lanes, first, at - 1)
 
-    if count != counts[first] { first = at }
+    // One door may shut just as another opens, which leaves the count as it was.
+    if count != counts[first] or lanes.any(lane => lane[at] != lane[first]) { first = at }
     is_longer = at - first > best.last - best.first
     if count > best.count or (count == best.count and is_longer) {
       best = Plateau { first, last: at, count }
@@ -91,9 +116,11 @@ pub fn best_plateau(counts: [Int]) -> Plateau {
 const least_separation = 30
 
 // Up to three marks, best first. None is offered that would open no door at all.
-pub fn recommend(counts: [Int]) -> List<Plateau> {
+pub fn recommend(counts: [Int], lanes: [Lane]) -> List<Plateau> {
+  require lanes.all(lane => lane.size == counts.size)
   claim result.is_empty() == counts.all(count => count <= 0)
   claim every plateau in result { is_level(counts, plateau) and plateau.count > 0 }
+  claim every plateau in result { keeps_the_same_doors(lanes, plateau.first, plateau.last) }
   claim if result.first() is some(best) { counts.all(count => count <= best.count) }
 
   if counts.is_empty() { return [] }
@@ -102,7 +129,7 @@ pub fn recommend(counts: [Int]) -> List<Plateau> {
     invariant left.size == counts.size
     invariant every i, count in left { count == counts[i] or (count == 0 and chosen.size > 0) }
 
-    next = best_plateau(left)
+    next = best_plateau(left, lanes)
     if next.count <= 0 { break }
     chosen.push(next)
     left = List.filled_by(left.size, i => {
@@ -114,8 +141,8 @@ pub fn recommend(counts: [Int]) -> List<Plateau> {
 }
 
 // The mark that opens the most doors in all, if every train has to stop at the same one. Each list
-// has one train's counts.
-pub fn best_shared(each_train: [List<Int>]) -> Plateau {
+// has one train's counts, and the lanes are those of every train's doors.
+pub fn best_shared(each_train: [List<Int>], lanes: [Lane]) -> Plateau {
   require not each_train.is_empty() and not each_train[0].is_empty()
   require each_train.all(counts => counts.size == each_train[0].size)
   claim every i in result.first..=result.last {
@@ -124,5 +151,5 @@ pub fn best_shared(each_train: [List<Int>]) -> Plateau {
 
   claim every i in 0..each_train[0].size { each_train.sum(counts => counts[i]) <= result.count }
 
-  best_plateau(List.filled_by(each_train[0].size, i => each_train.sum(counts => counts[i])))
+  best_plateau(List.filled_by(each_train[0].size, i => each_train.sum(counts => counts[i])), lanes)
 }

@@ -1,18 +1,26 @@
 // What each mark on the platform would mean for a train, in terms of marks and not of positions in
 // a list.
 import ./clearance { Fault, Site }
-import ./marks { Plateau, best_shared, count_open_doors, open_count, recommend, stays_clear }
+import ./marks {
+  Lane, Plateau, Scores, best_shared, keeps_the_same_doors, open_count, recommend, score_marks,
+  stays_clear,
+}
 import ./plan { Plan, TrainType, first_mark, last_mark }
 import ./seating { Track }
 import ./survey { Survey, Tolerance, read_doors }
 import ./train { Direction, Train }
 import ./verdict { Mark, is_usable, open_doors, usable_count }
 
-// As many doors would open at any mark within `slack` steps of this one.
+// The same doors would open at any mark within `slack` steps of this one.
 pub data Suggestion { key mark: Mark, open_count: Int, slack: Int }
 
 // `counts[i]` is how many doors can open at the mark `first_mark + i`.
-pub data Outlook { door_count: Int, counts: List<Int>, suggestions: List<Suggestion> }
+pub data Outlook {
+  door_count: Int,
+  counts: List<Int>,
+  lanes: List<Lane>,
+  suggestions: List<Suggestion>,
+}
 
 // This is the slow part, and it doesn't depend on the obstacles or the limits.
 pub fn survey_platform(
@@ -26,11 +34,20 @@ pub fn survey_platform(
 
 pub fn Outlook.new(site: Site, whole: Survey, tolerance: Tolerance) -> Outlook {
   claim result.door_count == whole.doors.size
-  claim result.counts == count_open_doors(site, whole, tolerance)
+  claim result.counts == score_marks(site, whole, tolerance).counts
+  claim result.lanes == score_marks(site, whole, tolerance).lanes
   claim result.is_well_advised()
+  claim every it in result.suggestions {
+    keeps_the_same_doors(
+      result.lanes,
+      it.mark - it.slack - first_mark,
+      it.mark + it.slack - first_mark,
+    )
+  }
 
-  counts = count_open_doors(site, whole, tolerance)
-  Outlook { door_count: whole.doors.size, counts, suggestions: recommend(counts).map(suggest) }
+  Scores { counts, lanes } = score_marks(site, whole, tolerance)
+  suggestions = recommend(counts, lanes).map(suggest)
+  Outlook { door_count: whole.doors.size, counts, lanes, suggestions }
 }
 
 // The page does these two steps apart, so that it can keep the survey while a barrier is dragged.
@@ -81,7 +98,7 @@ proof fn survey_agrees(
     whole.doors.size,
   ) == usable_count(track, site, train, direction, mark, tolerance)
 
-  prove every door in 0..whole.doors.size {
+  claim every door in 0..whole.doors.size {
     stays_clear(site, whole, door, mark - tolerance - whole.first, mark + tolerance - whole.first)
       == is_usable(track, site, train, direction, mark, tolerance, door)
   }
@@ -138,6 +155,14 @@ pub proof fn room_to_spare_keeps_the_same_doors(
       }
     }
   }
+
+  (site, whole) = (plan.site(track), survey_platform(track, train, direction, plan.tolerance))
+  lane = Outlook(site, whole, plan.tolerance).lanes.get(door) else return
+  prove every mark in first_mark..=last_mark(track) {
+    lane[mark - first_mark] == is_usable(track, site, train, direction, mark, plan.tolerance, door)
+  } by {
+    survey_agrees(track, site, train, direction, whole, mark, plan.tolerance)
+  }
 }
 
 fn suggest(plateau: Plateau) -> Suggestion {
@@ -155,7 +180,7 @@ pub fn shared_suggestion(outlooks: [Outlook]) -> Suggestion {
     outlooks.sum(it => it.counts[i]) <= result.open_count
   }
 
-  suggest(best_shared(outlooks.map(it => it.counts)))
+  suggest(best_shared(outlooks.map(it => it.counts), outlooks.flat_map(it => it.lanes)))
 }
 
 // If all of a plan's trains stop at one mark, their lists never open more doors in all than the

@@ -13,7 +13,7 @@ pub view Help(on.close) {
     <p>
       "A door may open only if it's on the platform, within the widest gap, and clear of every "
       "pillar and barrier, wherever in the tolerance the train stops. The best mark opens the "
-      "most doors, and is in the middle of a run of marks that open as many."
+      "most doors, and is in the middle of a run of marks that open the same ones."
     </p>
     <p>
       "The plan is flat. It knows nothing of sway, cant or step height, so check its marks on site."
