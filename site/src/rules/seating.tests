@@ -142,6 +142,14 @@ test "a car that only catches the platform's very end strikes it" {
   expect at_east_end == Pinch { gap: pinch.gap, at: from_meters(mirrored.curve.length) }
 }
 
+test "a long car that only grazes the tip of a short bulge strikes it" {
+  // By the slow geometry, it overlaps the edge by 2.6 mm.
+  surveyed = [(96, 172), (8836, -198), (17_318, 64), (25_677, -146), (34_001, 96)]
+  track = lay_track(Edge { points: surveyed.map(((x, y)) => Point { x, y }) }, 1600)
+  car = Car { id: 0, length: 23_934, wheelbase: 23_139, door_width: 1400, doors: [] }
+  expect track.find_pinch(Train { width: 2748, cars: [car] }).is_strike()
+}
+
 test "on any plan, each doorway is where the slow geometry puts it" (
   seed: u32,
   direction: Direction,
