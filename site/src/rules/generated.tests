@@ -22,6 +22,17 @@ pub fn any_edge(edit rng: Rng) -> Edge {
   Edge { points: tilted(points, tilt, easing) }
 }
 
+// Its bends are as short and as tight as they may be, so they're the easiest for a search to miss.
+pub fn winding_edge(edit rng: Rng) -> Edge {
+  var points = List<Point>()
+  for i in 0..5 { points.push(Point { x: i * 8500 + rng.below(500), y: rng.between(-2000, 2000) }) }
+  while not is_accepted(points) {
+    for edit point in points { point.y = point.y * 97 / 100 }
+  }
+
+  Edge { points }
+}
+
 fn is_accepted(points: [Point]) -> Bool { Edge.through(points) succeeds }
 
 fn tilted(points: [Point], percent: Int, easing: Int) -> List<Point> {

@@ -1,7 +1,7 @@
 import random
 import ./edge { Edge, Point }
 import ./examples { circular_edge, mixed_train, plain_train, straight_edge, track_along }
-import ./generated { any_plan }
+import ./generated { any_plan, winding_edge }
 import ./plan { lay_track }
 import ./slow_geometry { Ground }
 import ./train { Door }
@@ -191,14 +191,9 @@ test "on any plan, each doorway is where the slow geometry puts it" (
   expect readings.all(each => each.from < 2 or each.to > from_meters(track.curve.length) - 2)
 }
 
-test "on any plan, no car comes closer to the edge than the pinch says" (seed: u32) {
-  set_time_limit(120s)
-  var rng = random.new(seed)
-  it = any_plan(edit rng)
-  (ground, train) = (Ground(it.edge, it.track_offset), it.train_types[0].train)
-  pinch = lay_track(it.edge, it.track_offset).find_pinch(train)
-
-  var least = F64(it.track_offset)
+// In millimeters, by the slow geometry.
+fn least_gap(ground: Ground, train: Train) -> F64 {
+  var least = ground.offset * 1000.0
   for car in train.cars {
     var bogie = ground.west - 25.0
     while bogie < ground.east + 8.0 {
@@ -213,6 +208,19 @@ test "on any plan, no car comes closer to the edge than the pinch says" (seed: u
     }
   }
 
-  // This search can itself pass over the platform's very end, so it may find a little more room.
-  expect least - 15.0 <= F64(pinch.gap) <= least + 3.0
+  least
+}
+
+test "on any plan, no car comes closer to the edge than the pinch says" (seed: u32) {
+  set_time_limit(120s)
+  var rng = random.new(seed)
+  it = any_plan(edit rng)
+  train = it.train_types[0].train
+  for edge in [it.edge, winding_edge(edit rng)] {
+    pinch = lay_track(edge, it.track_offset).find_pinch(train)
+    least = least_gap(Ground(edge, it.track_offset), train)
+
+    // The slow search can pass over the platform's very end, so it may find a little more room.
+    expect least - 15.0 <= F64(pinch.gap) <= least + 1.0
+  }
 }
