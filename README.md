@@ -73,8 +73,7 @@ A curve is checked to be at most 400 m long, which the proofs about marks rely o
   unlike cars, it's compared with a slow version that shares only the spline.
   - A doorway's place is within 2 mm of that, and its gaps are within 1 mm all along the sill.
   - Between two steps, tests have found no gap more than 1 mm beyond those at the steps.
-  - Tests allow a car to come 3 mm closer to the edge than is found, so a graze that slight may get
-    no warning.
+  - Tests allow a car to come 1 mm closer to the edge than is found. Half of that is rounding.
 - Which mark wins a tie, and which runners-up are offered. A tie goes to the middle of the longest
   run of marks that open the same doors. A runner-up's run is cut off 3 m from a better one, so it
   may have more room to spare than it says.

@@ -25,7 +25,10 @@ pub fn any_edge(edit rng: Rng) -> Edge {
 // Its bends are as short and as tight as they may be, so they're the easiest for a search to miss.
 pub fn winding_edge(edit rng: Rng) -> Edge {
   var points = List<Point>()
-  for i in 0..5 { points.push(Point { x: i * 8500 + rng.below(500), y: rng.between(-2000, 2000) }) }
+  for i in 0..5 {
+    points.push(Point { x: i * 8500 + rng.below(500), y: rng.between(-2000, 2000) })
+  }
+
   while not is_accepted(points) {
     for edit point in points { point.y = point.y * 97 / 100 }
   }

@@ -136,27 +136,43 @@ pub fn Track.find_pinch(self, train: Train) -> Pinch {
   pinches.min_by(it => it.gap) else panic("a train has a car")
 }
 
-// Watches 17 points down a car's side, as it's moved past the platform a meter at a time.
+// Watches a car's side, as it's moved past the platform a quarter of a meter at a time.
 fn Track.run_past(self, car: Car, width: CarWidth) -> Pinch {
   claim never panics
 
   (length, side) = (to_meters(car.length), to_meters(width) / 2.0)
-  points = List.filled_by(17, i => length * F64(i - 8) / 16.0)
   var pinch = Pinch { gap: from_meters(@offset), at: 0 }
-  for front in 0..=(@curve.length + length).to_int_clamped(0, 1000) {
-    seat = @seat_car(car, :east, F64(front))
-    for east in points {
-      place = @locate(seat, east, out: side)
+  for quarters in 0..=((@curve.length + length) * 4.0).to_int_clamped(0, 4000) {
+    for place in @trace_side(@seat_car(car, :east, F64(quarters) / 4.0), length, side) {
       if 0.0 <= place.along <= @curve.length { pinch.narrow_to(place) }
     }
   }
 
-  // The gap may still be closing where the platform ends, so each point is also tried right there.
+  // The gap may still be closing where the platform ends, so the side is also tried right there.
   for end in [0.0, @curve.length] {
-    for east in points { pinch.narrow_to(@bring_level(car, east, side, end)) }
+    for i in -32..=32 {
+      pinch.narrow_to(@bring_level(car, length * F64(i) / 64.0, side, end))
+    }
   }
 
   pinch
+}
+
+// The places of 17 points down a car's side, and of the tip of any bulge between them. That's found
+// by the parabola through the nearest three.
+fn Track.trace_side(self, seat: Seat, length: F64, out: F64) -> List<Place> {
+  spacing = length / 16.0
+  var places = List.filled_by(17, i => @locate(seat, F64(i - 8) * spacing, out))
+  for i in 1..16 {
+    (rise, fall) =
+      (places[i].across - places[i - 1].across, places[i].across - places[i + 1].across)
+    if rise > 0.0 and fall >= 0.0 {
+      tip = F64(i - 8) + (rise - fall) / (rise + fall) / 2.0
+      places.push(@locate(seat, tip * spacing, out))
+    }
+  }
+
+  places
 }
 
 fn Pinch.narrow_to(edit self, place: Place) {
