@@ -68,6 +68,16 @@ test "the notice names each train that would strike the platform" {
   expect (tab.copied() else "").contains(warning)
 }
 
+test "a saved plan whose trains share a name still opens, and its notice says so" {
+  var plan = test_plan()
+  plan.train_types[1].name = "Pair"
+  tab = open_notice(plan)
+  warning = "More than one train is called Pair, so a driver can't tell which line to follow."
+  expect tab.texts(css(".notice .alert")) == [warning]
+  tab.click("Copy")
+  expect (tab.copied() else "").contains(warning)
+}
+
 test "a printout has the notice without the controls" {
   tab = open_notice(test_plan())
   tab.set_printing(true)

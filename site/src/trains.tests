@@ -111,6 +111,24 @@ test "train types are added and removed, within limits" {
   expect tab.is_disabled("Remove this type") and tab.value("Train name") == "Train 5"
 }
 
+test "a type can't be given a name that a driver would take for another's" {
+  set_time_limit(120s)
+  tab = open_trains()
+  enter(tab, "Train name", each("Single", " SINGLE "))
+  expect saved_plan(tab) == test_plan() and tab.value("Train name") == "Pair"
+  expect tab.is_visible("Another train type has that name.")
+
+  enter(tab, "Train name", "PAIR")
+  expect saved_plan(tab).train_types[0].name == "PAIR"
+}
+
+test "a new type gets a name that no other has" {
+  tab = open_trains()
+  enter(tab, "Train name", "train  3")
+  tab.click("Add a train type")
+  expect tab.value("Train name") == "Train 4"
+}
+
 test "a train with no doors is no trouble to any panel" {
   tab = open_trains()
   enter(tab, "Doors of car 1", "")
