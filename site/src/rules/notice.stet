@@ -67,6 +67,13 @@ fn name_doors(train: Train, direction: Direction, verdicts: [Verdict]) -> (List<
 }
 
 pub fn warnings(plan: Plan) -> List<Text> {
+  // A driver finds a train's line by its name, so two lines never go out under one unremarked.
+  claim every i, one in plan.train_types {
+    every j, other in plan.train_types {
+      if i != j and one.name == other.name { result.has(name_warning(one.name)) }
+    }
+  }
+
   claim if lay_track(plan.edge, plan.track_offset) returns track {
     result.size == plan.train_types.count(it => track.find_pinch(it.train).gap <= 0)
       and every it in plan.train_types {
@@ -80,6 +87,10 @@ pub fn warnings(plan: Plan) -> List<Text> {
 
 fn warning(train: Name) -> Text {
   "{train} would strike the platform, and must not run through it."
+}
+
+fn name_warning(train: Name) -> Text {
+  "More than one train is called {train}, so a driver can't tell which line to follow."
 }
 
 pub fn title(plan: Plan) -> Text { "{plan.name}: stopping marks and doors" }
