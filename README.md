@@ -46,6 +46,8 @@ calls that return.
 - **No two doors on the platform's side share a name.** For each train and direction, the notice has
   each such door's name once, on the list that it belongs on, and has no other name. Joining those
   lists into lines and tables is only tested.
+- **The notice warns if two trains have exactly the same name.** Matching names that differ in case
+  or spacing, and refusing one as it's typed, are only tested.
 - **Reversing a train reverses its cars and doors exactly.** Each door ends up as far from the front
   of its car as it was from the back, and on the other hand. Reversing twice changes nothing.
 - **A recommended mark opens as many doors as it says.** The door lists open just that many there,
@@ -95,8 +97,8 @@ The brief leaves these open.
   westbound one its right. *Reverse the train* puts the other end in front. To plan for a train that
   may come either way round, add a second type and reverse that.
 - Doors are named from the front, along the platform's side. So 2A is the second car's first.
-- Two train types may have the same name. The notice then has a line for each under that name, so
-  it's for the planner to tell them apart.
+- A train type can't be given another's name, whatever its case or spacing. A plan that already has
+  two alike still opens, with a warning on its notice.
 - An edge runs 30 to 250 m from west to east, with no bend tighter than a 60 m radius. A plan holds
   60 obstacles, and 6 train types of up to 12 cars with 8 doors each. With all of that, a change of
   edge, train or direction pauses the page for about 1.5 s. With the first sample it's about 0.1 s.

@@ -74,19 +74,49 @@ pub fn warnings(plan: Plan) -> List<Text> {
     }
   }
 
+  claim if strike_warnings(plan) returns strikes {
+    if name_warnings(plan) returns names { result == strikes + names }
+  }
+
+  strike_warnings(plan) + name_warnings(plan)
+}
+
+fn strike_warnings(plan: Plan) -> List<Text> {
   claim if lay_track(plan.edge, plan.track_offset) returns track {
     result.size == plan.train_types.count(it => track.find_pinch(it.train).gap <= 0)
       and every it in plan.train_types {
-        if track.find_pinch(it.train).gap <= 0 { result.has(warning(it.name)) }
+        if track.find_pinch(it.train).gap <= 0 { result.has(strike_warning(it.name)) }
       }
   }
 
   track = lay_track(plan.edge, plan.track_offset)
-  plan.train_types.filter(it => track.find_pinch(it.train).is_strike()).map(it => warning(it.name))
+  plan.train_types
+    .filter(it => track.find_pinch(it.train).is_strike())
+    .map(it => strike_warning(it.name))
 }
 
-fn warning(train: Name) -> Text {
+fn strike_warning(train: Name) -> Text {
   "{train} would strike the platform, and must not run through it."
+}
+
+// The page gives no two trains one name, but a plan from a file may.
+fn name_warnings(plan: Plan) -> List<Text> {
+  claim every i, it in plan.train_types {
+    if plan.is_name_taken(it.name, except: i) { result.has(name_warning(it.name)) }
+  }
+
+  var found = List<Text>()
+  for index, it in plan.train_types {
+    invariant every i in 0..index {
+      name = plan.train_types[i].name
+      if plan.is_name_taken(name, except: i) { found.has(name_warning(name)) }
+    }
+
+    warning = name_warning(it.name)
+    if plan.is_name_taken(it.name, except: index) and not found.has(warning) { found.push(warning) }
+  }
+
+  found
 }
 
 fn name_warning(train: Name) -> Text {

@@ -1,5 +1,6 @@
 // Everything that the planner enters. This is what's saved, and what Undo goes back through.
 import json { Json }
+import unicode
 import ./clearance { Limits, Obstacle, Site }
 import ./curve { Curve }
 import ./edge { Edge }
@@ -35,6 +36,24 @@ pub data Plan {
     and Set.of(obstacles.map(it => it.id)).size == obstacles.size
 
 pub Plan is Json
+
+// Whether a driver would take these for one name. Case and spacing don't tell trains apart.
+fn read_alike(one: Str, other: Str) -> Bool { one == other or name_key(one) == name_key(other) }
+
+fn name_key(name: Str) -> Text { unicode.name_key(name.words().list().join(" ")) }
+
+// Whether a train type goes by this name, leaving out the one at the index `except`.
+pub fn Plan.is_name_taken(self, name: Str, except: Int? = none) -> Bool {
+  claim every index, it in @train_types {
+    if index != except and it.name == name { result }
+  }
+
+  for index, it in @train_types {
+    if index != except and read_alike(it.name, name) { return true }
+  }
+
+  false
+}
 
 pub fn lay_track(edge: Edge, offset: TrackOffset) -> Track {
   Track { curve: Curve(edge), offset: to_meters(offset) }

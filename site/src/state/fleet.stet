@@ -1,4 +1,5 @@
 // Changes to the train types. Apart from adding one, they're all made to the chosen type.
+import widgets/toasts
 import ../rules/drafting { unused_id }
 import ../rules/plan { Name, TrainType }
 import ../rules/train { Car, CarWidth, Train }
@@ -16,7 +17,13 @@ pub fn change_cars(make_change: fn(edit List<Car>)) {
   change_type(it => it.train = Train { width: it.train.width, cars })
 }
 
-pub fn rename(name: Name) { change_type(it => it.name = name) }
+pub fn rename(name: Name) {
+  if document.settled.is_name_taken(name, except: focus.index) {
+    return toasts.show("Another train type has that name.", kind: :warning)
+  }
+
+  change_type(it => it.name = name)
+}
 
 pub fn set_width(width: CarWidth) { change_type(it => it.train.width = width) }
 
@@ -47,7 +54,9 @@ pub fn remove_car(id: Int) { change_cars(cars => cars.retain(it => it.id != id))
 // The new type starts as a copy of the chosen one, since a line's trains tend to be alike.
 pub fn add_type() {
   id = unused_id(document.settled.train_types.map(it => it.id))
-  added = TrainType { ..focus.chosen, id, name: "Train {id}" }
+  var number = id
+  while document.settled.is_name_taken("Train {number}") { number += 1 }
+  added = TrainType { ..focus.chosen, id, name: "Train {number}" }
   document.change(plan => plan.train_types.push(added))
   focus.choose_train(id)
 }
