@@ -164,3 +164,14 @@ test "dragging the slider's thumb is one step" {
   tab.click("Undo")
   expect flag(tab) == "Stop 50.6 m" and tab.is_disabled("Undo")
 }
+
+test "a touch on the slider that the browser cancels leaves the mark where it was" {
+  tab = open_plan()
+  width = tab.bounding_box("Mark").width
+  tab.finger_down("Mark", width * 0.79, 12.0)
+  tab.finger_move("Mark", width * 0.5, 12.0)
+  expect flag(tab) == "Stop 30.0 m"
+  tab.cancel_touch()
+  tab.click("Notice")
+  expect tab.texts(css(".east .mark-sign"))[0] == "50.6 m"
+}
