@@ -1,0 +1,53 @@
+// A mark can be dragged in three places, and a drag has to end in the same way in all of them.
+import test_tabs { BrowserTab, css }
+import ./fixtures { flag, open_plan, saved_plan }
+import ./rules/plan { mark_text }
+
+with test_tabs
+
+type Surface = train | chart | slider
+
+// Places that are level with the marks 50.6 m, about 40 m and 30 m.
+data Route { target: Text, start: F64, midway: F64, end: F64, y: F64 }
+
+fn route_on(tab: BrowserTab, surface: Surface) -> Route {
+  if surface == :train {
+    return Route { target: css("#plan"), start: 45.0, midway: 35.0, end: 24.4, y: 1.5 }
+  }
+
+  target = css(if surface == :chart { "#chart" } else { ".mark-slider" })
+  width = tab.bounding_box(target).width
+  Route { target, start: width * 0.79, midway: width * 0.65, end: width * 0.5, y: 12.0 }
+}
+
+fn expect_at_rest(tab: BrowserTab, mark: Int) {
+  expect flag(tab) == "Stop {mark_text(mark)}" and tab.value("Mark") == "{mark}"
+  expect saved_plan(tab).train_types[0].east_mark == mark
+  tab.press_in("Mark", "right")
+  expect saved_plan(tab).train_types[0].east_mark == mark + 1
+}
+
+test "a mouse's drag is saved when it's let go, unless Escape has called it off" {
+  set_time_limit(120s)
+  (surface, is_called_off) = (each(Surface.all), each(false, true))
+  tab = open_plan()
+  route = route_on(tab, surface)
+  tab.point_at(route.target, route.start, route.y)
+  tab.pointer_down()
+  tab.point_at(route.target, route.midway, route.y)
+  if is_called_off { tab.press("escape") }
+  tab.point_at(route.target, route.end, route.y)
+  tab.pointer_up()
+  expect_at_rest(tab, if is_called_off { 506 } else { 300 })
+}
+
+test "a finger's drag is saved when it's lifted, unless the browser cancels it" {
+  set_time_limit(120s)
+  (surface, is_canceled) = (each(Surface.all), each(false, true))
+  tab = open_plan()
+  route = route_on(tab, surface)
+  tab.finger_down(route.target, route.start, route.y)
+  for x in [route.midway, route.end] { tab.finger_move(route.target, x, route.y) }
+  if is_canceled { tab.cancel_touch() } else { tab.finger_up() }
+  expect_at_rest(tab, if is_canceled { 506 } else { 300 })
+}
