@@ -49,6 +49,9 @@
 .dimension rect { fill: white }
 .dimension text { fill: var(--night); font-size: 22px; font-weight: 650 }
 
+/* Otherwise the browser takes a finger's drag for scrolling, and cancels it. */
+#plan { touch-action: none }
+
 .train, .flag, .movable, .edge-point { cursor: grab }
 .tag { cursor: pointer }
 .tool-edge, .tool-pillar .floor, .tool-barrier .floor { cursor: crosshair }

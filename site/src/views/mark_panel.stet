@@ -15,6 +15,8 @@ pub view MarkPanel() {
 }
 
 view MarkSlider() {
+  var is_held = false
+
   <div class="mark-heading">
     <h2>"Nose stops at " <output>{mark_text(focus.mark)}</output></h2>
     <button
@@ -45,9 +47,16 @@ view MarkSlider() {
     min={first_mark}
     max={last_mark(focus.track)}
     value={Int(focus.mark)}
-    on.input={focus.slide_mark(value)}
-    on.change={focus.set_mark(value)}
+    on.pointerdown={
+      if event.button != 0 { return }
+      @is_held = true
+      focus.slide_mark(focus.mark)
+    }
+    // If it's held and there's no draft, the drag has been called off.
+    on.input={if not @is_held or document.has_draft { focus.slide_mark(value) }}
+    on.change={document.keep_draft()}
     // A thumb that's put back where it began sends no change.
-    on.pointerup={document.keep_draft()}
+    on.pointerup={if replace(edit @is_held, false) { document.keep_draft() }}
+    on.pointercancel={if replace(edit @is_held, false) { document.drop_draft() }}
   />
 }
