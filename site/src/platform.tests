@@ -55,6 +55,13 @@ test "an entry that can't be used is explained, and the field goes back" {
   expect tab.value("Easting of point 2") == "60" and saved_plan(tab) == test_plan()
 }
 
+test "a tolerance that's been typed is kept when a door is tapped" {
+  tab = open_platform()
+  tab.type("Stopping tolerance", "1.5")
+  tab.tap(css("#plan .tag .name", text: "2A"))
+  expect tab.is_visible("Keep door 2A shut: barrier.") and saved_plan(tab).tolerance == 15
+}
+
 test "an obstacle is added, placed by its figures and removed" {
   tab = open_platform()
   tab.click("Add a barrier")
