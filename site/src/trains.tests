@@ -79,6 +79,15 @@ test "an entry that's left by choosing another train goes to the train that it w
   expect saved_plan(tab).train_types.map(it => Int(it.train.cars[0].length)) == [19_000, 18_000]
 }
 
+test "an entry is kept when its field is taken away, by a mouse or by a finger" {
+  set_time_limit(120s)
+  way_out = each("Notice", "Single", "Add a train type", css("#plan .tag .name", text: "2A"))
+  tab = open_trains()
+  tab.type("Length of car 1", "19")
+  if each(false, true) { tab.tap(way_out) } else { tab.click(way_out) }
+  expect lengths(tab) == [19_000, 18_000]
+}
+
 test "cars are added, moved, copied and removed, but the last one stays" {
   tab = open_trains()
   enter(tab, "Length of car 2", "20")
