@@ -124,7 +124,7 @@ fn conclude(held: Press) {
   match held.grip {
     :door(id) if not held.has_moved => {
       focus.pick_door(id)
-      layout.show(:doors)
+      layout.go_to(:doors)
     }
     :new_barrier(id) if not held.has_moved => {
       along = place_of(held.start).along
