@@ -39,6 +39,20 @@ test "starting from a sample can be undone" {
   expect saved_plan(tab) == test_plan()
 }
 
+test "a plan isn't lost to one slip in a menu, or to a look at another file" {
+  tab = open_plan()
+  if each(true, false) {
+    tab.click("New")
+    tab.click("A bare, straight platform")
+  } else {
+    open_file(tab, json.encode(mixed_plan()))
+  }
+
+  tab.press("escape")
+  tab.reload()
+  expect saved_plan(tab) == test_plan()
+}
+
 test "the help opens and closes" {
   tab = open_plan()
   tab.click("How it works")
