@@ -1,9 +1,11 @@
 // A planner for where trains should stop at a curved platform. The rules are in rules/, what the
 // page remembers is in state/, and what it draws is in views/.
+import widgets/dialog
 import widgets/tabs
 import widgets/toasts
 import widgets/tooltips
 import ./state/commands
+import ./state/files
 import ./state/layout { Panel }
 import ./views/door_lists { Tally }
 import ./views/doors_panel { DoorsPanel }
@@ -15,6 +17,9 @@ import ./views/platform_panel { PlatformPanel }
 import ./views/toolbox { Hint, Toolbox }
 import ./views/train_bar { TrainBar }
 import ./views/trains_panel { TrainsPanel }
+
+// The browser holds just one plan, so nobody's is swapped for another without their say.
+claim before files.replace_plan(_) { dialog.confirm returned true }
 
 view Page() {
   <div class="app" on.keydown={commands.press(event)}>
