@@ -32,6 +32,7 @@ view Page() {
       </section>
       <Desk/>
     </main>
+    <dialog.ConfirmDialog/>
     <toasts.ToastList/>
     <tooltips.Tooltips/>
   </div>

@@ -18,8 +18,10 @@ test "a downloaded plan opens again as it was" {
   expect file.name == "Test Road.json"
   tab.click("New")
   tab.click("A bare, straight platform")
+  tab.click("Replace it")
   expect tab.texts(css(".station")) == ["New platform"]
   open_file(tab, file.text())
+  tab.click("Replace it")
   expect saved_plan(tab) == plan
 }
 
@@ -34,6 +36,7 @@ test "starting from a sample can be undone" {
   tab = open_plan()
   tab.click("New")
   tab.click("The Crescent, one long bend")
+  tab.click("Replace it")
   expect tab.count(css("#plan .car")) == 6
   tab.click("Undo")
   expect saved_plan(tab) == test_plan()

@@ -42,7 +42,7 @@ view FileButtons() {
   <menus.Menu class="ghost">
     view label() { "New" <Icon name={icons.chevron_down}/> }
     for sample in Sample.all {
-      <menus.MenuItem on.click={files.replace_plan(sample.plan())}>{sample.title}</menus.MenuItem>
+      <menus.MenuItem on.click={files.offer(sample.plan())}>{sample.title}</menus.MenuItem>
     }
   </menus.Menu>
   <uploads.FileButton
