@@ -1,5 +1,7 @@
 import test_tabs { BrowserTab, css }
 import ./fixtures { enter, open_plan, saved_plan, test_plan }
+import ./rules/examples { barrier }
+import ./rules/plan { Plan }
 import ./rules/settings { Setting }
 
 with test_tabs
@@ -80,6 +82,15 @@ test "an obstacle keeps its length when its start is changed" {
   enter(tab, "Start of Barrier 1", "12.5")
   moved = saved_plan(tab).obstacles[0]
   expect (moved.from, moved.to, moved.setback) == (12_500, 16_500, 0)
+}
+
+test "an obstacle can't be made to end more than a kilometer away" {
+  plan = Plan { ..test_plan(), obstacles: [barrier(1, 999_000), barrier(999_000, 999_500)] }
+  tab = open_plan(plan)
+  tab.click("Platform")
+  enter(tab, each("Start of Barrier 1", "Length of Barrier 999000"), "20")
+  expect tab.is_visible("That would end more than 1,000 m along the platform.")
+  expect saved_plan(tab) == plan
 }
 
 test "the edge is bent by its figures" {
