@@ -35,6 +35,14 @@ pub fn new_barrier(id: Int, one: F64, other: F64, platform: Millimeters) -> Obst
   Obstacle { id, kind: Kind.barrier, from, to, setback: 0 }
 }
 
+// The obstacle with this start and this length.
+pub fn placed(it: Obstacle, from: Int, size: Int) -> Obstacle {
+  require size > 0
+  claim never panics
+
+  Obstacle { ..it, from, to: from + size }
+}
+
 pub type Part = whole | west_side | east_side
 
 // A drag can't take an obstacle further off the platform, or turn it inside out.

@@ -4,7 +4,7 @@ import icons { Icon }
 import extra/data_table
 import ../rules/clearance { Kind, Obstacle }
 import ../rules/curve { Place }
-import ../rules/drafting { least_size, new_barrier, new_pillar, unused_id }
+import ../rules/drafting { least_size, new_barrier, new_pillar, placed, unused_id }
 import ../rules/plan { most_obstacles }
 import ../state/document
 import ../state/focus
@@ -74,14 +74,14 @@ view Cell(name: Str, obstacle: Obstacle, field: Str) {
       length={obstacle.from}
       least={0}
       most={focus.site.length}
-      on.enter={update(Obstacle { ..obstacle, from: value, to: value + size })}
+      on.enter={update(placed(obstacle, value, size))}
     />
     "length" => <LengthField
       label="Length of {name}"
       length={size}
       least={least_size}
       most={focus.site.length}
-      on.enter={update(Obstacle { ..obstacle, to: obstacle.from + value })}
+      on.enter={update(placed(obstacle, obstacle.from, value))}
     />
     "setback" => <LengthField
       label="Setback of {name}"
