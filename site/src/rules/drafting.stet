@@ -35,12 +35,13 @@ pub fn new_barrier(id: Int, one: F64, other: F64, platform: Millimeters) -> Obst
   Obstacle { id, kind: Kind.barrier, from, to, setback: 0 }
 }
 
-// The obstacle with this start and this length.
-pub fn placed(it: Obstacle, from: Int, size: Int) -> Obstacle {
+// The obstacle with this start and this length, unless that's further than a plan can reach.
+pub fn placed(it: Obstacle, from: Int, size: Int) -> Obstacle? {
   require size > 0
   claim never panics
 
-  Obstacle { ..it, from, to: from + size }
+  to = try from.checked_add(size)
+  Obstacle { ..it, from: try Millimeters.of(from), to: try Millimeters.of(to) }
 }
 
 pub type Part = whole | west_side | east_side

@@ -9,7 +9,7 @@ import ../rules/plan { most_obstacles }
 import ../state/document
 import ../state/focus
 import ../state/tools
-import ./entry { LengthField }
+import ./entry { LengthField, refuse }
 
 data ObstacleRow { name: Text, obstacle: Obstacle }
 pub ObstacleRow is fields.Fields
@@ -59,6 +59,11 @@ view Cell(name: Str, obstacle: Obstacle, field: Str) {
     )
   }
 
+  fn place(from: Int, length: Int) {
+    if placed(obstacle, from, length) is some(next) { return update(next) }
+    refuse("That would end more than 1,000 m along the platform.")
+  }
+
   size = obstacle.to - obstacle.from
 
   match field {
@@ -74,14 +79,14 @@ view Cell(name: Str, obstacle: Obstacle, field: Str) {
       length={obstacle.from}
       least={0}
       most={focus.site.length}
-      on.enter={update(placed(obstacle, value, size))}
+      on.enter={place(value, size)}
     />
     "length" => <LengthField
       label="Length of {name}"
       length={size}
       least={least_size}
       most={focus.site.length}
-      on.enter={update(placed(obstacle, obstacle.from, value))}
+      on.enter={place(obstacle.from, value)}
     />
     "setback" => <LengthField
       label="Setback of {name}"
