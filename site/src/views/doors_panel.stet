@@ -2,7 +2,6 @@
 import fields
 import extra/data_table
 import ../rules/train { DoorId, most_cars, most_doors }
-import ../rules/train { DoorId, most_cars, most_doors }
 import ../rules/units { to_meters }
 import ../rules/verdict { Verdict }
 import ../state/document
