@@ -10,6 +10,26 @@ It's written in Stet, whose pages are experimental. It has only been tried in Ch
     stet test
     stet prove
 
+## Open questions for the owner
+
+The brief doesn't settle these. The first three could put a harmful notice in a driver's hands, so
+they need an answer before the page is relied on.
+
+1. **Should the mark for all trains have to open a door of each?** It opens the most doors in all,
+   so it may leave one train with none, even where another mark would serve them all. Its button
+   doesn't say so. In the same way, any recommended mark may leave a whole car shut.
+2. **Should a train that would strike the platform be given a mark and doors?** The notice warns
+   that it must not run, and then lists them as for any other. Its lines could say just "Do not run".
+3. **Should obstacles and marks stay put on the ground when the west end moves?** They keep their
+   distance from it. So removing the first sample's point 1 carries every barrier 38 m east.
+4. **Should an entry that isn't in the plan yet be kept?** A car whose figures don't fit together
+   goes back to its earlier ones when its panel or train is left, and a reload drops a field that
+   hasn't been left.
+5. **Is the browser's storage enough?** A browser that's killed may lose the last minute's changes.
+   A saved plan that can't be read is set aside at the next change, and the page can't get it back.
+6. **Should a surveyed edge be typed in all at once?** Each figure has to leave a valid edge, so a
+   bend through close points takes many small changes. A mouse can sketch one in a stroke.
+
 ## Using it
 
 1. **Draw the platform** with the Edge, Pillar and Barrier tools, or type its figures under
@@ -20,7 +40,8 @@ It's written in Stet, whose pages are experimental. It has only been tried in Ch
    from close by.
 4. **Print or copy the notice** for drivers, which has every train in both directions.
 
-Changes can be undone, and a plan can be downloaded and opened again.
+Changes can be undone, and a plan can be downloaded and opened again. The browser keeps one plan, so
+*New* and *Open a file* ask before they replace it.
 
 ## The rules that it keeps
 
@@ -29,10 +50,10 @@ and no pillar or barrier stands on the floor that it needs.
 
 ### Proved
 
-The proofs take the geometry as given: they hold for whatever places and gaps it reports. They stop
-at the values that the rules hand to the page. Once a track is laid, judging the doors, naming them,
-scoring a train's marks and reversing a train are proved never to panic. The other claims are about
-calls that return.
+The proofs take the geometry as given: they hold for whatever places and gaps it reports. All but
+the last stop at the values that the rules hand to the page. Once a track is laid, judging the
+doors, naming them, scoring a train's marks and reversing a train are proved never to panic. The
+other claims are about calls that return.
 
 - **A door opens only if it stays clear across the whole tolerance.** It's open exactly when it's
   clear at the mark and at every 10 cm step of the tolerance, both short and long, by the plan's own
@@ -59,9 +80,11 @@ calls that return.
   changes nothing but marks.
 - **A mark is written exactly.** Its text, in meters, is the distance at which the nose is placed.
   The build tries every mark, though not in the browser's JavaScript.
-- **Every car is tried for a strike,** and the notice warns of just the trains for which one is
-  found. Finding how close one car comes is only tested.
+- **Every car is tried for a strike,** and the notice warns of a strike for just the trains
+  where one is found. Finding how close one car comes is only tested.
 - **A tolerance that's typed in is never rounded down,** and no setting changes another.
+- **A sample or a file replaces the plan only after a yes.** This one is about the page, and rests on
+  Stet's experimental model of pages. It covers `replace_plan`, and no other change to the plan.
 
 ### Checked as it runs
 
