@@ -50,10 +50,10 @@ and no pillar or barrier stands on the floor that it needs.
 
 ### Proved
 
-The proofs take the geometry as given: they hold for whatever places and gaps it reports. All but
-the last stop at the values that the rules hand to the page. Once a track is laid, judging the
-doors, naming them, scoring a train's marks and reversing a train are proved never to panic. The
-other claims are about calls that return.
+The proofs take the geometry as given: they hold for whatever places and gaps it reports. Apart from
+the last one below, they stop at the values that the rules hand to the page. Once a track is laid,
+judging the doors, naming them, scoring a train's marks and reversing a train are proved never to
+panic. The other claims are about calls that return.
 
 - **A door opens only if it stays clear across the whole tolerance.** It's open exactly when it's
   clear at the mark and at every 10 cm step of the tolerance, both short and long, by the plan's own
