@@ -36,6 +36,9 @@ fn order_for(plan: Plan, track: Track, it: TrainType, direction: Direction) -> O
   // A driver is never told both to open a door and to keep it shut.
   claim every name in result.open { not result.shut.has(name) }
 
+  // Nor to open any door of a train that would strike.
+  claim if not track.clears(it.train) { result.open.is_empty() }
+
   verdicts = plan.verdicts(track, it, direction)
   (shut, open) = name_doors(it.train, direction, verdicts)
   Order { train: it.name, mark: it.mark(track, direction), shut, open }
@@ -159,6 +162,7 @@ fn at_best_marks(plan: Plan, track: Track, it: TrainType) -> TrainType {
   claim never panics
   claim terminates
   claim (result.id, result.name, result.train) == (it.id, it.name, it.train)
+  claim if not track.clears(it.train) { result == it }
   claim every direction: Direction {
     every mark in first_mark..=last_mark(track) {
       plan.score(track, it.train, direction, mark)

@@ -1,4 +1,6 @@
+import random
 import ./examples { barrier, mixed_train, straight_edge }
+import ./generated { any_plan }
 import ./samples { Sample }
 
 // The train's doorways take up 5.6 m to 33.2 m behind its nose eastbound, and 1.6 m to 33.2 m
@@ -32,4 +34,22 @@ test "the best marks open more doors in both directions" {
 test "a train keeps its marks if no door could open at any" {
   closed = Plan { ..half_in(), obstacles: [barrier(0, 60_000)] }
   expect with_best_marks(closed) == closed
+}
+
+test "on any plan, a train's lines give a mark unless it's warned of, and then open nothing" (
+  seed: u32,
+) {
+  set_time_limit(120s)
+  var rng = random.new(seed)
+  plan = any_plan(edit rng)
+  lines = plain_text(plan).lines()
+  for it in plan.train_types {
+    own = lines.filter(line => line.starts_with("{it.name}: "))
+    expect own.size == 2
+    if lines.any(line => line.starts_with("{it.name} would strike")) {
+      expect own.all(line => not line.contains("stop at") and line.ends_with("Open: None."))
+    } else {
+      expect own.all(line => line.starts_with("{it.name}: stop at "))
+    }
+  }
 }

@@ -60,6 +60,7 @@ pub fn outlook_for(plan: Plan, track: Track, train: Train, direction: Direction)
   }
 
   claim result.is_well_advised()
+  claim if not track.clears(train) { result.suggestions.is_empty() }
 
   whole = survey_platform(track, train, direction, plan.tolerance)
   prove every mark in first_mark..=last_mark(track) {

@@ -140,6 +140,9 @@ pub fn Plan.verdicts(self, track: Track, chosen: TrainType, direction: Direction
   claim open_doors(result).size
     == @score(track, chosen.train, direction, chosen.mark(track, direction))
 
+  // A train that would strike has no door to open.
+  claim if not track.clears(chosen.train) { result.all(it => not it.is_open()) }
+
   judge(track, @site(track), chosen.train, direction, chosen.mark(track, direction), @tolerance)
 }
 

@@ -136,6 +136,9 @@ pub fn Track.find_pinch(self, train: Train) -> Pinch {
   pinches.min_by(it => it.gap) else panic("a train has a car")
 }
 
+// Whether a train can run through the platform without striking it.
+pub spec fn Track.clears(self, train: Train) -> Bool { @find_pinch(train).gap > 0 }
+
 // Watches a car's side, as it's moved past the platform a quarter of a meter at a time.
 fn Track.run_past(self, car: Car, width: CarWidth) -> Pinch {
   claim never panics
