@@ -12,22 +12,20 @@ It's written in Stet, whose pages are experimental. It has only been tried in Ch
 
 ## Open questions for the owner
 
-The brief doesn't settle these. The first three could put a harmful notice in a driver's hands, so
+The brief doesn't settle these. The first two could put a harmful notice in a driver's hands, so
 they need an answer before the page is relied on.
 
 1. **Should the mark for all trains have to open a door of each?** It opens the most doors in all,
    so it may leave one train with none, even where another mark would serve them all. Its button
    doesn't say so. In the same way, any recommended mark may leave a whole car shut.
-2. **Should a train that would strike the platform be given a mark and doors?** The notice warns
-   that it must not run, and then lists them as for any other. Its lines could say just "Do not run".
-3. **Should obstacles and marks stay put on the ground when the west end moves?** They keep their
+2. **Should obstacles and marks stay put on the ground when the west end moves?** They keep their
    distance from it. So removing the first sample's point 1 carries every barrier 38 m east.
-4. **Should an entry that isn't in the plan yet be kept?** A car whose figures don't fit together
+3. **Should an entry that isn't in the plan yet be kept?** A car whose figures don't fit together
    goes back to its earlier ones when its panel or train is left, and a reload drops a field that
    hasn't been left.
-5. **Is the browser's storage enough?** A browser that's killed may lose the last minute's changes.
+4. **Is the browser's storage enough?** A browser that's killed may lose the last minute's changes.
    A saved plan that can't be read is set aside at the next change, and the page can't get it back.
-6. **Should a surveyed edge be typed in all at once?** Each figure has to leave a valid edge, so a
+5. **Should a surveyed edge be typed in all at once?** Each figure has to leave a valid edge, so a
    bend through close points takes many small changes. A mouse can sketch one in a stroke.
 
 ## Using it
@@ -46,7 +44,11 @@ Changes can be undone, and a plan can be downloaded and opened again. The browse
 ## The rules that it keeps
 
 A doorway is *clear* if it's wholly beside the platform, its gap is above zero and within the limit,
-and no pillar or barrier stands on the floor that it needs.
+no pillar or barrier stands on the floor that it needs, and its train wouldn't strike the platform.
+
+**A train that would strike** has every door shut in both directions, and its gaps are still shown.
+A door gives the strike as its reason only if it has no other anywhere in the tolerance. The notice
+warns of the train, and has "Do not run" in place of its mark.
 
 ### Proved
 
@@ -82,6 +84,9 @@ panic. The other claims are about calls that return.
   The build tries every mark, though not in the browser's JavaScript.
 - **Every car is tried for a strike,** and the notice warns of a strike for just the trains
   where one is found. Finding how close one car comes is only tested.
+- **A train that would strike has no door to open, and no mark on the notice.** Every other train has
+  its mark there. No mark is recommended for it, and *Use the best mark for every train* leaves its
+  marks alone. Writing "Do not run" on its line is only tested.
 - **A tolerance that's typed in is never rounded down,** and no setting changes another.
 - **A sample or a file replaces the plan only after a yes.** This one is about the page, and rests on
   Stet's experimental model of pages. It covers `replace_plan`, and no other change to the plan.
@@ -90,6 +95,8 @@ panic. The other claims are about calls that return.
 
 An edge, a car, a train or a plan that breaks its limits can't be built or read from a file.
 A curve is checked to be at most 400 m long, which the proofs about marks rely on.
+The strikes that the notice keeps between changes are checked to be for the plan's own track and
+trains.
 
 ### Only tested
 

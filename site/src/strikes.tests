@@ -1,6 +1,7 @@
 // What the page says of a train that would strike the platform.
 import test_tabs { BrowserTab, css }
 import ./fixtures { enter, open_plan, saved_plan, shut_list, test_plan }
+import ./rules/examples { circular_edge }
 import ./rules/plan { Plan }
 import ./rules/samples { Sample }
 
@@ -44,4 +45,70 @@ test "the notice gives a train that would strike no mark and no door, until it f
   set_width(tab, "Shuttle", "2.8")
   expect copied_lines(tab, "Shuttle") == shuttle
   expect tab.texts(css("tbody tr:last-child .mark-sign")) == ["37.0 m", "85.0 m"]
+}
+
+// On this bend, a car 2.8 m wide strikes with its middle. The Single is narrow enough to pass, and
+// the limit on the gap is wide enough for its doors.
+fn tight_plan() -> Plan {
+  var plan = Plan { ..test_plan(), edge: circular_edge(90.0) }
+  plan.limits.widest_gap = 600
+  plan.train_types[1].train.width = 2600
+  plan
+}
+
+test "a door gives the strike as its reason only if it has no other, and still shows its gap" {
+  tab = open_plan(tight_plan())
+  expect shut_list(tab) == [
+    "1A Pillar, if it stops 0.3 m long",
+    "1B Touches the edge",
+    "1C The train would strike",
+    "2A Barrier",
+    "2B Touches the edge",
+    "2C The train would strike",
+  ]
+
+  // By Pythagoras, the first car's gaps are 282, -44 and 202 mm.
+  expect tab.texts(css("#plan .door.shut .gap"))[..3] == ["282", "-44", "202"]
+  tab.click("Doors")
+  expect tab.texts(css(".door-table tbody td:nth-child(2)")) == List.filled(6, "Shut")
+  tab.click("Look at door 1C")
+  expect tab.texts(css(".close-up strong")) == ["Keep door 1C shut: the train would strike."]
+  expect tab.texts(css(".dimension")) == ["202 mm gap"]
+}
+
+test "no mark opens a door in either direction, and a train that clears is unaffected" {
+  tab = open_plan(tight_plan())
+  tab.click(each("Eastbound", "Westbound"))
+  expect tab.texts(css(".tally")) == ["0 open 6 shut"] and tab.texts(css(".open-list")) == ["None"]
+  expect tab.attribute(css(".counts path"), "d") == "M -50.5 6 H -50.5 V 6 H 1149.5 V 6 Z"
+  expect tab.count(css(".own")) == 0 and tab.count(css(".legend .fault-strike")) == 1
+
+  tab.click("Single")
+  expect tab.texts(css(".tally")) == ["3 open 0 shut"]
+  expect tab.count(css(".own")) > 0 and tab.count(css(".legend .fault-strike")) == 0
+}
+
+test "the best-mark button leaves its marks alone, and doesn't count its doors" {
+  // At this mark, the Single's 1A is at the barrier.
+  var plan = tight_plan()
+  plan.train_types[1].east_mark = 340
+  tab = open_plan(plan)
+  tab.click("Notice")
+  tab.click("Use the best mark for every train")
+  expect tab.is_visible("That opens 1 more door.")
+  expect saved_plan(tab).train_types[0] == plan.train_types[0]
+}
+
+test "the notice's warnings and marks both follow the edge while it's held" {
+  tab = open_plan()
+  tab.click("Platform")
+  tab.click("Add a point")
+  tab.click("Notice")
+  tab.click("Edge")
+  tab.point_at(css("#plan"), 30.0, 0.0)
+  tab.pointer_down()
+  for (y, warnings, marks) in [(5.0, 2, 0), (2.0, 0, 4)] {
+    tab.point_at(css("#plan"), 30.0, y)
+    expect (tab.count(css(".notice .alert")), tab.count(css(".mark-sign"))) == (warnings, marks)
+  }
 }

@@ -25,7 +25,8 @@ pub data Limits { widest_gap: Gap, side_room: SideRoom, depth: Depth }
 pub Obstacle is Json
 pub Limits is Json
 
-pub data Site { length: Millimeters, limits: Limits, obstacles: List<Obstacle> }
+// The platform as one train finds it. `is_struck` is whether that train would strike it anywhere.
+pub data Site { length: Millimeters, limits: Limits, obstacles: List<Obstacle>, is_struck: Bool }
 
 pub table Fault | label: Str {
   off_platform  | "Off the platform"
@@ -33,10 +34,12 @@ pub table Fault | label: Str {
   pillar        | "Pillar"
   wide_gap      | "Wide gap"
   touching      | "Touches the edge"
+  strike        | "The train would strike"
 }
 
 pub spec fn Site.is_clear(self, door: Reading) -> Bool {
-  0 <= door.from
+  not @is_struck
+    and 0 <= door.from
     and door.to <= @length
     and 0 < door.narrowest
     and door.widest <= @limits.widest_gap
@@ -56,6 +59,7 @@ pub fn Site.fault(self, door: Reading) -> Fault? {
   if @obstacles.any(it => it.kind == :pillar and @blocks(it, door)) { return :pillar }
   if door.widest > @limits.widest_gap { return :wide_gap }
   if door.narrowest <= 0 { return :touching }
+  if @is_struck { return :strike }
   none
 }
 

@@ -65,6 +65,7 @@ pub fn site_with(meters: Int, obstacles: [Obstacle]) -> Site {
     length: meters * 1000,
     limits: Limits { widest_gap: 200, side_room: 300, depth: 1500 },
     obstacles,
+    is_struck: false,
   }
 }
 

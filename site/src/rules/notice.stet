@@ -1,27 +1,39 @@
 // The notice for drivers: where each train stops in each direction, and which doors stay shut.
 import ./outlook { outlook_for }
+import ./pinches { Pinches }
 import ./plan { Name, Plan, TrainType, first_mark, last_mark, lay_track, mark_text, nearest_mark }
-import ./seating { Track }
+import ./seating { Pinch, Track }
 import ./train { Direction, Train, list_names, no_two_doors_share_a_name }
 import ./verdict { Mark, Verdict, open_doors, shut_doors }
 
-// `shut` and `open` have the doors' names, from the front of the train to the back.
-pub data Order { train: Text, mark: Mark, shut: List<Text>, open: List<Text> }
+// `shut` and `open` have the doors' names, from the front of the train to the back. A train that
+// must not run has no mark.
+pub data Order { train: Text, mark: Mark?, shut: List<Text>, open: List<Text> }
 
-pub fn orders(plan: Plan, direction: Direction) -> List<Order> {
+pub const do_not_run = "Do not run"
+
+pub fn orders(plan: Plan, pinches: Pinches, direction: Direction) -> List<Order> {
   claim result.size == plan.train_types.size
   claim if lay_track(plan.edge, plan.track_offset) returns track {
-    every i, it in plan.train_types { result[i] == order_for(plan, track, it, direction) }
+    every i, it in plan.train_types {
+      result[i] == order_for(plan, track, it, track.find_pinch(it.train), direction)
+    }
   }
 
   track = lay_track(plan.edge, plan.track_offset)
-  plan.train_types.map(it => order_for(plan, track, it, direction))
+  plan.train_types.map(it => order_for(plan, track, it, pinches.get(plan, it.train), direction))
 }
 
-fn order_for(plan: Plan, track: Track, it: TrainType, direction: Direction) -> Order {
+fn order_for(plan: Plan, track: Track, it: TrainType, pinch: Pinch, direction: Direction) -> Order {
+  proved require pinch == track.find_pinch(it.train)
   claim never panics
   claim terminates
-  claim result.train == it.name and result.mark == it.mark(track, direction)
+  claim result.train == it.name
+  claim if track.clears(it.train) {
+    result.mark == it.mark(track, direction)
+  } else {
+    result.mark is none
+  }
 
   // Each door on the platform's side is named on the list that it belongs on, and not on the other.
   claim every door, id in it.train.platform_doors(direction) {
@@ -31,7 +43,7 @@ fn order_for(plan: Plan, track: Track, it: TrainType, direction: Direction) -> O
 
   // That leaves no room for another name, or for one to be there twice.
   claim result.open.size + result.shut.size == it.train.platform_doors(direction).size
-  claim result.open.size == plan.score(track, it.train, direction, result.mark)
+  claim result.open.size == plan.score(track, it.train, direction, it.mark(track, direction))
 
   // A driver is never told both to open a door and to keep it shut.
   claim every name in result.open { not result.shut.has(name) }
@@ -39,9 +51,10 @@ fn order_for(plan: Plan, track: Track, it: TrainType, direction: Direction) -> O
   // Nor to open any door of a train that would strike.
   claim if not track.clears(it.train) { result.open.is_empty() }
 
-  verdicts = plan.verdicts(track, it, direction)
+  verdicts = plan.verdicts(track, it, pinch, direction)
   (shut, open) = name_doors(it.train, direction, verdicts)
-  Order { train: it.name, mark: it.mark(track, direction), shut, open }
+  mark: Mark? = if pinch.is_strike() { none } else { it.mark(track, direction) }
+  Order { train: it.name, mark, shut, open }
 }
 
 // The names of the doors to keep shut, and of those to open.
@@ -69,7 +82,7 @@ fn name_doors(train: Train, direction: Direction, verdicts: [Verdict]) -> (List<
   (train.labels(shut_doors(verdicts), direction), train.labels(open_doors(verdicts), direction))
 }
 
-pub fn warnings(plan: Plan) -> List<Text> {
+pub fn warnings(plan: Plan, pinches: Pinches) -> List<Text> {
   // A driver finds a train's line by its name, so two lines never go out under one unremarked.
   claim every i, one in plan.train_types {
     every j, other in plan.train_types {
@@ -77,14 +90,14 @@ pub fn warnings(plan: Plan) -> List<Text> {
     }
   }
 
-  claim if strike_warnings(plan) returns strikes {
+  claim if strike_warnings(plan, pinches) returns strikes {
     if name_warnings(plan) returns names { result == strikes + names }
   }
 
-  strike_warnings(plan) + name_warnings(plan)
+  strike_warnings(plan, pinches) + name_warnings(plan)
 }
 
-fn strike_warnings(plan: Plan) -> List<Text> {
+fn strike_warnings(plan: Plan, pinches: Pinches) -> List<Text> {
   claim if lay_track(plan.edge, plan.track_offset) returns track {
     result.size == plan.train_types.count(it => track.find_pinch(it.train).gap <= 0)
       and every it in plan.train_types {
@@ -92,9 +105,8 @@ fn strike_warnings(plan: Plan) -> List<Text> {
       }
   }
 
-  track = lay_track(plan.edge, plan.track_offset)
   plan.train_types
-    .filter(it => track.find_pinch(it.train).is_strike())
+    .filter(it => pinches.get(plan, it.train).is_strike())
     .map(it => strike_warning(it.name))
 }
 
@@ -135,12 +147,14 @@ pub fn preamble(plan: Plan) -> Text {
 }
 
 pub fn plain_text(plan: Plan) -> Text {
-  var lines = [title(plan), preamble(plan)] + warnings(plan)
+  pinches = Pinches.of(plan)
+  var lines = [title(plan), preamble(plan)] + warnings(plan, pinches)
   for direction in Direction.all {
     lines.extend(["", direction.label])
-    for order in orders(plan, direction) {
+    for order in orders(plan, pinches, direction) {
       (shut, open) = (list_names(order.shut), list_names(order.open))
-      lines.push("{order.train}: stop at {mark_text(order.mark)}. Keep shut: {shut}. Open: {open}.")
+      stop = if order.mark is some(mark) { "stop at {mark_text(mark)}" } else { do_not_run }
+      lines.push("{order.train}: {stop}. Keep shut: {shut}. Open: {open}.")
     }
   }
 
@@ -189,5 +203,6 @@ fn best_mark(plan: Plan, track: Track, it: TrainType, direction: Direction) -> M
 }
 
 pub fn total_open(plan: Plan) -> Int {
-  Direction.all.sum(direction => orders(plan, direction).sum(order => order.open.size))
+  pinches = Pinches.of(plan)
+  Direction.all.sum(direction => orders(plan, pinches, direction).sum(order => order.open.size))
 }

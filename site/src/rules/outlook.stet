@@ -65,17 +65,17 @@ pub fn outlook_for(plan: Plan, track: Track, train: Train, direction: Direction)
   whole = survey_platform(track, train, direction, plan.tolerance)
   prove every mark in first_mark..=last_mark(track) {
     open_count(
-      plan.site(track),
+      plan.site_for(track, train),
       whole,
       mark - first_mark,
       mark - first_mark + 2 * plan.tolerance,
       whole.doors.size,
     ) == plan.score(track, train, direction, mark)
   } by {
-    survey_agrees(track, plan.site(track), train, direction, whole, mark, plan.tolerance)
+    survey_agrees(track, plan.site_for(track, train), train, direction, whole, mark, plan.tolerance)
   }
 
-  Outlook(plan.site(track), whole, plan.tolerance)
+  Outlook(plan.site_for(track, train), whole, plan.tolerance)
 }
 
 // Counting doors in a survey of the whole platform comes to the same as judging them at one mark.
@@ -117,6 +117,11 @@ pub spec fn Outlook.is_well_advised(self) -> Bool {
   }
 }
 
+// How many doors a train's list has as open, at its own mark.
+spec fn listed_open(plan: Plan, track: Track, it: TrainType, direction: Direction) -> Int {
+  open_doors(plan.verdicts(track, it, track.find_pinch(it.train), direction)).size
+}
+
 // This ties the advice to the door lists. Wherever the planner has put a train's mark, the number
 // of doors that are listed as open is what the chart shows there, and what any suggestion for that
 // place promised. It's never more than the first suggestion opens.
@@ -128,7 +133,7 @@ pub proof fn advice_matches_the_door_lists(
 ) {
   claim if outlook_for(plan, track, chosen.train, direction) returns outlook {
     mark = chosen.mark(track, direction)
-    listed = open_doors(plan.verdicts(track, chosen, direction)).size
+    listed = listed_open(plan, track, chosen, direction)
     listed == outlook.counts[mark - first_mark]
       and listed <= (outlook.suggestions.first()?.open_count else 0)
       and every it in outlook.suggestions {
@@ -149,15 +154,17 @@ pub proof fn room_to_spare_keeps_the_same_doors(
   door: Int,
 ) {
   claim if outlook_for(plan, track, train, direction) returns outlook {
+    site = plan.site_for(track, train)
     every it in outlook.suggestions {
       if (nearby - it.mark).abs() <= it.slack {
-        is_usable(track, plan.site(track), train, direction, nearby, plan.tolerance, door)
-          == is_usable(track, plan.site(track), train, direction, it.mark, plan.tolerance, door)
+        is_usable(track, site, train, direction, nearby, plan.tolerance, door)
+          == is_usable(track, site, train, direction, it.mark, plan.tolerance, door)
       }
     }
   }
 
-  (site, whole) = (plan.site(track), survey_platform(track, train, direction, plan.tolerance))
+  (site, whole) =
+    (plan.site_for(track, train), survey_platform(track, train, direction, plan.tolerance))
   lane = Outlook(site, whole, plan.tolerance).lanes.get(door) else return
   prove every mark in first_mark..=last_mark(track) {
     lane[mark - first_mark] == is_usable(track, site, train, direction, mark, plan.tolerance, door)
@@ -201,18 +208,17 @@ pub proof fn shared_advice_matches_the_door_lists(
   require every it in plan.train_types { it.mark(track, direction) == mark }
 
   claim if shared_suggestion(outlooks) returns shared {
-    listed = plan.train_types.sum(it => open_doors(plan.verdicts(track, it, direction)).size)
+    listed = plan.train_types.sum(it => listed_open(plan, track, it, direction))
     first_mark <= shared.mark <= last_mark(track)
       and listed <= shared.open_count
       and if mark == shared.mark { listed == shared.open_count }
   }
 
   promised = outlooks.map(it => it.counts[mark - first_mark])
-  opened = plan.train_types.map(it => open_doors(plan.verdicts(track, it, direction)).size)
+  opened = plan.train_types.map(it => listed_open(plan, track, it, direction))
   prove promised == opened
   prove promised.sum() == outlooks.sum(it => it.counts[mark - first_mark])
-  prove opened.sum()
-    == plan.train_types.sum(it => open_doors(plan.verdicts(track, it, direction)).size)
+  prove opened.sum() == plan.train_types.sum(it => listed_open(plan, track, it, direction))
 }
 
 // A fault shuts one door at every mark from `first` to `last`. Those may be beyond the last mark.

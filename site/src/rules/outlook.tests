@@ -9,7 +9,8 @@ test "every suggestion opens as many doors as it says, right across its slack" {
     it = sample.plan()
     track = lay_track(it.edge, it.track_offset)
     for direction in Direction.all {
-      (site, train) = (it.site(track), it.train_types[0].train)
+      train = it.train_types[0].train
+      site = it.site_for(track, train)
       outlook = Outlook(site, survey_platform(track, train, direction, it.tolerance), it.tolerance)
       expect not outlook.suggestions.is_empty()
       for Suggestion { mark, open_count, slack } in outlook.suggestions {
@@ -25,7 +26,8 @@ test "every suggestion opens as many doors as it says, right across its slack" {
 test "a door is in a closure at just the marks where it's shut" {
   it = Sample.foundry.plan()
   track = lay_track(it.edge, it.track_offset)
-  (site, train) = (it.site(track), it.train_types[2].train)
+  train = it.train_types[2].train
+  site = it.site_for(track, train)
   closures = find_closures(site, survey_platform(track, train, :west, 5), 5)
   for mark in first_mark..=last_mark(track) by 3 {
     for door, verdict in judge(track, site, train, :west, mark, 5) {
@@ -42,12 +44,14 @@ test "a door is in a closure at just the marks where it's shut" {
 test "on any plan, the chart's closures and counts agree with the door lists" (
   seed: u32,
   direction: Direction,
+  is_struck: Bool,
 ) {
   set_time_limit(120s)
   var rng = random.new(seed)
   it = any_plan(edit rng)
   track = lay_track(it.edge, it.track_offset)
-  (site, train) = (it.site(track), it.train_types[0].train)
+  train = it.train_types[0].train
+  site = Site { ..it.site_for(track, train), is_struck }
   whole = survey_platform(track, train, direction, it.tolerance)
   (outlook, closures) =
     (Outlook(site, whole, it.tolerance), find_closures(site, whole, it.tolerance))

@@ -4,7 +4,7 @@ import unicode
 import ./clearance { Limits, Obstacle, Site }
 import ./curve { Curve }
 import ./edge { Edge }
-import ./seating { Track }
+import ./seating { Pinch, Track }
 import ./survey { Tolerance, step }
 import ./train { Direction, Train }
 import ./units { from_meters, read_meters, to_meters }
@@ -59,11 +59,22 @@ pub fn lay_track(edge: Edge, offset: TrackOffset) -> Track {
   Track { curve: Curve(edge), offset: to_meters(offset) }
 }
 
-pub fn Plan.site(self, track: Track) -> Site {
+// The site for a train with this pinch. That's slow to find, so the page keeps it and passes it in.
+pub fn Plan.site(self, track: Track, pinch: Pinch) -> Site {
   claim result.limits == @limits and result.obstacles == @obstacles
   claim (F64(result.length) - track.curve.length * 1000.0).abs() <= 0.51
+  claim result.is_struck == (pinch.gap <= 0)
 
-  Site { length: from_meters(track.curve.length), limits: @limits, obstacles: @obstacles }
+  Site {
+    length: from_meters(track.curve.length),
+    limits: @limits,
+    obstacles: @obstacles,
+    is_struck: pinch.is_strike(),
+  }
+}
+
+pub fn Plan.site_for(self, track: Track, train: Train) -> Site {
+  @site(track, track.find_pinch(train))
 }
 
 pub const first_mark: Mark = -overrun
@@ -115,7 +126,7 @@ pub spec fn Plan.may_open(
 ) -> Bool {
   is_usable(
     track,
-    @site(track),
+    @site_for(track, chosen.train),
     chosen.train,
     direction,
     chosen.mark(track, direction),
@@ -126,24 +137,42 @@ pub spec fn Plan.may_open(
 
 // How many doors would be usable if the train stopped at this mark.
 pub spec fn Plan.score(self, track: Track, train: Train, direction: Direction, mark: Mark) -> Int {
-  usable_count(track, @site(track), train, direction, mark, @tolerance)
+  usable_count(track, @site_for(track, train), train, direction, mark, @tolerance)
 }
 
-pub fn Plan.verdicts(self, track: Track, chosen: TrainType, direction: Direction) -> List<Verdict> {
+pub fn Plan.verdicts(
+  self,
+  track: Track,
+  chosen: TrainType,
+  pinch: Pinch,
+  direction: Direction,
+) -> List<Verdict> {
   claim never panics
   claim terminates
   claim result.map(it => it.id) == chosen.train.platform_doors(direction)
-  claim every door, verdict in result {
-    verdict.is_open() == @may_open(track, chosen, direction, door)
+
+  spec is_own_pinch = pinch == track.find_pinch(chosen.train)
+  claim if is_own_pinch {
+    every door, verdict in result {
+      verdict.is_open() == @may_open(track, chosen, direction, door)
+    }
   }
 
-  claim open_doors(result).size
-    == @score(track, chosen.train, direction, chosen.mark(track, direction))
+  claim if is_own_pinch {
+    open_doors(result).size == @score(track, chosen.train, direction, chosen.mark(track, direction))
+  }
 
   // A train that would strike has no door to open.
-  claim if not track.clears(chosen.train) { result.all(it => not it.is_open()) }
+  claim if pinch.gap <= 0 { result.all(it => not it.is_open()) }
 
-  judge(track, @site(track), chosen.train, direction, chosen.mark(track, direction), @tolerance)
+  judge(
+    track,
+    @site(track, pinch),
+    chosen.train,
+    direction,
+    chosen.mark(track, direction),
+    @tolerance,
+  )
 }
 
 pub fn mark_text(mark: Int) -> Text { "{survey.stop_meters(mark).to_fixed(1)} m" }

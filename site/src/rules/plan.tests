@@ -27,5 +27,5 @@ test "a platform ends where its edge does, measured round the bend" {
   var edge = circular_edge(150.0)
   edge = Edge.through(edge.points[..11] + [Point { x: 54_242, y: -10_151 }])
   it = Plan { ..Sample.blank.plan(), edge }
-  expect it.site(lay_track(edge, 1550)).length is 110_495..=110_505
+  expect it.site_for(lay_track(edge, 1550), it.train_types[0].train).length is 110_495..=110_505
 }

@@ -6,7 +6,8 @@ import ./train { Direction, DoorId, Train, are_in_order }
 
 pub type Mark = Int where -200 <= it <= 4500
 
-// The fault that's nearest to the mark, with the train `drift` steps east of it.
+// The fault that's nearest to the mark, with the train `drift` steps east of it. It's a strike only
+// if the door has no other.
 pub data Trouble { fault: Fault, drift: Int }
 
 // `swept` takes in every reading across the tolerance.
@@ -80,8 +81,12 @@ fn judge_door(site: Site, id: DoorId, readings: [Reading], tolerance: Tolerance)
   claim result.id == id and result.at_mark == readings[tolerance]
   claim result.is_open() == every reading in readings { site.is_clear(reading) }
   claim every reading in readings { takes_in(result.swept, reading) }
+  claim (result.trouble?.fault == :strike)
+    == (site.is_struck and every reading in readings { site.fault(reading) == :strike })
 
-  trouble = nearest_trouble(site, readings, tolerance)
+  // A strike is at every stop, so it would hide a door's own fault that's further from the mark.
+  var trouble = nearest_trouble(Site { ..site, is_struck: false }, readings, tolerance)
+  if trouble is none and site.is_struck { trouble = Trouble { fault: :strike, drift: 0 } }
   Verdict { id, at_mark: readings[tolerance], swept: sweep(readings), trouble }
 }
 

@@ -77,8 +77,11 @@ test "on any plan, an open door is clear wherever in the tolerance the train sto
   var rng = random.new(seed)
   it = any_plan(edit rng)
   (track, train) = (lay_track(it.edge, it.track_offset), it.train_types[0].train)
-  (site, mark) = (it.site(track), it.train_types[0].mark(track, direction))
-  open = it.verdicts(track, it.train_types[0], direction).filter(each => each.is_open())
+  mark = it.train_types[0].mark(track, direction)
+
+  // Many of these trains would strike, which would leave no door to try.
+  site = Site { ..it.site_for(track, train), is_struck: false }
+  open = judge(track, site, train, direction, mark, it.tolerance).filter(each => each.is_open())
 
   // Rounding may put a gap 1 mm beyond those at the steps.
   for centimeters in -10 * it.tolerance..=10 * it.tolerance by 3 {

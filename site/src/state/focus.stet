@@ -14,14 +14,15 @@ pub live chosen = document.plan.train_types[@index]
 live edge = document.plan.edge
 live track_offset = document.plan.track_offset
 pub live track = lay_track(@edge, @track_offset)
-pub live site = document.plan.site(@track)
 
 pub live train = @chosen.train
 pub live mark = @chosen.mark(@track, @direction)
-pub live verdicts = document.plan.verdicts(@track, @chosen, @direction)
 
 // Where the chosen train comes closest to the edge.
 pub live pinch = @track.find_pinch(@train)
+
+pub live site = document.plan.site(@track, @pinch)
+pub live verdicts = document.plan.verdicts(@track, @chosen, @pinch, @direction)
 
 // The door to look at closely. Until one is picked, it's the one with the widest gap.
 pub live picked = @verdicts.max_by(it => (it.id == @picked_id, @site.gap(it.at_mark) else 0))

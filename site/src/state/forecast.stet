@@ -16,11 +16,12 @@ live trains = document.settled.train_types.map(it => it.train)
 
 live track = lay_track(@edge, @track_offset)
 live surveys = @trains.map(train => survey_platform(@track, train, focus.direction, @tolerance))
+live pinches = @trains.map(train => @track.find_pinch(train))
 
-live site = document.plan.site(@track)
-pub live outlooks = @surveys.map(whole => Outlook(@site, whole, @tolerance))
+live sites = @pinches.map(pinch => document.plan.site(@track, pinch))
+pub live outlooks = List.filled_by(@sites.size, i => Outlook(@sites[i], @surveys[i], @tolerance))
 pub live outlook = @outlooks[focus.index]
-pub live closures = find_closures(@site, @surveys[focus.index], @tolerance)
+pub live closures = find_closures(@sites[focus.index], @surveys[focus.index], @tolerance)
 pub live shared = shared_suggestion(@outlooks)
 
 // While the edge is being dragged, all of this is still about the old one.

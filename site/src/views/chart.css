@@ -42,6 +42,7 @@
 .fault-pillar { color: #9a72f0 }
 .fault-wide_gap { color: #2b86ec }
 .fault-touching { color: #d92d3a }
+.fault-strike { color: #7d1a22 }
 
 @media screen and (prefers-color-scheme: dark) {
   .fault-off_platform { color: #2b333f }

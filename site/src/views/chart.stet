@@ -44,7 +44,9 @@ pub view Chart() {
   <ul class="legend">
     <li><i class="clear"></i>"Open"</li>
     for fault in Fault.all {
-      if fault == :touching and not forecast.closures.any(it => it.fault == fault) { continue }
+      if fault is :touching | :strike and not forecast.closures.any(it => it.fault == fault) {
+        continue
+      }
       <li><i class="fault-{fault.name}"></i>{fault.label}</li>
     }
   </ul>

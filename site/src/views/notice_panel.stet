@@ -4,11 +4,12 @@ import icons { Icon }
 import extra/data_table
 import widgets/toasts
 import ../rules/notice { Order }
+import ../rules/pinches { Pinches }
 import ../rules/plan { mark_text }
 import ../rules/train { Direction, list_names }
 import ../state/document
 
-data OrderRow { position: Int, train: Text, mark: Text, shut: Text, open: Text }
+data OrderRow { position: Int, train: Text, mark: Text?, shut: Text, open: Text }
 pub OrderRow is fields.Fields
 
 const columns = [
@@ -18,8 +19,14 @@ const columns = [
   data_table.column("open", "Open", sortable: false, cell_class: "wrap"),
 ]
 
+// The pinches follow only the parts of the plan that they need.
+live edge = document.plan.edge
+live track_offset = document.plan.track_offset
+live trains = document.plan.train_types.map(it => it.train)
+live pinches = Pinches(@edge, @track_offset, @trains)
+
 pub view NoticePanel() {
-  live warnings = notice.warnings(document.settled)
+  live warnings = notice.warnings(document.plan, @pinches)
 
   <section class="notice">
     <header class="section-heading">
@@ -39,7 +46,7 @@ pub view NoticePanel() {
 }
 
 view Orders(direction: Direction) {
-  live orders = notice.orders(document.plan, direction)
+  live orders = notice.orders(document.plan, @pinches, direction)
   live rows = List.filled_by(@orders.size, i => row_for(i, @orders[i]))
   live table = data_table.table(@rows, row => "{row.position}", columns)
 
@@ -51,7 +58,11 @@ view Orders(direction: Direction) {
       view cell(row, field) {
         match field {
           "train" => "{row.train}"
-          "mark" => <span class="mark-sign">{row.mark}</span>
+          "mark" => if row.mark is some(mark) {
+            <span class="mark-sign">{mark}</span>
+          } else {
+            <strong class="shuts">{notice.do_not_run}</strong>
+          }
           "shut" => <strong class.shuts={row.shut != "None"}>{row.shut}</strong>
           else => "{row.open}"
         }
@@ -64,7 +75,7 @@ fn row_for(position: Int, order: Order) -> OrderRow {
   OrderRow {
     position,
     train: order.train,
-    mark: mark_text(order.mark),
+    mark: order.mark.map(mark => mark_text(mark)),
     shut: list_names(order.shut),
     open: list_names(order.open),
   }
