@@ -129,11 +129,25 @@ pub fn Pinch.is_strike(self) -> Bool { @gap <= 0 }
 // Every car has to get past the whole platform, wherever the train is going to stop.
 pub fn Track.find_pinch(self, train: Train) -> Pinch {
   claim never panics
-  claim every car in train.cars { result.gap <= @run_past(car, train.width).gap }
-  claim any car in train.cars { result == @run_past(car, train.width) }
+  claim every car in train.cars { result.gap <= @run_past(bare(car), train.width).gap }
+  claim any car in train.cars { result == @run_past(bare(car), train.width) }
 
-  pinches = train.cars.map(car => @run_past(car, train.width))
-  pinches.min_by(it => it.gap) else panic("a train has a car")
+  var closest = @run_past(bare(train.cars[0]), train.width)
+  for at in 1..train.cars.size {
+    (ahead, body) = (train.cars[..at], bare(train.cars[at]))
+    if ahead.any(it => bare(it) == body) { continue }
+    pinch = @run_past(body, train.width)
+    if pinch.gap < closest.gap { closest = pinch }
+  }
+
+  closest
+}
+
+// Only a car's length and its bogies decide how close it comes, so like cars are tried once.
+fn bare(car: Car) -> Car {
+  claim (result.length, result.wheelbase) == (car.length, car.wheelbase)
+
+  Car { ..car, id: 0, doors: [] }
 }
 
 // Whether a train can run through the platform without striking it.

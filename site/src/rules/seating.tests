@@ -120,6 +120,13 @@ test "one long car strikes the edge, wherever it is in the train" {
   }
 }
 
+test "a car is tried even if it differs from the one ahead only in its bogies" {
+  // With its bogies 16 m apart, its middle swings in by 159 mm. At 12 m it's 89 mm.
+  var train = plain_train(2)
+  train.cars[1].wheelbase = 16_000
+  expect F64(track_along(circular_edge(200.0)).find_pinch(train).gap).is_near(-9.0, 3.0)
+}
+
 test "a car that just touches the edge strikes it" {
   track = track_along(straight_edge(100))
   expect track.find_pinch(Train { ..plain_train(1), width: 3100 }).is_strike()
