@@ -1,0 +1,71 @@
+// The one mark for all trains.
+import test_tabs { BrowserTab, css }
+import ./fixtures { open_plan, saved_plan, test_plan }
+import ./rules/examples { barrier, plain_train }
+import ./rules/plan { Plan, TrainType }
+import ./rules/train { Door, Train }
+
+with test_tabs
+
+const no_mark = "No one mark opens a door of every train."
+
+fn car_with_doors(meters: [Int]) -> Train {
+  var train = plain_train(1)
+  train.cars[0].doors = meters.map(at => Door { at: at * 1000 })
+  train
+}
+
+// Test Road with only these barriers and these two trains.
+fn plan_with(barriers: [(Int, Int)], first: Train, second: Train) -> Plan {
+  var plan = Plan { ..test_plan(), obstacles: barriers.map(((from, to)) => barrier(from, to)) }
+  plan.train_types[0].train = first
+  plan.train_types[1].train = second
+  plan
+}
+
+fn offer(tab: BrowserTab) -> List<Text> { tab.texts(css(".shared")) }
+
+test "it opens a door of each train, though another mark would open more in all" {
+  // At 58.5 m the Pair would open four doors, and the other train none.
+  tab = open_plan(plan_with([(0, 30_000), (45_000, 55_000)], plain_train(2), car_with_doors([5])))
+  expect offer(tab) == ["= 43.0 m 3 of 7 doors one mark for all trains"]
+  expect not tab.is_visible(no_mark)
+  tab.click(css(".shared"))
+  expect tab.texts(css(".open-list")) == ["1A, 1B"]
+  tab.click("Single")
+  expect tab.texts(css(".open-list")) == ["1A"]
+}
+
+test "if no mark serves every train, the page says so, and each still has its own" {
+  tab = open_plan(
+    plan_with([(0, 25_000), (35_000, 60_000)], car_with_doors([2]), car_with_doors([15]))
+  )
+  expect offer(tab).is_empty() and tab.is_visible(no_mark)
+  expect tab.texts(css(".own strong")) == ["32.0 m"]
+  tab.click("Single")
+  expect tab.texts(css(".own strong")) == ["45.0 m"]
+}
+
+test "a train that would strike isn't counted or moved, and one train alone needs no shared mark" {
+  var plan = Plan { ..test_plan(), obstacles: [] }
+  wide = TrainType {
+    ..plan.train_types[1],
+    id: 3,
+    name: "Wide",
+    train: Train { ..plain_train(1), width: 3200 },
+  }
+
+  plan.train_types.insert(each(0, 2), wide)
+  tab = open_plan(plan)
+  expect offer(tab) == ["= 47.5 m 9 of 9 doors one mark for all trains"]
+  tab.click(css(".shared"))
+  marks = saved_plan(tab).train_types.sorted_by(it => it.id).map(it => Int(it.east_mark))
+  expect marks == [475, 475, 200]
+  expect tab.attribute(css(".shared"), "aria-pressed") == "true"
+
+  tab.click("Single")
+  tab.click("Trains")
+  tab.click("Remove this type")
+  tab.click("Stopping mark")
+  expect offer(tab).is_empty() and not tab.is_visible(no_mark)
+}
