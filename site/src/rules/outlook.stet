@@ -191,6 +191,13 @@ pub fn shared_suggestion(outlooks: [Outlook]) -> Suggestion {
   suggest(best_shared(outlooks.map(it => it.counts), outlooks.flat_map(it => it.lanes)))
 }
 
+// Whether every train that can run has a door listed as open.
+spec fn lets_everyone_off(plan: Plan, track: Track, direction: Direction) -> Bool {
+  every it in plan.train_types {
+    if track.clears(it.train) { listed_open(plan, track, it, direction) > 0 }
+  }
+}
+
 // If all of a plan's trains stop at one mark, their lists never open more doors in all than the
 // shared suggestion says. At the mark that it suggests, they open just that many.
 pub proof fn shared_advice_matches_the_door_lists(
@@ -212,6 +219,11 @@ pub proof fn shared_advice_matches_the_door_lists(
     first_mark <= shared.mark <= last_mark(track)
       and listed <= shared.open_count
       and if mark == shared.mark { listed == shared.open_count }
+  }
+
+  // Nobody is left on a train that runs.
+  claim if shared_suggestion(outlooks) returns shared {
+    if mark == shared.mark { lets_everyone_off(plan, track, direction) }
   }
 
   promised = outlooks.map(it => it.counts[mark - first_mark])
