@@ -12,20 +12,17 @@ It's written in Stet, whose pages are experimental. It has only been tried in Ch
 
 ## Open questions for the owner
 
-The brief doesn't settle these. The first two could put a harmful notice in a driver's hands, so
-they need an answer before the page is relied on.
+The brief doesn't settle these. The first could put a harmful notice in a driver's hands, so
+it needs an answer before the page is relied on.
 
-1. **Should the mark for all trains have to open a door of each?** It opens the most doors in all,
-   so it may leave one train with none, even where another mark would serve them all. Its button
-   doesn't say so. In the same way, any recommended mark may leave a whole car shut.
-2. **Should obstacles and marks stay put on the ground when the west end moves?** They keep their
+1. **Should obstacles and marks stay put on the ground when the west end moves?** They keep their
    distance from it. So removing the first sample's point 1 carries every barrier 38 m east.
-3. **Should an entry that isn't in the plan yet be kept?** A car whose figures don't fit together
+2. **Should an entry that isn't in the plan yet be kept?** A car whose figures don't fit together
    goes back to its earlier ones when its panel or train is left, and a reload drops a field that
    hasn't been left.
-4. **Is the browser's storage enough?** A browser that's killed may lose the last minute's changes.
+3. **Is the browser's storage enough?** A browser that's killed may lose the last minute's changes.
    A saved plan that can't be read is set aside at the next change, and the page can't get it back.
-5. **Should a surveyed edge be typed in all at once?** Each figure has to leave a valid edge, so a
+4. **Should a surveyed edge be typed in all at once?** Each figure has to leave a valid edge, so a
    bend through close points takes many small changes. A mouse can sketch one in a stroke.
 
 ## Using it
@@ -49,6 +46,10 @@ no pillar or barrier stands on the floor that it needs, and its train wouldn't s
 **A train that would strike** has every door shut in both directions, and its gaps are still shown.
 A door gives the strike as its reason only if it has no other anywhere in the tolerance. The notice
 warns of the train, and has "Do not run" in place of its mark.
+
+**The one mark for all trains** leaves out any that would strike, which isn't counted or moved. It's
+offered if at least two trains can run. If no mark opens a door of each, the page says so instead,
+as it does when one of them has no door on the platform's side.
 
 ### Proved
 
@@ -77,7 +78,9 @@ panic. The other claims are about calls that return.
   and the very same doors anywhere within its room to spare. No mark opens more than the first one
   recommended, and there's no recommendation only if no mark opens a door. The count for every other
   mark agrees with the door lists too.
-- **The mark for all trains opens as many doors as it says,** and no other shared mark opens more.
+- **The mark for all trains opens a door of every train that can run,** and as many in all as it
+  says. No other mark that serves them all opens more, and there's none only if no mark serves them
+  all. Which trains its button counts and moves is only tested.
 - **Using the best mark for every train** leaves none with a better mark in either direction, and
   changes nothing but marks.
 - **A mark is written exactly.** Its text, in meters, is the distance at which the nose is placed.

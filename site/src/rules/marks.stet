@@ -140,16 +140,28 @@ pub fn recommend(counts: [Int], lanes: [Lane]) -> List<Plateau> {
   chosen
 }
 
-// The mark that opens the most doors in all, if every train has to stop at the same one. Each list
+// Of the marks that open a door of each train, the run that opens the most doors in all. Each list
 // has one train's counts, and the lanes are those of every train's doors.
-pub fn best_shared(each_train: [List<Int>], lanes: [Lane]) -> Plateau {
+pub fn best_shared(each_train: [List<Int>], lanes: [Lane]) -> Plateau? {
   require not each_train.is_empty() and not each_train[0].is_empty()
   require each_train.all(counts => counts.size == each_train[0].size)
-  claim every i in result.first..=result.last {
-    each_train.sum(counts => counts[i]) == result.count
+  claim if result is some(best) {
+    0 <= best.first <= best.last < each_train[0].size and every i in best.first..=best.last {
+      each_train.sum(counts => counts[i]) == best.count
+        and every counts in each_train { counts[i] > 0 }
+    }
   }
 
-  claim every i in 0..each_train[0].size { each_train.sum(counts => counts[i]) <= result.count }
+  claim every i in 0..each_train[0].size {
+    if every counts in each_train { counts[i] > 0 } {
+      result is some(best) and each_train.sum(counts => counts[i]) <= best.count
+    }
+  }
 
-  best_plateau(List.filled_by(each_train[0].size, i => each_train.sum(counts => counts[i])), lanes)
+  totals = List.filled_by(each_train[0].size, i => {
+    if each_train.all(counts => counts[i] > 0) { each_train.sum(counts => counts[i]) } else { 0 }
+  })
+
+  best = best_plateau(totals, lanes)
+  if best.count > 0 { best } else { none }
 }

@@ -25,6 +25,11 @@ test "a shared mark may be neither train's own best" {
   expect best_shared([[6, 5, 0], [0, 3, 4]], []) == Plateau { first: 1, last: 1, count: 8 }
 }
 
+test "a shared mark leaves no train without a door" {
+  expect best_shared([[6, 1, 0], [0, 1, 4]], []) == Plateau { first: 1, last: 1, count: 2 }
+  expect best_shared([[6, 0], [0, 4]], []) is none
+}
+
 test "a train that just fits the platform has one run of marks" {
   // The doorways take up 1.3 m to 33.7 m behind the nose, so it can be from 33.7 m to 41.3 m.
   whole = Survey.of(track_along(straight_edge(40)), plain_train(2), :east, -5, 505)

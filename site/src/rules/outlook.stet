@@ -16,6 +16,7 @@ pub data Suggestion { key mark: Mark, open_count: Int, slack: Int }
 
 // `counts[i]` is how many doors can open at the mark `first_mark + i`.
 pub data Outlook {
+  can_run: Bool,
   door_count: Int,
   counts: List<Int>,
   lanes: List<Lane>,
@@ -33,7 +34,7 @@ pub fn survey_platform(
 }
 
 pub fn Outlook.new(site: Site, whole: Survey, tolerance: Tolerance) -> Outlook {
-  claim result.door_count == whole.doors.size
+  claim result.can_run == not site.is_struck and result.door_count == whole.doors.size
   claim result.counts == score_marks(site, whole, tolerance).counts
   claim result.lanes == score_marks(site, whole, tolerance).lanes
   claim result.is_well_advised()
@@ -47,7 +48,7 @@ pub fn Outlook.new(site: Site, whole: Survey, tolerance: Tolerance) -> Outlook {
 
   Scores { counts, lanes } = score_marks(site, whole, tolerance)
   suggestions = recommend(counts, lanes).map(suggest)
-  Outlook { door_count: whole.doors.size, counts, lanes, suggestions }
+  Outlook { can_run: not site.is_struck, door_count: whole.doors.size, counts, lanes, suggestions }
 }
 
 // The page does these two steps apart, so that it can keep the survey while a barrier is dragged.
@@ -60,6 +61,7 @@ pub fn outlook_for(plan: Plan, track: Track, train: Train, direction: Direction)
   }
 
   claim result.is_well_advised()
+  claim result.can_run == track.clears(train)
   claim if not track.clears(train) { result.suggestions.is_empty() }
 
   whole = survey_platform(track, train, direction, plan.tolerance)
@@ -181,14 +183,35 @@ fn suggest(plateau: Plateau) -> Suggestion {
   }
 }
 
-pub fn shared_suggestion(outlooks: [Outlook]) -> Suggestion {
-  claim 0 <= result.mark - first_mark < outlooks[0].counts.size
-  claim result.open_count == outlooks.sum(it => it.counts[result.mark - first_mark])
-  claim every i in 0..outlooks[0].counts.size {
-    outlooks.sum(it => it.counts[i]) <= result.open_count
+// The one mark for all the trains that can run. It's none if no mark opens a door of each.
+pub fn shared_suggestion(outlooks: [Outlook]) -> Suggestion? {
+  require outlooks.any(it => it.can_run)
+  require every it in outlooks { it.counts.size == outlooks[0].counts.size }
+  claim if result is some(shared) {
+    at = shared.mark - first_mark
+    0 <= at < outlooks[0].counts.size
+      and serves_all(outlooks, at)
+      and shared.open_count == open_in_all(outlooks, at)
   }
 
-  suggest(best_shared(outlooks.map(it => it.counts), outlooks.flat_map(it => it.lanes)))
+  claim every at in 0..outlooks[0].counts.size {
+    if serves_all(outlooks, at) {
+      result is some(shared) and open_in_all(outlooks, at) <= shared.open_count
+    }
+  }
+
+  each_train = outlooks.filter(it => it.can_run).map(it => it.counts)
+  suggest(try best_shared(each_train, outlooks.flat_map(it => it.lanes)))
+}
+
+spec fn serves_all(outlooks: [Outlook], at: Int) -> Bool {
+  every it in outlooks {
+    if it.can_run { it.counts[at] > 0 }
+  }
+}
+
+spec fn open_in_all(outlooks: [Outlook], at: Int) -> Int {
+  outlooks.sum(it => if it.can_run { it.counts[at] } else { 0 })
 }
 
 // Whether every train that can run has a door listed as open.
@@ -198,8 +221,9 @@ spec fn lets_everyone_off(plan: Plan, track: Track, direction: Direction) -> Boo
   }
 }
 
-// If all of a plan's trains stop at one mark, their lists never open more doors in all than the
-// shared suggestion says. At the mark that it suggests, they open just that many.
+// Say that the trains that can run all stop at one mark. At the one that's suggested, each has a
+// door listed as open, and the lists open as many in all as it says. If each has a door open at any
+// other mark, then there is a suggestion, and it opens no fewer.
 pub proof fn shared_advice_matches_the_door_lists(
   plan: Plan,
   track: Track,
@@ -212,24 +236,27 @@ pub proof fn shared_advice_matches_the_door_lists(
     outlooks[i] == outlook_for(plan, track, it.train, direction)
   }
 
-  require every it in plan.train_types { it.mark(track, direction) == mark }
+  require any it in plan.train_types { track.clears(it.train) }
+  require every it in plan.train_types {
+    if track.clears(it.train) { it.mark(track, direction) == mark }
+  }
 
-  claim if shared_suggestion(outlooks) returns shared {
+  claim if shared_suggestion(outlooks) returns found {
     listed = plan.train_types.sum(it => listed_open(plan, track, it, direction))
-    first_mark <= shared.mark <= last_mark(track)
-      and listed <= shared.open_count
-      and if mark == shared.mark { listed == shared.open_count }
+    is_served = lets_everyone_off(plan, track, direction)
+    if found is some(shared) {
+      first_mark <= shared.mark <= last_mark(track)
+        and (if mark == shared.mark { is_served and listed == shared.open_count })
+        and (if is_served { listed <= shared.open_count })
+    } else {
+      not is_served
+    }
   }
 
-  // Nobody is left on a train that runs.
-  claim if shared_suggestion(outlooks) returns shared {
-    if mark == shared.mark { lets_everyone_off(plan, track, direction) }
-  }
-
-  promised = outlooks.map(it => it.counts[mark - first_mark])
+  promised = outlooks.map(it => if it.can_run { it.counts[mark - first_mark] } else { 0 })
   opened = plan.train_types.map(it => listed_open(plan, track, it, direction))
   prove promised == opened
-  prove promised.sum() == outlooks.sum(it => it.counts[mark - first_mark])
+  prove promised.sum() == open_in_all(outlooks, mark - first_mark)
   prove opened.sum() == plan.train_types.sum(it => listed_open(plan, track, it, direction))
 }
 

@@ -5,7 +5,7 @@
 // barrier as it's dragged.
 import ../rules/outlook { Outlook, find_closures, shared_suggestion, survey_platform }
 import ../rules/plan { first_mark, lay_track }
-import ../rules/verdict { open_doors }
+import ../rules/verdict { Mark, open_doors }
 import ./document
 import ./focus
 
@@ -22,7 +22,11 @@ live sites = @pinches.map(pinch => document.plan.site(@track, pinch))
 pub live outlooks = List.filled_by(@sites.size, i => Outlook(@sites[i], @surveys[i], @tolerance))
 pub live outlook = @outlooks[focus.index]
 pub live closures = find_closures(@sites[focus.index], @surveys[focus.index], @tolerance)
-pub live shared = shared_suggestion(@outlooks)
+
+// The indexes of the trains that can run. It takes two of them to share a mark.
+pub live runners = List.filled_by(@outlooks.size, i => i).filter(i => @outlooks[i].can_run)
+pub live is_sharing = @runners.size >= 2
+pub live shared = if @is_sharing { shared_suggestion(@outlooks) } else { none }
 
 // While the edge is being dragged, all of this is still about the old one.
 pub live is_stale = document.plan.edge != @edge
@@ -32,7 +36,7 @@ pub live is_stale = document.plan.edge != @edge
 tested claim @is_stale
   or @outlook.counts[focus.mark - first_mark] == open_doors(focus.verdicts).size
 
-pub fn use_shared_mark() {
-  (direction, mark) = (focus.direction, @shared.mark)
-  document.change(plan => for edit each in plan.train_types { each.set_mark(direction, mark) })
+pub fn use_shared_mark(mark: Mark) {
+  (direction, moved) = (focus.direction, @runners)
+  document.change(plan => for i in moved { plan.train_types[i].set_mark(direction, mark) })
 }

@@ -15,7 +15,11 @@ pub view Advice() {
     for rank, suggestion in forecast.outlook.suggestions key rank {
       <OwnMark rank={rank + 1} suggestion={suggestion}/>
     }
-    if forecast.outlooks.size > 1 and forecast.shared.open_count > 0 { <SharedMark/> }
+    if forecast.shared is some(shared) {
+      <SharedMark shared={shared}/>
+    } else if forecast.is_sharing {
+      <p class="muted">"No one mark opens a door of every train."</p>
+    }
   </section>
 }
 
@@ -42,23 +46,23 @@ view OwnMark(rank: Int, suggestion: Suggestion) {
 }
 
 // With one board for every train, a driver can't stop at the wrong one.
-view SharedMark() {
-  live is_used = document.plan.train_types.all(it => {
-    it.mark(focus.track, focus.direction) == forecast.shared.mark
+view SharedMark(shared: Suggestion) {
+  live is_used = forecast.runners.all(i => {
+    document.plan.train_types[i].mark(focus.track, focus.direction) == shared.mark
   })
 
-  live door_count = forecast.outlooks.sum(it => it.door_count)
+  live door_count = forecast.runners.sum(i => forecast.outlooks[i].door_count)
 
   <button
     class="plain suggestion shared"
     aria-pressed={@is_used}
-    on.click={motion.roll_after(() => forecast.use_shared_mark())}
+    on.click={motion.roll_after(() => forecast.use_shared_mark(shared.mark))}
   >
     <span class="rank">"="</span>
     " "
-    <strong>{mark_text(forecast.shared.mark)}</strong>
+    <strong>{mark_text(shared.mark)}</strong>
     " "
-    <span>"{forecast.shared.open_count} of {@door_count} doors"</span>
+    <span>"{shared.open_count} of {@door_count} doors"</span>
     " "
     <small>"one mark for all trains"</small>
   </button>
