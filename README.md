@@ -80,7 +80,8 @@ panic. The other claims are about calls that return.
   mark agrees with the door lists too.
 - **The mark for all trains opens a door of every train that can run,** and as many in all as it
   says. No other mark that serves them all opens more, and there's none only if no mark serves them
-  all. Which trains its button counts and moves is only tested.
+  all. No train's doors change within the room to spare that's worked out for it. That it's the
+  middle of the longest such run, and which trains its button counts and moves, are only tested.
 - **Using the best mark for every train** leaves none with a better mark in either direction, and
   changes nothing but marks.
 - **A mark is written exactly.** Its text, in meters, is the distance at which the nose is placed.

@@ -69,3 +69,10 @@ test "a train that would strike isn't counted or moved, and one train alone need
   tab.click("Stopping mark")
   expect offer(tab).is_empty() and not tab.is_visible(no_mark)
 }
+
+test "it keeps away from a place where any train's doors change, and not just the first's" {
+  // The first train's door is clear from 26.5 m to 33.4 m. The second has 1A clear up to 30.4 m,
+  // and 1B from there on.
+  plan = plan_with([(0, 20_000), (29_900, 60_000)], car_with_doors([5]), car_with_doors([2, 9]))
+  expect offer(open_plan(plan)) == ["= 28.4 m 2 of 3 doors one mark for all trains"]
+}

@@ -152,6 +152,7 @@ pub fn best_shared(each_train: [List<Int>], lanes: [Lane]) -> Plateau? {
     }
   }
 
+  claim if result is some(best) { keeps_the_same_doors(lanes, best.first, best.last) }
   claim every i in 0..each_train[0].size {
     if every counts in each_train { counts[i] > 0 } {
       result is some(best) and each_train.sum(counts => counts[i]) <= best.count

@@ -200,6 +200,14 @@ pub fn shared_suggestion(outlooks: [Outlook]) -> Suggestion? {
     }
   }
 
+  // Every train opens the same doors anywhere within its slack.
+  claim if result is some(shared) {
+    at = shared.mark - first_mark
+    every it in outlooks {
+      keeps_the_same_doors(it.lanes, at - shared.slack, at + shared.slack)
+    }
+  }
+
   each_train = outlooks.filter(it => it.can_run).map(it => it.counts)
   suggest(try best_shared(each_train, outlooks.flat_map(it => it.lanes)))
 }

@@ -67,3 +67,48 @@ test "on any plan, the chart's closures and counts agree with the door lists" (
     }
   }
 }
+
+const few_marks = 12
+
+// Each door changes at about one mark in four, so that runs and ties are common.
+fn any_outlook(edit rng: random.Rng, can_run: Bool) -> Outlook {
+  var lanes = List<Lane>()
+  for _ in 0..rng.between(1, 3) {
+    var lane = List<Bool>(), is_open = rng.below(2) == 0
+    for _ in 0..few_marks {
+      if rng.below(4) == 0 { is_open = not is_open }
+      lane.push(can_run and is_open)
+    }
+
+    lanes.push(lane)
+  }
+
+  counts = List.filled_by(few_marks, at => Int(lanes.count(lane => lane[at])))
+  Outlook { can_run, door_count: lanes.size, counts, lanes, suggestions: [] }
+}
+
+// Tries every run of marks in which each train opens the same doors, and at least one. It takes the
+// middle of the one with the most doors, and then of the longest, and then of the first.
+fn slow_shared_mark(trains: [Outlook]) -> (Int, Int)? {
+  doors_at = List.filled_by(few_marks, at => trains.map(it => it.lanes.map(lane => lane[at])))
+  var runs = List<(Int, Int, Int)>()
+  for first in 0..few_marks {
+    if doors_at[first].any(doors => not doors.has(true)) { continue }
+    total = doors_at[first].sum(doors => Int(doors.count(is_open => is_open)))
+    for last in first..few_marks {
+      if doors_at[last] != doors_at[first] { break }
+      runs.push((total, last - first, -first))
+    }
+  }
+
+  (most, length, westward) = try runs.max()
+  (first_mark - westward + length / 2, most)
+}
+
+test "the mark for all trains is the one that trying every run finds" (seed: u32) {
+  var rng = random.new(seed), outlooks = List<Outlook>()
+  for _ in 0..rng.between(2, 3) { outlooks.push(any_outlook(edit rng, true)) }
+  expected = slow_shared_mark(outlooks)
+  if rng.below(2) == 0 { outlooks.insert(rng.below(3), any_outlook(edit rng, false)) }
+  expect shared_suggestion(outlooks).map(it => (Int(it.mark), it.open_count)) == expected
+}
