@@ -1,0 +1,66 @@
+// When the west end moves, the works and the marks stay where they are on the ground.
+import test_tabs { BrowserTab, css }
+import ./fixtures { enter, flag, open_plan, saved_plan, test_plan }
+import ./rules/clearance { Obstacle }
+import ./rules/plan { Plan }
+import ./rules/samples { Sample }
+
+with test_tabs
+
+fn open_platform(plan: Plan) -> BrowserTab {
+  tab = open_plan(plan)
+  tab.click("Platform")
+  tab
+}
+
+fn extents(tab: BrowserTab) -> List<(Int, Int)> {
+  saved_plan(tab).obstacles.map(it => (Int(it.from), Int(it.to)))
+}
+
+// One column of the notice, with the eastbound trains first.
+fn column(tab: BrowserTab, number: Int) -> List<Text> {
+  tab.click("Notice")
+  ["east", "west"].flat_map(way => tab.texts(css(".{way} tbody td:nth-child({number})")))
+}
+
+fn with_pillar_at_ten() -> Plan {
+  var plan = test_plan()
+  plan.obstacles.push(Obstacle { id: 3, kind: :pillar, from: 10_000, to: 11_000, setback: 1000 })
+  plan
+}
+
+test "a longer platform changes the figures and no door, and is one step to undo" {
+  tab = open_platform(test_plan())
+  enter(tab, "Easting of point 1", "-10")
+  expect extents(tab) == [(40_000, 44_000), (60_000, 61_000)]
+  expect column(tab, 2) == ["60.6 m", "30.0 m", "40.0 m", "15.0 m"]
+  expect column(tab, 3) == ["1A, 2A", "None", "1A, 2A, 2C", "None"]
+  tab.click("Undo")
+  expect saved_plan(tab) == test_plan() and tab.is_disabled("Undo")
+}
+
+test "an obstacle that's left beyond the west end is kept, and a mark stops 5 m past it" {
+  tab = open_platform(with_pillar_at_ten())
+  enter(tab, "Easting of point 1", "25")
+  expect extents(tab) == [(5000, 9000), (25_000, 26_000), (-15_000, -14_000)]
+  expect tab.value("Start of Pillar 3") == "-15"
+  expect column(tab, 2) == ["25.6 m", "-5.0 m", "5.0 m", "-5.0 m"]
+
+  tab.reload()
+  tab.click("Platform")
+  enter(tab, "Easting of point 1", "0")
+  expect saved_plan(tab).obstacles == with_pillar_at_ten().obstacles
+}
+
+test "removing the first point changes the barriers' figures, and removing the last doesn't" {
+  tab = open_platform(Sample.foundry.plan())
+  expect tab.has_text(css(".edge-facts"), "It's 152.7 m long")
+  tab.click("Remove point 1")
+  expect tab.has_text(css(".edge-facts"), "It's 114.3 m long")
+  expect extents(tab)[..2].map(it => (it.0 + 5) / 10) == [4554, 9254]
+  expect flag(tab) == "Stop 106.5 m"
+
+  tab.click("Undo")
+  tab.click("Remove point 5")
+  expect extents(tab)[..2].map(it => it.0) == [84_000, 131_000]
+}
