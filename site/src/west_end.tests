@@ -2,6 +2,7 @@
 import test_tabs { BrowserTab, css }
 import ./fixtures { enter, flag, open_plan, saved_plan, test_plan }
 import ./rules/clearance { Obstacle }
+import ./rules/edge { Edge, Point }
 import ./rules/plan { Plan }
 import ./rules/samples { Sample }
 
@@ -63,4 +64,47 @@ test "removing the first point changes the barriers' figures, and removing the l
   tab.click("Undo")
   tab.click("Remove point 5")
   expect extents(tab)[..2].map(it => it.0) == [84_000, 131_000]
+}
+
+type Way = drag | easting | northing | table_button | delete_key
+
+fn hold(tab: BrowserTab, from: F64, to: F64) {
+  tab.click("Edge")
+  tab.point_at(css("#plan"), from, 0.0)
+  tab.pointer_down()
+  tab.point_at(css("#plan"), to, 0.0)
+}
+
+test "however an end is changed, everything keeps its distance from the other end" {
+  set_time_limit(120s)
+  (way, (number, x)) = (each(Way.all), each((1, 0.0), (3, 60.0)))
+  points = [0, 30_000, 60_000].map(east => Point { x: east, y: 0 })
+  tab = open_platform(Plan { ..test_plan(), edge: Edge { points } })
+  match way {
+    :drag | :delete_key => {
+      hold(tab, x, if way == :drag { x - 7.0 } else { x })
+      tab.pointer_up()
+      if way == :delete_key { tab.press("delete") }
+    }
+    :easting => enter(tab, "Easting of point {number}", "{x + 7.26}")
+    :northing => enter(tab, "Northing of point {number}", "3")
+    :table_button => tab.click("Remove point {number}")
+  }
+
+  // By calculus, the parabola that's 3 m north at one end is 174 mm longer than the straight edge.
+  (millimeters, steps) = match way {
+    _ if number != 1 => (0, 0)
+    :drag => (7000, 70)
+    :easting => (-7260, -73)
+    :northing => (174, 2)
+    :table_button | :delete_key => (-30_000, -300)
+  }
+
+  expect saved_plan(tab).edge.points != points
+  expect extents(tab)
+    == [(30_000, 34_000), (50_000, 51_000)].map(it => (it.0 + millimeters, it.1 + millimeters))
+  expect saved_plan(tab).train_types.flat_map(it => [Int(it.east_mark), Int(it.west_mark)])
+    == [506, 300, 200, 50].map(mark => max(mark + steps, -50))
+  tab.click("Undo")
+  expect saved_plan(tab).obstacles == test_plan().obstacles and tab.is_disabled("Undo")
 }

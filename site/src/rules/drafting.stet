@@ -2,8 +2,10 @@
 import ./clearance { Kind, Obstacle, Setback }
 import ./curve { Place }
 import ./edge { Edge, Flaw, Point }
+import ./plan { Plan, platform_length }
 import ./units { Millimeters, from_meters, to_meters }
 import ./vector { Vector }
+import ./verdict { Mark }
 
 pub const least_size = 200
 pub const pillar_size = 900
@@ -76,10 +78,12 @@ pub fn dragged(
 
 pub fn snapped_point(at: Vector) -> Point { Point { x: snap(at.x), y: snap(at.y) } }
 
-pub fn with_point_at(edge: Edge, index: Size, point: Point) -> Edge {
-  var points = edge.points
+pub fn with_point_at(plan: Plan, index: Size, point: Point) -> Plan {
+  claim if succeeds { stays_put(plan, result, index) }
+
+  var points = plan.edge.points
   points[index] = point
-  Edge.through(points)
+  Plan { ..plan, edge: Edge.through(points) }
 }
 
 // The new point is on the edge as it stands, so the shape hardly changes.
@@ -94,8 +98,38 @@ pub fn with_widest_span_split(edge: Edge) -> Edge {
   with_point_added(edge, to_meters(west + east) / 2.0)
 }
 
-pub fn without_point(edge: Edge, index: Size) -> Edge {
-  Edge.through(edge.points[..index] + edge.points[index + 1..])
+pub fn without_point(plan: Plan, index: Size) -> Plan {
+  claim if succeeds { stays_put(plan, result, index) }
+
+  Plan { ..plan, edge: Edge.through(plan.edge.points[..index] + plan.edge.points[index + 1..]) }
+}
+
+// After a change to the first point, everything is as far from the east end as it was. After one to
+// any other, only the edge is different.
+spec fn stays_put(before: Plan, after: Plan, index: Size) -> Bool {
+  if index != 0 { return identical(after, Plan { ..before, edge: after.edge }) }
+
+  (old_end, new_end) = (platform_length(before.edge), platform_length(after.edge))
+  after.obstacles.size == before.obstacles.size
+    and after.train_types.size == before.train_types.size
+    and (every i, was in before.obstacles {
+      now = after.obstacles[i]
+      (new_end - now.from, new_end - now.to) == (old_end - was.from, old_end - was.to)
+        and (now.id, now.kind, now.setback) == (was.id, was.kind, was.setback)
+    })
+    and every i, was in before.train_types {
+      now = after.train_types[i]
+      (now.id, now.name, now.train) == (was.id, was.name, was.train)
+        and is_same_place(was.east_mark, old_end, now.east_mark, new_end)
+        and is_same_place(was.west_mark, old_end, now.west_mark, new_end)
+    }
+}
+
+// A mark is the nearest to where it was, measured from the east end. One that's more than 5 m past
+// the west end counts as 5 m past it, and none is kept beyond 450 m, which is past any east end.
+spec fn is_same_place(was: Mark, old_end: Int, now: Mark, new_end: Int) -> Bool {
+  from_east = old_end - max(was * 100, -5000)
+  (now * 100 - min(max(new_end - from_east, -5000), 450_000)).abs() <= 50
 }
 
 // The edge that follows a freehand stroke. If that's too shaky for a train, fewer points are used,

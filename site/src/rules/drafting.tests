@@ -1,4 +1,7 @@
 import ./examples { barrier, straight_edge }
+import ./samples { Sample }
+
+fn plan_on(edge: Edge) -> Plan { Plan { ..Sample.blank.plan(), edge } }
 
 fn extent(it: Obstacle) -> (Int, Int, Int) { (it.from, it.to, it.setback) }
 
@@ -21,8 +24,8 @@ test "points are added in order, and the last two can't be removed" {
   three = with_point_added(straight_edge(60), 21.02)
   expect three.points.map(it => Int(it.x)) == [0, 21_000, 60_000]
   expect with_point_added(three, 25.0) fails Flaw.crowded
-  expect without_point(three, 1) == straight_edge(60)
-  expect without_point(straight_edge(60), 0) fails Flaw.too_few
+  expect without_point(plan_on(three), 1).edge == straight_edge(60)
+  expect without_point(plan_on(straight_edge(60)), 0) fails Flaw.too_few
 }
 
 test "a stroke becomes an edge, whichever way it's drawn" {

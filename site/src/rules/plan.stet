@@ -7,7 +7,7 @@ import ./edge { Edge }
 import ./seating { Pinch, Track }
 import ./survey { Tolerance, step }
 import ./train { Direction, Train }
-import ./units { from_meters, read_meters, to_meters }
+import ./units { Millimeters, from_meters, read_meters, to_meters }
 import ./verdict { Mark, Verdict, is_usable, judge, open_doors, usable_count }
 
 pub const most_train_types = 6
@@ -58,6 +58,9 @@ pub fn Plan.is_name_taken(self, name: Str, except: Int? = none) -> Bool {
 pub fn lay_track(edge: Edge, offset: TrackOffset) -> Track {
   Track { curve: Curve(edge), offset: to_meters(offset) }
 }
+
+// Measured along the edge.
+pub fn platform_length(edge: Edge) -> Millimeters { from_meters(Curve(edge).length) }
 
 // The site for a train with this pinch. That's slow to find, so the page keeps it and passes it in.
 pub fn Plan.site(self, track: Track, pinch: Pinch) -> Site {

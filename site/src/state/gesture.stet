@@ -167,13 +167,13 @@ fn draft_obstacle(id: Int, part: Part, from: Place, to: Place) {
 // If the edge can't go there, the draft stays at the last place that it could.
 fn draft_point(index: Size, shift: Vector) {
   point = drafting.snapped_point(document.settled.edge.points[index].vector() + shift)
-  edge = drafting.with_point_at(document.settled.edge, index, point) catch refusal {
+  next = drafting.with_point_at(document.settled, index, point) catch refusal {
     @flaw = refusal
     return
   }
 
   @flaw = none
-  document.draft_change(plan => plan.edge = edge)
+  document.draft_change(plan => plan = next)
 }
 
 fn draft_pillar(id: Int, at: Vector) {

@@ -43,11 +43,11 @@ pub fn remove_obstacle(id: Int) {
 }
 
 pub fn remove_point(index: Size) {
-  edge = without_point(document.settled.edge, index) catch flaw {
+  next = without_point(document.settled, index) catch flaw {
     toasts.show(flaw.message, kind: :warning)
     return
   }
 
-  document.change(plan => plan.edge = edge)
+  document.change(plan => plan = next)
   @chosen = :nothing
 }

@@ -79,11 +79,8 @@ view Cell(index: Size, point: Point, field: Str) {
 }
 
 fn move_point(index: Size, point: Point) {
-  edge = with_point_at(document.settled.edge, index, point) catch flaw {
-    return refuse(flaw.message)
-  }
-
-  document.change(plan => plan.edge = edge)
+  next = with_point_at(document.settled, index, point) catch flaw { return refuse(flaw.message) }
+  document.change(plan => plan = next)
 }
 
 fn add_point() {
