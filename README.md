@@ -12,17 +12,14 @@ It's written in Stet, whose pages are experimental. It has only been tried in Ch
 
 ## Open questions for the owner
 
-The brief doesn't settle these. The first could put a harmful notice in a driver's hands, so
-it needs an answer before the page is relied on.
+The brief doesn't settle these.
 
-1. **Should obstacles and marks stay put on the ground when the west end moves?** They keep their
-   distance from it. So removing the first sample's point 1 carries every barrier 38 m east.
-2. **Should an entry that isn't in the plan yet be kept?** A car whose figures don't fit together
+1. **Should an entry that isn't in the plan yet be kept?** A car whose figures don't fit together
    goes back to its earlier ones when its panel or train is left, and a reload drops a field that
    hasn't been left.
-3. **Is the browser's storage enough?** A browser that's killed may lose the last minute's changes.
+2. **Is the browser's storage enough?** A browser that's killed may lose the last minute's changes.
    A saved plan that can't be read is set aside at the next change, and the page can't get it back.
-4. **Should a surveyed edge be typed in all at once?** Each figure has to leave a valid edge, so a
+3. **Should a surveyed edge be typed in all at once?** Each figure has to leave a valid edge, so a
    bend through close points takes many small changes. A mouse can sketch one in a stroke.
 
 ## Using it
@@ -50,6 +47,17 @@ warns of the train, and has "Do not run" in place of its mark.
 **The one mark for all trains** leaves out any that would strike, which isn't counted or moved. It's
 offered if at least two trains can run. If no mark opens a door of each, the page says so instead,
 as it does when one of them has no door on the platform's side.
+
+**When point 1 is dragged, typed or removed,** pillars, barriers and marks keep their distance along
+the edge from the east end. Their figures are given from the west end, so those change, all in one
+step for Undo.
+
+- An obstacle that's left beyond the west end is kept, with a negative start, and can still be edited
+  or removed. A change that would take one more than 1,000 m from that end is refused.
+- A mark that's left more than 5 m past the west end is put 5 m past it. Undo brings it back, but
+  lengthening the platform again doesn't.
+- Any other change of the edge keeps distances from the west end. That includes a fresh sketch, and
+  a point that's added west of point 1, so check the works against the ground after either.
 
 ### Proved
 
@@ -84,6 +92,10 @@ panic. The other claims are about calls that return.
   middle of the longest such run, and which trains its button counts and moves, are only tested.
 - **Using the best mark for every train** leaves none with a better mark in either direction, and
   changes nothing but marks.
+- **Moving or removing point 1 moves nothing along the edge, as measured from the east end.** That's
+  to the millimeter for pillars and barriers, and to the nearest 10 cm for a mark that's within 5 m
+  of the platform before and after. It's refused only for a flawed edge or the 1,000 m limit. Moving
+  or removing any other point changes only the edge. Measuring the edge's length is only tested.
 - **A mark is written exactly.** Its text, in meters, is the distance at which the nose is placed.
   The build tries every mark, though not in the browser's JavaScript.
 - **Every car is tried for a strike,** and the notice warns of a strike for just the trains
@@ -126,7 +138,7 @@ The brief leaves these open.
 - There's one track, a fixed distance from the edge, and it's used in both directions. Past each end
   of the platform it keeps bending for 26 m, and then runs straight.
 - A mark is where the nose stops, and may be up to 5 m past either end. Marks, pillars and barriers
-  are measured along the edge from its west end, so they move with it.
+  are measured along the edge from its west end.
 - Car 1 leads in both directions, so an eastbound train has its left side to the platform, and a
   westbound one its right. *Reverse the train* puts the other end in front. To plan for a train that
   may come either way round, add a second type and reverse that.

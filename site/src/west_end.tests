@@ -1,8 +1,9 @@
 // When the west end moves, the works and the marks stay where they are on the ground.
 import test_tabs { BrowserTab, css }
-import ./fixtures { enter, flag, open_plan, saved_plan, test_plan }
+import ./fixtures { enter, flag, open_plan, saved_plan, shut_list, test_plan }
 import ./rules/clearance { Obstacle }
 import ./rules/edge { Edge, Point }
+import ./rules/examples { barrier }
 import ./rules/plan { Plan }
 import ./rules/samples { Sample }
 
@@ -107,4 +108,60 @@ test "however an end is changed, everything keeps its distance from the other en
     == [506, 300, 200, 50].map(mark => max(mark + steps, -50))
   tab.click("Undo")
   expect saved_plan(tab).obstacles == test_plan().obstacles and tab.is_disabled("Undo")
+}
+
+test "an obstacle beyond the west end can be moved, resized and removed" {
+  tab = open_platform(Plan { ..test_plan(), obstacles: [Obstacle { ..barrier(0, 55_000), id: 1 }] })
+  enter(tab, "Start of Barrier 1", "-1")
+  expect tab.is_visible("Start of Barrier 1 has to be from 0 to 60 m.")
+
+  // It's now longer than the platform, and still reaches to 5 m from the east end.
+  enter(tab, "Easting of point 1", "25")
+  enter(tab, "Start of Barrier 1", "-26")
+  enter(tab, "Length of Barrier 1", "50")
+  enter(tab, "Setback of Barrier 1", "0.4")
+  expect saved_plan(tab).obstacles == [Obstacle { ..barrier(-26_000, 24_000, setback: 400), id: 1 }]
+  tab.click("Remove Barrier 1")
+  expect extents(tab).is_empty()
+}
+
+const too_far = "That would leave a pillar or a barrier more than 1,000 m from the west end."
+
+test "a change that would take an obstacle beyond 1,000 m is refused" {
+  set_time_limit(120s)
+  points = [0, 30_000, 60_000].map(east => Point { x: east, y: 0 })
+  obstacles = [barrier(-990_000, -989_000), barrier(989_000, 990_000)]
+  plan = Plan { ..test_plan(), edge: Edge { points }, obstacles }
+  tab = open_platform(plan)
+  way = each(Way.drag, Way.easting, Way.table_button)
+  match way {
+    :drag => hold(tab, 0.0, -10.1)
+    :easting => enter(tab, "Easting of point 1", each("-10.001", "10.001"))
+    else => tab.click("Remove point 1")
+  }
+
+  expect tab.is_visible(too_far)
+  if way == :drag { tab.pointer_up() }
+  expect saved_plan(tab) == plan
+  enter(tab, "Easting of point 1", "-10")
+  expect extents(tab)[1] == (999_000, 1_000_000)
+}
+
+test "while the west end is held, the doors stay as they were, and so does the dimmed advice" {
+  tab = open_plan()
+  (shut, advice) = (shut_list(tab), tab.texts(css(".suggestion")))
+  hold(tab, 0.0, -10.0)
+  expect flag(tab) == "Stop 60.6 m" and shut_list(tab) == shut
+  expect tab.texts(css(".stale .suggestion")) == advice
+  tab.press("escape")
+  tab.pointer_up()
+  expect flag(tab) == "Stop 50.6 m" and saved_plan(tab) == test_plan()
+}
+
+test "a sketch, or a point that's added further west, keeps the figures from the west end" {
+  tab = open_plan()
+  hold(tab, -10.0, each(-10.0, 60.0))
+  tab.pointer_up()
+  plan = saved_plan(tab)
+  expect plan.edge.points[0].x == -10_000 and plan == Plan { ..test_plan(), edge: plan.edge }
 }

@@ -2,7 +2,8 @@
 import ./clearance { Kind, Obstacle, Setback }
 import ./curve { Place }
 import ./edge { Edge, Flaw, Point }
-import ./plan { Plan, platform_length }
+import ./plan { Plan, TrainType, first_mark, platform_length }
+import ./survey { step }
 import ./units { Millimeters, from_meters, to_meters }
 import ./vector { Vector }
 import ./verdict { Mark }
@@ -78,12 +79,22 @@ pub fn dragged(
 
 pub fn snapped_point(at: Vector) -> Point { Point { x: snap(at.x), y: snap(at.y) } }
 
+// Why a point can't be moved or removed.
+pub type Refusal = flawed(Flaw) | out_of_reach
+
+pub fn Refusal.message(self) -> Text {
+  match self {
+    :flawed(flaw) => flaw.message
+    :out_of_reach => "That would leave a pillar or a barrier more than 1,000 m from the west end."
+  }
+}
+
 pub fn with_point_at(plan: Plan, index: Size, point: Point) -> Plan {
   claim if succeeds { stays_put(plan, result, index) }
 
   var points = plan.edge.points
   points[index] = point
-  Plan { ..plan, edge: Edge.through(points) }
+  with_points(plan, points, index)
 }
 
 // The new point is on the edge as it stands, so the shape hardly changes.
@@ -101,7 +112,47 @@ pub fn with_widest_span_split(edge: Edge) -> Edge {
 pub fn without_point(plan: Plan, index: Size) -> Plan {
   claim if succeeds { stays_put(plan, result, index) }
 
-  Plan { ..plan, edge: Edge.through(plan.edge.points[..index] + plan.edge.points[index + 1..]) }
+  with_points(plan, plan.edge.points[..index] + plan.edge.points[index + 1..], index)
+}
+
+// The points differ from the plan's in the one at `index`. Obstacles and marks are measured from
+// the west end, so if that has moved, their figures have to change for them to stay where they are.
+fn with_points(plan: Plan, points: [Point], index: Size) -> Plan {
+  claim if succeeds {
+    result.edge.points == points and stays_put(plan, result, index)
+  }
+
+  // A sound edge is refused only if it would take an obstacle beyond the limit.
+  claim if Edge.through(points) returns sound {
+    shift = platform_length(sound) - platform_length(plan.edge)
+    fails
+      == (index == 0
+        and any it in plan.obstacles { it.from + shift < -1_000_000 or it.to + shift > 1_000_000 })
+  }
+
+  edge = Edge.through(points) catch flaw { fail Refusal.flawed(flaw) }
+  if index != 0 { return Plan { ..plan, edge } }
+  growth = platform_length(edge) - platform_length(plan.edge)
+  obstacles = plan.obstacles.map(it => {
+    placed(it, it.from + growth, it.to - it.from) else fail Refusal.out_of_reach
+  })
+
+  train_types = plan.train_types.map(it => TrainType {
+    ..it,
+    east_mark: remeasured(it.east_mark, growth),
+    west_mark: remeasured(it.west_mark, growth),
+  })
+
+  Plan { ..plan, edge, obstacles, train_types }
+}
+
+// The last that a plan can hold, which is far past the east end of any platform.
+const farthest_mark: Mark = 4500
+
+// A half step is rounded away from zero, so that a change and its opposite cancel out.
+fn remeasured(mark: Mark, growth: Int) -> Mark {
+  steps = (growth + if growth < 0 { -step / 2 } else { step / 2 }) / step
+  (max(mark, first_mark) + steps).clamp(first_mark, farthest_mark)
 }
 
 // After a change to the first point, everything is as far from the east end as it was. After one to

@@ -3,8 +3,7 @@
 import widgets/toasts
 import ../rules/clearance { Obstacle }
 import ../rules/curve { Place }
-import ../rules/drafting { Part, snap }
-import ../rules/edge { Flaw }
+import ../rules/drafting { Part, Refusal, snap }
 import ../rules/framing { platform_depth }
 import ../rules/plan { most_obstacles }
 import ../rules/survey { step }
@@ -34,7 +33,7 @@ var touched: Grip? = none
 pub var stroke = List<Vector>()
 
 // Why the point that's being dragged has stopped following.
-pub var flaw: Flaw? = none
+pub var refusal: Refusal? = none
 
 pub live is_active = @press is not none
 
@@ -114,7 +113,7 @@ pub fn finish(event: PointerEvent) {
   held = @press else return
   if event.id != held.pointer { return }
 
-  _ = conclude(held) catch refusal { toasts.show(refusal.message, kind: :warning) }
+  _ = conclude(held) catch flaw { toasts.show(flaw.message, kind: :warning) }
   document.keep_draft()
   cancel()
 }
@@ -146,7 +145,7 @@ fn conclude(held: Press) {
 pub fn cancel() {
   if @press.take() is not none { document.drop_draft() }
   @stroke = []
-  @flaw = none
+  @refusal = none
 }
 
 fn draft_mark(meters_east: F64) {
@@ -167,12 +166,12 @@ fn draft_obstacle(id: Int, part: Part, from: Place, to: Place) {
 // If the edge can't go there, the draft stays at the last place that it could.
 fn draft_point(index: Size, shift: Vector) {
   point = drafting.snapped_point(document.settled.edge.points[index].vector() + shift)
-  next = drafting.with_point_at(document.settled, index, point) catch refusal {
-    @flaw = refusal
+  next = drafting.with_point_at(document.settled, index, point) catch why {
+    @refusal = why
     return
   }
 
-  @flaw = none
+  @refusal = none
   document.draft_change(plan => plan = next)
 }
 

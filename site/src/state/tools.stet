@@ -43,8 +43,8 @@ pub fn remove_obstacle(id: Int) {
 }
 
 pub fn remove_point(index: Size) {
-  next = without_point(document.settled, index) catch flaw {
-    toasts.show(flaw.message, kind: :warning)
+  next = without_point(document.settled, index) catch refusal {
+    toasts.show(refusal.message(), kind: :warning)
     return
   }
 

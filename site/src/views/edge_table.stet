@@ -79,7 +79,10 @@ view Cell(index: Size, point: Point, field: Str) {
 }
 
 fn move_point(index: Size, point: Point) {
-  next = with_point_at(document.settled, index, point) catch flaw { return refuse(flaw.message) }
+  next = with_point_at(document.settled, index, point) catch refusal {
+    return refuse(refusal.message())
+  }
+
   document.change(plan => plan = next)
 }
 

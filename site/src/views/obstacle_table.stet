@@ -15,8 +15,8 @@ data ObstacleRow { name: Text, obstacle: Obstacle }
 pub ObstacleRow is fields.Fields
 
 const columns = [
-  data_table.column("name", "What", sortable: false),
-  data_table.column("from", "Starts at", has_data: false),
+  data_table.column("name", "What", sortable: false, width: 100),
+  data_table.column("from", "Starts at", width: 140, has_data: false),
   data_table.column("length", "Length", has_data: false),
   data_table.column("setback", "In from edge", has_data: false),
   data_table.actions_column("Remove"),
@@ -66,6 +66,9 @@ view Cell(name: Str, obstacle: Obstacle, field: Str) {
 
   size = obstacle.to - obstacle.from
 
+  // One that's been left beyond the west end can be edited where it stands.
+  overhang = max(-obstacle.from, 0)
+
   match field {
     "name" => <button
       class="plain"
@@ -77,7 +80,7 @@ view Cell(name: Str, obstacle: Obstacle, field: Str) {
     "from" => <LengthField
       label="Start of {name}"
       length={obstacle.from}
-      least={0}
+      least={if overhang > 0 { -1_000_000 } else { 0 }}
       most={focus.site.length}
       on.enter={place(value, size)}
     />
@@ -85,7 +88,7 @@ view Cell(name: Str, obstacle: Obstacle, field: Str) {
       label="Length of {name}"
       length={size}
       least={least_size}
-      most={focus.site.length}
+      most={focus.site.length + overhang}
       on.enter={place(obstacle.from, value)}
     />
     "setback" => <LengthField

@@ -29,8 +29,8 @@ pub view Toolbox() {
 
 // No choice of mark helps a train that strikes the edge, so that comes before any advice.
 pub view Hint() {
-  if gesture.flaw is some(flaw) {
-    <p class="hint alarm" role="alert">{flaw.message}</p>
+  if gesture.refusal is some(refusal) {
+    <p class="hint alarm" role="alert">{refusal.message()}</p>
   } else if focus.pinch.is_strike() {
     <p class="hint alarm strike" role="alert">
       "{focus.chosen.name} would strike the edge near {to_meters(focus.pinch.at).to_fixed(0)} m, "
