@@ -10,18 +10,6 @@ It's written in Stet, whose pages are experimental. It has only been tried in Ch
     stet test
     stet prove
 
-## Open questions for the owner
-
-The brief doesn't settle these.
-
-1. **Should an entry that isn't in the plan yet be kept?** A car whose figures don't fit together
-   goes back to its earlier ones when its panel or train is left, and a reload drops a field that
-   hasn't been left.
-2. **Is the browser's storage enough?** A browser that's killed may lose the last minute's changes.
-   A saved plan that can't be read is set aside at the next change, and the page can't get it back.
-3. **Should a surveyed edge be typed in all at once?** Each figure has to leave a valid edge, so a
-   bend through close points takes many small changes. A mouse can sketch one in a stroke.
-
 ## Using it
 
 1. **Draw the platform** with the Edge, Pillar and Barrier tools, or type its figures under
@@ -124,10 +112,12 @@ trains.
   - Tests allow a car to come 1 mm closer to the edge than is found. Half of that is rounding.
 - Which mark wins a tie, and which runners-up are offered. A tie goes to the middle of the longest
   run of marks that open the same doors. A runner-up's run is cut off 3 m from a better one, so it
-  may have more room to spare than it says.
+  may have more room to spare than it says. The mark for all trains is compared with a slow version
+  that tries every run.
 - The chart's lanes, which show what shuts each door.
-- That the page gives the rules the right plan, train and direction. After every event in every page
-  test, the chart's count at the mark has to match the door lists, unless the edge is being dragged.
+- That the page gives the rules the right plan, train and direction, and gives the door lists and the
+  chart that train's own strike. After every event in every page test, the chart's count at the mark
+  has to match the door lists, unless the edge is being dragged.
 - Everything on the screen, and reading what's typed, dragging, Undo and saving.
 
 ## What it assumes
@@ -143,11 +133,23 @@ The brief leaves these open.
   westbound one its right. *Reverse the train* puts the other end in front. To plan for a train that
   may come either way round, add a second type and reverse that.
 - Doors are named from the front, along the platform's side. So 2A is the second car's first.
-- A train type can't be given another's name, whatever its case or spacing. A plan that already has
-  two alike still opens, with a warning on its notice.
+- A train type can't be given another's name, whatever its case or spacing.
 - An edge runs 30 to 250 m from west to east, with no bend tighter than a 60 m radius. A plan holds
   60 obstacles, and 6 train types of up to 12 cars with 8 doors each. With all of that, a change of
   edge, train or direction pauses the page for about 1.5 s. With the first sample it's about 0.1 s.
+
+## Its limits
+
+- **An entry that isn't in the plan yet isn't kept.** A car whose figures don't fit together goes
+  back to its earlier ones when its panel or train is left, and a reload drops a field that hasn't
+  been left.
+- **The plan is only in the browser's storage,** unless it's downloaded. A browser that's killed may
+  lose the last minute's changes. A saved plan that can't be read is set aside at the next change,
+  and the page can't get it back.
+- **An edge is typed one figure at a time.** Each has to leave a valid edge, so a bend through close
+  points takes many small changes. A mouse can sketch one in a stroke.
+- **An older plan with two train names alike still opens,** with only a warning on its notice.
+- **A recommended mark may leave a whole car shut,** and so may the mark for all trains.
 
 ## The code
 
