@@ -161,7 +161,13 @@ spec fn stays_put(before: Plan, after: Plan, index: Size) -> Bool {
   if index != 0 { return identical(after, Plan { ..before, edge: after.edge }) }
 
   (old_end, new_end) = (platform_length(before.edge), platform_length(after.edge))
-  after.obstacles.size == before.obstacles.size
+  identical(after, Plan {
+    ..before,
+    edge: after.edge,
+    obstacles: after.obstacles,
+    train_types: after.train_types,
+  })
+    and after.obstacles.size == before.obstacles.size
     and after.train_types.size == before.train_types.size
     and (every i, was in before.obstacles {
       now = after.obstacles[i]
