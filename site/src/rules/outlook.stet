@@ -241,7 +241,8 @@ pub proof fn shared_advice_matches_the_door_lists(
 ) {
   require outlooks.size == plan.train_types.size
   require every i, it in plan.train_types {
-    outlooks[i] == outlook_for(plan, track, it.train, direction)
+    outlook_for(plan, track, it.train, direction) returns _
+      and outlooks[i] == outlook_for(plan, track, it.train, direction)
   }
 
   require any it in plan.train_types { track.clears(it.train) }
@@ -259,6 +260,16 @@ pub proof fn shared_advice_matches_the_door_lists(
     } else {
       not is_served
     }
+  }
+
+  // Each train's outlook agrees with its own list, which opens nothing if it can't run.
+  prove every i, it in plan.train_types {
+    outlooks[i].can_run == track.clears(it.train)
+      and outlooks[i].counts.size == last_mark(track) - first_mark + 1
+      and listed_open(plan, track, it, direction)
+        == if outlooks[i].can_run { outlooks[i].counts[mark - first_mark] } else { 0 }
+  } by {
+    advice_matches_the_door_lists(plan, track, it, direction)
   }
 
   promised = outlooks.map(it => if it.can_run { it.counts[mark - first_mark] } else { 0 })
