@@ -268,8 +268,6 @@ pub proof fn shared_advice_matches_the_door_lists(
       and outlooks[i].counts.size == last_mark(track) - first_mark + 1
       and listed_open(plan, track, it, direction)
         == if outlooks[i].can_run { outlooks[i].counts[mark - first_mark] } else { 0 }
-  } by {
-    advice_matches_the_door_lists(plan, track, it, direction)
   }
 
   promised = outlooks.map(it => if it.can_run { it.counts[mark - first_mark] } else { 0 })
