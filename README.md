@@ -12,8 +12,8 @@ It's written in Stet, whose pages are experimental. It has only been tried in Ch
 
 ## Using it
 
-1. **Draw the platform** with the Edge, Pillar and Barrier tools, or type its figures under
-   *Platform*, which also has the stopping tolerance and the widest gap allowed.
+1. **Draw the platform** with the Edge, Pillar, Barrier and Exit tools, or type its figures under
+   *Platform*, which also has the stopping tolerance, the widest gap and the other limits.
 2. **Enter each train type** under *Trains*: its cars' lengths, bogies and doors.
 3. **Slide the mark** by dragging the train, the slider or the chart. The chart shows every mark at
    once, and what shuts each door there. Click a recommended mark to try it, or a door to see it
@@ -26,26 +26,42 @@ Changes can be undone, and a plan can be downloaded and opened again. The browse
 ## The rules that it keeps
 
 A doorway is *clear* if it's wholly beside the platform, its gap is above zero and within the limit,
-no pillar or barrier stands on the floor that it needs, and its train wouldn't strike the platform.
+no pillar or barrier stands on the floor that it needs, it has a way out, and its train wouldn't
+strike the platform.
+
+**A way out** is an open exit that the doorway reaches within the *Longest walk*, or exactly that
+far. With no exits, as in any older plan, ways out aren't checked, and the page says so. If there are
+exits and all are closed, every door is shut. Crowding isn't judged.
+
+- An exit is *closed* if a barrier overlaps it, however far in from the edge, or if any of it is off
+  the platform. The notice warns of each. Touching end to end isn't overlapping.
+- A barrier *cuts* the platform if it's less than the *Least walkway* in from the edge. A pillar
+  never does. A doorway *reaches* an open exit if no such barrier overlaps it or lies between them.
+- The *walk* is along the edge, from the doorway's farthest part to the exit's nearest. *Doors* shows
+  each open door's nearest exit at the mark, and the walk rounded up to 10 cm. Walks are compared to
+  the millimeter, and a tie goes to the lower number.
+- At any one stop, "No way out" and "Too far from an exit" come after every reason but the strike.
+- The drawing shades the floor that's cut off from every open exit, which includes any strip in front
+  of a cutting barrier. Floor that's only too far from one isn't shaded.
 
 **A train that would strike** has every door shut in both directions, and its gaps are still shown.
 A door gives the strike as its reason only if it has no other anywhere in the tolerance. The notice
-warns of the train, and has "Do not run" in place of its mark.
+warns of the train. Both it and the drawing's flag have "Do not run" in place of the mark.
 
 **The one mark for all trains** leaves out any that would strike, which isn't counted or moved. It's
 offered if at least two trains can run. If no mark opens a door of each, the page says so instead,
 as it does when one of them has no door on the platform's side.
 
-**When point 1 is dragged, typed or removed,** pillars, barriers and marks keep their distance along
-the edge from the east end. Their figures are given from the west end, so those change, all in one
-step for Undo.
+**When point 1 is dragged, typed or removed, or a point is added west of it,** pillars, barriers,
+exits and marks keep their distance along the edge from the east end. Their figures are given from
+the west end, so those change, all in one step for Undo.
 
-- An obstacle that's left beyond the west end is kept, with a negative start, and can still be edited
-  or removed. A change that would take one more than 1,000 m from that end is refused.
+- An obstacle or an exit that's left beyond the west end is kept, with a negative start, and can
+  still be edited or removed. A change that would take one more than 1,000 m from that end is refused.
 - A mark that's left more than 5 m past the west end is put 5 m past it. Undo brings it back, but
   lengthening the platform again doesn't.
-- Any other change of the edge keeps distances from the west end. That includes a fresh sketch, and
-  a point that's added west of point 1, so check the works against the ground after either.
+- Any other change of the edge keeps distances from the west end. That includes a fresh sketch, so
+  check the works against the ground after one.
 
 ### Proved
 
@@ -127,16 +143,17 @@ The brief leaves these open.
 - The plan is flat, with no sway, cant or step height. Check its marks on site.
 - There's one track, a fixed distance from the edge, and it's used in both directions. Past each end
   of the platform it keeps bending for 26 m, and then runs straight.
-- A mark is where the nose stops, and may be up to 5 m past either end. Marks, pillars and barriers
-  are measured along the edge from its west end.
+- A mark is where the nose stops, and may be up to 5 m past either end. Marks, pillars, barriers
+  and exits are measured along the edge from its west end.
 - Car 1 leads in both directions, so an eastbound train has its left side to the platform, and a
   westbound one its right. *Reverse the train* puts the other end in front. To plan for a train that
   may come either way round, add a second type and reverse that.
 - Doors are named from the front, along the platform's side. So 2A is the second car's first.
 - A train type can't be given another's name, whatever its case or spacing.
 - An edge runs 30 to 250 m from west to east, with no bend tighter than a 60 m radius. A plan holds
-  60 obstacles, and 6 train types of up to 12 cars with 8 doors each. With all of that, a change of
-  edge, train or direction pauses the page for about 1.5 s. With the first sample it's about 0.1 s.
+  60 obstacles, 10 exits, and 6 train types of up to 12 cars with 8 doors each. With all of that, a
+  change of edge, train or direction pauses the page for about 1.5 s. With the first sample it's
+  about 0.1 s.
 
 ## Its limits
 
