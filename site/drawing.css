@@ -36,6 +36,8 @@
 .flag .tolerance { fill: var(--mark); opacity: 0.35 }
 .flag .sign { fill: var(--mark) }
 .flag text { fill: #1a1500; font-size: 1.4px; font-weight: 700 }
+.flag.forbids .sign { fill: #d92d3a }
+.flag.forbids text { fill: white }
 
 .picked .tag rect { stroke: white; stroke-width: 0.18 }
 

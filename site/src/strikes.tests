@@ -1,6 +1,6 @@
 // What the page says of a train that would strike the platform.
 import test_tabs { BrowserTab, css }
-import ./fixtures { enter, open_plan, saved_plan, shut_list, test_plan }
+import ./fixtures { enter, flag, open_plan, saved_plan, shut_list, test_plan }
 import ./rules/examples { circular_edge }
 import ./rules/plan { Plan }
 import ./rules/samples { Sample }
@@ -45,6 +45,16 @@ test "the notice gives a train that would strike no mark and no door, until it f
   set_width(tab, "Shuttle", "2.8")
   expect copied_lines(tab, "Shuttle") == shuttle
   expect tab.texts(css("tbody tr:last-child .mark-sign")) == ["37.0 m", "85.0 m"]
+}
+
+test "the flag of a train that would strike gives no mark, in either direction" {
+  tab = open_plan(Sample.crescent.plan())
+  set_width(tab, "Shuttle", "3")
+  expect flag(tab) == "Do not run"
+  tab.click("Westbound")
+  expect flag(tab) == "Do not run"
+  tab.click("Six-car")
+  expect flag(tab) == "Stop 10.0 m"
 }
 
 // On this bend, a car 2.8 m wide strikes with its middle. The Single is narrow enough to pass, and

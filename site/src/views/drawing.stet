@@ -1,6 +1,7 @@
 // The plan of the platform, with the chosen train standing at its mark.
 import extra/zoomable { Zoomable }
 import ../rules/framing { Frame, platform_depth }
+import ../rules/notice { do_not_run }
 import ../rules/plan { mark_text }
 import ../rules/survey { stop_meters }
 import ../rules/vector { Vector }
@@ -103,12 +104,15 @@ view MarkFlag() {
 
   <g
     class="flag"
+    class.forbids={focus.pinch.is_strike()}
     on.pointerdown={gesture.touch(:train)}
     transform={at_place(focus.track.curve, stop_meters(focus.mark))}
   >
     <rect class="tolerance" x={-tolerance} y="-0.6" width={2.0 * tolerance} height="4.4"/>
     <path d="M 0 3.8 V {-platform_depth - 3.0}"/>
     <rect class="sign" x="-5.6" y={-platform_depth - 5.6} width="11.2" height="2.7" rx="0.6"/>
-    <text y={-platform_depth - 3.75}>"Stop {mark_text(focus.mark)}"</text>
+    <text y={-platform_depth - 3.75}>
+      if focus.pinch.is_strike() { {do_not_run} } else { "Stop {mark_text(focus.mark)}" }
+    </text>
   </g>
 }
