@@ -158,9 +158,38 @@ test "while the west end is held, the doors stay as they were, and so does the d
   expect flag(tab) == "Stop 50.6 m" and saved_plan(tab) == test_plan()
 }
 
-test "a sketch, or a point that's added further west, keeps the figures from the west end" {
+fn click_with_edge_tool(tab: BrowserTab, x: F64) {
+  hold(tab, x, x)
+  tab.pointer_up()
+}
+
+test "a point that's added further west moves nothing on the ground, and is one step to undo" {
   tab = open_plan()
-  hold(tab, -10.0, each(-10.0, 60.0))
+  shut = shut_list(tab)
+  click_with_edge_tool(tab, -10.0)
+  expect extents(tab) == [(40_000, 44_000), (60_000, 61_000)] and shut_list(tab) == shut
+  expect column(tab, 2) == ["60.6 m", "30.0 m", "40.0 m", "15.0 m"]
+  tab.click("Undo")
+  expect saved_plan(tab) == test_plan() and tab.is_disabled("Undo")
+}
+
+test "a point can't be added so far west that an obstacle is left beyond 1,000 m" {
+  plan = Plan { ..test_plan(), obstacles: [barrier(989_000, 990_000)] }
+  tab = open_plan(plan)
+  click_with_edge_tool(tab, -10.1)
+  expect tab.is_visible(too_far) and saved_plan(tab) == plan
+}
+
+test "a point that's added anywhere else changes only the edge" {
+  tab = open_plan()
+  click_with_edge_tool(tab, each(10.0, 70.0))
+  plan = saved_plan(tab)
+  expect plan.edge.points.size == 3 and plan == Plan { ..test_plan(), edge: plan.edge }
+}
+
+test "a sketch keeps the figures from the west end" {
+  tab = open_plan()
+  hold(tab, -10.0, 60.0)
   tab.pointer_up()
   plan = saved_plan(tab)
   expect plan.edge.points[0].x == -10_000 and plan == Plan { ..test_plan(), edge: plan.edge }

@@ -79,7 +79,7 @@ pub fn dragged(
 
 pub fn snapped_point(at: Vector) -> Point { Point { x: snap(at.x), y: snap(at.y) } }
 
-// Why a point can't be moved or removed.
+// Why a point can't be added, moved or removed.
 pub type Refusal = flawed(Flaw) | out_of_reach
 
 pub fn Refusal.message(self) -> Text {
@@ -98,15 +98,22 @@ pub fn with_point_at(plan: Plan, index: Size, point: Point) -> Plan {
 }
 
 // The new point is on the edge as it stands, so the shape hardly changes.
-pub fn with_point_added(edge: Edge, x: F64) -> Edge {
-  point = Point { x: snap(x), y: from_meters(edge.spline().at(to_meters(snap(x))).y) }
-  Edge.through((edge.points + [point]).sorted_by(it => it.x))
+pub fn with_point_added(plan: Plan, x: Millimeters) -> Plan {
+  claim if succeeds {
+    stays_put(plan, result, if plan.edge.points.all(it => x < it.x) { 0 } else { 1 })
+  }
+
+  points = plan.edge.points
+  point = Point { x, y: from_meters(plan.edge.spline().at(to_meters(x)).y) }
+  index = points.count(it => it.x <= x)
+  with_points(plan, points[..index] + [point] + points[index..], index)
 }
 
-pub fn with_widest_span_split(edge: Edge) -> Edge {
-  spans = List.filled_by(edge.points.size - 1, i => (edge.points[i].x, edge.points[i + 1].x))
+pub fn with_widest_span_split(plan: Plan) -> Plan {
+  points = plan.edge.points
+  spans = List.filled_by(points.size - 1, i => (points[i].x, points[i + 1].x))
   (west, east) = spans.max_by(((from, to)) => to - from) else panic("an edge has two points")
-  with_point_added(edge, to_meters(west + east) / 2.0)
+  with_point_added(plan, snap(to_meters(west + east) / 2.0))
 }
 
 pub fn without_point(plan: Plan, index: Size) -> Plan {

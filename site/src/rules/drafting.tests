@@ -21,10 +21,10 @@ test "a barrier's side stops short of its other side" {
 }
 
 test "points are added in order, and the last two can't be removed" {
-  three = with_point_added(straight_edge(60), 21.02)
-  expect three.points.map(it => Int(it.x)) == [0, 21_000, 60_000]
-  expect with_point_added(three, 25.0) fails Flaw.crowded
-  expect without_point(plan_on(three), 1).edge == straight_edge(60)
+  three = with_point_added(plan_on(straight_edge(60)), snap(21.02))
+  expect three.edge.points.map(it => Int(it.x)) == [0, 21_000, 60_000]
+  expect with_point_added(three, 25_000) fails Refusal.flawed(:crowded)
+  expect without_point(three, 1).edge == straight_edge(60)
   expect without_point(plan_on(straight_edge(60)), 0) fails Refusal.flawed(:too_few)
 }
 

@@ -113,7 +113,7 @@ pub fn finish(event: PointerEvent) {
   held = @press else return
   if event.id != held.pointer { return }
 
-  _ = conclude(held) catch flaw { toasts.show(flaw.message, kind: :warning) }
+  _ = conclude(held) catch why { toasts.show(why.message(), kind: :warning) }
   document.keep_draft()
   cancel()
 }
@@ -129,13 +129,12 @@ fn conclude(held: Press) {
       along = place_of(held.start).along
       draft_barrier(id, along - 2.5, along + 2.5)
     }
+    :sketch if not held.has_moved => {
+      next = drafting.with_point_added(document.settled, snap(held.start.x))
+      document.draft_change(plan => plan = next)
+    }
     :sketch => {
-      edge = if held.has_moved {
-        drafting.sketched_edge(@stroke)
-      } else {
-        drafting.with_point_added(document.settled.edge, held.start.x)
-      }
-
+      edge = drafting.sketched_edge(@stroke) catch flaw { fail Refusal.flawed(flaw) }
       document.draft_change(plan => plan.edge = edge)
     }
     else => {}

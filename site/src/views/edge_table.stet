@@ -87,6 +87,6 @@ fn move_point(index: Size, point: Point) {
 }
 
 fn add_point() {
-  edge = with_widest_span_split(document.settled.edge) catch flaw { return refuse(flaw.message) }
-  document.change(plan => plan.edge = edge)
+  next = with_widest_span_split(document.settled) catch refusal { return refuse(refusal.message()) }
+  document.change(plan => plan = next)
 }
