@@ -1,6 +1,6 @@
 import json
 import test_tabs { BrowserTab, css }
-import ./fixtures { mixed_plan, open_plan, saved_plan, test_plan }
+import ./fixtures { exit_plan, mixed_plan, open_plan, saved_plan, test_plan }
 
 with test_tabs
 
@@ -11,7 +11,7 @@ fn open_file(tab: BrowserTab, contents: Str) {
 }
 
 test "a downloaded plan opens again as it was" {
-  plan = each(test_plan(), mixed_plan())
+  plan = each(test_plan(), mixed_plan(), exit_plan())
   tab = open_plan(plan)
   tab.click("Download")
   file = tab.downloads()[0]
@@ -23,6 +23,38 @@ test "a downloaded plan opens again as it was" {
   open_file(tab, file.text())
   tab.click("Replace it")
   expect saved_plan(tab) == plan
+}
+
+// The page downloaded this before plans had exits. Only its spacing has been changed.
+const older_file: Str = embed "crescent_before_exits.json"
+
+test "an older plan opens with no exits and the default settings, and keeps its notice" {
+  tab = open_plan()
+  if each(true, false) {
+    open_file(tab, older_file)
+    tab.click("Replace it")
+  } else {
+    tab.store(:local, "plan", older_file)
+    tab.reload()
+  }
+
+  expect tab.is_visible("No exits are drawn, so ways out aren't checked.")
+  tab.click("Platform")
+  expect tab.value("Least walkway") == "1.2" and tab.value("Longest walk") == "100"
+  tab.click("Notice")
+  tab.click("Copy")
+  expect tab.copied() == """
+    The Crescent: stopping marks and doors
+    Stop with the nose within 0.8 m of the mark, which is measured east from the platform's west end. Cars and doors are counted from the front, so 2A is the second car's first door on the platform's side.
+
+    Eastbound
+    Six-car: stop at 112.0 m. Keep shut: 1C, 3A, 3B, 4B, 5B, 6C. Open: 1A, 1B, 2A, 2B, 2C, 3C, 4A, 4C, 5A, 5C, 6A, 6B.
+    Shuttle: stop at 85.0 m. Keep shut: 1B, 1C. Open: 1A, 2A, 2B, 3A, 3B, 3C.
+
+    Westbound
+    Six-car: stop at 10.0 m. Keep shut: 1A, 2B, 3B, 4B, 4C. Open: 1B, 1C, 2A, 2C, 3A, 3C, 4A, 5A, 5B, 5C, 6A, 6B, 6C.
+    Shuttle: stop at 37.0 m. Keep shut: 1B, 3A, 3B. Open: 1A, 1C, 2A, 3C.
+    """
 }
 
 test "a file that breaks a rule is refused, and the plan is left alone" {

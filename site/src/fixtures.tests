@@ -4,6 +4,7 @@ import test_tabs { BrowserTab, css, open_blank_tab }
 import ./rules/clearance { Limits, Obstacle }
 import ./rules/examples { barrier, mixed_train, plain_train, straight_edge }
 import ./rules/edge { Edge, Point }
+import ./rules/exits { Exit }
 import ./rules/plan { Plan, TrainType, most_obstacles, most_train_types }
 import ./rules/train { Car, Door, Train, most_cars, most_doors }
 
@@ -27,6 +28,13 @@ pub fn test_plan() -> Plan {
       TrainType { id: 2, name: "Single", train: plain_train(1), east_mark: 200, west_mark: 50 },
     ],
   }
+}
+
+// The same, with Exit 1 at 10 to 13 m and any others that are given. The Pair's doors are centered
+// at 48.6, 41.6, 35.6, 30.6, 23.6 and 17.6 m, so only the last two are on Exit 1's side of the
+// barrier.
+pub fn exit_plan(others: [Exit] = []) -> Plan {
+  Plan { ..test_plan(), exits: [Exit { id: 1, from: 10_000, to: 13_000 }] + others }
 }
 
 // The same platform, with a train whose doors differ from car to car and from side to side. The

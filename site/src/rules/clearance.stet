@@ -1,5 +1,6 @@
 // Whether a doorway is clear, with the train standing in one exact place.
 import json { Json }
+import ./exits { Exit, WayOut, is_passable }
 import ./seating { Reading }
 import ./units { Millimeters }
 
@@ -17,16 +18,44 @@ pub data Obstacle { key id: Int, kind: Kind, from: Millimeters, to: Millimeters,
 pub type Gap = Int where 20 <= it <= 600
 pub type SideRoom = Int where 0 <= it <= 2000
 pub type Depth = Int where 100 <= it <= 5000
+pub type Walkway = Int where 500 <= it <= 5000
+pub type WalkLimit = Int where 5000 <= it <= 400_000
 
 // A door needs clear floor in front of it, which is `depth` deep and `side_room` wider on each
-// side.
-pub data Limits { widest_gap: Gap, side_room: SideRoom, depth: Depth }
+// side. A barrier that's less than `least_walkway` in from the edge cuts the platform.
+pub data Limits {
+  widest_gap: Gap,
+  side_room: SideRoom,
+  depth: Depth,
+  least_walkway: Walkway = 1200,
+  longest_walk: WalkLimit = 100_000,
+}
 
 pub Obstacle is Json
 pub Limits is Json
 
 // The platform as one train finds it. `is_struck` is whether that train would strike it anywhere.
-pub data Site { length: Millimeters, limits: Limits, obstacles: List<Obstacle>, is_struck: Bool }
+pub type Site {
+  pub readonly length: Millimeters,
+  pub readonly limits: Limits,
+  pub readonly obstacles: List<Obstacle>,
+  pub readonly ways_out: List<WayOut>,
+  pub readonly is_struck: Bool,
+}
+  claim every way in @ways_out { way.fits(@obstacles, @limits.least_walkway, @length) }
+
+pub fn Site.new(
+  length: Millimeters,
+  limits: Limits,
+  obstacles: [Obstacle],
+  exits: [Exit],
+  is_struck: Bool,
+) -> Site {
+  ways_out = exits.map(exit => WayOut(exit, obstacles, limits.least_walkway, length))
+  Site { length, limits, obstacles, ways_out, is_struck }
+}
+
+pub fn Site.with_strike(self, is_struck: Bool) -> Site { Site { ..self, is_struck } }
 
 pub table Fault | label: Str {
   off_platform  | "Off the platform"
@@ -34,6 +63,8 @@ pub table Fault | label: Str {
   pillar        | "Pillar"
   wide_gap      | "Wide gap"
   touching      | "Touches the edge"
+  no_way_out    | "No way out"
+  too_far       | "Too far from an exit"
   strike        | "The train would strike"
 }
 
@@ -48,6 +79,50 @@ pub spec fn Site.is_clear(self, door: Reading) -> Bool {
         or obstacle.to + @limits.side_room <= door.from
         or door.to + @limits.side_room <= obstacle.from
     }
+    and (@ways_out.is_empty() or any way in @ways_out {
+      @reaches(door, way.exit) and walk_length(door, way.exit) <= @limits.longest_walk
+    })
+}
+
+// The exit is open, and no barrier cuts the platform at the doorway or on the way from it.
+pub spec fn Site.reaches(self, door: Reading, exit: Exit) -> Bool {
+  (west, east) = (min(door.from, exit.from), max(door.to, exit.to))
+  exit.is_open(@obstacles, @length) and is_passable(@obstacles, @limits.least_walkway, west, east)
+}
+
+// From the doorway's farthest part to the exit's nearest.
+pub fn walk_length(door: Reading, exit: Exit) -> Int {
+  max(0, max(exit.from - door.from, door.to - exit.to))
+}
+
+pub data Walk { exit: Exit, length: Int }
+
+// The walk to the nearest exit that a doorway reaches. A tie goes to the lower number.
+pub fn Site.shortest_walk(self, door: Reading) -> Walk? {
+  claim if result is some(walk) {
+    @ways_out.any(way => way.exit == walk.exit)
+      and @reaches(door, walk.exit)
+      and walk.length == walk_length(door, walk.exit)
+  }
+
+  claim every way in @ways_out {
+    if 0 <= door.from and door.to <= @length and @reaches(door, way.exit) {
+      length = walk_length(door, way.exit)
+      result is some(walk)
+        and (walk.length < length or (walk.length == length and walk.exit.id <= way.exit.id))
+    }
+  }
+
+  var shortest: Walk? = none
+  for way in @ways_out {
+    floor = way.floor else continue
+    if door.from < floor.from or door.to > floor.to { continue }
+    length = walk_length(door, way.exit)
+    if shortest is some(best) and (best.length, best.exit.id) <= (length, way.exit.id) { continue }
+    shortest = Walk { exit: way.exit, length }
+  }
+
+  shortest
 }
 
 // If a doorway has several faults, this gives the first in Fault's order.
@@ -59,6 +134,11 @@ pub fn Site.fault(self, door: Reading) -> Fault? {
   if @obstacles.any(it => it.kind == :pillar and @blocks(it, door)) { return :pillar }
   if door.widest > @limits.widest_gap { return :wide_gap }
   if door.narrowest <= 0 { return :touching }
+  if not @ways_out.is_empty() {
+    walk = @shortest_walk(door) else return :no_way_out
+    if walk.length > @limits.longest_walk { return :too_far }
+  }
+
   if @is_struck { return :strike }
   none
 }

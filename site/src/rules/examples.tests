@@ -2,6 +2,7 @@
 import ./clearance { Limits, Obstacle, Site }
 import ./curve { Curve }
 import ./edge { Edge, Point }
+import ./exits { Exit }
 import ./seating { Track }
 import ./train { Car, Door, Train }
 import ./units { from_meters }
@@ -60,13 +61,9 @@ pub fn mixed_train() -> Train {
 
 pub fn track_along(edge: Edge) -> Track { Track { curve: Curve(edge), offset: 1.55 } }
 
-pub fn site_with(meters: Int, obstacles: [Obstacle]) -> Site {
-  Site {
-    length: meters * 1000,
-    limits: Limits { widest_gap: 200, side_room: 300, depth: 1500 },
-    obstacles,
-    is_struck: false,
-  }
+pub fn site_with(meters: Int, obstacles: [Obstacle], exits: [Exit] = []) -> Site {
+  limits = Limits { widest_gap: 200, side_room: 300, depth: 1500 }
+  Site(meters * 1000, limits, obstacles, exits, false)
 }
 
 pub fn barrier(from: Int, to: Int, setback: Int = 0) -> Obstacle {

@@ -51,7 +51,7 @@ test "on any plan, the chart's closures and counts agree with the door lists" (
   it = any_plan(edit rng)
   track = lay_track(it.edge, it.track_offset)
   train = it.train_types[0].train
-  site = Site { ..it.site_for(track, train), is_struck }
+  site = it.site_for(track, train).with_strike(is_struck)
   whole = survey_platform(track, train, direction, it.tolerance)
   (outlook, closures) =
     (Outlook(site, whole, it.tolerance), find_closures(site, whole, it.tolerance))

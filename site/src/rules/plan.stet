@@ -4,6 +4,7 @@ import unicode
 import ./clearance { Limits, Obstacle, Site }
 import ./curve { Curve }
 import ./edge { Edge }
+import ./exits { Exit }
 import ./seating { Pinch, Track }
 import ./survey { Tolerance, step }
 import ./train { Direction, Train }
@@ -12,6 +13,7 @@ import ./verdict { Mark, Verdict, is_usable, judge, open_doors, usable_count }
 
 pub const most_train_types = 6
 pub const most_obstacles = 60
+pub const most_exits = 10
 
 // A nose may stop this many steps past either end of the platform.
 pub const overrun = 50
@@ -28,12 +30,15 @@ pub data Plan {
   limits: Limits,
   tolerance: Tolerance,
   obstacles: List<Obstacle>,
+  exits: List<Exit> = [],
   train_types: List<TrainType>,
 }
   where 1 <= train_types.size <= most_train_types
     and obstacles.size <= most_obstacles
     and Set.of(train_types.map(it => it.id)).size == train_types.size
     and Set.of(obstacles.map(it => it.id)).size == obstacles.size
+    and exits.size <= most_exits
+    and Set.of(exits.map(it => it.id)).size == exits.size
 
 pub Plan is Json
 
@@ -65,15 +70,11 @@ pub fn platform_length(edge: Edge) -> Millimeters { from_meters(Curve(edge).leng
 // The site for a train with this pinch. That's slow to find, so the page keeps it and passes it in.
 pub fn Plan.site(self, track: Track, pinch: Pinch) -> Site {
   claim result.limits == @limits and result.obstacles == @obstacles
+  claim result.ways_out.map(way => way.exit) == @exits
   claim (F64(result.length) - track.curve.length * 1000.0).abs() <= 0.51
   claim result.is_struck == (pinch.gap <= 0)
 
-  Site {
-    length: from_meters(track.curve.length),
-    limits: @limits,
-    obstacles: @obstacles,
-    is_struck: pinch.is_strike(),
-  }
+  Site(from_meters(track.curve.length), @limits, @obstacles, @exits, pinch.is_strike())
 }
 
 pub fn Plan.site_for(self, track: Track, train: Train) -> Site {
@@ -119,7 +120,7 @@ pub fn TrainType.set_mark(edit self, direction: Direction, mark: Mark) {
   if direction == :east { @east_mark = mark } else { @west_mark = mark }
 }
 
-// Whether a door is usable at its train's mark, by this plan's obstacles, limits and tolerance.
+// Whether a door is usable at its train's mark, by this plan's obstacles, exits and settings.
 pub spec fn Plan.may_open(
   self,
   track: Track,

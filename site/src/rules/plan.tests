@@ -16,6 +16,17 @@ test "a file with two obstacles that share an id isn't a plan" {
   expect json.try_decode<Plan>(text.replace(`"id":4,"kind"`, `"id":3,"kind"`)) is none
 }
 
+fn reads_with_exits(ids: [Int]) -> Bool {
+  exits = ids.map(id => `{"id":` + "{id}" + `,"from":0,"to":3000}`).join(",")
+  text = json.encode(Sample.blank.plan()).replace(`"exits":[]`, `"exits":[` + exits + "]")
+  json.try_decode<Plan>(text) is not none
+}
+
+test "a file with more than ten exits, or two that share a number, isn't a plan" {
+  expect reads_with_exits(List.filled_by(10, i => i + 1))
+  expect not reads_with_exits(List.filled_by(11, i => i + 1)) and not reads_with_exits([1, 1])
+}
+
 test "a mark stays on a platform that's been shortened, and comes back if it grows" {
   eight_car = Sample.foundry.plan().train_types[0]
   expect eight_car.mark(lay_track(straight_edge(60), 1550), :east) == 650

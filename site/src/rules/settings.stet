@@ -9,6 +9,8 @@ pub table Setting | label: Str           | unit: Unit | least: Int | most: Int |
   widest_gap      | "Widest gap"         | :mm        | 20         | 600       | "Anywhere along a door's sill"
   depth           | "Clear floor"        | :m         | 100        | 5000      | "In from the edge, at each door"
   side_room       | "Side room"          | :m         | 0          | 2000      | "On each side of a doorway"
+  least_walkway   | "Least walkway"      | :m         | 500        | 5000      | "To get past a barrier"
+  longest_walk    | "Longest walk"       | :m         | 5000       | 400_000   | "From a door to an exit"
   track_offset    | "Track offset"       | :mm        | 1000       | 2500      | "From its center line to the edge"
 }
 
@@ -18,6 +20,8 @@ pub fn Setting.get(self, plan: Plan) -> Int {
     :widest_gap => plan.limits.widest_gap
     :depth => plan.limits.depth
     :side_room => plan.limits.side_room
+    :least_walkway => plan.limits.least_walkway
+    :longest_walk => plan.limits.longest_walk
     :track_offset => plan.track_offset
   }
 }
@@ -37,6 +41,8 @@ pub fn Setting.set(self, edit plan: Plan, length: Int) {
     :widest_gap => plan.limits.widest_gap = length
     :depth => plan.limits.depth = length
     :side_room => plan.limits.side_room = length
+    :least_walkway => plan.limits.least_walkway = length
+    :longest_walk => plan.limits.longest_walk = length
     :track_offset => plan.track_offset = length
   }
 }

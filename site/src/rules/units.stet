@@ -3,6 +3,9 @@
 // No length on a plan comes near a kilometer.
 pub type Millimeters = Int where -1_000_000 <= it <= 1_000_000
 
+// Part of the platform, measured along its edge.
+pub data Stretch { from: Millimeters, to: Millimeters } where from < to
+
 type Meters = Decimal(3)
 
 pub fn to_meters(length: Int) -> F64 { F64(length) / 1000.0 }

@@ -85,7 +85,7 @@ fn judge_door(site: Site, id: DoorId, readings: [Reading], tolerance: Tolerance)
     == (site.is_struck and every reading in readings { site.fault(reading) == :strike })
 
   // A strike is at every stop, so it would hide a door's own fault that's further from the mark.
-  var trouble = nearest_trouble(Site { ..site, is_struck: false }, readings, tolerance)
+  var trouble = nearest_trouble(site.with_strike(false), readings, tolerance)
   if trouble is none and site.is_struck { trouble = Trouble { fault: :strike, drift: 0 } }
   Verdict { id, at_mark: readings[tolerance], swept: sweep(readings), trouble }
 }

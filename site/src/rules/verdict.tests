@@ -80,7 +80,7 @@ test "on any plan, an open door is clear wherever in the tolerance the train sto
   mark = it.train_types[0].mark(track, direction)
 
   // Many of these trains would strike, which would leave no door to try.
-  site = Site { ..it.site_for(track, train), is_struck: false }
+  site = it.site_for(track, train).with_strike(false)
   open = judge(track, site, train, direction, mark, it.tolerance).filter(each => each.is_open())
 
   // Rounding may put a gap 1 mm beyond those at the steps.

@@ -42,6 +42,8 @@
 .fault-pillar { color: #9a72f0 }
 .fault-wide_gap { color: #2b86ec }
 .fault-touching { color: #d92d3a }
+.fault-no_way_out { color: #d9479b }
+.fault-too_far { color: #d4b106 }
 .fault-strike { color: #7d1a22 }
 
 @media screen and (prefers-color-scheme: dark) {

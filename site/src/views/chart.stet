@@ -47,6 +47,7 @@ pub view Chart() {
       if fault is :touching | :strike and not forecast.closures.any(it => it.fault == fault) {
         continue
       }
+      if fault is :no_way_out | :too_far and document.plan.exits.is_empty() { continue }
       <li><i class="fault-{fault.name}"></i>{fault.label}</li>
     }
   </ul>

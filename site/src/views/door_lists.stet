@@ -1,6 +1,7 @@
 // The doors to keep shut at the present mark, and those that may open.
 import ../rules/train { list_names }
 import ../rules/verdict { open_doors }
+import ../state/document
 import ../state/focus
 import ./wording { reason }
 
@@ -19,6 +20,9 @@ pub view DoorLists() {
   live shut = focus.verdicts.filter(it => not it.is_open())
 
   <section class="door-lists">
+    if document.plan.exits.is_empty() {
+      <p class="muted">"No exits are drawn, so ways out aren't checked."</p>
+    }
     <h2>"Keep shut"</h2>
     if focus.verdicts.is_empty() {
       <p class="muted">"This train has no doors on the platform's side."</p>
