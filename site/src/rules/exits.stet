@@ -11,9 +11,9 @@ pub Exit is Json
 pub fn Exit.name(self) -> Text { "Exit {@id}" }
 
 pub spec fn Exit.is_open(self, obstacles: [Obstacle], platform: Millimeters) -> Bool {
-  0 <= @from and @to <= platform and every it in obstacles {
-    it.kind != :barrier or it.to <= @from or @to <= it.from
-  }
+  0 <= @from
+    and @to <= platform
+    and every it in obstacles { it.kind != :barrier or it.to <= @from or @to <= it.from }
 }
 
 pub fn Exit.is_closed(self, obstacles: [Obstacle], platform: Millimeters) -> Bool {

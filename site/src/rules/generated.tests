@@ -2,6 +2,7 @@
 import random { Rng }
 import ./clearance { Kind, Limits, Obstacle }
 import ./edge { Edge, Point }
+import ./exits { Exit }
 import ./plan { Plan, TrainType }
 import ./train { Car, Door, Sides, Train, doors_are_apart, most_doors }
 
@@ -94,4 +95,18 @@ pub fn any_plan(edit rng: Rng) -> Plan {
     obstacles,
     train_types,
   }
+}
+
+// The same, with exits. Some are closed, and the longest walk is short enough to matter.
+pub fn any_plan_with_exits(edit rng: Rng) -> Plan {
+  var plan = any_plan(edit rng)
+  span = plan.edge.points[plan.edge.points.size - 1].x - plan.edge.points[0].x
+  for id in 1..=rng.between(1, 4) {
+    from = rng.between(-2000, span)
+    plan.exits.push(Exit { id, from, to: from + rng.between(1, 6000) })
+  }
+
+  plan.limits.least_walkway = rng.between(500, 3000)
+  plan.limits.longest_walk = rng.between(5000, 40_000)
+  plan
 }

@@ -1,5 +1,5 @@
 import random
-import ./generated { any_plan }
+import ./generated { any_plan, any_plan_with_exits }
 import ./plan { lay_track }
 import ./samples { Sample }
 import ./verdict { judge, open_doors }
@@ -45,10 +45,11 @@ test "on any plan, the chart's closures and counts agree with the door lists" (
   seed: u32,
   direction: Direction,
   is_struck: Bool,
+  has_exits: Bool,
 ) {
   set_time_limit(120s)
   var rng = random.new(seed)
-  it = any_plan(edit rng)
+  it = if has_exits { any_plan_with_exits(edit rng) } else { any_plan(edit rng) }
   track = lay_track(it.edge, it.track_offset)
   train = it.train_types[0].train
   site = it.site_for(track, train).with_strike(is_struck)

@@ -1,8 +1,8 @@
 import random
 import ./edge { Edge, Point }
 import ./examples { barrier, circular_edge, plain_train, site_with, straight_edge, track_along }
-import ./generated { any_plan }
-import ./plan { lay_track }
+import ./generated { any_plan, any_plan_with_exits }
+import ./plan { Plan, lay_track }
 import ./survey { stop_meters }
 
 fn labels(ids: [DoorId]) -> Text { ids.map(id => plain_train(2).label(id, :east)).join(" ") }
@@ -90,6 +90,43 @@ test "on any plan, an open door is clear wherever in the tolerance the train sto
       now = track.read_door(train, direction, seats[verdict.id.car], verdict.id)
       expect site.fault(Reading { ..now, narrowest: now.narrowest + 1, widest: now.widest - 1 })
         is none
+    }
+  }
+}
+
+// Whether someone who steps out at this place can walk straight to an exit, and leave by it.
+fn can_leave(it: Plan, length: Int, along: Int) -> Bool {
+  barriers = it.obstacles.filter(each => each.kind == :barrier)
+  it.exits.any(exit => {
+    goal = along.clamp(exit.from, exit.to)
+    in_the_way =
+      barriers.filter(each => each.from < max(along, goal) and min(along, goal) < each.to)
+    0 <= exit.from
+      and exit.to <= length
+      and not barriers.any(each => each.from < exit.to and exit.from < each.to)
+      and in_the_way.all(each => each.setback >= it.limits.least_walkway)
+      and (goal - along).abs() <= it.limits.longest_walk
+  })
+}
+
+test "on any plan with exits, whoever leaves an open door can get out, wherever the train stops" (
+  seed: u32,
+  direction: Direction,
+) {
+  var rng = random.new(seed)
+  it = any_plan_with_exits(edit rng)
+  (track, train) = (lay_track(it.edge, it.track_offset), it.train_types[0].train)
+  (site, mark) =
+    (it.site_for(track, train).with_strike(false), it.train_types[0].mark(track, direction))
+  open = judge(track, site, train, direction, mark, it.tolerance).filter(each => each.is_open())
+
+  for centimeters in -10 * it.tolerance..=10 * it.tolerance by 3 {
+    seats = track.seat_train(train, direction, stop_meters(mark) + F64(centimeters) / 100.0)
+    for verdict in open {
+      now = track.read_door(train, direction, seats[verdict.id.car], verdict.id)
+      for along in [now.from, (now.from + now.to) / 2, now.to] {
+        expect can_leave(it, site.length, along)
+      }
     }
   }
 }
