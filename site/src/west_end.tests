@@ -1,9 +1,10 @@
 // When the west end moves, the works and the marks stay where they are on the ground.
 import test_tabs { BrowserTab, css }
-import ./fixtures { enter, flag, open_plan, saved_plan, shut_list, test_plan }
+import ./fixtures { enter, exit_plan, flag, open_plan, saved_plan, shut_list, test_plan }
 import ./rules/clearance { Obstacle }
 import ./rules/edge { Edge, Point }
 import ./rules/examples { barrier }
+import ./rules/exits { Exit }
 import ./rules/plan { Plan }
 import ./rules/samples { Sample }
 
@@ -80,7 +81,7 @@ test "however an end is changed, everything keeps its distance from the other en
   set_time_limit(120s)
   (way, (number, x)) = (each(Way.all), each((1, 0.0), (3, 60.0)))
   points = [0, 30_000, 60_000].map(east => Point { x: east, y: 0 })
-  tab = open_platform(Plan { ..test_plan(), edge: Edge { points } })
+  tab = open_platform(Plan { ..exit_plan(), edge: Edge { points } })
   match way {
     :drag | :delete_key => {
       hold(tab, x, if way == :drag { x - 7.0 } else { x })
@@ -104,6 +105,8 @@ test "however an end is changed, everything keeps its distance from the other en
   expect saved_plan(tab).edge.points != points
   expect extents(tab)
     == [(30_000, 34_000), (50_000, 51_000)].map(it => (it.0 + millimeters, it.1 + millimeters))
+  expect saved_plan(tab).exits
+    == [Exit { id: 1, from: 10_000 + millimeters, to: 13_000 + millimeters }]
   expect saved_plan(tab).train_types.flat_map(it => [Int(it.east_mark), Int(it.west_mark)])
     == [506, 300, 200, 50].map(mark => max(mark + steps, -50))
   tab.click("Undo")
@@ -185,6 +188,37 @@ test "a point that's added anywhere else changes only the edge" {
   click_with_edge_tool(tab, each(10.0, 70.0))
   plan = saved_plan(tab)
   expect plan.edge.points.size == 3 and plan == Plan { ..test_plan(), edge: plan.edge }
+}
+
+test "an exit keeps its place when the platform is lengthened, so the doors stay as they were" {
+  tab = open_plan(exit_plan())
+  shut = shut_list(tab)
+  if each(true, false) {
+    click_with_edge_tool(tab, -10.0)
+  } else {
+    tab.click("Platform")
+    enter(tab, "Easting of point 1", "-10")
+    tab.click("Stopping mark")
+  }
+
+  expect saved_plan(tab).exits == [Exit { id: 1, from: 20_000, to: 23_000 }]
+  expect extents(tab)[0] == (40_000, 44_000) and flag(tab) == "Stop 60.6 m"
+  expect shut.size == 4 and shut_list(tab) == shut
+}
+
+test "an exit that's left beyond the west end is kept, and is no way out" {
+  tab = open_platform(exit_plan())
+  enter(tab, "Easting of point 1", "25")
+  expect saved_plan(tab).exits == [Exit { id: 1, from: -15_000, to: -12_000 }]
+  expect tab.texts(css(".tally")) == ["0 open 6 shut"]
+}
+
+test "a change that would take an exit beyond 1,000 m is refused" {
+  plan = exit_plan([Exit { id: 2, from: -990_000, to: -987_000 }])
+  tab = open_platform(plan)
+  enter(tab, "Easting of point 1", "10.001")
+  expect tab.is_visible("That would leave an exit more than 1,000 m from the west end.")
+  expect saved_plan(tab) == plan
 }
 
 test "a sketch keeps the figures from the west end" {

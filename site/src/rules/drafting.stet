@@ -2,9 +2,10 @@
 import ./clearance { Kind, Obstacle, Setback }
 import ./curve { Place }
 import ./edge { Edge, Flaw, Point }
+import ./exits { Exit }
 import ./plan { Plan, TrainType, first_mark, platform_length }
 import ./survey { step }
-import ./units { Millimeters, from_meters, to_meters }
+import ./units { Millimeters, Stretch, from_meters, to_meters }
 import ./vector { Vector }
 import ./verdict { Mark }
 
@@ -38,13 +39,13 @@ pub fn new_barrier(id: Int, one: F64, other: F64, platform: Millimeters) -> Obst
   Obstacle { id, kind: Kind.barrier, from, to, setback: 0 }
 }
 
-// The obstacle with this start and this length, unless that's further than a plan can reach.
-pub fn placed(it: Obstacle, from: Int, size: Int) -> Obstacle? {
+// The stretch with this start and this length, unless that's further than a plan can reach.
+pub fn placed(from: Int, size: Int) -> Stretch? {
   require size > 0
   claim never panics
 
   to = try from.checked_add(size)
-  Obstacle { ..it, from: try Millimeters.of(from), to: try Millimeters.of(to) }
+  Stretch { from: try Millimeters.of(from), to: try Millimeters.of(to) }
 }
 
 pub type Part = whole | west_side | east_side
@@ -80,12 +81,13 @@ pub fn dragged(
 pub fn snapped_point(at: Vector) -> Point { Point { x: snap(at.x), y: snap(at.y) } }
 
 // Why a point can't be added, moved or removed.
-pub type Refusal = flawed(Flaw) | out_of_reach
+pub type Refusal = flawed(Flaw) | out_of_reach | exit_out_of_reach
 
 pub fn Refusal.message(self) -> Text {
   match self {
     :flawed(flaw) => flaw.message
     :out_of_reach => "That would leave a pillar or a barrier more than 1,000 m from the west end."
+    :exit_out_of_reach => "That would leave an exit more than 1,000 m from the west end."
   }
 }
 
@@ -122,26 +124,32 @@ pub fn without_point(plan: Plan, index: Size) -> Plan {
   with_points(plan, plan.edge.points[..index] + plan.edge.points[index + 1..], index)
 }
 
-// The points differ from the plan's in the one at `index`. Obstacles and marks are measured from
-// the west end, so if that has moved, their figures have to change for them to stay where they are.
+// The points differ from the plan's in the one at `index`. All else is measured from the west end,
+// so if that has moved, its figures have to change for it to stay where it is.
 fn with_points(plan: Plan, points: [Point], index: Size) -> Plan {
   claim if succeeds {
     result.edge.points == points and stays_put(plan, result, index)
   }
 
-  // A sound edge is refused only if it would take an obstacle beyond the limit.
+  // A sound edge is refused only if it would take an obstacle or an exit beyond the limit.
   claim if Edge.through(points) returns sound {
     shift = platform_length(sound) - platform_length(plan.edge)
-    fails
-      == (index == 0
-        and any it in plan.obstacles { it.from + shift < -1_000_000 or it.to + shift > 1_000_000 })
+    loses_obstacle = any it in plan.obstacles { is_too_far(it.from + shift, it.to + shift) }
+    loses_exit = any it in plan.exits { is_too_far(it.from + shift, it.to + shift) }
+    fails == (index == 0 and (loses_obstacle or loses_exit))
   }
 
   edge = Edge.through(points) catch flaw { fail Refusal.flawed(flaw) }
   if index != 0 { return Plan { ..plan, edge } }
   growth = platform_length(edge) - platform_length(plan.edge)
   obstacles = plan.obstacles.map(it => {
-    placed(it, it.from + growth, it.to - it.from) else fail Refusal.out_of_reach
+    now = placed(it.from + growth, it.to - it.from) else fail Refusal.out_of_reach
+    Obstacle { ..it, from: now.from, to: now.to }
+  })
+
+  exits = plan.exits.map(it => {
+    now = placed(it.from + growth, it.to - it.from) else fail Refusal.exit_out_of_reach
+    Exit { ..it, from: now.from, to: now.to }
   })
 
   train_types = plan.train_types.map(it => TrainType {
@@ -150,8 +158,10 @@ fn with_points(plan: Plan, points: [Point], index: Size) -> Plan {
     west_mark: remeasured(it.west_mark, growth),
   })
 
-  Plan { ..plan, edge, obstacles, train_types }
+  Plan { ..plan, edge, obstacles, exits, train_types }
 }
+
+spec fn is_too_far(from: Int, to: Int) -> Bool { from < -1_000_000 or to > 1_000_000 }
 
 // The last that a plan can hold, which is far past the east end of any platform.
 const farthest_mark: Mark = 4500
@@ -172,14 +182,21 @@ spec fn stays_put(before: Plan, after: Plan, index: Size) -> Bool {
     ..before,
     edge: after.edge,
     obstacles: after.obstacles,
+    exits: after.exits,
     train_types: after.train_types,
   })
     and after.obstacles.size == before.obstacles.size
+    and after.exits.size == before.exits.size
     and after.train_types.size == before.train_types.size
     and (every i, was in before.obstacles {
       now = after.obstacles[i]
       (new_end - now.from, new_end - now.to) == (old_end - was.from, old_end - was.to)
         and (now.id, now.kind, now.setback) == (was.id, was.kind, was.setback)
+    })
+    and (every i, was in before.exits {
+      now = after.exits[i]
+      (new_end - now.from, new_end - now.to) == (old_end - was.from, old_end - was.to)
+        and now.id == was.id
     })
     and every i, was in before.train_types {
       now = after.train_types[i]

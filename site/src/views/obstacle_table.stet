@@ -60,8 +60,11 @@ view Cell(name: Str, obstacle: Obstacle, field: Str) {
   }
 
   fn place(from: Int, length: Int) {
-    if placed(obstacle, from, length) is some(next) { return update(next) }
-    refuse("That would end more than 1,000 m along the platform.")
+    next = placed(from, length) else {
+      return refuse("That would end more than 1,000 m along the platform.")
+    }
+
+    update(Obstacle { ..obstacle, from: next.from, to: next.to })
   }
 
   size = obstacle.to - obstacle.from
