@@ -106,7 +106,7 @@
 
 .platform-panel { display: flex; flex-wrap: wrap; gap: 1.5rem 2.5rem }
 .platform-panel .settings { flex: 1 1 22rem }
-.platform-panel .obstacles { flex: 2 1 30rem }
+.platform-panel .works { display: grid; flex: 2 1 30rem; align-content: start; gap: 1.5rem; min-width: 0 }
 .platform-panel .edge { flex: 1 1 21rem }
 .setting-fields { display: grid; grid-template-columns: 1fr 1fr; align-items: start; gap: 0.9rem 1rem }
 .length input { width: 100%; min-width: 0; font-variant-numeric: tabular-nums }

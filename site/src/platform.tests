@@ -1,6 +1,7 @@
 import test_tabs { BrowserTab, css }
-import ./fixtures { enter, open_plan, saved_plan, test_plan }
+import ./fixtures { enter, exit_plan, open_plan, saved_plan, test_plan }
 import ./rules/examples { barrier }
+import ./rules/exits { Exit }
 import ./rules/plan { Plan }
 import ./rules/settings { Setting }
 
@@ -91,6 +92,28 @@ test "an obstacle can't be made to end more than a kilometer away" {
   enter(tab, each("Start of Barrier 1", "Length of Barrier 999000"), "20")
   expect tab.is_visible("That would end more than 1,000 m along the platform.")
   expect saved_plan(tab) == plan
+}
+
+test "an exit is added, placed by its figures and removed, and is numbered apart from obstacles" {
+  tab = open_platform()
+  tab.click("Add an exit")
+  expect saved_plan(tab).exits == [Exit { id: 1, from: 28_500, to: 31_500 }]
+  expect tab.has_text(css(".exits tbody"), "Closed") and shut(tab) == "1A 1B 1C 2A 2B 2C"
+  enter(tab, "Start of Exit 1", "10")
+  expect saved_plan(tab) == exit_plan()
+  expect tab.has_text(css(".exits tbody"), "Open") and shut(tab) == "1A 1B 1C 2A"
+
+  tab.click("Add an exit")
+  enter(tab, "Length of Exit 2", "1.25")
+  tab.click("Remove Exit 1")
+  expect saved_plan(tab)
+    == Plan { ..test_plan(), exits: [Exit { id: 2, from: 28_500, to: 29_750 }] }
+}
+
+test "a plan takes ten exits and no more" {
+  tab = open_platform()
+  for _ in 0..10 { tab.click("Add an exit") }
+  expect saved_plan(tab).exits.size == 10 and tab.is_disabled("Add an exit")
 }
 
 test "the edge is bent by its figures" {

@@ -74,6 +74,21 @@ test "a second exit helps only if no barrier overlaps it" {
     == as_without_exits
 }
 
+test "every door is shut if the only exit is closed, but not once it's removed" {
+  tab = open_plan(exit_plan())
+  set(tab, "Start of Exit 1", "33")
+  set(tab, "Setback of Barrier 1", "2")
+  all_shut = ["1A", "1B", "1C", "2A", "2B", "2C"].map(door => "{door} No way out")
+  expect shut_list(tab) == all_shut and tab.count(css(".suggestion")) == 0
+
+  tab.click("Platform")
+  tab.click("Remove Exit 1")
+  tab.click("Stopping mark")
+  expect shut_list(tab) == ["1A Pillar, if it stops 0.5 m long"] and tab.is_visible(unchecked)
+  tab.click("Undo")
+  expect shut_list(tab) == all_shut and not tab.is_visible(unchecked)
+}
+
 test "the chart shows where a door has no way out, and where it's too far from one" {
   // 1A is 2 m behind the nose. With the tolerance, it's over 12 m from the exit from 25.9 m until
   // the barrier, and is beyond that from 36.5 m, apart from the pillar, until the platform's end.

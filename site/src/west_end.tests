@@ -211,6 +211,9 @@ test "an exit that's left beyond the west end is kept, and is no way out" {
   enter(tab, "Easting of point 1", "25")
   expect saved_plan(tab).exits == [Exit { id: 1, from: -15_000, to: -12_000 }]
   expect tab.texts(css(".tally")) == ["0 open 6 shut"]
+  expect tab.has_text(css(".exits tbody"), "Closed") and tab.value("Start of Exit 1") == "-15"
+  enter(tab, "Start of Exit 1", "-1")
+  expect saved_plan(tab).exits == [Exit { id: 1, from: -1000, to: 2000 }]
 }
 
 test "a change that would take an exit beyond 1,000 m is refused" {

@@ -2,7 +2,7 @@
 import json { Json }
 import ./exits { Exit, WayOut, is_passable }
 import ./seating { Reading }
-import ./units { Millimeters }
+import ./units { Millimeters, Stretch }
 
 pub table Kind | label: Str {
   pillar       | "Pillar"
@@ -14,6 +14,12 @@ pub type Setback = Int where 0 <= it <= 5000
 // It takes up the platform between `from` and `to`, and begins `setback` in from the edge.
 pub data Obstacle { key id: Int, kind: Kind, from: Millimeters, to: Millimeters, setback: Setback }
   where from < to
+
+pub fn Obstacle.stretch(self) -> Stretch { Stretch { from: @from, to: @to } }
+
+pub fn Obstacle.moved_to(self, next: Stretch) -> Obstacle {
+  Obstacle { ..self, from: next.from, to: next.to }
+}
 
 pub type Gap = Int where 20 <= it <= 600
 pub type SideRoom = Int where 0 <= it <= 2000

@@ -11,6 +11,7 @@ import ./verdict { Mark }
 
 pub const least_size = 200
 pub const pillar_size = 900
+const exit_size = 3000
 
 // A pointer is no more exact than this, and round numbers are easier to read back.
 pub fn snap(meters: F64) -> Millimeters { from_meters((meters * 10.0).round() / 10.0) }
@@ -30,6 +31,12 @@ pub fn new_pillar(id: Int, place: Place, platform: Millimeters) -> Obstacle {
   from = (snap(place.along) - pillar_size / 2).clamp(0, platform - pillar_size)
   setback = nearest_setback(snap(place.across - to_meters(pillar_size) / 2.0))
   Obstacle { id, kind: Kind.pillar, from, to: from + pillar_size, setback }
+}
+
+// It's centered in the same way.
+pub fn new_exit(id: Int, along: F64, platform: Millimeters) -> Exit {
+  from = (snap(along) - exit_size / 2).clamp(0, platform - exit_size)
+  Exit { id, from, to: from + exit_size }
 }
 
 // It runs between two distances along the platform, which may be in either order.
@@ -143,13 +150,11 @@ fn with_points(plan: Plan, points: [Point], index: Size) -> Plan {
   if index != 0 { return Plan { ..plan, edge } }
   growth = platform_length(edge) - platform_length(plan.edge)
   obstacles = plan.obstacles.map(it => {
-    now = placed(it.from + growth, it.to - it.from) else fail Refusal.out_of_reach
-    Obstacle { ..it, from: now.from, to: now.to }
+    it.moved_to(placed(it.from + growth, it.to - it.from) else fail Refusal.out_of_reach)
   })
 
   exits = plan.exits.map(it => {
-    now = placed(it.from + growth, it.to - it.from) else fail Refusal.exit_out_of_reach
-    Exit { ..it, from: now.from, to: now.to }
+    it.moved_to(placed(it.from + growth, it.to - it.from) else fail Refusal.exit_out_of_reach)
   })
 
   train_types = plan.train_types.map(it => TrainType {

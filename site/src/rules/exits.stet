@@ -10,6 +10,10 @@ pub Exit is Json
 
 pub fn Exit.name(self) -> Text { "Exit {@id}" }
 
+pub fn Exit.stretch(self) -> Stretch { Stretch { from: @from, to: @to } }
+
+pub fn Exit.moved_to(self, next: Stretch) -> Exit { Exit { ..self, from: next.from, to: next.to } }
+
 pub spec fn Exit.is_open(self, obstacles: [Obstacle], platform: Millimeters) -> Bool {
   0 <= @from
     and @to <= platform

@@ -10,7 +10,7 @@ pub table Tool | label: Str | hint: Str {
   barrier      | "Barrier"  | "Drag along the platform to close off a stretch of it."
 }
 
-pub type Selection = nothing | obstacle(id: Int) | point(index: Size)
+pub type Selection = nothing | obstacle(id: Int) | exit(id: Int) | point(index: Size)
 
 pub var tool = Tool.move
 var chosen = Selection.nothing
@@ -18,6 +18,7 @@ var chosen = Selection.nothing
 // An Undo may have taken away what was chosen.
 pub live selection: Selection = match @chosen {
   :obstacle(id) if document.plan.obstacles.any(it => it.id == id) => @chosen
+  :exit(id) if document.plan.exits.any(it => it.id == id) => @chosen
   :point(index) if index < document.plan.edge.points.size => @chosen
   else => :nothing
 }
@@ -32,6 +33,7 @@ pub fn select(next: Selection) { @chosen = next }
 pub fn remove_selected() {
   match @selection {
     :obstacle(id) => remove_obstacle(id)
+    :exit(id) => remove_exit(id)
     :point(index) => remove_point(index)
     :nothing => {}
   }
@@ -39,6 +41,11 @@ pub fn remove_selected() {
 
 pub fn remove_obstacle(id: Int) {
   document.change(plan => plan.obstacles.retain(it => it.id != id))
+  @chosen = :nothing
+}
+
+pub fn remove_exit(id: Int) {
+  document.change(plan => plan.exits.retain(it => it.id != id))
   @chosen = :nothing
 }
 

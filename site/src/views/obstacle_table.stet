@@ -4,12 +4,13 @@ import icons { Icon }
 import extra/data_table
 import ../rules/clearance { Kind, Obstacle }
 import ../rules/curve { Place }
-import ../rules/drafting { least_size, new_barrier, new_pillar, placed, unused_id }
+import ../rules/drafting { new_barrier, new_pillar, unused_id }
 import ../rules/plan { most_obstacles }
 import ../state/document
 import ../state/focus
 import ../state/tools
-import ./entry { LengthField, refuse }
+import ./entry { LengthField }
+import ./stretch_field { StretchField }
 
 data ObstacleRow { name: Text, obstacle: Obstacle }
 pub ObstacleRow is fields.Fields
@@ -59,19 +60,6 @@ view Cell(name: Str, obstacle: Obstacle, field: Str) {
     )
   }
 
-  fn place(from: Int, length: Int) {
-    next = placed(from, length) else {
-      return refuse("That would end more than 1,000 m along the platform.")
-    }
-
-    update(Obstacle { ..obstacle, from: next.from, to: next.to })
-  }
-
-  size = obstacle.to - obstacle.from
-
-  // One that's been left beyond the west end can be edited where it stands.
-  overhang = max(-obstacle.from, 0)
-
   match field {
     "name" => <button
       class="plain"
@@ -80,19 +68,11 @@ view Cell(name: Str, obstacle: Obstacle, field: Str) {
     >
       {name}
     </button>
-    "from" => <LengthField
-      label="Start of {name}"
-      length={obstacle.from}
-      least={if overhang > 0 { -1_000_000 } else { 0 }}
-      most={focus.site.length}
-      on.enter={place(value, size)}
-    />
-    "length" => <LengthField
-      label="Length of {name}"
-      length={size}
-      least={least_size}
-      most={focus.site.length + overhang}
-      on.enter={place(obstacle.from, value)}
+    "from" | "length" => <StretchField
+      name={name}
+      stretch={obstacle.stretch()}
+      field={field}
+      on.enter={update(obstacle.moved_to(value))}
     />
     "setback" => <LengthField
       label="Setback of {name}"

@@ -3,6 +3,7 @@ import ../rules/settings { Setting }
 import ../state/document
 import ./edge_table { EdgeTable }
 import ./entry { LengthField, NameField }
+import ./exit_table { ExitTable }
 import ./obstacle_table { ObstacleTable }
 
 pub view PlatformPanel() {
@@ -31,7 +32,7 @@ pub view PlatformPanel() {
         }
       </div>
     </section>
-    <ObstacleTable/>
+    <div class="works"><ObstacleTable/><ExitTable/></div>
     <EdgeTable/>
   </div>
 }
