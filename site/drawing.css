@@ -15,6 +15,14 @@
 .obstacle.barrier { fill: url(#hazard); stroke: #ffa347; stroke-width: 0.1 }
 .obstacle.pillar { fill: #c3a6ff }
 
+.exit path { fill: #12a86d; stroke: #b8f5d8; stroke-width: 0.1 }
+.exit text { fill: #b8f5d8; stroke: var(--night); stroke-width: 0.35; paint-order: stroke; font-size: 1.2px; font-weight: 650 }
+.exit.closed path { fill: #d92d3a; stroke: #ffc9cd }
+.exit.closed text { fill: #ffc9cd }
+.cut-off { fill: url(#cut-off); pointer-events: none }
+.cut-off-ground { fill: #2a1527 }
+.cut-off-stripe { fill: #8f3569 }
+
 .landing { fill: var(--open); opacity: 0.26; pointer-events: none }
 .landing.shut { fill: var(--shut); opacity: 0.5 }
 

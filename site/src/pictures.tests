@@ -1,8 +1,9 @@
 // Reads the drawings back. The test plan is straight, so x is the distance along the platform, and
 // y is the distance from the edge toward the track.
 import test_tabs { BrowserTab, css }
-import ./fixtures { enter, mixed_plan, open_plan }
+import ./fixtures { enter, exit_plan, mixed_plan, open_plan }
 import ./rules/clearance { Limits }
+import ./rules/exits { Exit }
 import ./rules/plan { Plan }
 
 with test_tabs
@@ -22,6 +23,16 @@ test "the platform and its obstacles are drawn where the plan has them" {
   expect extent(tab, "#plan .barrier") == (30.0, -7.0, 34.0, 0.0)
   expect extent(tab, "#plan .pillar") == (50.0, -2.0, 51.0, -1.0)
 }
+
+test "each exit is labeled on the back wall, and the floor that's cut off from them is shaded" {
+  tab = open_plan(exit_plan([Exit { id: 2, from: 33_000, to: 36_000 }]))
+  expect tab.texts(css("#plan .exit")) == ["Exit 1", "Exit 2 closed"]
+  expect extent(tab, "#plan .exit:not(.closed) path") == (10.0, -7.7, 13.0, -6.3)
+  expect extent(tab, "#plan .exit.closed path") == (33.0, -7.7, 36.0, -6.3)
+  expect extent(tab, "#plan .cut-off") == (30.0, -7.0, 60.0, -0.35)
+}
+
+test "no floor is shaded in a plan with no exits" { expect open_plan().count(css(".cut-off")) == 0 }
 
 test "a door is drawn on the platform's side, with all the floor that it needs" {
   // At 50.5 m only 2A is shut. It's 20 m behind the nose, and needs 1.5 m each way.

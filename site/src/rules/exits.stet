@@ -73,3 +73,17 @@ pub fn WayOut.new(
 
   WayOut { exit, floor: Stretch { from, to } }
 }
+
+// The floor that leads to no open exit, from west to east. With no exits, none is judged to be so.
+pub fn cut_off_floor(ways_out: [WayOut], platform: Millimeters) -> List<Stretch> {
+  if ways_out.is_empty() { return [] }
+
+  var cut_off = List<Stretch>(), from: Millimeters = 0
+  for floor in ways_out.filter_map(way => way.floor).sorted_by(it => it.from) {
+    if from < floor.from { cut_off.push(Stretch { from, to: floor.from }) }
+    from = max(from, floor.to)
+  }
+
+  if from < platform { cut_off.push(Stretch { from, to: platform }) }
+  cut_off
+}

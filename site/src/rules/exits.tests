@@ -127,3 +127,13 @@ test "each doorway has the exit, the walk and the reason that walking tile by ti
     }
   }
 }
+
+test "a tile is shaded just if nobody can walk from it to an open exit" (seed: u32) {
+  var rng = random.new(seed)
+  layout = any_layout(edit rng)
+  shaded = cut_off_floor(layout.site().ways_out, tile_count * 1000)
+  expect shaded.flat_map(it => tiles(it.from, it.to))
+    == tiles(0, tile_count * 1000).filter(tile => {
+      layout.exits.all(exit => layout.slow_walk(tile, exit) is none)
+    })
+}

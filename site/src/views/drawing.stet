@@ -13,7 +13,7 @@ import ../state/motion
 import ../state/tools
 import ./handles { EdgeHandles, MovableObstacle }
 import ./rolling_stock { CarBody, DoorTag, Doorway, Landing, at_sill }
-import ./scenery { Patterns, Platform, Rails, Ruler }
+import ./scenery { CutOffFloor, ExitShape, Patterns, Platform, Rails, Ruler }
 import ./shapes { at_place }
 
 pub view Drawing() {
@@ -51,9 +51,13 @@ pub view Drawing() {
         <Patterns/>
         <Rails track={focus.track}/>
         <Platform curve={focus.track.curve}/>
+        <CutOffFloor curve={focus.track.curve} site={focus.site}/>
         <Ruler curve={focus.track.curve}/>
         for obstacle in document.plan.obstacles {
           <MovableObstacle obstacle={obstacle}/>
+        }
+        for way in focus.site.ways_out key way.exit.id {
+          <ExitShape curve={focus.track.curve} way={way}/>
         }
         for verdict in focus.verdicts {
           <Landing curve={focus.track.curve} limits={focus.site.limits} verdict={verdict}/>

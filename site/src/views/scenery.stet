@@ -1,6 +1,7 @@
 // The parts of the drawing that stand still. They're in meters, and are styled in drawing.css.
-import ../rules/clearance { Obstacle }
+import ../rules/clearance { Obstacle, Site }
 import ../rules/curve { Curve }
+import ../rules/exits { WayOut, cut_off_floor }
 import ../rules/framing { platform_depth }
 import ../rules/seating { Track }
 import ../rules/units { to_meters }
@@ -10,6 +11,9 @@ const half_gauge = 0.72
 
 // The track is drawn this far past each end, which is always out of the frame.
 const approach = 110.0
+
+// An exit is drawn this deep, with its middle on the back wall.
+const exit_depth = 1.4
 
 pub view Patterns() {
   <defs>
@@ -22,6 +26,16 @@ pub view Patterns() {
     >
       <rect class="hazard-ground" width="1.4" height="1.4"/>
       <rect class="hazard-stripe" width="0.55" height="1.4"/>
+    </pattern>
+    <pattern
+      id="cut-off"
+      width="0.9"
+      height="0.9"
+      patternUnits="userSpaceOnUse"
+      patternTransform="rotate(-45)"
+    >
+      <rect class="cut-off-ground" width="0.9" height="0.9"/>
+      <rect class="cut-off-stripe" width="0.16" height="0.9"/>
     </pattern>
   </defs>
 }
@@ -42,6 +56,15 @@ pub view Rails(track: Track) {
 pub view Platform(curve: Curve) {
   <path class="floor" d={band(curve, 0.0, curve.length, 0.0, platform_depth)}/>
   <path class="warning-strip" d={band(curve, 0.0, curve.length, 0.0, 0.35)}/>
+}
+
+pub view CutOffFloor(curve: Curve, site: Site) {
+  for index, it in cut_off_floor(site.ways_out, site.length) key index {
+    <path
+      class="cut-off"
+      d={band(curve, to_meters(it.from), to_meters(it.to), 0.35, platform_depth)}
+    />
+  }
 }
 
 pub view Ruler(curve: Curve) {
@@ -65,4 +88,16 @@ pub view ObstacleShape(curve: Curve, obstacle: Obstacle) {
   }
 
   <path class="obstacle {obstacle.kind.name}" d={band(curve, from, to, face, back)}/>
+}
+
+pub view ExitShape(curve: Curve, way: WayOut) {
+  (from, to) = (to_meters(way.exit.from), to_meters(way.exit.to))
+  (face, back) = (platform_depth - exit_depth / 2.0, platform_depth + exit_depth / 2.0)
+
+  <g class="exit" class.closed={way.floor is none}>
+    <path d={band(curve, from, to, face, back)}/>
+    <text y="1.4" transform={at_place(curve, (from + to) / 2.0, across: face)}>
+      if way.floor is none { "{way.exit.name()} closed" } else { {way.exit.name()} }
+    </text>
+  </g>
 }
