@@ -64,13 +64,14 @@
 
 .train, .flag, .movable, .edge-point { cursor: grab }
 .tag { cursor: pointer }
-.tool-edge, .tool-pillar .floor, .tool-barrier .floor { cursor: crosshair }
+.tool-edge, .tool-pillar .floor, .tool-barrier .floor, .tool-exit .floor { cursor: crosshair }
 .tool-edge :is(.train, .flag, .movable) { pointer-events: none }
 .tool-edge .car { opacity: 0.45 }
 
 .halo { fill: transparent }
-.selected .halo, .selected .barrier { stroke: white; stroke-width: 0.16 }
+.selected .halo, .selected .barrier, .selected .exit path { stroke: white; stroke-width: 0.16 }
 .barrier-side { fill: #ffd9b0; stroke: transparent; stroke-width: 0.6; cursor: ew-resize }
+.exit-side { fill: #e8fff4; stroke: transparent; stroke-width: 0.6; cursor: ew-resize }
 .edge-point { fill: var(--night); stroke: white; stroke-width: 0.3 }
 .edge-point.selected { fill: var(--mark) }
 .stroke { fill: none; stroke: white; stroke-width: 0.3; stroke-linejoin: round; pointer-events: none }

@@ -1,7 +1,8 @@
 // The test plan's edge runs along y = 0, so a point of the drawing is so many meters along, and
 // minus so many in from the edge.
 import test_tabs { BrowserTab, css }
-import ./fixtures { flag, open_plan, saved_plan, shut_list, test_plan }
+import ./fixtures { exit_plan, flag, open_plan, saved_plan, shut_list, test_plan }
+import ./rules/exits { Exit }
 
 with test_tabs
 
@@ -19,6 +20,10 @@ fn stroke(tab: BrowserTab, path: [(F64, F64)]) {
 
 fn obstacles(tab: BrowserTab) -> List<Text> {
   saved_plan(tab).obstacles.map(it => "{it.kind.name} {it.from} {it.to} {it.setback}")
+}
+
+fn exits(tab: BrowserTab) -> List<Text> {
+  saved_plan(tab).exits.map(it => "{it.name()} {it.from} {it.to}")
 }
 
 fn points(tab: BrowserTab) -> List<(Int, Int)> {
@@ -89,6 +94,56 @@ test "pillars and barriers are drawn on the platform, and nowhere else" {
   stroke(tab, [(42.0, -3.0)])
   expect obstacles(tab)[2..]
     == ["pillar 9550 10450 2000", "barrier 18000 25000 0", "barrier 39500 44500 0"]
+}
+
+test "an exit is drawn by a click or a drag, on the platform and nowhere else" {
+  tab = open_plan()
+  tab.click("Exit")
+  stroke(tab, [(11.5, -6.8)])
+  stroke(tab, [(5.0, 8.0)])
+  stroke(tab, [(45.0, -3.0), (40.5, -5.0)])
+  expect exits(tab) == ["Exit 1 10000 13000", "Exit 2 40500 45000"]
+  tab.click("Undo")
+  tab.reload()
+  expect saved_plan(tab) == exit_plan()
+}
+
+test "an eleventh exit can't be drawn" {
+  plan = exit_plan(List.filled_by(9, i => Exit { id: i + 2, from: 0, to: 3000 }))
+  tab = open_plan(plan)
+  tab.press("x")
+  stroke(tab, [(20.0, -6.8)])
+  expect tab.is_visible("A plan can have at most 10 exits.") and saved_plan(tab) == plan
+}
+
+test "an exit is moved, stretched and removed, and the barrier with its number is left alone" {
+  tab = open_plan(exit_plan())
+  stroke(tab, [(11.5, -7.0), (21.5, -3.0)])
+  expect exits(tab) == ["Exit 1 20000 23000"]
+  stroke(tab, [(23.0, -7.0), (24.5, -7.0)])
+  stroke(tab, [(20.0, -7.0), (-9.0, -7.0)])
+  expect exits(tab) == ["Exit 1 0 24500"]
+  tab.press("delete")
+  expect saved_plan(tab) == test_plan() and tab.is_disabled("Remove")
+}
+
+test "the exits, the shading, the doors and the advice follow a held exit or barrier" {
+  // The barrier goes onto the exit, or the exit onto the barrier, and then one passes the other.
+  (start, y, onto, past) = each((32.0, -3.0, 12.0, 2.0), (11.5, -7.0, 32.0, 41.5))
+  tab = open_plan(exit_plan())
+  hold(tab, [(start, y), (onto, y)])
+  expect tab.texts(css("#plan .exit")) == ["Exit 1 closed"] and tab.count(css(".own")) == 0
+  expect tab.texts(css(".tally")) == ["0 open 6 shut"]
+  expect (tab.attribute(css(".cut-off"), "d") else "").starts_with("M 0.000 ")
+
+  tab.point_at(css("#plan"), past, y)
+  expect tab.texts(css("#plan .exit")) == ["Exit 1"]
+  expect tab.texts(css(".open-list"))[0].starts_with("1B, 1C")
+  expect not (tab.attribute(css(".cut-off"), "d") else "").contains("60.000")
+
+  tab.press("escape")
+  tab.pointer_up()
+  expect saved_plan(tab) == exit_plan() and tab.texts(css(".open-list")) == ["2B, 2C"]
 }
 
 test "a point is added to the edge and dragged, and stops where the bend gets too tight" {

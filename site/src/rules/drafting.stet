@@ -40,9 +40,18 @@ pub fn new_exit(id: Int, along: F64, platform: Millimeters) -> Exit {
 }
 
 // It runs between two distances along the platform, which may be in either order.
-pub fn new_barrier(id: Int, one: F64, other: F64, platform: Millimeters) -> Obstacle {
+fn stretch_between(one: F64, other: F64, platform: Millimeters) -> Stretch {
   from = snap(min(one, other)).clamp(0, platform - least_size)
-  to = snap(max(one, other)).clamp(from + least_size, platform)
+  Stretch { from, to: snap(max(one, other)).clamp(from + least_size, platform) }
+}
+
+pub fn exit_between(id: Int, one: F64, other: F64, platform: Millimeters) -> Exit {
+  Stretch { from, to } = stretch_between(one, other, platform)
+  Exit { id, from, to }
+}
+
+pub fn new_barrier(id: Int, one: F64, other: F64, platform: Millimeters) -> Obstacle {
+  Stretch { from, to } = stretch_between(one, other, platform)
   Obstacle { id, kind: Kind.barrier, from, to, setback: 0 }
 }
 
@@ -68,19 +77,22 @@ pub fn dragged(
   claim result.from >= min(it.from, 0) and result.to <= max(it.to, platform)
   claim if part == :whole { result.to - result.from == it.to - it.from }
 
+  setback = if part == :whole { nearest_setback(it.setback + inward) } else { it.setback }
+  Obstacle { ..it.moved_to(dragged_along(it.stretch(), part, east, platform)), setback }
+}
+
+pub fn dragged_along(it: Stretch, part: Part, east: Millimeters, platform: Millimeters) -> Stretch {
+  claim result.from >= min(it.from, 0) and result.to <= max(it.to, platform)
+  claim if part == :whole { result.to - result.from == it.to - it.from }
+
   (most_west, most_east) = (min(-it.from, 0), max(platform - it.to, 0))
   spare = max(it.to - it.from - least_size, 0)
   match part {
-    :west_side => Obstacle { ..it, from: it.from + east.clamp(most_west, spare) }
-    :east_side => Obstacle { ..it, to: it.to + east.clamp(-spare, most_east) }
+    :west_side => Stretch { ..it, from: it.from + east.clamp(most_west, spare) }
+    :east_side => Stretch { ..it, to: it.to + east.clamp(-spare, most_east) }
     :whole => {
       shift = east.clamp(most_west, most_east)
-      Obstacle {
-        ..it,
-        from: it.from + shift,
-        to: it.to + shift,
-        setback: nearest_setback(it.setback + inward),
-      }
+      Stretch { from: it.from + shift, to: it.to + shift }
     }
   }
 }

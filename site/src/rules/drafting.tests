@@ -13,6 +13,11 @@ test "a new obstacle is kept on the platform" {
   expect extent(new_barrier(1, 70.0, 70.0, 60_000)) == (59_800, 60_000, 0)
 }
 
+test "a new exit is 3 m long, even at an end of the platform" {
+  expect [-1.0, 20.05, 59.0].map(along => new_exit(1, along, 60_000)).map(it => (it.from, it.to))
+    == [(0, 3000), (18_600, 21_600), (57_000, 60_000)]
+}
+
 test "a barrier's side stops short of its other side" {
   it = barrier(10_000, 14_000)
   expect extent(dragged(it, :west_side, 9000, 700, 60_000)) == (13_800, 14_000, 0)

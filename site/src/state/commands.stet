@@ -11,6 +11,7 @@ pub const commands: List<Command<Action>> = [
   Command { id: :take_up(:edge), label: "Draw the edge", keys: "e" },
   Command { id: :take_up(:pillar), label: "Add pillars", keys: "p" },
   Command { id: :take_up(:barrier), label: "Add barriers", keys: "b" },
+  Command { id: :take_up(:exit), label: "Add exits", keys: "x" },
   Command { id: :remove, label: "Remove what's selected", keys: "delete" },
   Command { id: :remove, label: "Remove it, with the other key", keys: "backspace" },
   Command { id: :escape, label: "Call off a drag, or put the tool down", keys: "escape" },

@@ -4,10 +4,12 @@ import widgets/toasts
 import ../rules/clearance { Obstacle }
 import ../rules/curve { Place }
 import ../rules/drafting { Part, Refusal, snap }
+import ../rules/exits { Exit }
 import ../rules/framing { platform_depth }
-import ../rules/plan { most_obstacles }
+import ../rules/plan { most_exits, most_obstacles }
 import ../rules/survey { step }
 import ../rules/train { DoorId }
+import ../rules/units { Millimeters }
 import ../rules/vector { Vector }
 import ./document
 import ./focus
@@ -18,9 +20,11 @@ pub type Grip =
   | train
   | door(DoorId)
   | obstacle(id: Int, part: Part)
+  | exit(id: Int, part: Part)
   | point(index: Size)
   | new_pillar(id: Int)
   | new_barrier(id: Int)
+  | new_exit(id: Int)
   | sketch
 
 data Press { pointer: Int, grip: Grip, start: Vector, on_screen: Vector, has_moved: Bool = false }
@@ -63,6 +67,7 @@ pub fn begin(event: PointerEvent, at: Vector) -> Bool {
   @press = Press { pointer: event.id, grip, start: at, on_screen: screen_point(event) }
   tools.select(match grip {
     :obstacle(id, _) | :new_pillar(id) | :new_barrier(id) => :obstacle(id)
+    :exit(id, _) | :new_exit(id) => :exit(id)
     :point(index) => :point(index)
     else => :nothing
   })
@@ -83,6 +88,7 @@ fn grip_on_ground(at: Vector) -> Grip? {
   is_on_floor = -2.0 <= place.along <= focus.track.curve.length + 2.0
     and -1.0 <= place.across <= platform_depth + 1.0
   if tools.tool == :move or not is_on_floor { return none }
+  if tools.tool == :exit { return grip_for_new_exit() }
   if document.settled.obstacles.size == most_obstacles {
     toasts.show("A plan can have at most {most_obstacles} pillars and barriers.", kind: :warning)
     return none
@@ -90,6 +96,15 @@ fn grip_on_ground(at: Vector) -> Grip? {
 
   id = drafting.unused_id(document.settled.obstacles.map(it => it.id))
   if tools.tool == :pillar { :new_pillar(id) } else { :new_barrier(id) }
+}
+
+fn grip_for_new_exit() -> Grip? {
+  if document.settled.exits.size == most_exits {
+    toasts.show("A plan can have at most {most_exits} exits.", kind: :warning)
+    return none
+  }
+
+  :new_exit(drafting.unused_id(document.settled.exits.map(it => it.id)))
 }
 
 pub fn follow(event: PointerEvent, at: Vector) {
@@ -102,9 +117,11 @@ pub fn follow(event: PointerEvent, at: Vector) {
   match held.grip {
     :train | :door(_) => draft_mark(to.along - from.along)
     :obstacle(id, part) => draft_obstacle(id, part, from, to)
+    :exit(id, part) => draft_exit(id, part, snap(to.along - from.along))
     :point(index) => draft_point(index, at - held.start)
     :new_pillar(id) => draft_pillar(id, at)
     :new_barrier(id) => draft_barrier(id, from.along, to.along)
+    :new_exit(id) => draft_new_exit(drafting.exit_between(id, from.along, to.along, focus.site.length))
     :sketch => @stroke.push(at)
   }
 }
@@ -128,6 +145,9 @@ fn conclude(held: Press) {
     :new_barrier(id) if not held.has_moved => {
       along = place_of(held.start).along
       draft_barrier(id, along - 2.5, along + 2.5)
+    }
+    :new_exit(id) if not held.has_moved => {
+      draft_new_exit(drafting.new_exit(id, place_of(held.start).along, focus.site.length))
     }
     :sketch if not held.has_moved => {
       next = drafting.with_point_added(document.settled, snap(held.start.x))
@@ -162,6 +182,15 @@ fn draft_obstacle(id: Int, part: Part, from: Place, to: Place) {
   )
 }
 
+fn draft_exit(id: Int, part: Part, east: Millimeters) {
+  length = focus.site.length
+  document.draft_change(
+    plan => for edit it in plan.exits {
+      if it.id == id { it = it.moved_to(drafting.dragged_along(it.stretch(), part, east, length)) }
+    }
+  )
+}
+
 // If the edge can't go there, the draft stays at the last place that it could.
 fn draft_point(index: Size, shift: Vector) {
   point = drafting.snapped_point(document.settled.edge.points[index].vector() + shift)
@@ -185,6 +214,8 @@ fn draft_barrier(id: Int, one: F64, other: F64) {
 fn draft_addition(obstacle: Obstacle) {
   document.draft_change(plan => plan.obstacles.push(obstacle))
 }
+
+fn draft_new_exit(exit: Exit) { document.draft_change(plan => plan.exits.push(exit)) }
 
 fn place_of(at: Vector) -> Place {
   focus.track.curve.locate(at, at.x - document.plan.edge.west_end().x)

@@ -4,10 +4,11 @@ import ../rules/drafting { without_point }
 import ./document
 
 pub table Tool | label: Str | hint: Str {
-  move         | "Move"     | "Drag the train, a pillar or a barrier. Under each door is its gap in mm."
+  move         | "Move"     | "Drag the train, a pillar, a barrier or an exit. Under each door is its gap in mm."
   edge         | "Edge"     | "Drag a point, click to add one, or sketch a whole new edge in one stroke."
   pillar       | "Pillar"   | "Click the platform to put up a pillar."
   barrier      | "Barrier"  | "Drag along the platform to close off a stretch of it."
+  exit         | "Exit"     | "Click the platform to put an exit in its back wall, or drag along it."
 }
 
 pub type Selection = nothing | obstacle(id: Int) | exit(id: Int) | point(index: Size)

@@ -11,9 +11,9 @@ import ../state/gesture
 import ../state/layout
 import ../state/motion
 import ../state/tools
-import ./handles { EdgeHandles, MovableObstacle }
+import ./handles { EdgeHandles, MovableExit, MovableObstacle }
 import ./rolling_stock { CarBody, DoorTag, Doorway, Landing, at_sill }
-import ./scenery { CutOffFloor, ExitShape, Patterns, Platform, Rails, Ruler }
+import ./scenery { CutOffFloor, Patterns, Platform, Rails, Ruler }
 import ./shapes { at_place }
 
 pub view Drawing() {
@@ -57,7 +57,7 @@ pub view Drawing() {
           <MovableObstacle obstacle={obstacle}/>
         }
         for way in focus.site.ways_out key way.exit.id {
-          <ExitShape curve={focus.track.curve} way={way}/>
+          <MovableExit way={way}/>
         }
         for verdict in focus.verdicts {
           <Landing curve={focus.track.curve} limits={focus.site.limits} verdict={verdict}/>

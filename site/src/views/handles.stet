@@ -1,13 +1,14 @@
 // The parts of the drawing that are there to be taken hold of.
 import ../rules/clearance { Obstacle }
 import ../rules/drafting { Part }
+import ../rules/exits { WayOut }
 import ../rules/framing { platform_depth }
 import ../rules/units { to_meters }
 import ../state/document
 import ../state/focus
 import ../state/gesture
 import ../state/tools
-import ./scenery { ObstacleShape }
+import ./scenery { ExitShape, ObstacleShape }
 import ./shapes { at_place, coordinates }
 
 pub view MovableObstacle(obstacle: Obstacle) {
@@ -48,6 +49,31 @@ view BarrierSide(obstacle: Obstacle, part: Part, along: Int) {
     rx="0.35"
     transform={at_place(focus.track.curve, to_meters(along), across: middle)}
     on.pointerdown={gesture.touch(:obstacle(obstacle.id, part))}
+  />
+}
+
+pub view MovableExit(way: WayOut) {
+  <g
+    class="movable"
+    class.selected={tools.selection == :exit(way.exit.id)}
+    on.pointerdown={gesture.touch(:exit(way.exit.id, :whole))}
+  >
+    <ExitShape curve={focus.track.curve} way={way}/>
+    <ExitSide id={way.exit.id} part={:west_side} along={way.exit.from}/>
+    <ExitSide id={way.exit.id} part={:east_side} along={way.exit.to}/>
+  </g>
+}
+
+view ExitSide(id: Int, part: Part, along: Int) {
+  <rect
+    class="exit-side"
+    x="-0.2"
+    y="-0.8"
+    width="0.4"
+    height="1.6"
+    rx="0.2"
+    transform={at_place(focus.track.curve, to_meters(along), across: platform_depth)}
+    on.pointerdown={gesture.touch(:exit(id, part))}
   />
 }
 

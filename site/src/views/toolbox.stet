@@ -19,6 +19,7 @@ pub view Toolbox() {
             :edge => <Icon name={icons.spline}/>
             :pillar => <Icon name={icons.square_dot}/>
             :barrier => <Icon name={icons.construction}/>
+            :exit => <Icon name={icons.door_open}/>
           }
           {tool.label}
         </button>
