@@ -1,6 +1,7 @@
 import test_tabs { BrowserTab, css }
-import ./fixtures { mixed_plan, open_plan, test_plan }
+import ./fixtures { enter, exit_plan, mixed_plan, open_plan, test_plan }
 import ./rules/examples { circular_edge }
+import ./rules/exits { Exit }
 import ./rules/plan { Plan }
 
 with test_tabs
@@ -76,6 +77,27 @@ test "a saved plan whose trains share a name still opens, and its notice says so
   expect tab.texts(css(".notice .alert")) == [warning]
   tab.click("Copy")
   expect (tab.copied() else "").contains(warning)
+}
+
+test "the notice warns of each closed exit, when it's shown, printed or copied" {
+  beyond_the_end = Exit { id: 3, from: 58_000, to: 61_000 }
+  tab = open_notice(exit_plan([beyond_the_end, Exit { id: 2, from: 33_000, to: 36_000 }]))
+  for is_printing in [true, false] {
+    tab.set_printing(is_printing)
+    expect tab.texts(css(".notice .alert")) == ["Exit 2 is closed.", "Exit 3 is closed."]
+  }
+
+  tab.click("Copy")
+  expect (tab.copied() else "").contains("side.\nExit 2 is closed.\nExit 3 is closed.\n\n")
+
+  tab.click("Platform")
+  enter(tab, "Start of Exit 2", "34")
+  enter(tab, "Start of Exit 3", "57")
+  tab.reload()
+  tab.click("Notice")
+  tab.click("Copy")
+  expect tab.count(css(".notice .alert")) == 0 and not (tab.copied() else "").contains("Exit")
+  expect cells(tab, "east").starts_with("Pair | 50.6 m | 1A, 2A | ")
 }
 
 test "a printout has the notice without the controls" {

@@ -1,7 +1,10 @@
 // The notice for drivers: where each train stops in each direction, and which doors stay shut.
+import ./exits { Exit }
 import ./outlook { outlook_for }
 import ./pinches { Pinches }
-import ./plan { Name, Plan, TrainType, first_mark, last_mark, lay_track, mark_text, nearest_mark }
+import ./plan {
+  Name, Plan, TrainType, first_mark, last_mark, lay_track, mark_text, nearest_mark, platform_length,
+}
 import ./seating { Pinch, Track }
 import ./train { Direction, Train, list_names, no_two_doors_share_a_name }
 import ./verdict { Mark, Verdict, open_doors, shut_doors }
@@ -91,10 +94,12 @@ pub fn warnings(plan: Plan, pinches: Pinches) -> List<Text> {
   }
 
   claim if strike_warnings(plan, pinches) returns strikes {
-    if name_warnings(plan) returns names { result == strikes + names }
+    if name_warnings(plan) returns names {
+      if exit_warnings(plan) returns closed { result == strikes + names + closed }
+    }
   }
 
-  strike_warnings(plan, pinches) + name_warnings(plan)
+  strike_warnings(plan, pinches) + name_warnings(plan) + exit_warnings(plan)
 }
 
 fn strike_warnings(plan: Plan, pinches: Pinches) -> List<Text> {
@@ -137,6 +142,23 @@ fn name_warnings(plan: Plan) -> List<Text> {
 fn name_warning(train: Name) -> Text {
   "More than one train is called {train}, so a driver can't tell which line to follow."
 }
+
+fn exit_warnings(plan: Plan) -> List<Text> {
+  claim if platform_length(plan.edge) returns length {
+    result.size == plan.exits.count(it => not it.is_open(plan.obstacles, length))
+      and every it in plan.exits {
+        if not it.is_open(plan.obstacles, length) { result.has(exit_warning(it)) }
+      }
+  }
+
+  length = platform_length(plan.edge)
+  plan.exits
+    .filter(it => it.is_closed(plan.obstacles, length))
+    .sorted_by(it => it.id)
+    .map(exit_warning)
+}
+
+fn exit_warning(exit: Exit) -> Text { "{exit.name()} is closed." }
 
 pub fn title(plan: Plan) -> Text { "{plan.name}: stopping marks and doors" }
 
