@@ -5,7 +5,7 @@ import ./rules/clearance { Limits, Obstacle }
 import ./rules/examples { barrier, mixed_train, plain_train, straight_edge }
 import ./rules/edge { Edge, Point }
 import ./rules/exits { Exit }
-import ./rules/plan { Plan, TrainType, most_obstacles, most_train_types }
+import ./rules/plan { Plan, TrainType, most_exits, most_obstacles, most_train_types }
 import ./rules/train { Car, Door, Train, most_cars, most_doors }
 
 // The platform is straight and 60 m long, and every gap is 150 mm. With their side room, the
@@ -90,6 +90,10 @@ pub fn largest_plan() -> Plan {
     obstacles: List.filled_by(
       most_obstacles,
       i => barrier(i * 4000, i * 4000 + 300, setback: i * 80),
+    ),
+    exits: List.filled_by(
+      most_exits,
+      i => Exit { id: i + 1, from: i * 24_000 + 500, to: i * 24_000 + 3500 },
     ),
     train_types: List.filled_by(most_train_types, id => TrainType {
       id,

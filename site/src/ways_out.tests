@@ -1,8 +1,9 @@
 // A door opens only if people can get out from it.
-import test_tabs { BrowserTab, css }
+import test_tabs { BrowserTab, css, open_tab }
 import ./fixtures { enter, exit_plan, open_plan, shut_list, test_plan }
 import ./rules/exits { Exit }
 import ./rules/plan { Plan }
+import ./rules/samples { Sample }
 
 with test_tabs
 
@@ -106,4 +107,22 @@ test "the chart shows where a door has no way out, and where it's too far from o
 test "with no exits, the page says that ways out aren't checked" {
   tab = open_plan()
   expect tab.is_visible(unchecked) and tab.texts(css(".legend li"))[5..].is_empty()
+}
+
+test "in Foundry Street, nobody is let out beyond Barrier 2" {
+  tab = open_tab("/")
+  expect shut_list(tab).map(it => it[..2]).join(" ") == "1A 1B 1C 2B 4A 4B 6C 8A"
+  expect shut_list(tab).filter(it => it.contains("No way out")) == ["1A No way out"]
+  expect tab.texts(css(".own"))[0].starts_with("1 128.9 m 20 of 24 doors")
+  expect tab.texts(css(".shared")) == ["= 112.1 m 40 of 50 doors one mark for all trains"]
+}
+
+test "without its exits, Foundry Street has the doors and the marks that it had before them" {
+  tab = open_plan(Plan { ..Sample.foundry.plan(), exits: [] })
+  expect shut_list(tab).map(it => it[..2]).join(" ") == "1B 1C 2B 4A 4B 6C 8A"
+  expect tab.texts(css(".shared strong")) == ["140.5 m"]
+  tab.click("Notice")
+  tab.click("Use the best mark for every train")
+  expect tab.texts(css(".mark-sign"))
+    == ["-1.1 m", "10.2 m", "-2.3 m", "128.9 m", "111.8 m", "45.9 m"]
 }

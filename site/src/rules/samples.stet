@@ -1,6 +1,7 @@
 // Plans to start from. The stations and their trains are made up.
 import ./clearance { Limits, Obstacle }
 import ./edge { Edge, Point }
+import ./exits { Exit }
 import ./plan { Plan, TrainType }
 import ./train { Car, Door, Train }
 
@@ -36,6 +37,7 @@ fn foundry_street() -> Plan {
       pillar(5, 66_000, setback: 900),
       pillar(6, 110_000, setback: 2200),
     ],
+    exits: [Exit { id: 1, from: 28_000, to: 31_000 }, Exit { id: 2, from: 118_000, to: 121_000 }],
     train_types: [
       TrainType { id: 1, name: "Eight-car", train: main_line(8), east_mark: 1450, west_mark: 80 },
       TrainType { id: 2, name: "Six-car", train: main_line(6), east_mark: 1300, west_mark: 230 },

@@ -16,6 +16,11 @@ pub view Help(on.close) {
       "most doors, and is in the middle of a run of marks that open the same ones."
     </p>
     <p>
+      "If the plan has exits, a door also needs an open one within the longest walk, with no barrier "
+      "cutting the platform on the way. Floor that's cut off from every open exit is shaded. "
+      "Crowding isn't judged."
+    </p>
+    <p>
       "The plan is flat. It knows nothing of sway, cant or step height, so check its marks on site."
     </p>
     <shortcuts.Sheet commands={commands.commands}/>
