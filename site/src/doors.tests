@@ -22,20 +22,23 @@ test "the table has each door once, with its order, its place and its gap" {
   expect column(tab, 5) == "150|150|150|150|150|–"
 }
 
-fn walks(tab: test_tabs.BrowserTab) -> (Text, Text) {
+// What the table says of each open door.
+fn walks(tab: test_tabs.BrowserTab) -> List<Text> {
   tab.click("Doors")
-  (column(tab, 7), column(tab, 8))
+  tab.texts(css(".door-table tbody tr:not(:has(.shut)) td:nth-child(3)"))
 }
 
 test "each open door has its exit and its walk, which is rounded up" {
   tab = open_plan(exit_plan())
-  expect walks(tab) == ("–|–|–|–|Exit 1|Exit 1", "–|–|–|–|11.3|5.3")
+  tab.click("Doors")
+  expect column(tab, 3)
+    == "No way out|No way out|No way out|Barrier|11.3 m to Exit 1|5.3 m to Exit 1"
   tab.click("Platform")
   enter(tab, "Setback of Barrier 1", "1.2")
-  expect walks(tab).1 == "–|29.3|23.3|–|11.3|5.3"
+  expect walks(tab) == ["29.3", "23.3", "11.3", "5.3"].map(walk => "{walk} m to Exit 1")
   tab.click("Platform")
   enter(tab, "Length of Exit 1", "2.999")
-  expect walks(tab).1 == "–|29.4|23.4|–|11.4|5.4"
+  expect walks(tab) == ["29.4", "23.4", "11.4", "5.4"].map(walk => "{walk} m to Exit 1")
 }
 
 test "a door's exit is the nearest that it reaches, and is the same after a reload" {
@@ -45,7 +48,8 @@ test "a door's exit is the nearest that it reaches, and is the same after a relo
   tab.click("Add an exit")
   enter(tab, "Start of Exit 2", "34")
   for _ in 0..2 {
-    expect walks(tab) == ("–|Exit 2|Exit 2|–|Exit 1|Exit 1", "–|5.3|0.0|–|11.3|5.3")
+    expect walks(tab)
+      == ["5.3 m to Exit 2", "0.0 m to Exit 2", "11.3 m to Exit 1", "5.3 m to Exit 1"]
     tab.reload()
   }
 }
@@ -54,19 +58,8 @@ test "a tie between two exits goes to the lower number, whichever was added firs
   // 2C is from 16.9 m to 18.3 m.
   (west, east) = each((1, 2), (2, 1))
   exits = [Exit { id: west, from: 10_000, to: 13_000 }, Exit { id: east, from: 22_200, to: 25_200 }]
-  expect walks(open_plan(Plan { ..test_plan(), exits })).0 == "–|–|–|–|Exit {east}|Exit 1"
-}
-
-test "the columns for ways out go with the last exit, even if the table is sorted by one" {
-  tab = open_plan()
-  tab.click("Platform")
-  tab.click("Add an exit")
-  enter(tab, "Start of Exit 1", "10")
-  tab.click("Doors")
-  tab.click("Walk (m)")
-  expect column(tab, 1).contains("2C|2B")
-  for _ in 0..2 { tab.click("Undo") }
-  expect tab.count(css(".door-table th")) == 6 and column(tab, 1) == "1A|1B|1C|2A|2B|2C"
+  expect walks(open_plan(Plan { ..test_plan(), exits }))
+    == ["0.0 m to Exit {east}", "5.3 m to Exit 1"]
 }
 
 test "westbound, a train that stops east of its mark has stopped short" {

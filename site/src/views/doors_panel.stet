@@ -1,17 +1,15 @@
 // Every door on the platform's side, with its measurements.
 import fields
 import extra/data_table
-import ../rules/survey { step, stop_meters }
 import ../rules/train { DoorId, most_cars, most_doors }
 import ../rules/units { to_meters }
 import ../rules/verdict { Verdict }
 import ../state/document
 import ../state/focus
 import ./close_up { CloseUp }
-import ./wording { reason }
+import ./wording { reason, way_out }
 
-// The gaps are none for a door that's past the end of the platform. Only an open door has an exit
-// and a walk, which is in steps of 10 cm.
+// The gaps are none for a door that's past the end of the platform.
 data DoorRow {
   id: DoorId,
   position: Int,
@@ -21,36 +19,29 @@ data DoorRow {
   along: Int,
   gap: Int?,
   widest: Int?,
-  exit: Text?,
-  walk: Int?,
 }
 
 pub DoorRow is fields.Fields
 
-const columns: List<data_table.Column> = [
+const columns = [
   data_table.column("position", "Door"),
   data_table.column("is_open", "Order"),
-  data_table.column("reason", "Why"),
+  data_table.column("reason", "Why", cell_class: "wrap"),
   data_table.column("along", "Along (m)"),
   data_table.column("gap", "Gap (mm)"),
   data_table.column("widest", "Worst in tolerance (mm)"),
 ]
 
-const exit_columns = [data_table.column("exit", "Exit"), data_table.column("walk", "Walk (m)")]
-
 fn row_for(position: Int, verdict: Verdict) -> DoorRow {
-  walk = if verdict.is_open() { focus.site.shortest_walk(verdict.at_mark) } else { none }
   DoorRow {
     id: verdict.id,
     position,
     name: focus.label(verdict.id),
     is_open: verdict.is_open(),
-    reason: reason(verdict, focus.direction),
+    reason: if verdict.is_open() { way_out(verdict, focus.site) } else { reason(verdict, focus.direction) },
     along: (verdict.at_mark.from + verdict.at_mark.to) / 2,
     gap: focus.site.gap(verdict.at_mark),
     widest: focus.site.gap(verdict.swept),
-    exit: walk.map(it => it.exit.name()),
-    walk: walk.map(it => it.length.ceil_div(step)),
   }
 }
 
@@ -58,8 +49,7 @@ pub view DoorsPanel() {
   // One page has room for every door.
   var query = data_table.Query { page_size: most_cars * most_doors }
   live rows = List.filled_by(focus.verdicts.size, i => row_for(i, focus.verdicts[i]))
-  live shown = if document.plan.exits.is_empty() { columns } else { columns + exit_columns }
-  live table = data_table.table(@rows, row => row.name, @shown, @query, on.query: @query = value)
+  live table = data_table.table(@rows, row => row.name, columns, @query, on.query: @query = value)
 
   <div class="doors-panel">
     <data_table.Table
@@ -88,8 +78,6 @@ view Cell(row: DoorRow, field: Str) {
     "reason" => "{row.reason}"
     "along" => "{to_meters(row.along).to_fixed(1)}"
     "gap" => <GapCell gap={row.gap}/>
-    "exit" => "{row.exit else "–"}"
-    "walk" => if row.walk is some(steps) { "{stop_meters(steps).to_fixed(1)}" } else { "–" }
     else => <GapCell gap={row.widest}/>
   }
 }
