@@ -106,7 +106,7 @@
 
 .platform-panel { display: flex; flex-wrap: wrap; gap: 1.5rem 2.5rem }
 .platform-panel .settings { flex: 1 1 22rem }
-.platform-panel .works { display: grid; flex: 2 1 30rem; align-content: start; gap: 1.5rem; min-width: 0 }
+.platform-panel .works { display: grid; flex: 2 1 33rem; align-content: start; gap: 1.5rem; min-width: 0 }
 .platform-panel .edge { flex: 1 1 21rem }
 .setting-fields { display: grid; grid-template-columns: 1fr 1fr; align-items: start; gap: 0.9rem 1rem }
 .length input { width: 100%; min-width: 0; font-variant-numeric: tabular-nums }
@@ -153,7 +153,7 @@
   .masthead-buttons { margin-inline: -0.5rem 0 }
   .board-frame { height: 15rem; aspect-ratio: auto }
   .toolbox { flex-direction: row-reverse; margin-inline-start: 0 }
-  .toolbox > button { padding-inline: 0.4rem }
+  .toolbox .segmented button, .toolbox > button { padding-inline: 0.4rem }
   .tally { margin: 0; gap: 0.5rem }
   .stage-bar .segmented svg { display: none }
   .hint { position: static; min-height: 3.2em; padding: 0 var(--gutter) 0.5rem }
