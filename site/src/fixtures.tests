@@ -91,10 +91,11 @@ pub fn largest_plan() -> Plan {
       most_obstacles,
       i => barrier(i * 4000, i * 4000 + 300, setback: i * 80),
     ),
-    exits: List.filled_by(
-      most_exits,
-      i => Exit { id: i + 1, from: i * 24_000 + 500, to: i * 24_000 + 3500 },
-    ),
+    exits: List.filled_by(most_exits, i => Exit {
+      id: i + 1,
+      from: i * 24_000 + 500,
+      to: i * 24_000 + 3500,
+    }),
     train_types: List.filled_by(most_train_types, id => TrainType {
       id,
       name: "The very long train, number {id + 1}",

@@ -135,6 +135,16 @@ pub fn Site.shortest_walk(self, door: Reading) -> Walk? {
 pub fn Site.fault(self, door: Reading) -> Fault? {
   claim (result is none) == @is_clear(door)
 
+  // With no exits, no door is shut for want of one. With only closed ones, none is clear.
+  claim if @ways_out.is_empty() { result != :no_way_out and result != :too_far }
+  claim if result is none and not @ways_out.is_empty() {
+    any way in @ways_out { way.exit.is_open(@obstacles, @length) }
+  }
+
+  spec is_reached = any way in @ways_out { @reaches(door, way.exit) }
+  claim if result == :no_way_out { not is_reached }
+  claim if result == :too_far { is_reached }
+
   if door.from < 0 or door.to > @length { return :off_platform }
   if @obstacles.any(it => it.kind == :barrier and @blocks(it, door)) { return :barrier }
   if @obstacles.any(it => it.kind == :pillar and @blocks(it, door)) { return :pillar }

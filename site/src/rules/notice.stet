@@ -7,6 +7,7 @@ import ./plan {
 }
 import ./seating { Pinch, Track }
 import ./train { Direction, Train, list_names, no_two_doors_share_a_name }
+import ./units { Millimeters }
 import ./verdict { Mark, Verdict, open_doors, shut_doors }
 
 // `shut` and `open` have the doors' names, from the front of the train to the back. A train that
@@ -151,11 +152,15 @@ fn exit_warnings(plan: Plan) -> List<Text> {
       }
   }
 
-  length = platform_length(plan.edge)
-  plan.exits
-    .filter(it => it.is_closed(plan.obstacles, length))
-    .sorted_by(it => it.id)
-    .map(exit_warning)
+  closed_exits(plan, platform_length(plan.edge)).map(exit_warning)
+}
+
+// They're in order of their numbers.
+fn closed_exits(plan: Plan, length: Millimeters) -> List<Exit> {
+  claim result.size == plan.exits.count(it => not it.is_open(plan.obstacles, length))
+  claim every it in plan.exits { result.has(it) == not it.is_open(plan.obstacles, length) }
+
+  plan.exits.filter(it => it.is_closed(plan.obstacles, length)).sorted_by(it => it.id)
 }
 
 fn exit_warning(exit: Exit) -> Text { "{exit.name()} is closed." }

@@ -38,6 +38,7 @@ pub fn Outlook.new(site: Site, whole: Survey, tolerance: Tolerance) -> Outlook {
   claim result.counts == score_marks(site, whole, tolerance).counts
   claim result.lanes == score_marks(site, whole, tolerance).lanes
   claim result.is_well_advised()
+  claim if site.is_struck { result.suggestions.is_empty() }
   claim every it in result.suggestions {
     keeps_the_same_doors(
       result.lanes,

@@ -6,7 +6,7 @@ import ./curve { Curve }
 import ./edge { Edge }
 import ./exits { Exit }
 import ./seating { Pinch, Track }
-import ./survey { Tolerance, step }
+import ./survey { Tolerance, read_doors, step }
 import ./train { Direction, Train }
 import ./units { Millimeters, from_meters, read_meters, to_meters }
 import ./verdict { Mark, Verdict, is_usable, judge, open_doors, usable_count }
@@ -177,6 +177,44 @@ pub fn Plan.verdicts(
     chosen.mark(track, direction),
     @tolerance,
   )
+}
+
+// Whether someone who stands at this place can walk to an open exit within the longest walk, and
+// pass no barrier that cuts the platform. It shares nothing with the rules that it's a check on.
+spec fn Plan.lets_out(self, along: Int, length: Int) -> Bool {
+  any exit in @exits {
+    goal = min(max(along, exit.from), exit.to)
+    0 <= exit.from
+      and exit.to <= length
+      and (goal - along).abs() <= @limits.longest_walk
+      and every it in @obstacles {
+        is_at_exit = it.from < exit.to and exit.from < it.to
+        is_on_the_way = it.from < max(along, goal) and min(along, goal) < it.to
+        it.kind == :pillar
+          or not (is_at_exit or (is_on_the_way and it.setback < @limits.least_walkway))
+      }
+  }
+}
+
+// Nobody is let out where they can't leave. That's so anywhere in an open doorway, at any stop in
+// the tolerance. A doorway overlaps where it was a step before, so it's so between the stops too.
+pub proof fn everyone_can_get_out(
+  plan: Plan,
+  track: Track,
+  chosen: TrainType,
+  direction: Direction,
+  door: Int,
+  stop: Int,
+  along: Int,
+) {
+  require not plan.exits.is_empty() and plan.may_open(track, chosen, direction, door)
+  require (stop - chosen.mark(track, direction)).abs() <= plan.tolerance
+
+  claim if read_doors(track, chosen.train, direction, stop) returns readings {
+    if readings[door].from <= along <= readings[door].to {
+      plan.lets_out(along, from_meters(track.curve.length))
+    }
+  }
 }
 
 pub fn mark_text(mark: Int) -> Text { "{survey.stop_meters(mark).to_fixed(1)} m" }

@@ -121,7 +121,8 @@ pub fn follow(event: PointerEvent, at: Vector) {
     :point(index) => draft_point(index, at - held.start)
     :new_pillar(id) => draft_pillar(id, at)
     :new_barrier(id) => draft_barrier(id, from.along, to.along)
-    :new_exit(id) => draft_new_exit(drafting.exit_between(id, from.along, to.along, focus.site.length))
+    :new_exit(id) =>
+      draft_new_exit(drafting.exit_between(id, from.along, to.along, focus.site.length))
     :sketch => @stroke.push(at)
   }
 }
@@ -186,7 +187,9 @@ fn draft_exit(id: Int, part: Part, east: Millimeters) {
   length = focus.site.length
   document.draft_change(
     plan => for edit it in plan.exits {
-      if it.id == id { it = it.moved_to(drafting.dragged_along(it.stretch(), part, east, length)) }
+      if it.id == id {
+        it = it.moved_to(drafting.dragged_along(it.stretch(), part, east, length))
+      }
     }
   )
 }

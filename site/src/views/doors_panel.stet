@@ -38,7 +38,11 @@ fn row_for(position: Int, verdict: Verdict) -> DoorRow {
     position,
     name: focus.label(verdict.id),
     is_open: verdict.is_open(),
-    reason: if verdict.is_open() { way_out(verdict, focus.site) } else { reason(verdict, focus.direction) },
+    reason: if verdict.is_open() {
+      way_out(verdict, focus.site)
+    } else {
+      reason(verdict, focus.direction)
+    },
     along: (verdict.at_mark.from + verdict.at_mark.to) / 2,
     gap: focus.site.gap(verdict.at_mark),
     widest: focus.site.gap(verdict.swept),

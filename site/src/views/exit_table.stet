@@ -34,7 +34,9 @@ pub view ExitTable() {
   <section class="exits">
     <header class="section-heading">
       <h2>"Exits"</h2>
-      <button class="small" disabled={@rows.size == most_exits} on.click={add()}>"Add an exit"</button>
+      <button class="small" disabled={@rows.size == most_exits} on.click={add()}>
+        "Add an exit"
+      </button>
     </header>
     <data_table.Table
       table={@table}
