@@ -31,7 +31,7 @@ strike the platform.
 
 **A way out** is an open exit that the doorway reaches within the *Longest walk*, or exactly that
 far. With no exits, as in any older plan, ways out aren't checked, and the page says so. If there are
-exits and all are closed, every door is shut. Crowding isn't judged.
+exits and all are closed, every door is shut.
 
 - An exit is *closed* if a barrier overlaps it, however far in from the edge, or if any of it is off
   the platform. The notice warns of each. Touching end to end isn't overlapping.
@@ -72,7 +72,15 @@ panic. The other claims are about calls that return.
 
 - **A door opens only if it stays clear across the whole tolerance.** It's open exactly when it's
   clear at the mark and at every 10 cm step of the tolerance, both short and long, by the plan's own
-  obstacles, limits and tolerance.
+  obstacles, exits, limits and tolerance. With no exits, ways out play no part in that.
+- **In a plan with exits, everyone who leaves an open door can get out.** From anywhere in its
+  doorway, at every step of the tolerance, there's an open exit within the longest walk and no cutting
+  barrier on the way. That carries over to stops between the steps because neighboring positions of a
+  doorway overlap, which is only tested.
+- **The exit that's found for a doorway is the nearest that it reaches,** with a tie going to the
+  lower number. Rounding the walk up, and taking it at the mark, are only tested.
+- **The notice has one warning for each closed exit,** and none for an open one. Its wording is only
+  tested.
 - **Each door is judged by its own reading,** taken on its own car's seat. No other car's door width
   or doors go into that reading. Each car is seated where the one ahead of it ends.
 - **Nothing hides between two steps.** If two clear positions of a doorway overlap, nobody who steps
@@ -96,10 +104,11 @@ panic. The other claims are about calls that return.
   middle of the longest such run, and which trains its button counts and moves, are only tested.
 - **Using the best mark for every train** leaves none with a better mark in either direction, and
   changes nothing but marks.
-- **Moving or removing point 1 moves nothing along the edge, as measured from the east end.** That's
-  to the millimeter for pillars and barriers, and to the nearest 10 cm for a mark that's within 5 m
-  of the platform before and after. It's refused only for a flawed edge or the 1,000 m limit. Moving
-  or removing any other point changes only the edge. Measuring the edge's length is only tested.
+- **Moving or removing point 1, or adding a point west of it, moves nothing along the edge, as
+  measured from the east end.** That's to the millimeter for pillars, barriers and exits, and to the
+  nearest 10 cm for a mark that's within 5 m of the platform before and after. It's refused only for
+  a flawed edge or the 1,000 m limit. Moving, removing or adding any other point changes only the
+  edge. Measuring the edge's length is only tested.
 - **A mark is written exactly.** Its text, in meters, is the distance at which the nose is placed.
   The build tries every mark, though not in the browser's JavaScript.
 - **Every car is tried for a strike,** and the notice warns of a strike for just the trains
@@ -130,7 +139,11 @@ trains.
   run of marks that open the same doors. A runner-up's run is cut off 3 m from a better one, so it
   may have more room to spare than it says. The mark for all trains is compared with a slow version
   that tries every run.
-- The chart's lanes, which show what shuts each door.
+- The chart's lanes, which show what shuts each door, and which reason comes first.
+- The shaded floor. It's compared with a slow version that walks the platform a meter at a time, and
+  so is each doorway's exit and walk.
+- That an older plan opens with no exits, and that two samples without exits have the notice or the
+  marks that they had before there were any.
 - That the page gives the rules the right plan, train and direction, and gives the door lists and the
   chart that train's own strike. After every event in every page test, the chart's count at the mark
   has to match the door lists, unless the edge is being dragged.
@@ -166,6 +179,11 @@ The brief leaves these open.
 - **An edge is typed one figure at a time.** Each has to leave a valid edge, so a bend through close
   points takes many small changes. A mouse can sketch one in a stroke.
 - **An older plan with two train names alike still opens,** with only a warning on its notice.
+- **Crowding isn't judged.** Any open exit serves any number of people, however narrow it is, and a
+  walk leaves out the distance across the platform.
+- **Walks are judged at 10 cm steps, like all else.** Midway between two exits, a doorway can be up to
+  about 5 cm over the longest walk from both, between two steps. Each person in it is still within
+  the limit of one or the other.
 - **A recommended mark may leave a whole car shut,** and so may the mark for all trains.
 
 ## The code
@@ -174,7 +192,8 @@ site/src/rules has the geometry and the rules, with no page in them. Start at ve
 site/src/state has what the page remembers, and site/src/views has what it draws. The page tests are
 in site/src, and most use a straight platform whose answers can be worked out by hand. For a new
 test, `mixed_train` and `mixed_plan` show up a figure that's taken from the wrong car or side, and
-`any_plan` generates plans. Keep slow_geometry.tests apart from the code that it checks.
+`any_plan` and `any_plan_with_exits` generate plans. Keep slow_geometry.tests, and the slow model in
+exits.tests, apart from the code that they check.
 
 It uses Stet's own look, tables, sortable list, zoomable frame, Undo, tabs, menus, dialog, toasts,
 tooltips, shortcuts, file button and icons. It leaves out two parts that might have fitted.
