@@ -5,7 +5,7 @@ import ./clearance { Limits, Obstacle, Site }
 import ./curve { Curve }
 import ./edge { Edge }
 import ./exits { Exit }
-import ./seating { Pinch, Track }
+import ./seating { Pinch, Reading, Track }
 import ./survey { Tolerance, read_doors, step }
 import ./train { Direction, Train }
 import ./units { Millimeters, from_meters, read_meters, to_meters }
@@ -215,6 +215,16 @@ pub proof fn everyone_can_get_out(
       plan.lets_out(along, from_meters(track.curve.length))
     }
   }
+
+  reading = read_doors(track, chosen.train, direction, stop)[door]
+  clear_doorway_lets_out(plan, plan.site_for(track, chosen.train), reading, along)
+}
+
+proof fn clear_doorway_lets_out(plan: Plan, site: Site, door: Reading, along: Int) {
+  require site.limits == plan.limits and site.obstacles == plan.obstacles
+  require site.ways_out.map(way => way.exit) == plan.exits
+  require not plan.exits.is_empty() and site.is_clear(door)
+  claim if door.from <= along <= door.to { plan.lets_out(along, site.length) }
 }
 
 pub fn mark_text(mark: Int) -> Text { "{survey.stop_meters(mark).to_fixed(1)} m" }
