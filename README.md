@@ -18,16 +18,30 @@ It's written in Stet, whose pages are experimental. It has only been tried in Ch
 3. **Slide the mark** by dragging the train, the slider or the chart. The chart shows every mark at
    once, and what shuts each door there. Click a recommended mark to try it, or a door to see it
    from close by.
-4. **Print or copy the notice** for drivers, which has every train in both directions.
+4. **Tick any door that's locked out** as *Out of use*, under *Doors*.
+5. **Print or copy the notice** for drivers, which has every train in both directions.
 
 Changes can be undone, and a plan can be downloaded and opened again. The browser keeps one plan, so
 *New* and *Open a file* ask before they replace it.
 
 ## The rules that it keeps
 
-A doorway is *clear* if it's wholly beside the platform, its gap is above zero and within the limit,
-no pillar or barrier stands on the floor that it needs, it has a way out, and its train wouldn't
-strike the platform.
+A doorway is *clear* if its door is in use, it's wholly beside the platform, its gap is above zero and
+within the limit, no pillar or barrier stands on the floor that it needs, it has a way out, and its
+train wouldn't strike the platform.
+
+**A door that's out of use** keeps its name, and is shut at every mark. Its reason is "Out of use",
+ahead of every other. Its gap is still shown, and it counts in totals such as "5 of 6 doors". An older
+plan has every door in use.
+
+- A tick is for one door of one train type, on the side that faces the platform. The door across the
+  car has its own box, in the other direction. A tick is one step for Undo, and moves no mark.
+- It stays with its door when cars are moved or the train is reversed. Reversing puts the door on the
+  other hand, so its box is then in the other direction, under its new name.
+- Retyping a car's figures leaves the door out of use. That's refused if the car would have no door
+  at that distance from its front, on that side.
+- *Make every car like this* is refused while any car has a door out of use, on either side.
+- An added car has every door in use. An added train type is a full copy, with its ticks.
 
 **A way out** is an open exit that the doorway reaches within the *Longest walk*, or exactly that
 far. With no exits, as in any older plan, ways out aren't checked, and the page says so. If there are
