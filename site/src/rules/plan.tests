@@ -16,6 +16,15 @@ test "a file with two obstacles that share an id isn't a plan" {
   expect json.try_decode<Plan>(text.replace(`"id":4,"kind"`, `"id":3,"kind"`)) is none
 }
 
+test "a file with a door out of use on a side where there's none isn't a plan" {
+  text = json.encode(Sample.foundry.plan())
+  door = `"sides":"left","is_left_out_of_use":false,"is_right_out_of_use":false`
+  expect json.try_decode<Plan>(text.replace(door, `"sides":"left","is_left_out_of_use":true`))
+    is not none
+  expect json.try_decode<Plan>(text.replace(door, `"sides":"left","is_right_out_of_use":true`))
+    is none
+}
+
 fn reads_with_exits(ids: [Int]) -> Bool {
   exits = ids.map(id => `{"id":` + "{id}" + `,"from":0,"to":3000}`).join(",")
   text = json.encode(Sample.blank.plan()).replace(`"exits":[]`, `"exits":[` + exits + "]")

@@ -12,8 +12,16 @@ pub type DoorWidth = Int where 600 <= it <= 2400
 // Left and right are as the driver sees them, facing the way that the train is going.
 pub type Sides = both | left | right
 
-// `at` is the distance from the front of the car to the middle of the door.
-pub data Door { at: Millimeters, sides: Sides = :both }
+// `at` is the distance from the front of the car to the middle of the door. One that's on both
+// sides is two doors across the car from each other, and either can be out of use by itself.
+pub data Door {
+  at: Millimeters,
+  sides: Sides = :both,
+  is_left_out_of_use: Bool = false,
+  is_right_out_of_use: Bool = false,
+}
+  where not (is_left_out_of_use and sides == :right)
+    and not (is_right_out_of_use and sides == :left)
 
 // A car rests on two bogies, which are `wheelbase` apart and equally far from its ends.
 pub data Car {
@@ -65,7 +73,13 @@ table opposite(sides: Sides) -> Sides {
 }
 
 pub fn Car.reversed(self) -> Car {
-  doors = @doors.reversed().map(door => Door { at: @length - door.at, sides: opposite(door.sides) })
+  doors = @doors.reversed().map(door => Door {
+    at: @length - door.at,
+    sides: opposite(door.sides),
+    is_left_out_of_use: door.is_right_out_of_use,
+    is_right_out_of_use: door.is_left_out_of_use,
+  })
+
   Car { ..self, doors }
 }
 
@@ -79,7 +93,7 @@ pub fn Train.reversed(self) -> Train {
 }
 
 // It's the same car with its doors in the opposite order. Each door is as far from the front as it
-// was from the back, and is on the other hand.
+// was from the back, and is on the other hand. The same doors are out of use.
 spec fn is_turned(turned: Car, car: Car) -> Bool {
   (turned.id, turned.length, turned.wheelbase) == (car.id, car.length, car.wheelbase)
     and turned.door_width == car.door_width
@@ -89,6 +103,8 @@ spec fn is_turned(turned: Car, car: Car) -> Bool {
       now.at + was.at == car.length
         and (now.sides == :left) == (was.sides == :right)
         and (now.sides == :right) == (was.sides == :left)
+        and now.is_left_out_of_use == was.is_right_out_of_use
+        and now.is_right_out_of_use == was.is_left_out_of_use
     }
 }
 
@@ -111,6 +127,26 @@ pub data DoorId { car: Size, door: Size }
 
 fn Door.faces_platform(self, direction: Direction) -> Bool {
   @sides == :both or @sides == direction.platform_side
+}
+
+// This is about the side that faces the platform, and not the door across the car from it.
+pub fn Train.is_out_of_use(self, id: DoorId, direction: Direction) -> Bool {
+  require id.car < @cars.size and id.door < @cars[id.car].doors.size
+
+  door = @cars[id.car].doors[id.door]
+  if direction.platform_side == :left { door.is_left_out_of_use } else { door.is_right_out_of_use }
+}
+
+pub fn Train.set_out_of_use(edit self, id: DoorId, direction: Direction, is_out: Bool) {
+  require id.car < @cars.size and id.door < @cars[id.car].doors.size
+  require @cars[id.car].doors[id.door].faces_platform(direction)
+
+  edit door = @cars[id.car].doors[id.door]
+  if direction.platform_side == :left {
+    door.is_left_out_of_use = is_out
+  } else {
+    door.is_right_out_of_use = is_out
+  }
 }
 
 // The third car's first door is "3A". The letters skip any door that's only on the far side, since

@@ -36,6 +36,31 @@ test "a door on one side faces the platform in one direction only" {
   expect pair.platform_doors(:west).map(id => Int(id.door)) == [0, 2, 0, 1]
 }
 
+fn out_of_use(train: Train, direction: Direction) -> List<Text> {
+  doors = train.platform_doors(direction).filter(id => train.is_out_of_use(id, direction))
+  doors.map(id => train.label(id, direction))
+}
+
+test "a door is out of use on one side only, and keeps its name" {
+  (direction, other, name) =
+    each((Direction.east, Direction.west, "1C"), (Direction.west, Direction.east, "1B"))
+  var train = pair
+  train.set_out_of_use(DoorId { car: 0, door: 2 }, direction, true)
+  expect out_of_use(train, direction) == [name] and out_of_use(train, other).is_empty()
+  expect labels(train, direction) == labels(pair, direction)
+  train.set_out_of_use(DoorId { car: 0, door: 2 }, direction, false)
+  expect train == pair
+}
+
+test "a door that's out of use stays so when its train is reversed, on the other hand" {
+  var train = pair
+  train.set_out_of_use(DoorId { car: 0, door: 0 }, :east, true)
+  train.set_out_of_use(DoorId { car: 1, door: 0 }, :west, true)
+  expect out_of_use(train.reversed(), :west) == ["2C"]
+  expect out_of_use(train.reversed(), :east) == ["1B"]
+  expect train.reversed().reversed() == train
+}
+
 test "doors may touch, and may face each other, but may not overlap" {
   expect doors_are_apart([Door { at: 2000 }, Door { at: 3400 }], 1400)
   expect not doors_are_apart([Door { at: 2000 }, Door { at: 3399, sides: :left }], 1400)
