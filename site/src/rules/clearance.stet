@@ -64,6 +64,7 @@ pub fn Site.new(
 pub fn Site.with_strike(self, is_struck: Bool) -> Site { Site { ..self, is_struck } }
 
 pub table Fault | label: Str {
+  out_of_use    | "Out of use"
   off_platform  | "Off the platform"
   barrier       | "Barrier"
   pillar        | "Pillar"
@@ -76,6 +77,7 @@ pub table Fault | label: Str {
 
 pub spec fn Site.is_clear(self, door: Reading) -> Bool {
   not @is_struck
+    and not door.is_out_of_use
     and 0 <= door.from
     and door.to <= @length
     and 0 < door.narrowest
@@ -134,6 +136,7 @@ pub fn Site.shortest_walk(self, door: Reading) -> Walk? {
 // If a doorway has several faults, this gives the first in Fault's order.
 pub fn Site.fault(self, door: Reading) -> Fault? {
   claim (result is none) == @is_clear(door)
+  claim (result == :out_of_use) == door.is_out_of_use
 
   // With no exits, no door is shut for want of one. With only closed ones, none is clear.
   claim if @ways_out.is_empty() { result != :no_way_out and result != :too_far }
@@ -145,6 +148,7 @@ pub fn Site.fault(self, door: Reading) -> Fault? {
   claim if result == :no_way_out { not is_reached }
   claim if result == :too_far { is_reached }
 
+  if door.is_out_of_use { return :out_of_use }
   if door.from < 0 or door.to > @length { return :off_platform }
   if @obstacles.any(it => it.kind == :barrier and @blocks(it, door)) { return :barrier }
   if @obstacles.any(it => it.kind == :pillar and @blocks(it, door)) { return :pillar }
@@ -159,9 +163,10 @@ pub fn Site.fault(self, door: Reading) -> Fault? {
   none
 }
 
-// The widest gap along a sill. It's none if there's no edge to measure some of it to.
+// The widest gap along a sill. It's none if there's no edge to measure some of it to, whether or
+// not the door is in use.
 pub fn Site.gap(self, door: Reading) -> Int? {
-  claim (result is none) == (@fault(door) == :off_platform)
+  claim (result is none) == (@fault(Reading { ..door, is_out_of_use: false }) == :off_platform)
   claim if result is some(gap) { gap == door.widest }
 
   if door.from < 0 or door.to > @length { none } else { door.widest }

@@ -25,3 +25,11 @@ test "the whole doorway has to be on the platform, with a gap that can be crosse
   expect site.fault(Reading { ..door, widest: 201 }) == :wide_gap
   expect site.fault(Reading { ..door, narrowest: 0 }) == :touching
 }
+
+test "being out of use comes ahead of every other fault, and hides no gap" {
+  (site, locked) = (site_with(100, [barrier(0, 20_000)]), Reading { ..door, is_out_of_use: true })
+  beyond = Reading { ..locked, from: -1, to: 1399 }
+  expect site_with(100, []).fault(locked) == :out_of_use
+  expect site.with_strike(true).fault(locked) == :out_of_use and site.gap(locked) == 150
+  expect site.fault(beyond) == :out_of_use and site.gap(beyond) is none
+}

@@ -4,7 +4,7 @@ import ./clearance { Kind, Limits, Obstacle }
 import ./edge { Edge, Point }
 import ./exits { Exit }
 import ./plan { Plan, TrainType }
-import ./train { Car, Door, Sides, Train, doors_are_apart, most_doors }
+import ./train { Car, Direction, Door, Sides, Train, doors_are_apart, most_doors }
 
 // The edge starts out wild, and is eased until it's accepted, and sometimes further.
 pub fn any_edge(edit rng: Rng) -> Edge {
@@ -109,4 +109,15 @@ pub fn any_plan_with_exits(edit rng: Rng) -> Plan {
   plan.limits.least_walkway = rng.between(500, 3000)
   plan.limits.longest_walk = rng.between(5000, 40_000)
   plan
+}
+
+// The same train, with about one door in three out of use on each side.
+pub fn with_doors_out_of_use(edit rng: Rng, take train: Train) -> Train {
+  for direction in Direction.all {
+    for id in train.platform_doors(direction) {
+      train.set_out_of_use(id, direction, rng.below(3) == 0)
+    }
+  }
+
+  train
 }

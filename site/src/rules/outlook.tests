@@ -1,5 +1,5 @@
 import random
-import ./generated { any_plan, any_plan_with_exits }
+import ./generated { any_plan, any_plan_with_exits, with_doors_out_of_use }
 import ./plan { lay_track }
 import ./samples { Sample }
 import ./verdict { judge, open_doors }
@@ -46,12 +46,14 @@ test "on any plan, the chart's closures and counts agree with the door lists" (
   direction: Direction,
   is_struck: Bool,
   has_exits: Bool,
+  has_doors_out_of_use: Bool,
 ) {
   set_time_limit(120s)
   var rng = random.new(seed)
   it = if has_exits { any_plan_with_exits(edit rng) } else { any_plan(edit rng) }
   track = lay_track(it.edge, it.track_offset)
-  train = it.train_types[0].train
+  var train = it.train_types[0].train
+  if has_doors_out_of_use { train = with_doors_out_of_use(edit rng, train) }
   site = it.site_for(track, train).with_strike(is_struck)
   whole = survey_platform(track, train, direction, it.tolerance)
   (outlook, closures) =

@@ -67,8 +67,15 @@ pub fn door_offset(car: Car, door: train.Door, direction: Direction) -> F64 {
   F64(direction.sign) * (to_meters(car.length) / 2.0 - to_meters(door.at))
 }
 
-// The stretch of edge that a doorway faces, and the least and the greatest gap along its sill.
-pub data Reading { from: Millimeters, to: Millimeters, narrowest: Millimeters, widest: Millimeters }
+// The stretch of edge that a doorway faces, and the least and the greatest gap along its sill. A
+// door that's out of use is measured like any other.
+pub data Reading {
+  from: Millimeters,
+  to: Millimeters,
+  narrowest: Millimeters,
+  widest: Millimeters,
+  is_out_of_use: Bool = false,
+}
 
 pub fn Track.read_door(
   self,
@@ -80,6 +87,7 @@ pub fn Track.read_door(
   require id.car < train.cars.size and id.door < train.cars[id.car].doors.size
   claim never panics
   claim terminates
+  claim result.is_out_of_use == train.is_out_of_use(id, direction)
 
   car = train.cars[id.car]
   at = door_offset(car, car.doors[id.door], direction)
@@ -93,6 +101,7 @@ pub fn Track.read_door(
     to: from_meters(east.along),
     narrowest: from_meters(-max(inside, max(west.across, east.across))),
     widest: from_meters(-min(inside, min(west.across, east.across))),
+    is_out_of_use: train.is_out_of_use(id, direction),
   }
 }
 

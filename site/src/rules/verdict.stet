@@ -137,6 +137,7 @@ fn sweep(readings: [Reading]) -> Reading {
   var swept = readings[0]
   for reading in readings {
     swept = Reading {
+      ..swept,
       from: min(swept.from, reading.from),
       to: max(swept.to, reading.to),
       narrowest: min(swept.narrowest, reading.narrowest),

@@ -1,7 +1,7 @@
 import random
 import ./edge { Edge, Point }
 import ./examples { barrier, circular_edge, plain_train, site_with, straight_edge, track_along }
-import ./generated { any_plan, any_plan_with_exits }
+import ./generated { any_plan, any_plan_with_exits, with_doors_out_of_use }
 import ./plan { Plan, lay_track }
 import ./survey { stop_meters }
 
@@ -144,5 +144,31 @@ test "on any plan, a doorway moves east with the train, and overlaps where it wa
       here = rows[i - 1][door]
       expect here.from < next.from < here.to < next.to
     }
+  }
+}
+
+test "on any plan, a door that's out of use is shut for that, and nothing else changes" (
+  seed: u32,
+  direction: Direction,
+  is_struck: Bool,
+) {
+  var rng = random.new(seed)
+  it = any_plan_with_exits(edit rng)
+  (track, whole) = (lay_track(it.edge, it.track_offset), it.train_types[0].train)
+  (broken, mark) =
+    (with_doors_out_of_use(edit rng, whole), it.train_types[0].mark(track, direction))
+  site = it.site_for(track, whole).with_strike(is_struck)
+  before = judge(track, site, whole, direction, mark, it.tolerance)
+  after = judge(track, site, broken, direction, mark, it.tolerance)
+  expect after.size == before.size
+
+  for i, now in after {
+    (was, door) = (before[i], broken.cars[now.id.car].doors[now.id.door])
+    is_out = if direction == :east { door.is_left_out_of_use } else { door.is_right_out_of_use }
+    expect now.trouble
+      == if is_out { Trouble { fault: :out_of_use, drift: 0 } } else { was.trouble }
+    expect broken.label(now.id, direction) == whole.label(was.id, direction)
+    expect site.gap(now.at_mark) == site.gap(was.at_mark)
+    expect site.gap(now.swept) == site.gap(was.swept)
   }
 }

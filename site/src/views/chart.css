@@ -37,6 +37,7 @@
 
 .lanes path { fill: currentColor; shape-rendering: crispEdges }
 .clear { color: var(--clear) }
+.fault-out_of_use { color: #475264 }
 .fault-off_platform { color: #c8cfd9 }
 .fault-barrier { color: #f08a24 }
 .fault-pillar { color: #9a72f0 }
@@ -47,5 +48,6 @@
 .fault-strike { color: #7d1a22 }
 
 @media screen and (prefers-color-scheme: dark) {
+  .fault-out_of_use { color: #a9b3c2 }
   .fault-off_platform { color: #2b333f }
 }
