@@ -83,6 +83,9 @@
 .doors-panel { display: grid; grid-template-columns: minmax(0, 1fr) min(30rem, 34%); align-items: start; gap: 1.5rem }
 .door-table { max-height: 27rem }
 
+/* The headings wrap, so that the last column's boxes stay in sight on a small laptop. */
+.door-table th button { height: auto; min-height: 2rem; text-align: inherit; white-space: normal }
+
 @media (width < 64rem) {
   .doors-panel { grid-template-columns: minmax(0, 1fr) }
   .doors-panel .close-up { order: -1; max-width: 30rem }

@@ -1,6 +1,7 @@
 import json
 import test_tabs { BrowserTab, css }
 import ./fixtures { exit_plan, mixed_plan, open_plan, saved_plan, test_plan }
+import ./rules/plan { Plan }
 
 with test_tabs
 
@@ -10,8 +11,16 @@ fn open_file(tab: BrowserTab, contents: Str) {
   test_tabs.wait(1s)
 }
 
+fn plan_with_doors_out_of_use() -> Plan {
+  var plan = test_plan()
+  plan.train_types[0].train.cars[1].doors[2].is_left_out_of_use = true
+  plan.train_types[1].train.cars[0].doors[0].is_right_out_of_use = true
+  plan
+}
+
 test "a downloaded plan opens again as it was" {
-  plan = each(test_plan(), mixed_plan(), exit_plan())
+  set_time_limit(120s)
+  plan = each(test_plan(), mixed_plan(), exit_plan(), plan_with_doors_out_of_use())
   tab = open_plan(plan)
   tab.click("Download")
   file = tab.downloads()[0]
@@ -28,7 +37,7 @@ test "a downloaded plan opens again as it was" {
 // The page downloaded this before plans had exits. Only its spacing has been changed.
 const older_file: Str = embed "crescent_before_exits.json"
 
-test "an older plan opens with no exits and the default settings, and keeps its notice" {
+test "an older plan opens with no exits, no ticks and the default settings, and keeps its notice" {
   tab = open_plan()
   if each(true, false) {
     open_file(tab, older_file)
@@ -39,6 +48,9 @@ test "an older plan opens with no exits and the default settings, and keeps its 
   }
 
   expect tab.is_visible("No exits are drawn, so ways out aren't checked.")
+  tab.click("Doors")
+  expect tab.count(css(".door-table input")) == 18
+  expect tab.count(css(".door-table input:checked")) == 0
   tab.click("Platform")
   expect tab.value("Least walkway") == "1.2" and tab.value("Longest walk") == "100"
   tab.click("Notice")

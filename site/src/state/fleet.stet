@@ -2,7 +2,7 @@
 import widgets/toasts
 import ../rules/drafting { unused_id }
 import ../rules/plan { Name, TrainType }
-import ../rules/train { Car, CarWidth, Train }
+import ../rules/train { Car, CarWidth, DoorId, Train }
 import ./document
 import ./focus
 
@@ -28,6 +28,12 @@ pub fn rename(name: Name) {
 pub fn set_width(width: CarWidth) { change_type(it => it.train.width = width) }
 
 pub fn reverse() { change_type(it => it.train = it.train.reversed()) }
+
+// It's for the side that faces the platform in the chosen direction.
+pub fn set_out_of_use(id: DoorId, is_out: Bool) {
+  direction = focus.direction
+  change_type(it => it.train.set_out_of_use(id, direction, is_out))
+}
 
 pub fn replace_car(car: Car) {
   change_cars(

@@ -5,6 +5,7 @@ import ../rules/train { DoorId, most_cars, most_doors }
 import ../rules/units { to_meters }
 import ../rules/verdict { Verdict }
 import ../state/document
+import ../state/fleet
 import ../state/focus
 import ./close_up { CloseUp }
 import ./wording { reason, way_out }
@@ -19,6 +20,7 @@ data DoorRow {
   along: Int,
   gap: Int?,
   widest: Int?,
+  is_out_of_use: Bool,
 }
 
 pub DoorRow is fields.Fields
@@ -30,6 +32,7 @@ const columns = [
   data_table.column("along", "Along (m)"),
   data_table.column("gap", "Gap (mm)"),
   data_table.column("widest", "Worst in tolerance (mm)"),
+  data_table.column("is_out_of_use", "Out of use"),
 ]
 
 fn row_for(position: Int, verdict: Verdict) -> DoorRow {
@@ -46,6 +49,7 @@ fn row_for(position: Int, verdict: Verdict) -> DoorRow {
     along: (verdict.at_mark.from + verdict.at_mark.to) / 2,
     gap: focus.site.gap(verdict.at_mark),
     widest: focus.site.gap(verdict.swept),
+    is_out_of_use: focus.train.is_out_of_use(verdict.id, focus.direction),
   }
 }
 
@@ -82,7 +86,13 @@ view Cell(row: DoorRow, field: Str) {
     "reason" => "{row.reason}"
     "along" => "{to_meters(row.along).to_fixed(1)}"
     "gap" => <GapCell gap={row.gap}/>
-    else => <GapCell gap={row.widest}/>
+    "widest" => <GapCell gap={row.widest}/>
+    else => <input
+      type="checkbox"
+      aria-label="Out of use: {row.name}"
+      checked={row.is_out_of_use}
+      on.change={fleet.set_out_of_use(row.id, checked)}
+    />
   }
 }
 
