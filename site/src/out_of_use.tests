@@ -1,6 +1,6 @@
 // A door that's out of use stays shut.
 import test_tabs { BrowserTab, css, open_tab }
-import ./fixtures { flag, mixed_plan, open_plan, saved_plan, shut_list, test_plan }
+import ./fixtures { enter, flag, mixed_plan, open_plan, saved_plan, shut_list, test_plan }
 import ./rules/examples { circular_edge }
 import ./rules/plan { Plan }
 
@@ -143,4 +143,37 @@ test "the boxes are in sight without scrolling sideways" {
     (table, box) = (tab.bounding_box(css(".door-table")), tab.bounding_box("Out of use: 1A"))
     expect box.x + box.width <= table.x + table.width
   }
+}
+
+test "a car can't be retyped so as to lose a ticked door" {
+  tab = open_with(["1B"])
+  before = saved_plan(tab)
+  tab.click("Trains")
+  enter(tab, "Doors of car 1", each("2, 9.5, 15", "2, 9R, 15"))
+  expect tab.has_text(css(".mistake"), "Put this car's doors back in use first.")
+  expect saved_plan(tab) == before
+}
+
+test "a tick stays with its door when another is typed in ahead of it" {
+  tab = open_with(["1B"])
+  tab.click("Trains")
+  enter(tab, "Doors of car 1", "2, 5, 9, 15")
+  expect tab.count(css(".mistake")) == 0 and ticked(tab) == "1C"
+  tab.click("Stopping mark")
+  expect shut_list(tab)[1] == "1C Out of use"
+  expect tab.texts(css(".open-list")) == ["1B, 1D, 2B, 2C"]
+}
+
+test "a tick stays with its door when its car is moved, and when the train is reversed" {
+  tab = open_with(["1A"])
+  tab.click("Trains")
+  tab.focus(css(".cars > li:first-child > button"))
+  for key in ["space", "down", "space"] { tab.press(key) }
+  expect ticked(tab) == "2A"
+
+  tab.click("Trains")
+  tab.click("Reverse the train")
+  expect ticked(tab) == ""
+  tab.click("Westbound")
+  expect ticked(tab) == "1C"
 }

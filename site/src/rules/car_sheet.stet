@@ -13,6 +13,7 @@ pub table Mistake | message: Str {
   too_many_doors  | "A car can have at most 8 doors."
   door_outside    | "A door sticks out past the end of the car."
   doors_overlap   | "Two doors overlap."
+  door_out_of_use | "Put this car's doors back in use first."
 }
 
 table suffix(sides: Sides) -> Str {
@@ -30,7 +31,8 @@ pub fn CarSheet.new(car: Car) -> CarSheet {
   }
 }
 
-pub fn CarSheet.car(self, id: Int) -> Car {
+// It has every door in use.
+fn CarSheet.car(self, id: Int) -> Car {
   length = CarLength.of(read_meters(@length) else fail Mistake.length) else fail Mistake.length
   wheelbase = read_meters(@wheelbase) else fail Mistake.wheelbase
   if not train.wheelbase_fits(wheelbase, length) { fail Mistake.wheelbase }
@@ -42,6 +44,28 @@ pub fn CarSheet.car(self, id: Int) -> Car {
   if not train.doors_fit(doors, door_width, length) { fail Mistake.door_outside }
   if not train.doors_are_apart(doors, door_width) { fail Mistake.doors_overlap }
   Car { id, length, wheelbase, door_width, doors }
+}
+
+// The car with these figures in place of its own. A door that's out of use is known by its distance
+// from the front and its side, since its place in the list may have changed.
+pub fn CarSheet.applied_to(self, car: Car) -> Car {
+  typed = @car(car.id)
+  (left, right) = (
+    car.doors.filter(it => it.is_left_out_of_use).map(it => it.at),
+    car.doors.filter(it => it.is_right_out_of_use).map(it => it.at),
+  )
+
+  is_kept = left.all(at => typed.doors.any(it => it.at == at and it.sides != :right))
+    and right.all(at => typed.doors.any(it => it.at == at and it.sides != :left))
+  if not is_kept { fail Mistake.door_out_of_use }
+
+  doors = typed.doors.map(door => Door {
+    ..door,
+    is_left_out_of_use: door.sides != :right and left.has(door.at),
+    is_right_out_of_use: door.sides != :left and right.has(door.at),
+  })
+
+  Car { ..typed, doors }
 }
 
 // They may be typed in any order.

@@ -26,6 +26,44 @@ test "a car reads back as it was written, either way round" {
   }
 }
 
+// Its door at 8 m is out of use on the left, and its door at 13 m on the right.
+const broken = Car {
+  id: 1,
+  length: 16_000,
+  wheelbase: 11_000,
+  door_width: 1400,
+  doors: [
+    Door { at: 3000 },
+    Door { at: 8000, is_left_out_of_use: true },
+    Door { at: 13_000, is_right_out_of_use: true },
+  ],
+}
+
+test "a door stays out of use when its car's other figures are retyped" {
+  expect CarSheet(broken).applied_to(broken) == broken
+  expect CarSheet { ..sheet, length: "20", wheelbase: "12", door_width: "1" }.applied_to(broken)
+    == Car { ..broken, length: 20_000, wheelbase: 12_000, door_width: 1000 }
+}
+
+test "a door stays out of use when the one across from it is split off, joined or taken away" {
+  split = CarSheet { ..sheet, doors: "3, 8R, 8L, 13L, 13R" }.applied_to(broken)
+  expect split.doors[1..] == [
+    Door { at: 8000, sides: :right },
+    Door { at: 8000, sides: :left, is_left_out_of_use: true },
+    Door { at: 13_000, sides: :left },
+    Door { at: 13_000, sides: :right, is_right_out_of_use: true },
+  ]
+
+  expect sheet.applied_to(split) == broken
+  expect CarSheet { ..sheet, doors: "8L, 13R" }.applied_to(broken).doors
+    == [split.doors[2], split.doors[4]]
+}
+
+test "a door that's out of use can't be moved, dropped or put on the other side" {
+  doors = each("3, 8.001, 13", "3, 8R, 13", "3, 8, 13L", "3, 8", "")
+  expect CarSheet { ..sheet, doors }.applied_to(broken) fails Mistake.door_out_of_use
+}
+
 test "whatever is typed gives a car or a mistake" (doors: Text, length: Text) {
   _ = CarSheet { ..sheet, doors }.car(1) catch _ {}
   _ = CarSheet { ..sheet, length }.car(1) catch _ {}

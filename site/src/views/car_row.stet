@@ -24,7 +24,7 @@ pub view CarRow(car: Car, number: Int) {
   }
 
   fn apply() {
-    typed = @sheet.car(car.id) catch found {
+    typed = @sheet.applied_to(car) catch found {
       @mistake = found
       return
     }
