@@ -177,3 +177,37 @@ test "a tick stays with its door when its car is moved, and when the train is re
   tab.click("Westbound")
   expect ticked(tab) == "1C"
 }
+
+test "no car is copied to the rest while any has a door ticked, on either side" {
+  set_time_limit(120s)
+  tab = open_plan()
+  tab.click(each("Eastbound", "Westbound"))
+  toggle(tab, ["2C"])
+  before = saved_plan(tab)
+  tab.click("Eastbound")
+  tab.click("Trains")
+  tab.click("Make every car like car {each(1, 2)}")
+  expect tab.is_visible("Put this train's doors back in use first.") and saved_plan(tab) == before
+}
+
+test "an added car has every door in use, on both sides" {
+  tab = open_with(["2C"])
+  tab.click("Westbound")
+  toggle(tab, ["2A"])
+  tab.click("Trains")
+  tab.click("Add a car")
+  expect tab.value("Doors of car 3") == "2, 9, 15" and ticked(tab) == "2A"
+  tab.click("Eastbound")
+  expect ticked(tab) == "2C"
+}
+
+test "an added train type has the same ticks, and they're its own" {
+  tab = open_with(["2C"])
+  tab.click("Trains")
+  tab.click("Add a train type")
+  expect tab.value("Train name") == "Train 3" and ticked(tab) == "2C"
+  toggle(tab, ["2C"])
+  expect ticked(tab) == ""
+  tab.click("Pair")
+  expect ticked(tab) == "2C"
+}

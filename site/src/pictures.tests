@@ -104,3 +104,15 @@ test "a car's diagram has a door on the left at the bottom, since its front is t
   enter(tab, "Doors of car 1", "4.7L")
   expect tab.attribute(css(".leaf"), "x") == "4" and tab.attribute(css(".leaf"), "y") == "3.1"
 }
+
+test "a car's diagram marks a door that's out of use, and not the one across from it" {
+  (direction, y) = each(("Eastbound", "3.1"), ("Westbound", "0"))
+  tab = open_plan()
+  tab.click(direction)
+  tab.click("Doors")
+  tab.click("Out of use: 1B")
+  tab.click("Trains")
+  expect tab.count(css(".leaf")) == 12 and tab.count(css(".out-of-use")) == 1
+  marked = css(".cars > li:first-child .out-of-use")
+  expect tab.attribute(marked, "x") == "8.3" and (tab.attribute(marked, "y") else "0") == y
+}

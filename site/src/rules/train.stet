@@ -114,6 +114,14 @@ pub proof fn reversing_twice_changes_nothing(train: Train) {
   }
 }
 
+pub fn Car.has_door_out_of_use(self) -> Bool {
+  @doors.any(door => door.is_left_out_of_use or door.is_right_out_of_use)
+}
+
+pub fn Car.with_every_door_in_use(self) -> Car {
+  Car { ..self, doors: @doors.map(door => Door { at: door.at, sides: door.sides }) }
+}
+
 pub fn Train.length(self) -> Int { @cars.sum(car => Int(car.length)) }
 
 // The platform is north of the track, so it's on an eastbound driver's left.

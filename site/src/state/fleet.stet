@@ -43,14 +43,19 @@ pub fn replace_car(car: Car) {
   )
 }
 
+// A copy would spread one car's broken door to the rest, or put another car's back in use.
 pub fn copy_to_all(car: Car) {
+  if focus.train.cars.any(it => it.has_door_out_of_use()) {
+    return toasts.show("Put this train's doors back in use first.", kind: :warning)
+  }
+
   change_cars(cars => for edit it in cars { it = Car { ..car, id: it.id } })
 }
 
-// The new car is like the last.
+// The new car is like the last, but has every door in use.
 pub fn add_car() {
   change_cars(cars => cars.push(Car {
-    ..cars[cars.size - 1],
+    ..cars[cars.size - 1].with_every_door_in_use(),
     id: unused_id(cars.map(it => it.id)),
   }))
 }

@@ -10,3 +10,4 @@ svg { width: 12rem }
 .body { fill: var(--muted); stroke: var(--muted-foreground); stroke-width: 0.14 }
 circle { fill: var(--muted-foreground) }
 .leaf { fill: var(--primary) }
+.leaf.out-of-use { fill: var(--shut) }

@@ -21,6 +21,10 @@ pub view Help(on.close) {
       "Crowding isn't judged."
     </p>
     <p>
+      "If a door is locked out, tick it as out of use under Doors. It keeps its name, and stays shut "
+      "at every mark. The door across the car has its own box, in the other direction."
+    </p>
+    <p>
       "The plan is flat. It knows nothing of sway, cant or step height, so check its marks on site."
     </p>
     <shortcuts.Sheet commands={commands.commands}/>

@@ -65,7 +65,7 @@ view Cars() {
     </header>
     <p class="muted">
       "All figures are in meters. Give the middle of each door from the front of its car, "
-      "and add L or R if it's only on the driver's left or right."
+      "and add L or R if it's only on the driver's left or right. A red door is out of use."
     </p>
     <Sortable
       items={focus.train.cars}
