@@ -113,10 +113,23 @@ view Diagram(car: Car) {
     for index, door in car.doors key index {
       x = to_meters(door.at) - width / 2.0
       if door.sides != :left {
-        <rect class="leaf" class.out-of-use={door.is_right_out_of_use} x={x} width={width} height="0.9"/>
+        <rect
+          class="leaf"
+          class.out-of-use={door.is_right_out_of_use}
+          x={x}
+          width={width}
+          height="0.9"
+        />
       }
       if door.sides != :right {
-        <rect class="leaf" class.out-of-use={door.is_left_out_of_use} x={x} y="3.1" width={width} height="0.9"/>
+        <rect
+          class="leaf"
+          class.out-of-use={door.is_left_out_of_use}
+          x={x}
+          y="3.1"
+          width={width}
+          height="0.9"
+        />
       }
     }
   </svg>

@@ -44,7 +44,8 @@ pub view Chart() {
   <ul class="legend">
     <li><i class="clear"></i>"Open"</li>
     for fault in Fault.all {
-      if fault is :out_of_use | :touching | :strike and not forecast.closures.any(it => it.fault == fault) {
+      if fault is :out_of_use | :touching | :strike
+          and not forecast.closures.any(it => it.fault == fault) {
         continue
       }
       if fault is :no_way_out | :too_far and document.plan.exits.is_empty() { continue }
