@@ -1,6 +1,6 @@
 // A car as it's typed in. Its figures depend on each other, so they're checked all together.
 import ./train { Car, CarLength, Door, DoorWidth, Sides, most_doors }
-import ./units { meters_text, read_meters }
+import ./units { Millimeters, meters_text, read_meters }
 
 // `doors` is a list such as "2.8, 8.5L, 14.2", in which L or R marks a door on one side only.
 pub data CarSheet { length: Text, wheelbase: Text, door_width: Text, doors: Text }
@@ -49,6 +49,28 @@ fn CarSheet.car(self, id: Int) -> Car {
 // The car with these figures in place of its own. A door that's out of use is known by its distance
 // from the front and its side, since its place in the list may have changed.
 pub fn CarSheet.applied_to(self, car: Car) -> Car {
+  claim if succeeds {
+    every at: Millimeters {
+      result.doors.any(it => it.at == at and it.is_left_out_of_use)
+          == car.doors.any(it => it.at == at and it.is_left_out_of_use)
+        and result.doors.any(it => it.at == at and it.is_right_out_of_use)
+          == car.doors.any(it => it.at == at and it.is_right_out_of_use)
+    }
+  }
+
+  // It takes the figures as they're typed, unless that would lose a door that's out of use.
+  claim if @car(car.id) returns figures {
+    if succeeds {
+      result.is_built_like(figures)
+    } else {
+      any was in car.doors {
+        (was.is_left_out_of_use and figures.doors.all(it => it.at != was.at or it.sides == :right))
+          or (was.is_right_out_of_use
+            and figures.doors.all(it => it.at != was.at or it.sides == :left))
+      }
+    }
+  }
+
   typed = @car(car.id)
   (left, right) = (
     car.doors.filter(it => it.is_left_out_of_use).map(it => it.at),

@@ -55,6 +55,12 @@ fn order_for(plan: Plan, track: Track, it: TrainType, pinch: Pinch, direction: D
   // Nor to open any door of a train that would strike.
   claim if not track.clears(it.train) { result.open.is_empty() }
 
+  // Nor to open a door that's out of use.
+  claim every id in it.train.platform_doors(direction) {
+    name = it.train.label(id, direction)
+    if it.train.is_out_of_use(id, direction) { result.shut.has(name) and not result.open.has(name) }
+  }
+
   verdicts = plan.verdicts(track, it, pinch, direction)
   (shut, open) = name_doors(it.train, direction, verdicts)
   mark: Mark? = if pinch.is_strike() { none } else { it.mark(track, direction) }

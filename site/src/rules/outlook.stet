@@ -176,6 +176,32 @@ pub proof fn room_to_spare_keeps_the_same_doors(
   }
 }
 
+// A door that's out of use isn't among those that are counted, at any mark. It's still in the
+// total.
+pub proof fn only_doors_in_use_are_counted(
+  plan: Plan,
+  track: Track,
+  train: Train,
+  direction: Direction,
+  mark: Mark,
+) {
+  require first_mark <= mark <= last_mark(track)
+
+  spec site = plan.site_for(track, train)
+  spec ids = train.platform_doors(direction)
+  claim if outlook_for(plan, track, train, direction) returns outlook {
+    outlook.door_count == ids.size
+      and outlook.counts[mark - first_mark] == range_list(0, ids.size)
+        .count(door => is_usable(track, site, train, direction, mark, plan.tolerance, door))
+  }
+
+  claim every door, id in ids {
+    if train.is_out_of_use(id, direction) {
+      not is_usable(track, site, train, direction, mark, plan.tolerance, door)
+    }
+  }
+}
+
 fn suggest(plateau: Plateau) -> Suggestion {
   Suggestion {
     mark: first_mark + plateau.middle(),

@@ -5,9 +5,9 @@ import ./clearance { Limits, Obstacle, Site }
 import ./curve { Curve }
 import ./edge { Edge }
 import ./exits { Exit }
-import ./seating { Pinch, Reading, Track }
-import ./survey { Tolerance, read_doors, step }
-import ./train { Direction, Train }
+import ./seating { Pinch, Reading, Track, like_trains_come_as_close }
+import ./survey { Tolerance, other_doors_read_as_before, read_doors, step }
+import ./train { Direction, Train, doors_keep_their_names }
 import ./units { Millimeters, from_meters, read_meters, to_meters }
 import ./verdict { Mark, Verdict, is_usable, judge, open_doors, usable_count }
 
@@ -177,6 +177,36 @@ pub fn Plan.verdicts(
     chosen.mark(track, direction),
     @tolerance,
   )
+}
+
+// Whether a door opens at a mark doesn't depend on which other doors are out of use.
+pub proof fn other_doors_open_as_before(
+  plan: Plan,
+  track: Track,
+  train: Train,
+  other: Train,
+  direction: Direction,
+  mark: Mark,
+  door: Int,
+) {
+  require train.is_built_like(other) and 0 <= door < train.platform_doors(direction).size
+
+  spec id = train.platform_doors(direction)[door]
+
+  require train.is_out_of_use(id, direction) == other.is_out_of_use(id, direction)
+
+  claim is_usable(track, plan.site_for(track, train), train, direction, mark, plan.tolerance, door)
+    == is_usable(track, plan.site_for(track, other), other, direction, mark, plan.tolerance, door)
+
+  doors_keep_their_names(train, other, direction)
+  like_trains_come_as_close(track, train, other)
+  prove plan.site_for(track, train) == plan.site_for(track, other)
+  prove every stop in mark - plan.tolerance..=mark + plan.tolerance {
+    read_doors(track, train, direction, stop)[door]
+      == read_doors(track, other, direction, stop)[door]
+  } by {
+    other_doors_read_as_before(track, train, other, direction, stop, door)
+  }
 }
 
 // Whether someone who stands at this place can walk to an open exit within the longest walk, and

@@ -58,6 +58,26 @@ pub fn Track.seat_train(self, train: Train, direction: Direction, nose: F64) -> 
   seats
 }
 
+// Which doors are out of use makes no difference to where any car stands.
+pub proof fn like_trains_are_seated_alike(
+  track: Track,
+  train: Train,
+  other: Train,
+  direction: Direction,
+  nose: F64,
+  car: Int,
+) {
+  require train.is_built_like(other) and 0 <= car < train.cars.size
+  claim identical(
+    track.seat_train(train, direction, nose)[car],
+    track.seat_train(other, direction, nose)[car],
+  )
+
+  if car > 0 {
+    like_trains_are_seated_alike(track, train, other, direction, nose, car - 1)
+  }
+}
+
 fn Track.back_of(self, car: Car, direction: Direction, seat: Seat) -> F64 {
   @locate(seat, -F64(direction.sign) * to_meters(car.length) / 2.0).along
 }
@@ -161,6 +181,14 @@ fn bare(car: Car) -> Car {
 
 // Whether a train can run through the platform without striking it.
 pub spec fn Track.clears(self, train: Train) -> Bool { @find_pinch(train).gap > 0 }
+
+// Which doors are out of use makes no difference to whether a train strikes.
+pub proof fn like_trains_come_as_close(track: Track, train: Train, other: Train) {
+  require train.is_built_like(other)
+  claim track.find_pinch(train).gap == track.find_pinch(other).gap
+
+  prove every i, car in train.cars { bare(car) == bare(other.cars[i]) }
+}
 
 // Watches a car's side, as it's moved past the platform a quarter of a meter at a time.
 fn Track.run_past(self, car: Car, width: CarWidth) -> Pinch {

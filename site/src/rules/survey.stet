@@ -1,6 +1,6 @@
 // Readings of a train's doors, with the train stopped at each of a run of places.
-import ./seating { Reading, Track }
-import ./train { Direction, DoorId, Train }
+import ./seating { Reading, Track, like_trains_are_seated_alike }
+import ./train { Direction, DoorId, Train, doors_keep_their_names }
 
 // A train's nose is placed in steps of 10 cm from the platform's west end.
 pub const step = 100
@@ -49,6 +49,32 @@ pub fn read_doors(track: Track, train: Train, direction: Direction, stop: Int) -
     result[i] == track.read_door(train, direction, seat, id)
   }
 
+  claim every i, id in train.platform_doors(direction) {
+    result[i].is_out_of_use == train.is_out_of_use(id, direction)
+  }
+
   seats = track.seat_train(train, direction, stop_meters(stop))
   train.platform_doors(direction).map(id => track.read_door(train, direction, seats[id.car], id))
+}
+
+// A door's reading doesn't depend on which other doors are out of use.
+pub proof fn other_doors_read_as_before(
+  track: Track,
+  train: Train,
+  other: Train,
+  direction: Direction,
+  stop: Int,
+  door: Int,
+) {
+  require train.is_built_like(other) and 0 <= door < train.platform_doors(direction).size
+
+  spec id = train.platform_doors(direction)[door]
+
+  require train.is_out_of_use(id, direction) == other.is_out_of_use(id, direction)
+
+  claim read_doors(track, train, direction, stop)[door]
+    == read_doors(track, other, direction, stop)[door]
+
+  doors_keep_their_names(train, other, direction)
+  like_trains_are_seated_alike(track, train, other, direction, F64(stop) / 10.0, id.car)
 }

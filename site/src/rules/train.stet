@@ -119,6 +119,8 @@ pub fn Car.has_door_out_of_use(self) -> Bool {
 }
 
 pub fn Car.with_every_door_in_use(self) -> Car {
+  claim result.is_built_like(self) and not result.has_door_out_of_use()
+
   Car { ..self, doors: @doors.map(door => Door { at: door.at, sides: door.sides }) }
 }
 
@@ -141,6 +143,9 @@ fn Door.faces_platform(self, direction: Direction) -> Bool {
 pub fn Train.is_out_of_use(self, id: DoorId, direction: Direction) -> Bool {
   require id.car < @cars.size and id.door < @cars[id.car].doors.size
 
+  // A door that isn't there can't be out of use, so every one that is has a box to clear.
+  claim if result { @faces_platform(id, direction) }
+
   door = @cars[id.car].doors[id.door]
   if direction.platform_side == :left { door.is_left_out_of_use } else { door.is_right_out_of_use }
 }
@@ -148,12 +153,51 @@ pub fn Train.is_out_of_use(self, id: DoorId, direction: Direction) -> Bool {
 pub fn Train.set_out_of_use(edit self, id: DoorId, direction: Direction, is_out: Bool) {
   require id.car < @cars.size and id.door < @cars[id.car].doors.size
   require @cars[id.car].doors[id.door].faces_platform(direction)
+  claim never panics
+  claim @is_built_like(old self)
+  claim every other: DoorId {
+    every way: Direction {
+      if @has_door(other) {
+        @is_out_of_use(other, way)
+          == if other == id and way == direction {
+            is_out
+          } else {
+            (old self).is_out_of_use(other, way)
+          }
+      }
+    }
+  }
 
   edit door = @cars[id.car].doors[id.door]
   if direction.platform_side == :left {
     door.is_left_out_of_use = is_out
   } else {
     door.is_right_out_of_use = is_out
+  }
+}
+
+// They differ in nothing but which doors are out of use.
+pub spec fn Train.is_built_like(self, other: Train) -> Bool {
+  @width == other.width
+    and @cars.size == other.cars.size
+    and every i, car in @cars { car.is_built_like(other.cars[i]) }
+}
+
+pub spec fn Car.is_built_like(self, other: Car) -> Bool {
+  (@id, @length, @wheelbase, @door_width)
+      == (other.id, other.length, other.wheelbase, other.door_width)
+    and @doors.size == other.doors.size
+    and every i, door in @doors {
+      door.at == other.doors[i].at and door.sides == other.doors[i].sides
+    }
+}
+
+// Whichever doors are out of use, the same ones face the platform, and under the same names.
+pub proof fn doors_keep_their_names(train: Train, other: Train, direction: Direction) {
+  require train.is_built_like(other)
+  claim train.platform_doors(direction) == other.platform_doors(direction)
+  claim every id in train.platform_doors(direction) {
+    train.door_name(id, direction) == other.door_name(id, direction)
   }
 }
 

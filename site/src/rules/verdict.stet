@@ -61,6 +61,15 @@ pub fn judge(
 
   claim open_doors(result).size == usable_count(track, site, train, direction, mark, tolerance)
 
+  // A door that's out of use is shut for that, ahead of any other reason. No other door is.
+  claim every verdict in result {
+    if train.is_out_of_use(verdict.id, direction) {
+      verdict.trouble == Trouble { fault: :out_of_use, drift: 0 }
+    } else {
+      verdict.trouble?.fault != :out_of_use
+    }
+  }
+
   // The figures that are shown beside a door are its own, and leave out no stop in the tolerance.
   claim every door, verdict in result {
     verdict.at_mark == read_doors(track, train, direction, mark)[door]
@@ -83,6 +92,11 @@ fn judge_door(site: Site, id: DoorId, readings: [Reading], tolerance: Tolerance)
   claim every reading in readings { takes_in(result.swept, reading) }
   claim (result.trouble?.fault == :strike)
     == (site.is_struck and every reading in readings { site.fault(reading) == :strike })
+  claim if readings[tolerance].is_out_of_use {
+    result.trouble == Trouble { fault: :out_of_use, drift: 0 }
+  }
+
+  claim if result.trouble?.fault == :out_of_use { readings.any(it => it.is_out_of_use) }
 
   // A strike is at every stop, so it would hide a door's own fault that's further from the mark.
   var trouble = nearest_trouble(site.with_strike(false), readings, tolerance)
