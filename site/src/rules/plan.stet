@@ -200,7 +200,6 @@ pub proof fn other_doors_open_as_before(
 
   doors_keep_their_names(train, other, direction)
   like_trains_come_as_close(track, train, other)
-  prove plan.site_for(track, train) == plan.site_for(track, other)
   prove every stop in mark - plan.tolerance..=mark + plan.tolerance {
     read_doors(track, train, direction, stop)[door]
       == read_doors(track, other, direction, stop)[door]
