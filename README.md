@@ -87,6 +87,14 @@ panic. The other claims are about calls that return.
 - **A door opens only if it stays clear across the whole tolerance.** It's open exactly when it's
   clear at the mark and at every 10 cm step of the tolerance, both short and long, by the plan's own
   obstacles, exits, limits and tolerance. With no exits, ways out play no part in that.
+- **A door that's out of use is never listed as open, or counted as open at any mark.** The notice
+  has it among the doors to keep shut, and it's still in its train's total. Its reason is "Out of
+  use", whatever else is wrong, and no door that's in use has that reason.
+- **Taking a door out of use, or putting it back, changes that one door on that one side.** Every door
+  keeps its name, and every other door opens at just the marks that it did. That a box is tied to
+  the right door, and moves no mark, is only tested.
+- **Retyping a car leaves the same doors out of use,** by their distance and side, and no others.
+  Figures that fit together are refused only if they would lose such a door.
 - **In a plan with exits, everyone who leaves an open door can get out.** From anywhere in its
   doorway, at every step of the tolerance, there's an open exit within the longest walk and no cutting
   barrier on the way. That carries over to stops between the steps because neighboring positions of a
@@ -107,7 +115,8 @@ panic. The other claims are about calls that return.
 - **The notice warns if two trains have exactly the same name.** Matching names that differ in case
   or spacing, and refusing one as it's typed, are only tested.
 - **Reversing a train reverses its cars and doors exactly.** Each door ends up as far from the front
-  of its car as it was from the back, and on the other hand. Reversing twice changes nothing.
+  of its car as it was from the back, and on the other hand. The same doors are out of use.
+  Reversing twice changes nothing.
 - **A recommended mark opens as many doors as it says.** The door lists open just that many there,
   and the very same doors anywhere within its room to spare. No mark opens more than the first one
   recommended, and there's no recommendation only if no mark opens a door. The count for every other
@@ -153,11 +162,13 @@ trains.
   run of marks that open the same doors. A runner-up's run is cut off 3 m from a better one, so it
   may have more room to spare than it says. The mark for all trains is compared with a slow version
   that tries every run.
-- The chart's lanes, which show what shuts each door, and which reason comes first.
+- The chart's lanes, which show what shuts each door, and the order of the reasons after "Out of use".
+- That *Make every car like this* is refused, that an added car or train type has the right ticks,
+  and that a tick follows a car that's moved.
 - The shaded floor. It's compared with a slow version that walks the platform a meter at a time, and
   so is each doorway's exit and walk.
-- That an older plan opens with no exits, and that two samples without exits have the notice or the
-  marks that they had before there were any.
+- That an older plan opens with no exits and every door in use, and that two samples without exits
+  have the notice or the marks that they had before there were any.
 - That the page gives the rules the right plan, train and direction, and gives the door lists and the
   chart that train's own strike. After every event in every page test, the chart's count at the mark
   has to match the door lists, unless the edge is being dragged.
@@ -179,8 +190,8 @@ The brief leaves these open.
 - A train type can't be given another's name, whatever its case or spacing.
 - An edge runs 30 to 250 m from west to east, with no bend tighter than a 60 m radius. A plan holds
   60 obstacles, 10 exits, and 6 train types of up to 12 cars with 8 doors each. With all of that, a
-  change of edge, train or direction pauses the page for about 1.5 s. With the first sample it's
-  about 0.1 s.
+  change of edge, train or direction pauses the page for about 1.5 s, and so does ticking a door. With
+  the first sample it's about 0.1 s.
 
 ## Its limits
 
@@ -193,6 +204,8 @@ The brief leaves these open.
 - **An edge is typed one figure at a time.** Each has to leave a valid edge, so a bend through close
   points takes many small changes. A mouse can sketch one in a stroke.
 - **An older plan with two train names alike still opens,** with only a warning on its notice.
+- **A tick belongs to a train type, and not to one train.** If only one of several like trains has a
+  door locked out, add a type for it.
 - **Crowding isn't judged.** Any open exit serves any number of people, however narrow it is, and a
   walk leaves out the distance across the platform.
 - **Walks are judged at 10 cm steps, like all else.** Midway between two exits, a doorway can be up to
@@ -206,8 +219,9 @@ site/src/rules has the geometry and the rules, with no page in them. Start at ve
 site/src/state has what the page remembers, and site/src/views has what it draws. The page tests are
 in site/src, and most use a straight platform whose answers can be worked out by hand. For a new
 test, `mixed_train` and `mixed_plan` show up a figure that's taken from the wrong car or side, and
-`any_plan` and `any_plan_with_exits` generate plans. Keep slow_geometry.tests, and the slow model in
-exits.tests, apart from the code that they check.
+`any_plan` and `any_plan_with_exits` generate plans, to whose trains `with_doors_out_of_use` adds
+ticks. Keep slow_geometry.tests, and the slow model in exits.tests, apart from the code that they
+check.
 
 It uses Stet's own look, tables, sortable list, zoomable frame, Undo, tabs, menus, dialog, toasts,
 tooltips, shortcuts, file button and icons. It leaves out two parts that might have fitted.
