@@ -79,69 +79,83 @@ the west end, so those change, all in one step for Undo.
 
 ### Proved
 
-The proofs take the geometry as given: they hold for whatever places and gaps it reports. Apart from
-the last one below, they stop at the values that the rules hand to the page. Once a track is laid,
-judging the doors, naming them, scoring a train's marks and reversing a train are proved never to
-panic. The other claims are about calls that return.
+These gaps apply to all of the rules below. What falls in them is only tested.
+
+- **Measuring isn't proved.** The rules hold for whatever is measured: the edge's length, where each
+  car and door stands, each gap, how close a car comes to the edge, and the length of a walk.
+- **The page isn't proved,** apart from the last rule. That leaves out reading what's typed, which
+  train or door a control acts on, and how the answers are worded, shown, copied and printed.
+- **Doors are judged at 10 cm steps** of the tolerance. Between two steps, obstacles and ways out are
+  covered as long as a doorway overlaps where it was a step before. That overlap isn't proved, and
+  nor are the gaps there.
+- **"Any mark" means any that the page offers.** That those run to 5 m past each end isn't proved.
+
+Given a track, judging and naming the doors, scoring a train's marks and reversing a train are proved
+never to crash. The other rules say what an answer is, and not that there always is one.
+
+**Which doors open**
 
 - **A door opens only if it stays clear across the whole tolerance.** It's open exactly when it's
-  clear at the mark and at every 10 cm step of the tolerance, both short and long, by the plan's own
-  obstacles, exits, limits and tolerance. With no exits, ways out play no part in that.
-- **A door that's out of use is never listed as open, or counted as open at any mark.** The notice
-  has it among the doors to keep shut, and it's still in its train's total. Its reason is "Out of
-  use", whatever else is wrong, and no door that's in use has that reason.
-- **Taking a door out of use, or putting it back, changes that one door on that one side.** Every door
-  keeps its name, and every other door opens at just the marks that it did. That a box is tied to
-  the right door, and moves no mark, is only tested.
-- **Retyping a car leaves the same doors out of use,** by their distance and side, and no others.
-  Figures that fit together are refused only if they would lose such a door.
-- **In a plan with exits, everyone who leaves an open door can get out.** From anywhere in its
-  doorway, at every step of the tolerance, there's an open exit within the longest walk and no cutting
-  barrier on the way. That carries over to stops between the steps because neighboring positions of a
-  doorway overlap, which is only tested.
-- **The exit that's found for a doorway is the nearest that it reaches,** with a tie going to the
-  lower number. Rounding the walk up, and taking it at the mark, are only tested.
-- **The notice has one warning for each closed exit,** and none for an open one. Its wording is only
-  tested.
-- **Each door is judged by its own reading,** taken on its own car's seat. No other car's door width
-  or doors go into that reading. Each car is seated where the one ahead of it ends.
-- **Nothing hides between two steps.** If two clear positions of a doorway overlap, nobody who steps
-  out anywhere over that stretch meets an obstacle or the platform's end. That neighboring positions
-  do overlap is only tested.
+  clear at the mark and at every step, both short and long. With no exits, ways out play no part.
 - **Every door on the platform's side is open or shut, never both,** and no other door is listed.
-- **No two doors on the platform's side share a name.** For each train and direction, the notice has
-  each such door's name once, on the list that it belongs on, and has no other name. Joining those
-  lists into lines and tables is only tested.
-- **The notice warns if two trains have exactly the same name.** Matching names that differ in case
-  or spacing, and refusing one as it's typed, are only tested.
+- **Nobody steps out of an open door into an obstacle** on the floor that it needs, or off the
+  platform's end.
+- **In a plan with exits, everyone who leaves an open door can get out.** From anywhere in its
+  doorway, there's an open exit within the longest walk, and no cutting barrier on the way.
+- **The exit that's found for a doorway is the nearest that it reaches.** A tie goes to the lower
+  number.
+- **Each door is measured on its own car,** and each car begins where the one ahead of it ends.
+- **Every car is tried for a strike.** A train that would strike has no door to open.
+
+**Doors that are out of use**
+
+- **Such a door is never listed as open, or counted as open at any mark.** The notice has it among
+  the doors to keep shut, and it's still in its train's total. Its reason is "Out of use", whatever
+  else is wrong, and no door that's in use has that reason.
+- **Taking a door out of use, or putting it back, changes that one door on that one side.** Every door
+  keeps its name, and every other door opens at just the marks that it did. That it moves no mark is
+  only tested.
+- **Retyping a car leaves the same doors out of use,** by their distance and side, and no others.
+  Once its figures are found to fit together, they're refused only if they would lose such a door.
+
+**Marks**
+
+- **A recommended mark opens as many doors as it says,** and the very same doors anywhere within its
+  room to spare. No mark opens more than the first one recommended, and there's no recommendation
+  only if no mark opens a door. The count for every other mark agrees with the door lists too.
+- **The mark for all trains opens a door of every train that can run,** and as many in all as it
+  says. No other mark that serves them all opens more, and there's none only if no mark serves them
+  all. No train's doors change within its room to spare. Which mark wins a tie is only tested.
+- **Using the best mark for every train** leaves none with a better mark in either direction, and
+  changes nothing but marks.
+- **A train that would strike has no recommended mark,** and using the best mark for every train
+  leaves its marks alone.
+- **A mark is written exactly** as the distance at which the nose is placed. The build checks this
+  for every mark, though not in a browser.
+
+**The notice**
+
+- **No two of a train's doors on the platform's side share a name.** For each train and direction, the
+  notice has each name once, on the list that it belongs on, and has no other name.
+- **It gives every train its mark, unless the train would strike.** It warns of just those that would.
+- **It has one warning for each closed exit,** and none for an open one.
+- **It warns if two trains have exactly the same name.** Matching names that differ in case or
+  spacing, and refusing one as it's typed, are only tested.
+
+**Changing the plan**
+
 - **Reversing a train reverses its cars and doors exactly.** Each door ends up as far from the front
   of its car as it was from the back, and on the other hand. The same doors are out of use.
   Reversing twice changes nothing.
-- **A recommended mark opens as many doors as it says.** The door lists open just that many there,
-  and the very same doors anywhere within its room to spare. No mark opens more than the first one
-  recommended, and there's no recommendation only if no mark opens a door. The count for every other
-  mark agrees with the door lists too.
-- **The mark for all trains opens a door of every train that can run,** and as many in all as it
-  says. No other mark that serves them all opens more, and there's none only if no mark serves them
-  all. No train's doors change within the room to spare that's worked out for it. That it's the
-  middle of the longest such run, and which trains its button counts and moves, are only tested.
-- **Using the best mark for every train** leaves none with a better mark in either direction, and
-  changes nothing but marks.
-- **Moving or removing point 1, or adding a point west of it, moves nothing along the edge, as
-  measured from the east end.** That's to the millimeter for pillars, barriers and exits, and to the
-  nearest 10 cm for a mark that's within 5 m of the platform before and after. It's refused only for
-  a flawed edge or the 1,000 m limit. Moving, removing or adding any other point changes only the
-  edge. Measuring the edge's length is only tested.
-- **A mark is written exactly.** Its text, in meters, is the distance at which the nose is placed.
-  The build tries every mark, though not in the browser's JavaScript.
-- **Every car is tried for a strike,** and the notice warns of a strike for just the trains
-  where one is found. Finding how close one car comes is only tested.
-- **A train that would strike has no door to open, and no mark on the notice.** Every other train has
-  its mark there. No mark is recommended for it, and *Use the best mark for every train* leaves its
-  marks alone. Writing "Do not run" on its line is only tested.
+- **Moving or removing point 1, or adding a point west of it, keeps everything as far from the east
+  end as it was.** It's refused only for a flawed edge or the 1,000 m limit.
+  - Pillars, barriers and exits are kept to the millimeter.
+  - A mark is rounded to the nearest 10 cm at each change, so many small changes can move it further.
+    That's for a mark within 5 m of the platform, before and after.
+- **Moving, removing or adding any other point changes only the edge.**
 - **A tolerance that's typed in is never rounded down,** and no setting changes another.
-- **A sample or a file replaces the plan only after a yes.** This one is about the page, and rests on
-  Stet's experimental model of pages. It covers `replace_plan`, and no other change to the plan.
+- **A sample or a file replaces the plan only after a yes.** This rests on Stet's experimental
+  model of pages, and covers no other change to the plan.
 
 ### Checked as it runs
 
