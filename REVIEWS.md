@@ -72,3 +72,54 @@ These limits are already in README.md, and are as it says.
 - **A car's figures that don't fit are dropped** when its panel is left. Type 14 for the length of the
   Pair's car 1, and the notice is still for 18 m, with no word of it there.
 - **A saved plan that can't be read** is set aside at the first change, and its warning goes too.
+
+## 2027-01-09, a second review, at e60f588
+
+One small bug was found. No door, mark or strike was wrong. The code hasn't changed since the review
+above, so its bug and its questions still stand.
+
+### What was tried
+
+All of it was on the built page, in Chromium. The model was written apart from the program.
+
+- **Strikes:** 200 generated edges, with tight bends and slopes near 45°. How close each car comes to
+  the edge agreed with the model to within 0.6 mm.
+- **Advice:** 60 generated plans. All 298 recommended marks, their room to spare, the mark for all
+  trains and 5,470 spots in the chart's lanes agreed with the model, to within 2 mm at the limits.
+- **17,500 random clicks, entries, drags and keys,** with some keys pressed during a drag. Nothing
+  crashed. At every 25th step the notice was checked against the model of the saved plan, and agreed.
+- A tab that was frozen, or left and returned to by Back, while another tab ticked a door. Blocked
+  storage. Downloading and reopening plans with odd names.
+- Rapid clicks past the limits on cars and train types, keys behind a dialog, Ctrl+Z in a field,
+  placing a pillar while zoomed in, and swipes and pinches at a phone's size.
+- A platform over 320 m long, with 72 unlike cars that all run. No click took 2 s.
+
+### Bug
+
+**1. After opening a plan that's the same as the present one, Undo takes away earlier work, though
+the page says that it "brings back the plan that you had".**
+
+- *Input:* In Foundry Street, under *Doors*, tick the eastbound Eight-car's 2A as out of use. Click
+  *Download*, open that file with *Open a file*, and click *Replace it*. The page says "Opened Foundry
+  Street. Undo brings back the plan that you had." Click *Undo*.
+- *Right answer:* The plan from just before the file was opened, with 2A out of use, since that's what
+  the page has just promised. A planner who opens a file to see what's in it will rely on that.
+- *What it did:* It cleared the tick, with no message, and the notice lists 2A under *Open*. Redo
+  brings the tick back, if she notices. Choosing The Crescent from *New* twice does the same: one Undo
+  gives Foundry Street.
+
+### For the owner to decide
+
+Each of these was seen, and could hurt a user, but may be as you want it. The worst come first.
+
+1. **Should a pinch move what's under the first finger?** A pinch on empty ground zooms the drawing.
+   At a phone's size, in Foundry Street, the same pinch with its first finger on Barrier 2 didn't zoom.
+   It moved the barrier 7.3 m east and saved that, and 1C, which faces the real barrier, became open.
+   Begun on the train, it moved the mark from 145.0 m to 152.5 m. A test asks that a second finger
+   not disturb a drag, so this may be meant. Undo is the way back.
+2. **Should holding an arrow key on the slider use up Undo?** Each 10 cm is a step, and only 200 steps
+   are kept, which README.md doesn't say. Replace Foundry Street with The Crescent, and hold the left
+   arrow on the slider for 20 m. Undo can no longer bring Foundry Street back, nor anything else from
+   before the key was pressed.
+3. **Should a page that's printed from *Stopping mark* say what it's for?** The browser's own Print
+   there gives "Nose stops at 128.9 m" and both door lists, with no station, train or direction.
