@@ -51,3 +51,22 @@ test "a finger's drag is saved when it's lifted, unless the browser cancels it" 
   if is_canceled { tab.cancel_touch() } else { tab.finger_up() }
   expect_at_rest(tab, if is_canceled { 506 } else { 300 })
 }
+
+test "no drag moves a mark once two fingers are down, wherever the other is and whichever was first" {
+  set_time_limit(120s)
+  (surface, other, dragger) = (each(Surface.all), each(Surface.all), each(1, 2))
+  tab = open_plan()
+  (route, aside) = (route_on(tab, surface), route_on(tab, other))
+  if dragger == 2 { tab.finger_down(aside.target, aside.end, aside.y, finger: 1) }
+  tab.finger_down(route.target, route.start, route.y, finger: dragger)
+  if dragger == 1 {
+    tab.finger_move(route.target, route.midway, route.y)
+    tab.finger_down(aside.target, aside.end, aside.y, finger: 2)
+  }
+
+  expect flag(tab) == "Stop 50.6 m"
+  tab.finger_up(finger: 3 - dragger)
+  tab.finger_move(route.target, route.end, route.y, finger: dragger)
+  tab.finger_up(finger: dragger)
+  expect_at_rest(tab, 506)
+}
