@@ -77,6 +77,11 @@ the west end, so those change, all in one step for Undo.
 - Any other change of the edge keeps distances from the west end. That includes a fresh sketch, so
   check the works against the ground after one.
 
+**Two fingers zoom the drawing,** wherever on it they land, and with any tool. A second finger
+anywhere on the page calls off a drag, whether that's in the drawing, on the chart or on the slider.
+A car that's being sorted goes back when it's let go. Until every finger is lifted, nothing can be
+dragged or drawn, and the shortcuts do nothing.
+
 ### Proved
 
 These gaps apply to all of the rules below. What falls in them is only tested.
@@ -186,6 +191,8 @@ trains.
 - That the page gives the rules the right plan, train and direction, and gives the door lists and the
   chart that train's own strike. After every event in every page test, the chart's count at the mark
   has to match the door lists, unless the edge is being dragged.
+- That a pinch changes nothing. From each thing that a finger can take hold of, up to three fingers
+  move at random, and the zoom is compared with what the same fingers do on empty ground.
 - Everything on the screen, and reading what's typed, dragging, Undo and saving.
 
 ## What it assumes

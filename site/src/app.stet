@@ -6,6 +6,7 @@ import widgets/toasts
 import widgets/tooltips
 import ./state/commands
 import ./state/files
+import ./state/fingers
 import ./state/layout { Panel }
 import ./views/door_lists { Tally }
 import ./views/doors_panel { DoorsPanel }
@@ -22,7 +23,7 @@ import ./views/trains_panel { TrainsPanel }
 claim before files.replace_plan(_) { dialog.confirm returned true }
 
 view Page() {
-  <div class="app" on.keydown={commands.press(event)}>
+  <div class="app" on.mount={fingers.watch()} on.keydown={commands.press(event)}>
     <Masthead/>
     <main>
       <section class="stage dark" aria-label="Plan">

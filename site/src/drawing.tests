@@ -62,13 +62,10 @@ test "a drag that's called off leaves no trace" {
   expect saved_plan(tab) == test_plan() and shut_list(tab).size == 2 and tab.is_disabled("Undo")
 }
 
-test "a second finger doesn't disturb a drag, and a canceled touch undoes it" {
+test "a canceled touch undoes a drag" {
   tab = open_plan()
   tab.finger_down(css("#plan"), 45.0, 1.5)
-  tab.finger_down(css("#plan"), 32.0, -3.0, finger: 2)
   tab.finger_move(css("#plan"), 40.0, 1.5)
-  tab.finger_move(css("#plan"), 10.0, -3.0, finger: 2)
-  tab.finger_up(finger: 2)
   expect flag(tab) == "Stop 45.6 m"
   tab.cancel_touch()
   expect flag(tab) == "Stop 50.6 m" and saved_plan(tab) == test_plan()

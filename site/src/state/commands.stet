@@ -1,6 +1,7 @@
 // The keyboard's shortcuts.
 import widgets/shortcuts { Command }
 import ./document
+import ./fingers
 import ./gesture
 import ./tools { Tool }
 
@@ -23,6 +24,7 @@ var listener = shortcuts.Listener()
 
 pub fn press(key: KeyEvent) {
   action = @listener.press(key, commands) else return
+  if fingers.is_pinching { return }
 
   // In the middle of a drag, any shortcut only calls it off.
   if gesture.is_active or document.has_draft {

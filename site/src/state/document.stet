@@ -3,6 +3,7 @@ import storage
 import extra/undo
 import ../rules/plan { Plan }
 import ../rules/samples { Sample }
+import ./fingers
 
 live saved = storage.slot("plan", Sample.foundry.plan(), on.outside_change: forget_history())
 
@@ -19,16 +20,26 @@ pub live is_unreadable = @saved.is_unreadable
 pub live can_undo = @history.can_undo()
 pub live can_redo = @history.can_redo()
 
+task call_off_for_a_pinch {
+  run while fingers.is_pinching
+
+  drop_draft()
+}
+
 pub fn change(make_change: fn(edit Plan)) {
-  draft_change(make_change)
+  @draft = changed(make_change)
   keep_draft()
 }
 
-// Each draft starts again from the settled plan.
+// Each draft starts again from the settled plan. Nothing can be dragged during a pinch.
 pub fn draft_change(make_change: fn(edit Plan)) {
+  if not fingers.is_pinching { @draft = changed(make_change) }
+}
+
+fn changed(make_change: fn(edit Plan)) -> Plan {
   var next = @settled
   make_change(edit next)
-  @draft = next
+  next
 }
 
 pub fn keep_draft() {

@@ -12,6 +12,7 @@ import ../rules/train { DoorId }
 import ../rules/units { Millimeters }
 import ../rules/vector { Vector }
 import ./document
+import ./fingers
 import ./focus
 import ./layout
 import ./tools
@@ -41,9 +42,10 @@ pub var refusal: Refusal? = none
 
 pub live is_active = @press is not none
 
-// A drag is measured against the plan as it was, so it ends if anything else changes that.
+// A drag is measured against the plan as it was, so it ends if anything else changes that. A
+// second finger ends it too.
 task cancel_when_overtaken {
-  restart on document.settled, focus.chosen.id, focus.direction, tools.tool
+  restart on document.settled, focus.chosen.id, focus.direction, tools.tool, fingers.is_pinching
 
   cancel()
 }
@@ -53,9 +55,14 @@ pub fn touch(grip: Grip) {
   if @touched is none { @touched = grip }
 }
 
-// Returns false if the press isn't for the plan, and can pan the picture instead.
+// Returns false if the press isn't for the plan, and can pan or zoom the picture instead.
 pub fn begin(event: PointerEvent, at: Vector) -> Bool {
   piece = @touched.take()
+  if fingers.is_pinching {
+    tools.select(:nothing)
+    return false
+  }
+
   if @is_active { return true }
   if event.button != 0 { return false }
 

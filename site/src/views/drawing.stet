@@ -1,4 +1,5 @@
 // The plan of the platform, with the chosen train standing at its mark.
+import page
 import extra/zoomable { Zoomable }
 import ../rules/framing { Frame, platform_depth }
 import ../rules/notice { do_not_run }
@@ -6,6 +7,7 @@ import ../rules/plan { mark_text }
 import ../rules/survey { stop_meters }
 import ../rules/vector { Vector }
 import ../state/document
+import ../state/fingers
 import ../state/focus
 import ../state/gesture
 import ../state/layout
@@ -23,18 +25,57 @@ pub view Drawing() {
   // A phone starts zoomed in, since the whole platform would be too small to read.
   var zoom = zoomable.Zoom.new(scale: if Window.size().0 < 700 { 3.0 } else { 1.0 })
 
-  // The view goes with the train, unless the planner has hold of something in it.
+  // While a finger is down, this is the zoom from before its latest event.
+  var earlier_zoom: zoomable.Zoom? = none
+  var was_last_press_for_plan = false
+
+  // The view goes with the train, unless the planner has hold of something in it or is pinching it.
   task keep_nose_in_view {
     restart on focus.mark, focus.direction, @frame
 
-    if @zoom.scale > 1.0 and not gesture.is_active { @zoom = zoom_on_nose(@frame, @zoom.scale) }
+    if gesture.is_active or fingers.is_pinching { return }
+    if @zoom.scale > 1.0 { @zoom = zoom_on_nose(@frame, @zoom.scale) }
   }
 
   fn point_under(event: PointerEvent) -> Vector {
-    @frame.point(event.x / event.width, event.y / event.height)
+    box = page.rect("#plan") else panic("the drawing is on the page")
+    @frame.point((event.client_x - box.x) / box.width, (event.client_y - box.y) / box.height)
   }
 
-  <div class="board-frame" style.--shape="{@frame.width / @frame.height}">
+  // Any finger may turn out to be the first of a pinch, so Zoomable hears even one that's for the
+  // plan. `follow` and `release` come after it, and take back its pan or its double tap.
+  fn press(event: PointerEvent) {
+    is_for_plan = gesture.begin(event, point_under(event))
+    if event.touch { @earlier_zoom = @zoom } else if is_for_plan { event.stop_propagation() }
+  }
+
+  fn follow(event: PointerEvent) {
+    if @earlier_zoom is some(earlier) {
+      if gesture.is_active { @zoom = earlier } else { @earlier_zoom = @zoom }
+    }
+
+    gesture.follow(event, point_under(event))
+  }
+
+  fn release(event: PointerEvent) {
+    was_for_plan = replace(edit @was_last_press_for_plan, gesture.is_active)
+    if @earlier_zoom.take() is some(earlier) and (gesture.is_active or was_for_plan) {
+      @zoom = earlier
+    }
+
+    gesture.finish(event)
+  }
+
+  <div
+    class="board-frame"
+    style.--shape="{@frame.width / @frame.height}"
+    on.pointermove={follow(event)}
+    on.pointerup={release(event)}
+    on.pointercancel={
+      @earlier_zoom = none
+      gesture.cancel()
+    }
+  >
     <Zoomable label="Platform plan" class="board" zoom={edit @zoom} fills>
       <svg
         id="plan"
@@ -43,10 +84,9 @@ pub view Drawing() {
         class.rolling={motion.lag.abs() > 0.3}
         role="img"
         aria-label="The platform, with the train at its mark"
-        on.pointerdown={if gesture.begin(event, point_under(event)) { event.stop_propagation() }}
-        on.pointermove={gesture.follow(event, point_under(event))}
-        on.pointerup={gesture.finish(event)}
-        on.pointercancel={gesture.cancel()}
+        on.pointerdown={press(event)}
+        // With this, it follows a pointer outside its edges.
+        on.pointermove={}
       >
         <Patterns/>
         <Rails track={focus.track}/>

@@ -5,6 +5,7 @@ import ../rules/plan { most_train_types }
 import ../rules/train { Car, most_cars }
 import ../rules/units { meters_text }
 import ../state/document
+import ../state/fingers
 import ../state/fleet
 import ../state/focus
 import ./car_row { CarRow }
@@ -74,7 +75,12 @@ view Cars() {
       label="Cars"
       class="cars"
       by_handle_only
-      on.move={fleet.change_cars(cars => value.apply(edit cars, car => car.id))}
+      // Sortable's drag can't be called off from outside, so a pinch only voids the drop.
+      on.move={
+        if not fingers.is_pinching {
+          fleet.change_cars(cars => value.apply(edit cars, car => car.id))
+        }
+      }
     >
       view row(car) { <CarRow car={car} number={number_of(car)}/> }
     </Sortable>
