@@ -67,6 +67,14 @@ pub fn shut_list(tab: BrowserTab) -> List<Text> { tab.texts(css(".shut-list li")
 
 pub fn flag(tab: BrowserTab) -> Text { tab.texts(css("#plan .flag")).join("") }
 
+// Goes to the notice, and reads the first train's eastbound line.
+pub fn eastbound_line(tab: BrowserTab) -> Text {
+  tab.click("Notice")
+  tab.click("Copy")
+  lines = (tab.copied() else "").lines()
+  lines[(lines.find("Eastbound") else panic("no notice was copied")) + 1]
+}
+
 pub fn enter(tab: BrowserTab, field: Str, text: Str) {
   tab.type(field, text)
   tab.press("enter")
