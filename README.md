@@ -82,6 +82,11 @@ anywhere on the page calls off a drag, whether that's in the drawing, on the cha
 A car that's being sorted goes back when it's let go. Until every finger is lifted, nothing can be
 dragged or drawn, and the shortcuts do nothing.
 
+**Delete and Backspace remove what's just been selected,** in the drawing or under *Platform*, and the
+page names it: "Removed Barrier 1." After a change of panel, a click in a panel or a Tab to one of its
+controls, they remove nothing until something is selected again. It stays selected meanwhile, and the
+*Remove* button still works.
+
 ### Proved
 
 These gaps apply to all of the rules below. What falls in them is only tested.
@@ -193,6 +198,7 @@ trains.
   has to match the door lists, unless the edge is being dragged.
 - That a pinch changes nothing. From each thing that a finger can take hold of, up to three fingers
   move at random, and the zoom is compared with what the same fingers do on empty ground.
+- That Delete and Backspace remove only what's just been selected, and name it, after random steps.
 - Everything on the screen, and reading what's typed, dragging, Undo and saving.
 
 ## What it assumes

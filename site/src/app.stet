@@ -8,6 +8,7 @@ import ./state/commands
 import ./state/files
 import ./state/fingers
 import ./state/layout { Panel }
+import ./state/tools
 import ./views/door_lists { Tally }
 import ./views/doors_panel { DoorsPanel }
 import ./views/drawing { Drawing }
@@ -50,7 +51,14 @@ view Desk() {
     >
       view label(panel) { {panel.title} }
     </tabs.Tabs>
-    <tabs.Panel id="panels" class="panel">
+    // A control may have kept the focus while something was selected, so focusin isn't enough.
+    <tabs.Panel
+      id="panels"
+      class="panel"
+      on.focusin={tools.turn_away()}
+      on.pointerdown={tools.turn_away()}
+      on.input={tools.turn_away()}
+    >
       match layout.panel {
         :marks => <MarkPanel/>
         :doors => <DoorsPanel/>

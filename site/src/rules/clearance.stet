@@ -15,6 +15,8 @@ pub type Setback = Int where 0 <= it <= 5000
 pub data Obstacle { key id: Int, kind: Kind, from: Millimeters, to: Millimeters, setback: Setback }
   where from < to
 
+pub fn Obstacle.name(self) -> Text { "{@kind.label} {@id}" }
+
 pub fn Obstacle.stretch(self) -> Stretch { Stretch { from: @from, to: @to } }
 
 pub fn Obstacle.moved_to(self, next: Stretch) -> Obstacle {

@@ -35,7 +35,7 @@ pub fn press(key: KeyEvent) {
   match action {
     :undo => document.undo()
     :redo => document.redo()
-    :remove => tools.remove_selected()
+    :remove => tools.remove_by_key()
     :escape => tools.take_up(:move)
     :take_up(tool) => tools.take_up(tool)
   }

@@ -1,4 +1,5 @@
 // Which panel is showing under the plan.
+import ./tools
 
 pub table Panel | title: Str {
   marks         | "Stopping mark"
@@ -10,7 +11,10 @@ pub table Panel | title: Str {
 
 pub var panel = Panel.marks
 
-pub fn show(next: Panel) { @panel = next }
+pub fn show(next: Panel) {
+  @panel = next
+  tools.turn_away()
+}
 
 // For a control that doesn't take the focus. A field that's removed while it has the focus loses
 // what was typed in it, so the focus goes to the panel's tab first.

@@ -16,6 +16,10 @@ pub type Selection = nothing | obstacle(id: Int) | exit(id: Int) | point(index: 
 pub var tool = Tool.move
 var chosen = Selection.nothing
 
+// Once the planner has turned to something else, Delete and Backspace aren't meant for what's
+// chosen.
+var is_just_chosen = false
+
 // An Undo may have taken away what was chosen.
 pub live selection: Selection = match @chosen {
   :obstacle(id) if document.plan.obstacles.any(it => it.id == id) => @chosen
@@ -29,7 +33,30 @@ pub fn take_up(next: Tool) {
   @chosen = :nothing
 }
 
-pub fn select(next: Selection) { @chosen = next }
+pub fn select(next: Selection) {
+  @chosen = next
+  @is_just_chosen = true
+}
+
+pub fn turn_away() { @is_just_chosen = false }
+
+// A key may be pressed by mistake, so this says what it has removed.
+pub fn remove_by_key() {
+  if not @is_just_chosen { return }
+  name = selected_name() else return
+  before = document.settled
+  remove_selected()
+  if document.settled != before { toasts.show("Removed {name}.") }
+}
+
+fn selected_name() -> Text? {
+  match @selection {
+    :obstacle(id) => document.plan.obstacles.first_where(it => it.id == id)?.name()
+    :exit(id) => document.plan.exits.first_where(it => it.id == id)?.name()
+    :point(index) => "point {index + 1}"
+    :nothing => none
+  }
+}
 
 pub fn remove_selected() {
   match @selection {

@@ -24,8 +24,7 @@ const columns = [
 ]
 
 pub view ObstacleTable() {
-  live rows =
-    document.plan.obstacles.map(it => ObstacleRow { name: "{it.kind.label} {it.id}", obstacle: it })
+  live rows = document.plan.obstacles.map(it => ObstacleRow { name: it.name(), obstacle: it })
   live table = data_table.table(@rows, row => row.name, columns, is_paged: false)
 
   <section class="obstacles">
