@@ -1,6 +1,6 @@
 import json
 import test_tabs { BrowserTab, css }
-import ./fixtures { exit_plan, mixed_plan, open_plan, saved_plan, test_plan }
+import ./fixtures { eastbound_line, exit_plan, mixed_plan, open_plan, saved_plan, test_plan }
 import ./rules/plan { Plan }
 
 with test_tabs
@@ -82,6 +82,33 @@ test "starting from a sample can be undone" {
   tab.click("The Crescent, one long bend")
   tab.click("Replace it")
   expect tab.count(css("#plan .car")) == 6
+  tab.click("Undo")
+  expect saved_plan(tab) == test_plan()
+}
+
+test "opening a file that's the same as the plan is still one step for Undo" {
+  tab = open_plan()
+  tab.click("Doors")
+  tab.click("Out of use: 1B")
+  tab.click("Download")
+  open_file(tab, tab.downloads()[0].text())
+  tab.click("Replace it")
+  tab.click("Undo")
+  expect eastbound_line(tab) == "Pair: stop at 50.6 m. Keep shut: 1A, 1B, 2A. Open: 1C, 2B, 2C."
+  tab.click("Undo")
+  expect saved_plan(tab) == test_plan()
+}
+
+test "choosing one sample twice is two steps for Undo" {
+  tab = open_plan()
+  for _ in 0..2 {
+    tab.click("New")
+    tab.click("The Crescent, one long bend")
+    tab.click("Replace it")
+  }
+
+  tab.click("Undo")
+  expect tab.texts(css(".station")) == ["The Crescent"]
   tab.click("Undo")
   expect saved_plan(tab) == test_plan()
 }
