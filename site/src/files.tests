@@ -1,7 +1,9 @@
 import json
+import random
 import test_tabs { BrowserTab, css }
 import ./fixtures { eastbound_line, exit_plan, mixed_plan, open_plan, saved_plan, test_plan }
 import ./rules/plan { Plan }
+import ./rules/samples { Sample }
 
 with test_tabs
 
@@ -111,6 +113,41 @@ test "choosing one sample twice is two steps for Undo" {
   expect tab.texts(css(".station")) == ["The Crescent"]
   tab.click("Undo")
   expect saved_plan(tab) == test_plan()
+}
+
+type Step = move_mark | open_file | open_sample | undo | redo
+
+test "after any steps, Undo and Redo go through every plan that there's been, one at a time" {
+  set_time_limit(120s)
+  var rng = random.new(each(0..4)), at = 0
+  var plans: List<Plan> = [test_plan()]
+  tab = open_plan()
+  for _ in 0..20 {
+    step = Step.all[rng.below(Step.all.size)]
+    var next = copy plans[at]
+    match step {
+      :move_mark => {
+        tab.click("10 cm west")
+        next.train_types[0].east_mark -= 1
+      }
+      :open_file => {
+        if rng.below(2) == 0 { next = plans[rng.below(plans.size)] }
+        open_file(tab, json.encode(next))
+        tab.click("Replace it")
+      }
+      :open_sample => {
+        next = Sample.blank.plan()
+        for target in ["New", Sample.blank.title, "Replace it"] { tab.click(target) }
+      }
+      :undo => tab.press("ctrl+z")
+      :redo => tab.press("ctrl+shift+z")
+    }
+
+    if step is not :undo | :redo { plans = plans[..=at] + [next] }
+    at = if step == :undo { max(at - 1, 0) } else { min(at + 1, plans.size - 1) }
+    expect saved_plan(tab) == plans[at]
+    expect (tab.is_enabled("Undo"), tab.is_enabled("Redo")) == (at > 0, at < plans.size - 1)
+  }
 }
 
 test "a plan isn't lost to one slip in a menu, or to a look at another file" {
