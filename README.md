@@ -22,7 +22,8 @@ It's written in Stet, whose pages are experimental. It has only been tried in Ch
 5. **Print or copy the notice** for drivers, which has every train in both directions.
 
 Changes can be undone, and a plan can be downloaded and opened again. The browser keeps one plan, so
-*New* and *Open a file* ask before they replace it.
+*New* and *Open a file* ask before they replace it. That's always one step for Undo, even if the two
+plans are the same.
 
 ## The rules that it keeps
 
@@ -199,6 +200,7 @@ trains.
 - That a pinch changes nothing. From each thing that a finger can take hold of, up to three fingers
   move at random, and the zoom is compared with what the same fingers do on empty ground.
 - That Delete and Backspace remove only what's just been selected, and name it, after random steps.
+- That one Undo brings back a replaced plan. Random steps are compared with a list of every plan.
 - Everything on the screen, and reading what's typed, dragging, Undo and saving.
 
 ## What it assumes

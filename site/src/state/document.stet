@@ -44,7 +44,12 @@ fn changed(make_change: fn(edit Plan)) -> Plan {
 
 pub fn keep_draft() {
   next = @draft.take() else return
-  if next == @settled { return }
+  if next != @settled { step_to(next) }
+}
+
+// This is always one step for Undo, even if `next` is the same as the present plan.
+pub fn step_to(next: Plan) {
+  drop_draft()
   @history.record(@settled)
   @saved.set(next)
 }

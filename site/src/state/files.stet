@@ -11,7 +11,7 @@ import ./tools
 const most_bytes = 1_000_000
 
 pub fn replace_plan(next: Plan) {
-  document.change(plan => plan = next)
+  document.step_to(next)
   tools.take_up(:move)
   toasts.show("Opened {next.name}. Undo brings back the plan that you had.")
 }
