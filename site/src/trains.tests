@@ -1,5 +1,5 @@
 import test_tabs { BrowserTab, css }
-import ./fixtures { enter, mixed_plan, open_plan, saved_plan, test_plan }
+import ./fixtures { eastbound_line, enter, mixed_plan, open_plan, saved_plan, test_plan }
 import ./rules/plan { TrainType }
 
 with test_tabs
@@ -60,6 +60,22 @@ test "a car that's half changed isn't used until its figures fit together" {
 
   tab.click("Undo")
   expect tab.value("Length of car 1") == "18" and tab.value("Doors of car 1") == "2, 9, 15"
+}
+
+test "a list of doors with a comma between two digits is refused" {
+  set_time_limit(120s)
+  tab = open_trains()
+  enter(tab, "Doors of car 1", each("2,5 9,7 15", "2,9,15", "2, 9,5, 15"))
+  expect saved_plan(tab) == test_plan()
+  expect tab.has_text(css(".mistake"), "Use a point for decimals, and a space after each comma.")
+}
+
+test "any other comma separates two doors" {
+  tab = open_trains()
+  enter(tab, "Doors of car 1", "2L,9R,15")
+  expect tab.value("Doors of car 1") == "2L, 9R, 15"
+  enter(tab, "Doors of car 1", "2.5, 9.7, 15")
+  expect eastbound_line(tab) == "Pair: stop at 50.6 m. Keep shut: 2A. Open: 1A, 1B, 1C, 2B, 2C."
 }
 
 test "a mistake can be put back, and doesn't follow the planner to another train" {
