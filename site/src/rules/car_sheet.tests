@@ -8,6 +8,36 @@ test "doors are read in any order, with or without commas" {
   expect CarSheet { ..sheet, doors: "" }.car(1).doors.is_empty()
 }
 
+table Separator   | written: Str {
+  space           | " "
+  comma           | ","
+  comma_and_space | ", "
+  space_and_comma | " ,"
+}
+
+data TypedDoor { at: u16, sides: Sides, has_decimal_comma: Bool, then: Separator }
+
+test "a list is read as just the doors that were meant, or refused if it could mean others" (
+  typed: List<TypedDoor>,
+) {
+  var text = "", is_ambiguous = false
+  for i, it in typed {
+    figure = meters_text(it.at).replace(".", if it.has_decimal_comma { "," } else { "." })
+    text.add(figure + suffix(it.sides) + it.then.written)
+
+    // "2,5" could be two doors, and "2,9" could be one.
+    if it.has_decimal_comma and it.at % 1000 != 0 { is_ambiguous = true }
+    if it.sides == :both and it.then == :comma and i + 1 < typed.size { is_ambiguous = true }
+  }
+
+  if is_ambiguous {
+    expect read_doors(text) fails _
+  } else {
+    meant = typed.map(it => Door { at: it.at, sides: it.sides })
+    expect read_doors(text) == meant.sorted_by(door => door.at)
+  }
+}
+
 test "each mistake is named" {
   expect CarSheet { ..sheet, length: "" }.car(1) fails Mistake.length
   expect CarSheet { ..sheet, length: "26.001" }.car(1) fails Mistake.length
