@@ -232,6 +232,8 @@ The brief leaves these open.
   and the page can't get it back.
 - **An edge is typed one figure at a time.** Each has to leave a valid edge, so a bend through close
   points takes many small changes. A mouse can sketch one in a stroke.
+- **A list of doors can't have a comma between two digits,** since "2,5" could be one door or two. So
+  "2,9,15" is refused too. Use a point for decimals, and a space after each comma.
 - **An older plan with two train names alike still opens,** with only a warning on its notice.
 - **A tick belongs to a train type, and not to one train.** If only one of several like trains has a
   door locked out, add a type for it.

@@ -10,6 +10,7 @@ pub table Mistake | message: Str {
   wheelbase       | "The bogies have to be from half the car's length to its whole length apart."
   door_width      | "The doors have to be from 0.6 to 2.4 m wide."
   unreadable_door | "Give each door in meters from the front, as in 2.8, 8.5L, 14.2."
+  decimal_comma   | "Use a point for decimals, and a space after each comma."
   too_many_doors  | "A car can have at most 8 doors."
   door_outside    | "A door sticks out past the end of the car."
   doors_overlap   | "Two doors overlap."
@@ -92,6 +93,8 @@ pub fn CarSheet.applied_to(self, car: Car) -> Car {
 
 // They may be typed in any order.
 fn read_doors(text: Str) -> List<Door> {
+  if has_comma_between_digits(text) { fail Mistake.decimal_comma }
+
   var doors = List<Door>()
   for word in text.replace(",", " ").upper_ascii().words() {
     sides: Sides = if word.ends_with("L") {
@@ -107,4 +110,13 @@ fn read_doors(text: Str) -> List<Door> {
   }
 
   doors.sorted_by(door => door.at)
+}
+
+// There's no telling whether "2,5" is one door or two.
+fn has_comma_between_digits(text: Str) -> Bool {
+  for i in 1..text.size - 1 {
+    if text[i] == ',' and text[i - 1].is_digit() and text[i + 1].is_digit() { return true }
+  }
+
+  false
 }

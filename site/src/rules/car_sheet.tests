@@ -3,7 +3,7 @@ import ./samples { Sample }
 const sheet = CarSheet { length: "16", wheelbase: "11", door_width: "1.4", doors: "3, 8, 13" }
 
 test "doors are read in any order, with or without commas" {
-  expect CarSheet { ..sheet, doors: " 13r 3,8.25L, " }.car(1).doors
+  expect CarSheet { ..sheet, doors: " 13r,3 8.25L, " }.car(1).doors
     == [Door { at: 3000 }, Door { at: 8250, sides: :left }, Door { at: 13_000, sides: :right }]
   expect CarSheet { ..sheet, doors: "" }.car(1).doors.is_empty()
 }
@@ -31,7 +31,7 @@ test "a list is read as just the doors that were meant, or refused if it could m
   }
 
   if is_ambiguous {
-    expect read_doors(text) fails _
+    expect read_doors(text) fails Mistake.decimal_comma
   } else {
     meant = typed.map(it => Door { at: it.at, sides: it.sides })
     expect read_doors(text) == meant.sorted_by(door => door.at)
