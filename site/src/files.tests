@@ -71,6 +71,21 @@ test "an older plan opens with no exits, no ticks and the default settings, and 
     """
 }
 
+test "a file whose trains' names read alike opens with the same lines, and one warning" {
+  var plan = test_plan()
+  plan.train_types[0].name = "Six car"
+  plan.train_types[1].name = "Six\u{a0}car"
+  tab = open_plan()
+  tab.click("Notice")
+  marks_and_doors = css(".orders tbody td:not(:first-child)")
+  before = tab.texts(marks_and_doors)
+  open_file(tab, json.encode(plan))
+  tab.click("Replace it")
+  expect saved_plan(tab) == plan and before.size == 12 and tab.texts(marks_and_doors) == before
+  expect tab.texts(css(".notice .alert"))
+    == ["More than one train is called Six car, so a driver can't tell which line to follow."]
+}
+
 test "a file that breaks a rule is refused, and the plan is left alone" {
   tab = open_plan()
   open_file(tab, json.encode(test_plan()).replace(`"at":15000`, `"at":17900`))

@@ -147,6 +147,26 @@ test "a type can't be given a name that a driver would take for another's" {
   expect saved_plan(tab).train_types[0].name == "PAIR"
 }
 
+test "a name can't differ from another's only by its kind of space, or by what doesn't show" {
+  set_time_limit(120s)
+  name = each("Six\u{a0}car", "Six\u{202f}car", "Six\u{3000}car", "Six car\u{200b}")
+  tab = open_trains()
+  enter(tab, "Train name", "Six car")
+  tab.click("Single")
+  enter(tab, "Train name", name)
+  expect saved_plan(tab).train_types[1].name == "Single"
+  expect tab.is_visible("Another train type has that name.")
+
+  enter(tab, "Train name", "Sixcar")
+  expect saved_plan(tab).train_types[1].name == "Sixcar"
+}
+
+test "a name with nothing visible in it is blank" {
+  tab = open_trains()
+  enter(tab, "Train name", "\u{200b}")
+  expect saved_plan(tab) == test_plan() and tab.is_visible("Train name can't be blank.")
+}
+
 test "a new type gets a name that no other has" {
   tab = open_trains()
   enter(tab, "Train name", "train  3")
