@@ -150,8 +150,9 @@ never to crash. The other rules say what an answer is, and not that there always
   notice has each name once, on the list that it belongs on, and has no other name.
 - **It gives every train its mark, unless the train would strike.** It warns of just those that would.
 - **It has one warning for each closed exit,** and none for an open one.
-- **It warns if two trains have exactly the same name.** Matching names that differ in case or
-  spacing, and refusing one as it's typed, are only tested.
+- **It warns if two trains have exactly the same name.** Matching names that differ in case,
+  spacing or characters that show nothing is only tested. So are refusing one as it's typed, and how
+  the warning spells the name.
 
 **Changing the plan**
 
@@ -216,7 +217,9 @@ The brief leaves these open.
   westbound one its right. *Reverse the train* puts the other end in front. To plan for a train that
   may come either way round, add a second type and reverse that.
 - Doors are named from the front, along the platform's side. So 2A is the second car's first.
-- A train type can't be given another's name, whatever its case or spacing.
+- A train type can't be given another's name, whatever its case or spacing. Every kind of space counts
+  as an ordinary one, and characters that show nothing are ignored. A train's or a station's name
+  with nothing visible in it is refused as blank.
 - An edge runs 30 to 250 m from west to east, with no bend tighter than a 60 m radius. A plan holds
   60 obstacles, 10 exits, and 6 train types of up to 12 cars with 8 doors each. With all of that, a
   change of edge, train or direction pauses the page for about 1.5 s, and so does ticking a door. With
@@ -235,6 +238,8 @@ The brief leaves these open.
 - **A list of doors can't have a comma between two digits,** since "2,5" could be one door or two. So
   "2,9,15" is refused too. Use a point for decimals, and a space after each comma.
 - **An older plan with two train names alike still opens,** with only a warning on its notice.
+- **Letters of different alphabets that look alike aren't matched.** A train called "A" in Latin and
+  one called "А" in Cyrillic are both taken, with no warning.
 - **A tick belongs to a train type, and not to one train.** If only one of several like trains has a
   door locked out, add a type for it.
 - **Crowding isn't judged.** Any open exit serves any number of people, however narrow it is, and a

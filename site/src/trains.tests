@@ -162,9 +162,12 @@ test "a name can't differ from another's only by its kind of space, or by what d
 }
 
 test "a name with nothing visible in it is blank" {
-  tab = open_trains()
-  enter(tab, "Train name", "\u{200b}")
-  expect saved_plan(tab) == test_plan() and tab.is_visible("Train name can't be blank.")
+  set_time_limit(120s)
+  (panel, field) = each(("Trains", "Train name"), ("Platform", "Station name"))
+  tab = open_plan()
+  tab.click(panel)
+  enter(tab, field, each("\u{200b}", "\u{2060}\u{a0}\u{ad}"))
+  expect saved_plan(tab) == test_plan() and tab.is_visible("{field} can't be blank.")
 }
 
 test "a new type gets a name that no other has" {

@@ -3,7 +3,8 @@ import ./exits { Exit }
 import ./outlook { outlook_for }
 import ./pinches { Pinches }
 import ./plan {
-  Name, Plan, TrainType, first_mark, last_mark, lay_track, mark_text, nearest_mark, platform_length,
+  Name, Plan, TrainType, as_seen, first_mark, last_mark, lay_track, mark_text, nearest_mark,
+  platform_length,
 }
 import ./seating { Pinch, Track }
 import ./train { Direction, Train, list_names, no_two_doors_share_a_name }
@@ -147,7 +148,7 @@ fn name_warnings(plan: Plan) -> List<Text> {
 }
 
 fn name_warning(train: Name) -> Text {
-  "More than one train is called {train}, so a driver can't tell which line to follow."
+  "More than one train is called {as_seen(train)}, so a driver can't tell which line to follow."
 }
 
 fn exit_warnings(plan: Plan) -> List<Text> {

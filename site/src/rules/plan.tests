@@ -25,6 +25,12 @@ test "a file with a door out of use on a side where there's none isn't a plan" {
     is none
 }
 
+test "a saved plan still opens if its names have nothing visible in them" {
+  var it = Plan { ..Sample.foundry.plan(), name: "\u{200b}" }
+  for edit each in it.train_types { each.name = "\u{200b}" }
+  expect json.try_decode<Plan>(json.encode(it)) == it
+}
+
 fn reads_with_exits(ids: [Int]) -> Bool {
   exits = ids.map(id => `{"id":` + "{id}" + `,"from":0,"to":3000}`).join(",")
   text = json.encode(Sample.blank.plan()).replace(`"exits":[]`, `"exits":[` + exits + "]")

@@ -2,7 +2,7 @@
 // so it never shows something other than what the plan uses.
 import unicode
 import widgets/toasts
-import ../rules/plan { Name }
+import ../rules/plan { Name, as_seen }
 import ../rules/units { Unit }
 
 pub fn refuse(reason: Str) { toasts.show(reason, kind: :warning) }
@@ -34,8 +34,11 @@ pub view LengthField(
 
 pub view NameField(label: Str, name: Text, on.enter: Name) {
   fn enter(text: Str) {
-    entered = Name.of(unicode.trim(text)) else return refuse("{label} can't be blank.")
-    on.enter(entered)
+    if Name.of(unicode.trim(text)) is some(entered) and not as_seen(entered).is_empty() {
+      return on.enter(entered)
+    }
+
+    refuse("{label} can't be blank.")
   }
 
   <label>{label} <input maxlength="40" value={name} on.change={enter(value)}/></label>
