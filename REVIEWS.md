@@ -1,5 +1,8 @@
 # Reviews
 
+Nothing below is still open. Both bugs are fixed, and so are the pinch, the decimal comma, and Delete
+and Backspace. The owner has settled the other questions: the page stays as it is.
+
 ## 2027-01-09, at e2684f0
 
 One bug was found. No door was wrongly listed as open or shut.
