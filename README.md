@@ -241,7 +241,12 @@ The brief leaves these open.
 - **Letters of different alphabets that look alike aren't matched.** A train called "A" in Latin and
   one called "А" in Cyrillic are both taken, with no warning.
 - **A tick belongs to a train type, and not to one train.** If only one of several like trains has a
-  door locked out, add a type for it.
+  door locked out, add a type for it. A tick isn't shared with a reversed copy of its type, so tick
+  the same door in both.
+- **The notice doesn't say when ways out aren't checked.** Only *Stopping mark* does.
+- **Undo keeps 200 steps,** and each 10 cm that a key moves the slider is one.
+- ***Use the best mark for every train* may move a mark for no gain.**
+- **Only *Notice* is meant for printing,** and a long list there may run over a sheet.
 - **Crowding isn't judged.** Any open exit serves any number of people, however narrow it is, and a
   walk leaves out the distance across the platform.
 - **Walks are judged at 10 cm steps, like all else.** Midway between two exits, a doorway can be up to
