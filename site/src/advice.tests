@@ -1,5 +1,6 @@
 import test_tabs { css }
-import ./fixtures { enter, flag, mixed_plan, open_plan, saved_plan, shut_list, test_plan }
+import ./fixtures { mixed_plan, test_plan }
+import ./helpers { enter, flag, open_plan, saved_plan, shut_list }
 import ./rules/examples { barrier, circular_edge }
 import ./rules/plan { Plan, TrainType }
 

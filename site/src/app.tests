@@ -1,5 +1,6 @@
 import test_tabs { css, open_tab, wait }
-import ./fixtures { largest_plan, open_plan }
+import ./fixtures { largest_plan }
+import ./helpers { open_plan, stroke }
 
 with test_tabs
 
@@ -51,9 +52,7 @@ test "the largest plan is drawn, and can't be added to" {
   tab = open_plan(largest_plan())
   expect tab.count(css("#plan .door")) == 96
   tab.click("Pillar")
-  tab.point_at(css("#plan"), 102.2, -1.2)
-  tab.pointer_down()
-  tab.pointer_up()
+  stroke(tab, [(102.2, -1.2)])
   expect tab.is_visible("A plan can have at most 60 pillars and barriers.")
   tab.click("Trains")
   expect tab.is_disabled("Add a car") and tab.is_disabled("Add a train type")

@@ -1,15 +1,12 @@
 import test_tabs { css }
-import ./fixtures { enter, exit_plan, largest_plan, mixed_plan, open_plan, test_plan }
+import ./fixtures { exit_plan, largest_plan, mixed_plan, test_plan }
+import ./helpers { column, enter, open_plan }
 import ./rules/edge { Edge, Point }
 import ./rules/examples { circular_edge }
 import ./rules/exits { Exit }
 import ./rules/plan { Plan }
 
 with test_tabs
-
-fn column(tab: test_tabs.BrowserTab, number: Int) -> Text {
-  tab.texts(css(".door-table tbody td:nth-child({number})")).join("|")
-}
 
 test "the table has each door once, with its order, its place and its gap" {
   tab = open_plan()
@@ -29,8 +26,7 @@ fn walks(tab: test_tabs.BrowserTab) -> List<Text> {
 }
 
 test "each open door has its exit and its walk, which is rounded up" {
-  tab = open_plan(exit_plan())
-  tab.click("Doors")
+  tab = open_plan(exit_plan(), panel: "Doors")
   expect column(tab, 3)
     == "No way out|No way out|No way out|Barrier|11.3 m to Exit 1|5.3 m to Exit 1"
   tab.click("Platform")
@@ -43,8 +39,7 @@ test "each open door has its exit and its walk, which is rounded up" {
 
 test "a door's exit is the nearest that it reaches, and is the same after a reload" {
   // 2B is 11.1 m from Exit 2, but the barrier is between them.
-  tab = open_plan(exit_plan())
-  tab.click("Platform")
+  tab = open_plan(exit_plan(), panel: "Platform")
   tab.click("Add an exit")
   enter(tab, "Start of Exit 2", "34")
   for _ in 0..2 {
@@ -93,8 +88,7 @@ test "the close-up starts at the widest gap, and moves to the door that's picked
 }
 
 test "a picked door that the next train doesn't have is let go" {
-  tab = open_plan()
-  tab.click("Doors")
+  tab = open_plan(panel: "Doors")
   tab.click("Look at door 2C")
   tab.click("Single")
   expect tab.texts(css(".door-name"))[0].starts_with("1")
@@ -102,8 +96,7 @@ test "a picked door that the next train doesn't have is let go" {
 
 test "the table has all the doors of the longest train" {
   set_time_limit(120s)
-  tab = open_plan(largest_plan())
-  tab.click("Doors")
+  tab = open_plan(largest_plan(), panel: "Doors")
   expect tab.count(css(".door-table tbody tr")) == 96
 }
 

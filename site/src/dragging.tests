@@ -1,6 +1,6 @@
 // A mark can be dragged in three places, and a drag has to end in the same way in all of them.
 import test_tabs { BrowserTab, css }
-import ./fixtures { flag, open_plan, saved_plan }
+import ./helpers { flag, open_plan, saved_plan }
 import ./rules/plan { mark_text }
 
 with test_tabs

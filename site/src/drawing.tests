@@ -1,22 +1,10 @@
-// The test plan's edge runs along y = 0, so a point of the drawing is so many meters along, and
-// minus so many in from the edge.
+// What each tool does when it's pressed or dragged on the drawing.
 import test_tabs { BrowserTab, css }
-import ./fixtures { exit_plan, flag, open_plan, saved_plan, shut_list, test_plan }
+import ./fixtures { exit_plan, test_plan }
+import ./helpers { flag, hold, open_plan, saved_plan, shut_list, stroke }
 import ./rules/exits { Exit }
 
 with test_tabs
-
-fn hold(tab: BrowserTab, path: [(F64, F64)]) {
-  for i, (x, y) in path {
-    tab.point_at(css("#plan"), x, y)
-    if i == 0 { tab.pointer_down() }
-  }
-}
-
-fn stroke(tab: BrowserTab, path: [(F64, F64)]) {
-  hold(tab, path)
-  tab.pointer_up()
-}
 
 fn obstacles(tab: BrowserTab) -> List<Text> {
   saved_plan(tab).obstacles.map(it => "{it.kind.name} {it.from} {it.to} {it.setback}")

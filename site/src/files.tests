@@ -1,7 +1,8 @@
 import json
 import random
 import test_tabs { BrowserTab, css }
-import ./fixtures { eastbound_line, exit_plan, mixed_plan, open_plan, saved_plan, test_plan }
+import ./fixtures { exit_plan, mixed_plan, test_plan }
+import ./helpers { notice_lines, open_plan, saved_plan }
 import ./rules/plan { Plan }
 import ./rules/samples { Sample }
 
@@ -75,8 +76,7 @@ test "a file whose trains' names read alike opens with the same lines, and one w
   var plan = test_plan()
   plan.train_types[0].name = "Six car"
   plan.train_types[1].name = "Six\u{a0}car"
-  tab = open_plan()
-  tab.click("Notice")
+  tab = open_plan(panel: "Notice")
   marks_and_doors = css(".orders tbody td:not(:first-child)")
   before = tab.texts(marks_and_doors)
   open_file(tab, json.encode(plan))
@@ -104,14 +104,14 @@ test "starting from a sample can be undone" {
 }
 
 test "opening a file that's the same as the plan is still one step for Undo" {
-  tab = open_plan()
-  tab.click("Doors")
+  tab = open_plan(panel: "Doors")
   tab.click("Out of use: 1B")
   tab.click("Download")
   open_file(tab, tab.downloads()[0].text())
   tab.click("Replace it")
   tab.click("Undo")
-  expect eastbound_line(tab) == "Pair: stop at 50.6 m. Keep shut: 1A, 1B, 2A. Open: 1C, 2B, 2C."
+  expect notice_lines(tab, "Pair")[0]
+    == "Pair: stop at 50.6 m. Keep shut: 1A, 1B, 2A. Open: 1C, 2B, 2C."
   tab.click("Undo")
   expect saved_plan(tab) == test_plan()
 }

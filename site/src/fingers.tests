@@ -1,7 +1,8 @@
 // Two fingers zoom the drawing, and never change the plan.
 import random
 import test_tabs { BrowserTab, css }
-import ./fixtures { exit_plan, flag, mixed_plan, open_plan, saved_plan, test_plan }
+import ./fixtures { exit_plan, mixed_plan, test_plan }
+import ./helpers { flag, open_plan, saved_plan }
 import ./rules/framing { Frame }
 import ./rules/plan { Plan }
 

@@ -1,6 +1,4 @@
-// A plan for page tests, which is simple enough that its answers can be worked out by hand.
-import json
-import test_tabs { BrowserTab, css, open_blank_tab }
+// Plans for page tests. Most are simple enough that their answers can be worked out by hand.
 import ./rules/clearance { Limits, Obstacle }
 import ./rules/examples { barrier, mixed_train, plain_train, straight_edge }
 import ./rules/edge { Edge, Point }
@@ -49,35 +47,6 @@ pub fn mixed_plan() -> Plan {
     track_offset: 1750,
     train_types: [TrainType { id: 1, name: "Mixed", train, east_mark: 441, west_mark: 260 }],
   }
-}
-
-pub fn open_plan(plan: Plan = test_plan()) -> BrowserTab {
-  tab = open_blank_tab()
-  tab.store(:local, "plan", json.encode(plan))
-  tab.set_reduced_motion(true)
-  tab.visit("/")
-  tab
-}
-
-pub fn saved_plan(tab: BrowserTab) -> Plan {
-  json.try_decode<Plan>(tab.stored(:local, "plan") else "") else panic("no plan is saved")
-}
-
-pub fn shut_list(tab: BrowserTab) -> List<Text> { tab.texts(css(".shut-list li")) }
-
-pub fn flag(tab: BrowserTab) -> Text { tab.texts(css("#plan .flag")).join("") }
-
-// Goes to the notice, and reads the first train's eastbound line.
-pub fn eastbound_line(tab: BrowserTab) -> Text {
-  tab.click("Notice")
-  tab.click("Copy")
-  lines = (tab.copied() else "").lines()
-  lines[(lines.find("Eastbound") else panic("no notice was copied")) + 1]
-}
-
-pub fn enter(tab: BrowserTab, field: Str, text: Str) {
-  tab.type(field, text)
-  tab.press("enter")
 }
 
 // As much as a plan may hold, on a long platform that winds as tightly as it may.

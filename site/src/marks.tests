@@ -1,5 +1,6 @@
 import test_tabs { css, open_blank_tab, open_tab }
-import ./fixtures { flag, mixed_plan, open_plan, saved_plan, shut_list }
+import ./fixtures { mixed_plan }
+import ./helpers { flag, open_plan, saved_plan, shut_list }
 
 with test_tabs
 

@@ -1,6 +1,7 @@
 // A door that's out of use stays shut.
 import test_tabs { BrowserTab, css, open_tab }
-import ./fixtures { enter, flag, mixed_plan, open_plan, saved_plan, shut_list, test_plan }
+import ./fixtures { mixed_plan, test_plan }
+import ./helpers { enter, flag, notice_lines, open_plan, saved_plan, shut_list }
 import ./rules/examples { circular_edge }
 import ./rules/plan { Plan }
 
@@ -25,17 +26,10 @@ fn ticked(tab: BrowserTab) -> Text {
   doors.filter(door => tab.is_checked("Out of use: {door}")).join(" ")
 }
 
-// The trains' lines, with the eastbound ones first.
-fn notice_lines(tab: BrowserTab) -> List<Text> {
-  tab.click("Notice")
-  tab.click("Copy")
-  (tab.copied() else "").lines().filter(line => line.contains("Keep shut")).map(line => copy line)
-}
-
 test "a ticked door is shut on that side of that train alone, and is still so after a reload" {
   set_time_limit(120s)
   tab = open_plan()
-  before = notice_lines(tab)
+  before = notice_lines(tab, "Keep shut")
   toggle(tab, ["1B"])
   for _ in 0..2 {
     expect tab.texts(css(".tally")) == ["3 open 3 shut"]
@@ -45,7 +39,7 @@ test "a ticked door is shut on that side of that train alone, and is still so af
     expect tab.texts(css(".door-table tbody tr:nth-child(2) td"))[..6]
       == ["1B", "Shut", "Out of use", "41.6", "150", "150"]
 
-    lines = notice_lines(tab)
+    lines = notice_lines(tab, "Keep shut")
     expect lines[0] == "Pair: stop at 50.6 m. Keep shut: 1A, 1B, 2A. Open: 1C, 2B, 2C."
     expect lines.size == 4 and lines[1..] == before[1..]
 
@@ -103,7 +97,8 @@ test "a train with every door ticked has no mark to recommend or to share" {
   toggle(tab, ["1A", "1B", "1C"])
   expect tab.is_visible("No door of this train can open at any mark.")
   expect tab.is_visible("No one mark opens a door of every train.")
-  expect notice_lines(tab)[1] == "Single: stop at 20.0 m. Keep shut: 1A, 1B, 1C. Open: None."
+  expect notice_lines(tab, "Keep shut")[1]
+    == "Single: stop at 20.0 m. Keep shut: 1A, 1B, 1C. Open: None."
 }
 
 test "a box is for its own door, whichever doors are on the far side and however the table's sorted" {

@@ -1,7 +1,8 @@
 // Reads the drawings back. The test plan is straight, so x is the distance along the platform, and
 // y is the distance from the edge toward the track.
 import test_tabs { BrowserTab, css }
-import ./fixtures { enter, exit_plan, mixed_plan, open_plan }
+import ./fixtures { exit_plan, mixed_plan }
+import ./helpers { enter, open_plan }
 import ./rules/clearance { Limits }
 import ./rules/exits { Exit }
 import ./rules/plan { Plan }

@@ -1,5 +1,6 @@
 import test_tabs { BrowserTab, css }
-import ./fixtures { enter, exit_plan, open_plan, saved_plan, test_plan }
+import ./fixtures { exit_plan, test_plan }
+import ./helpers { enter, open_plan, saved_plan }
 import ./rules/examples { barrier }
 import ./rules/exits { Exit }
 import ./rules/plan { Plan }
@@ -7,16 +8,10 @@ import ./rules/settings { Setting }
 
 with test_tabs
 
-fn open_platform() -> BrowserTab {
-  tab = open_plan()
-  tab.click("Platform")
-  tab
-}
-
 fn shut(tab: BrowserTab) -> Text { tab.texts(css("#plan .door.shut .name")).join(" ") }
 
 test "each limit changes which doors are shut" {
-  tab = open_platform()
+  tab = open_plan(panel: "Platform")
   enter(tab, "Stopping tolerance", "0.4")
   expect shut(tab) == "2A"
   enter(tab, "Side room", "0.35")
@@ -30,14 +25,14 @@ test "each limit changes which doors are shut" {
 }
 
 test "a tolerance is rounded up, and never down" {
-  tab = open_platform()
+  tab = open_plan(panel: "Platform")
   enter(tab, "Stopping tolerance", "0.21")
   expect tab.value("Stopping tolerance") == "0.3"
 }
 
 test "every setting takes the limits that it states" {
   set_time_limit(120s)
-  tab = open_platform()
+  tab = open_plan(panel: "Platform")
   for setting in Setting.all {
     for length in [setting.least, setting.most] {
       enter(tab, setting.label, setting.unit.write(length))
@@ -47,7 +42,7 @@ test "every setting takes the limits that it states" {
 }
 
 test "an entry that can't be used is explained, and the field goes back" {
-  tab = open_platform()
+  tab = open_plan(panel: "Platform")
   enter(tab, "Widest gap", "wide")
   expect tab.is_visible("Widest gap has to be from 20 to 600 mm.")
     and tab.value("Widest gap") == "200"
@@ -59,14 +54,14 @@ test "an entry that can't be used is explained, and the field goes back" {
 }
 
 test "a tolerance that's been typed is kept when a door is tapped" {
-  tab = open_platform()
+  tab = open_plan(panel: "Platform")
   tab.type("Stopping tolerance", "1.5")
   tab.tap(css("#plan .tag .name", text: "2A"))
   expect tab.is_visible("Keep door 2A shut: barrier.") and saved_plan(tab).tolerance == 15
 }
 
 test "an obstacle is added, placed by its figures and removed" {
-  tab = open_platform()
+  tab = open_plan(panel: "Platform")
   tab.click("Add a barrier")
   enter(tab, "Start of Barrier 3", "10")
   enter(tab, "Length of Barrier 3", "7.25")
@@ -79,7 +74,7 @@ test "an obstacle is added, placed by its figures and removed" {
 }
 
 test "an obstacle keeps its length when its start is changed" {
-  tab = open_platform()
+  tab = open_plan(panel: "Platform")
   enter(tab, "Start of Barrier 1", "12.5")
   moved = saved_plan(tab).obstacles[0]
   expect (moved.from, moved.to, moved.setback) == (12_500, 16_500, 0)
@@ -87,15 +82,14 @@ test "an obstacle keeps its length when its start is changed" {
 
 test "an obstacle can't be made to end more than a kilometer away" {
   plan = Plan { ..test_plan(), obstacles: [barrier(1, 999_000), barrier(999_000, 999_500)] }
-  tab = open_plan(plan)
-  tab.click("Platform")
+  tab = open_plan(plan, panel: "Platform")
   enter(tab, each("Start of Barrier 1", "Length of Barrier 999000"), "20")
   expect tab.is_visible("That would end more than 1,000 m along the platform.")
   expect saved_plan(tab) == plan
 }
 
 test "an exit is added, placed by its figures and removed, and is numbered apart from obstacles" {
-  tab = open_platform()
+  tab = open_plan(panel: "Platform")
   tab.click("Add an exit")
   expect saved_plan(tab).exits == [Exit { id: 1, from: 28_500, to: 31_500 }]
   expect tab.has_text(css(".exits tbody"), "Closed") and shut(tab) == "1A 1B 1C 2A 2B 2C"
@@ -111,13 +105,13 @@ test "an exit is added, placed by its figures and removed, and is numbered apart
 }
 
 test "a plan takes ten exits and no more" {
-  tab = open_platform()
+  tab = open_plan(panel: "Platform")
   for _ in 0..10 { tab.click("Add an exit") }
   expect saved_plan(tab).exits.size == 10 and tab.is_disabled("Add an exit")
 }
 
 test "the edge is bent by its figures" {
-  tab = open_platform()
+  tab = open_plan(panel: "Platform")
   expect tab.is_visible("It's 60.0 m long, and straight.")
   tab.click("Add a point")
   enter(tab, "Northing of point 2", "1.5")

@@ -1,46 +1,41 @@
 // What Delete and Backspace remove, and when.
 import random
 import test_tabs { BrowserTab, css }
-import ./fixtures { eastbound_line, exit_plan, open_plan, saved_plan, test_plan }
+import ./fixtures { exit_plan, test_plan }
+import ./helpers { notice_lines, open_plan, saved_plan, stroke }
 import ./rules/edge { Edge, Point }
 import ./rules/plan { Plan }
 import ./state/layout { Panel }
 
 with test_tabs
 
-fn click_at(tab: BrowserTab, x: F64, y: F64) {
-  tab.point_at(css("#plan"), x, y)
-  tab.pointer_down()
-  tab.pointer_up()
-}
-
 test "a barrier isn't removed by a key that's meant to clear a box" {
   set_time_limit(120s)
   starts_under_doors = each(false, true)
   tab = open_plan()
   if starts_under_doors { tab.click("Doors") }
-  click_at(tab, 32.0, -3.0)
+  stroke(tab, [(32.0, -3.0)])
   if not starts_under_doors { tab.click("Doors") }
   tab.click("Out of use: 2B")
   for key in ["backspace", "delete"] { tab.press(key) }
   expect saved_plan(tab).obstacles == test_plan().obstacles
-  expect eastbound_line(tab) == "Pair: stop at 50.6 m. Keep shut: 1A, 2A, 2B. Open: 1B, 1C, 2C."
+  expect notice_lines(tab, "Pair")[0]
+    == "Pair: stop at 50.6 m. Keep shut: 1A, 2A, 2B. Open: 1B, 1C, 2C."
 }
 
 test "a key names the barrier that it removes, and one Undo brings that back" {
-  tab = open_plan()
-  tab.click("Doors")
-  click_at(tab, 32.0, -3.0)
+  tab = open_plan(panel: "Doors")
+  stroke(tab, [(32.0, -3.0)])
   tab.press("delete")
   expect tab.is_visible("Removed Barrier 1.")
-  expect eastbound_line(tab) == "Pair: stop at 50.6 m. Keep shut: 1A. Open: 1B, 1C, 2A, 2B, 2C."
+  expect notice_lines(tab, "Pair")[0]
+    == "Pair: stop at 50.6 m. Keep shut: 1A. Open: 1B, 1C, 2A, 2B, 2C."
   tab.click("Undo")
   expect saved_plan(tab) == test_plan()
 }
 
 test "a key removes and names a pillar that's selected in its table" {
-  tab = open_plan()
-  tab.click("Platform")
+  tab = open_plan(panel: "Platform")
   tab.click("Pillar 2")
   tab.press("backspace")
   expect tab.is_visible("Removed Pillar 2.") and saved_plan(tab).obstacles.map(it => it.id) == [1]
@@ -49,8 +44,7 @@ test "a key removes and names a pillar that's selected in its table" {
 test "a key removes what's just been added, even the last exit that there's room for" {
   set_time_limit(120s)
   (button, count, name) = each(("Add a barrier", 1, "Barrier 3"), ("Add an exit", 10, "Exit 10"))
-  tab = open_plan()
-  tab.click("Platform")
+  tab = open_plan(panel: "Platform")
   for _ in 0..count { tab.press_in(button, "enter") }
   tab.press("delete")
   expect tab.is_visible("Removed {name}.") and not parts(saved_plan(tab)).has(name)
@@ -59,15 +53,14 @@ test "a key removes what's just been added, even the last exit that there's room
 test "a key doesn't say that it's removed a point that has to stay" {
   tab = open_plan()
   tab.click("Edge")
-  click_at(tab, 60.0, 0.0)
+  stroke(tab, [(60.0, 0.0)])
   tab.press("delete")
   expect saved_plan(tab) == test_plan() and not tab.screen().contains("Removed")
 }
 
 test "a box counts as another control even if it's kept the focus through a finger's drag" {
   set_time_limit(120s)
-  tab = open_plan()
-  tab.click("Doors")
+  tab = open_plan(panel: "Doors")
   tab.focus("Out of use: 2B")
   tab.finger_down(css("#plan"), 32.0, -3.0)
   tab.finger_move(css("#plan"), 22.0, -3.0)
@@ -79,7 +72,7 @@ test "a box counts as another control even if it's kept the focus through a fing
 
 test "the Remove button still works once the keys don't" {
   tab = open_plan()
-  click_at(tab, 32.0, -3.0)
+  stroke(tab, [(32.0, -3.0)])
   tab.click("Doors")
   tab.click("Remove")
   expect saved_plan(tab).obstacles.map(it => it.id) == [2]
@@ -122,7 +115,7 @@ test "after any steps, a key removes only what's just been selected, and names i
           tab.click(css(".panel button", text: piece.label))
         } else {
           tab.click(css(".toolbox button", text: piece.tool))
-          click_at(tab, piece.x, piece.y)
+          stroke(tab, [(piece.x, piece.y)])
         }
 
         fresh = piece

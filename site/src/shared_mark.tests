@@ -1,6 +1,7 @@
 // The one mark for all trains.
 import test_tabs { BrowserTab, css }
-import ./fixtures { open_plan, saved_plan, test_plan }
+import ./fixtures { test_plan }
+import ./helpers { open_plan, saved_plan }
 import ./rules/examples { barrier, plain_train }
 import ./rules/plan { Plan, TrainType }
 import ./rules/train { Door, Train }

@@ -1,6 +1,7 @@
 // What the page says of a train that would strike the platform.
 import test_tabs { BrowserTab, css }
-import ./fixtures { enter, flag, open_plan, saved_plan, shut_list, test_plan }
+import ./fixtures { test_plan }
+import ./helpers { enter, flag, hold, notice_lines, open_plan, saved_plan, shut_list }
 import ./rules/examples { circular_edge }
 import ./rules/plan { Plan }
 import ./rules/samples { Sample }
@@ -13,23 +14,17 @@ fn set_width(tab: BrowserTab, train: Str, meters: Str) {
   enter(tab, "Car width", meters)
 }
 
-fn copied_lines(tab: BrowserTab, train: Str) -> List<Text> {
-  tab.click("Notice")
-  tab.click("Copy")
-  (tab.copied() else "").lines().filter(line => line.starts_with(train)).map(line => Text(line))
-}
-
 test "the notice gives a train that would strike no mark and no door, until it fits again" {
   set_time_limit(120s)
   tab = open_plan(Sample.crescent.plan())
-  (six_car, shuttle) = (copied_lines(tab, "Six-car"), copied_lines(tab, "Shuttle"))
+  (six_car, shuttle) = (notice_lines(tab, "Six-car"), notice_lines(tab, "Shuttle"))
   set_width(tab, "Shuttle", "3")
-  expect copied_lines(tab, "Shuttle") == [
+  expect notice_lines(tab, "Shuttle") == [
     "Shuttle would strike the platform, and must not run through it.",
     "Shuttle: Do not run. Keep shut: 1A, 1B, 1C, 2A, 2B, 3A, 3B, 3C. Open: None.",
     "Shuttle: Do not run. Keep shut: 1A, 1B, 1C, 2A, 3A, 3B, 3C. Open: None.",
   ]
-  expect six_car.size == 2 and copied_lines(tab, "Six-car") == six_car
+  expect six_car.size == 2 and notice_lines(tab, "Six-car") == six_car
 
   for is_printing in [true, false] {
     tab.set_printing(is_printing)
@@ -43,7 +38,7 @@ test "the notice gives a train that would strike no mark and no door, until it f
   expect tab.texts(css(".tally")) == ["0 open 8 shut"] and tab.count(css(".own")) == 0
 
   set_width(tab, "Shuttle", "2.8")
-  expect copied_lines(tab, "Shuttle") == shuttle
+  expect notice_lines(tab, "Shuttle") == shuttle
   expect tab.texts(css("tbody tr:last-child .mark-sign")) == ["37.0 m", "85.0 m"]
 }
 
@@ -102,21 +97,18 @@ test "the best-mark button leaves its marks alone, and doesn't count its doors" 
   // At this mark, the Single's 1A is at the barrier.
   var plan = tight_plan()
   plan.train_types[1].east_mark = 340
-  tab = open_plan(plan)
-  tab.click("Notice")
+  tab = open_plan(plan, panel: "Notice")
   tab.click("Use the best mark for every train")
   expect tab.is_visible("That opens 1 more door.")
   expect saved_plan(tab).train_types[0] == plan.train_types[0]
 }
 
 test "the notice's warnings and marks both follow the edge while it's held" {
-  tab = open_plan()
-  tab.click("Platform")
+  tab = open_plan(panel: "Platform")
   tab.click("Add a point")
   tab.click("Notice")
   tab.click("Edge")
-  tab.point_at(css("#plan"), 30.0, 0.0)
-  tab.pointer_down()
+  hold(tab, [(30.0, 0.0)])
   for (y, warnings, marks) in [(5.0, 2, 0), (2.0, 0, 4)] {
     tab.point_at(css("#plan"), 30.0, y)
     expect (tab.count(css(".notice .alert")), tab.count(css(".mark-sign"))) == (warnings, marks)

@@ -1,14 +1,9 @@
 import test_tabs { BrowserTab, css }
-import ./fixtures { eastbound_line, enter, mixed_plan, open_plan, saved_plan, test_plan }
+import ./fixtures { mixed_plan, test_plan }
+import ./helpers { enter, notice_lines, open_plan, saved_plan }
 import ./rules/plan { TrainType }
 
 with test_tabs
-
-fn open_trains() -> BrowserTab {
-  tab = open_plan()
-  tab.click("Trains")
-  tab
-}
 
 fn doors_drawn(tab: BrowserTab) -> Text { tab.texts(css("#plan .tag .name")).join(" ") }
 
@@ -17,7 +12,7 @@ fn lengths(tab: BrowserTab) -> List<Int> {
 }
 
 test "reversing a train mirrors its cars and doors, and doing it twice changes nothing" {
-  tab = open_trains()
+  tab = open_plan(panel: "Trains")
   enter(tab, "Length of car 2", "20")
   enter(tab, "Doors of car 2", "4L, 12")
   before = saved_plan(tab)
@@ -49,7 +44,7 @@ test "a change to one type leaves its width, its marks and the other types alone
 }
 
 test "a car that's half changed isn't used until its figures fit together" {
-  tab = open_trains()
+  tab = open_plan(panel: "Trains")
   enter(tab, "Length of car 1", "10")
   expect tab.has_text(css(".mistake"), "The bogies have to be")
   enter(tab, "Bogies apart in car 1", "7")
@@ -64,22 +59,23 @@ test "a car that's half changed isn't used until its figures fit together" {
 
 test "a list of doors with a comma between two digits is refused" {
   set_time_limit(120s)
-  tab = open_trains()
+  tab = open_plan(panel: "Trains")
   enter(tab, "Doors of car 1", each("2,5 9,7 15", "2,9,15", "2, 9,5, 15"))
   expect saved_plan(tab) == test_plan()
   expect tab.has_text(css(".mistake"), "Use a point for decimals, and a space after each comma.")
 }
 
 test "any other comma separates two doors" {
-  tab = open_trains()
+  tab = open_plan(panel: "Trains")
   enter(tab, "Doors of car 1", "2L,9R,15")
   expect tab.value("Doors of car 1") == "2L, 9R, 15"
   enter(tab, "Doors of car 1", "2.5, 9.7, 15")
-  expect eastbound_line(tab) == "Pair: stop at 50.6 m. Keep shut: 2A. Open: 1A, 1B, 1C, 2B, 2C."
+  expect notice_lines(tab, "Pair")[0]
+    == "Pair: stop at 50.6 m. Keep shut: 2A. Open: 1A, 1B, 1C, 2B, 2C."
 }
 
 test "a mistake can be put back, and doesn't follow the planner to another train" {
-  tab = open_trains()
+  tab = open_plan(panel: "Trains")
   enter(tab, "Doors of car 1", "front")
   tab.click("Put them back")
   expect tab.value("Doors of car 1") == "2, 9, 15"
@@ -89,7 +85,7 @@ test "a mistake can be put back, and doesn't follow the planner to another train
 }
 
 test "an entry that's left by choosing another train goes to the train that it was typed for" {
-  tab = open_trains()
+  tab = open_plan(panel: "Trains")
   tab.type("Length of car 1", "19")
   tab.click("Single")
   expect saved_plan(tab).train_types.map(it => Int(it.train.cars[0].length)) == [19_000, 18_000]
@@ -98,14 +94,14 @@ test "an entry that's left by choosing another train goes to the train that it w
 test "an entry is kept when its field is taken away, by a mouse or by a finger" {
   set_time_limit(120s)
   way_out = each("Notice", "Single", "Add a train type", css("#plan .tag .name", text: "2A"))
-  tab = open_trains()
+  tab = open_plan(panel: "Trains")
   tab.type("Length of car 1", "19")
   if each(false, true) { tab.tap(way_out) } else { tab.click(way_out) }
   expect lengths(tab) == [19_000, 18_000]
 }
 
 test "cars are added, moved, copied and removed, but the last one stays" {
-  tab = open_trains()
+  tab = open_plan(panel: "Trains")
   enter(tab, "Length of car 2", "20")
   tab.click("Add a car")
   expect lengths(tab) == [18_000, 20_000, 20_000]
@@ -120,14 +116,14 @@ test "cars are added, moved, copied and removed, but the last one stays" {
 }
 
 test "a narrower train has wider gaps" {
-  tab = open_trains()
+  tab = open_plan(panel: "Trains")
   enter(tab, "Car width", "2.6")
   expect tab.texts(css("#plan .gap")) == List.filled(6, "250")
   expect tab.texts(css(".tally")) == ["0 open 6 shut"]
 }
 
 test "train types are added and removed, within limits" {
-  tab = open_trains()
+  tab = open_plan(panel: "Trains")
   for _ in 0..4 { tab.click("Add a train type") }
   expect tab.is_disabled("Add a train type") and tab.value("Train name") == "Train 6"
   enter(tab, "Train name", " Night ")
@@ -138,7 +134,7 @@ test "train types are added and removed, within limits" {
 
 test "a type can't be given a name that a driver would take for another's" {
   set_time_limit(120s)
-  tab = open_trains()
+  tab = open_plan(panel: "Trains")
   enter(tab, "Train name", each("Single", " SINGLE "))
   expect saved_plan(tab) == test_plan() and tab.value("Train name") == "Pair"
   expect tab.is_visible("Another train type has that name.")
@@ -150,7 +146,7 @@ test "a type can't be given a name that a driver would take for another's" {
 test "a name can't differ from another's only by its kind of space, or by what doesn't show" {
   set_time_limit(120s)
   name = each("Six\u{a0}car", "Six\u{202f}car", "Six\u{3000}car", "Six car\u{200b}")
-  tab = open_trains()
+  tab = open_plan(panel: "Trains")
   enter(tab, "Train name", "Six car")
   tab.click("Single")
   enter(tab, "Train name", name)
@@ -171,14 +167,14 @@ test "a name with nothing visible in it is blank" {
 }
 
 test "a new type gets a name that no other has" {
-  tab = open_trains()
+  tab = open_plan(panel: "Trains")
   enter(tab, "Train name", "train  3")
   tab.click("Add a train type")
   expect tab.value("Train name") == "Train 4"
 }
 
 test "a train with no doors is no trouble to any panel" {
-  tab = open_trains()
+  tab = open_plan(panel: "Trains")
   enter(tab, "Doors of car 1", "")
   tab.click("Make every car like car 1")
   tab.click("Stopping mark")

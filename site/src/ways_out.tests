@@ -1,6 +1,7 @@
 // A door opens only if people can get out from it.
 import test_tabs { BrowserTab, css, open_tab }
-import ./fixtures { enter, exit_plan, open_plan, shut_list, test_plan }
+import ./fixtures { exit_plan }
+import ./helpers { enter, open_plan, shut_list }
 import ./rules/exits { Exit }
 import ./rules/plan { Plan }
 import ./rules/samples { Sample }
@@ -36,8 +37,7 @@ test "doors beyond a barrier that cuts the platform stay shut, and the advice fo
 }
 
 test "the notice and its best-mark button follow the ways out" {
-  tab = open_plan(exit_plan())
-  tab.click("Notice")
+  tab = open_plan(exit_plan(), panel: "Notice")
   expect tab.texts(css(".east tbody td"))[..4] == ["Pair", "50.6 m", "1A, 1B, 1C, 2A", "2B, 2C"]
   tab.click("Use the best mark for every train")
   expect tab.texts(css(".east .mark-sign"))[0] == "35.8 m"

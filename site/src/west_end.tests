@@ -1,6 +1,7 @@
 // When the west end moves, the works and the marks stay where they are on the ground.
 import test_tabs { BrowserTab, css }
-import ./fixtures { enter, exit_plan, flag, open_plan, saved_plan, shut_list, test_plan }
+import ./fixtures { exit_plan, test_plan }
+import ./helpers { column, enter, flag, hold, open_plan, saved_plan, shut_list, stroke }
 import ./rules/clearance { Obstacle }
 import ./rules/edge { Edge, Point }
 import ./rules/examples { barrier }
@@ -10,20 +11,8 @@ import ./rules/samples { Sample }
 
 with test_tabs
 
-fn open_platform(plan: Plan) -> BrowserTab {
-  tab = open_plan(plan)
-  tab.click("Platform")
-  tab
-}
-
 fn extents(tab: BrowserTab) -> List<(Int, Int)> {
   saved_plan(tab).obstacles.map(it => (Int(it.from), Int(it.to)))
-}
-
-// One column of the notice, with the eastbound trains first.
-fn column(tab: BrowserTab, number: Int) -> List<Text> {
-  tab.click("Notice")
-  ["east", "west"].flat_map(way => tab.texts(css(".{way} tbody td:nth-child({number})")))
 }
 
 fn with_pillar_at_ten() -> Plan {
@@ -33,21 +22,23 @@ fn with_pillar_at_ten() -> Plan {
 }
 
 test "a longer platform changes the figures and no door, and is one step to undo" {
-  tab = open_platform(test_plan())
+  tab = open_plan(panel: "Platform")
   enter(tab, "Easting of point 1", "-10")
   expect extents(tab) == [(40_000, 44_000), (60_000, 61_000)]
-  expect column(tab, 2) == ["60.6 m", "30.0 m", "40.0 m", "15.0 m"]
-  expect column(tab, 3) == ["1A, 2A", "None", "1A, 2A, 2C", "None"]
+  tab.click("Notice")
+  expect column(tab, 2) == "40.0 m|15.0 m|60.6 m|30.0 m"
+  expect column(tab, 3) == "1A, 2A, 2C|None|1A, 2A|None"
   tab.click("Undo")
   expect saved_plan(tab) == test_plan() and tab.is_disabled("Undo")
 }
 
 test "an obstacle that's left beyond the west end is kept, and a mark stops 5 m past it" {
-  tab = open_platform(with_pillar_at_ten())
+  tab = open_plan(with_pillar_at_ten(), panel: "Platform")
   enter(tab, "Easting of point 1", "25")
   expect extents(tab) == [(5000, 9000), (25_000, 26_000), (-15_000, -14_000)]
   expect tab.value("Start of Pillar 3") == "-15"
-  expect column(tab, 2) == ["25.6 m", "-5.0 m", "5.0 m", "-5.0 m"]
+  tab.click("Notice")
+  expect column(tab, 2) == "5.0 m|-5.0 m|25.6 m|-5.0 m"
 
   tab.reload()
   tab.click("Platform")
@@ -56,7 +47,7 @@ test "an obstacle that's left beyond the west end is kept, and a mark stops 5 m 
 }
 
 test "removing the first point changes the barriers' figures, and removing the last doesn't" {
-  tab = open_platform(Sample.foundry.plan())
+  tab = open_plan(Sample.foundry.plan(), panel: "Platform")
   expect tab.has_text(css(".edge-facts"), "It's 152.7 m long")
   tab.click("Remove point 1")
   expect tab.has_text(css(".edge-facts"), "It's 114.3 m long")
@@ -70,22 +61,15 @@ test "removing the first point changes the barriers' figures, and removing the l
 
 type Way = drag | easting | northing | table_button | delete_key
 
-fn hold(tab: BrowserTab, from: F64, to: F64) {
-  tab.click("Edge")
-  tab.point_at(css("#plan"), from, 0.0)
-  tab.pointer_down()
-  tab.point_at(css("#plan"), to, 0.0)
-}
-
 test "however an end is changed, everything keeps its distance from the other end" {
   set_time_limit(120s)
   (way, (number, x)) = (each(Way.all), each((1, 0.0), (3, 60.0)))
   points = [0, 30_000, 60_000].map(east => Point { x: east, y: 0 })
-  tab = open_platform(Plan { ..exit_plan(), edge: Edge { points } })
+  tab = open_plan(Plan { ..exit_plan(), edge: Edge { points } }, panel: "Platform")
   match way {
     :drag | :delete_key => {
-      hold(tab, x, if way == :drag { x - 7.0 } else { x })
-      tab.pointer_up()
+      tab.click("Edge")
+      stroke(tab, [(x, 0.0), (if way == :drag { x - 7.0 } else { x }, 0.0)])
       if way == :delete_key { tab.press("delete") }
     }
     :easting => enter(tab, "Easting of point {number}", "{x + 7.26}")
@@ -114,7 +98,10 @@ test "however an end is changed, everything keeps its distance from the other en
 }
 
 test "an obstacle beyond the west end can be moved, resized and removed" {
-  tab = open_platform(Plan { ..test_plan(), obstacles: [Obstacle { ..barrier(0, 55_000), id: 1 }] })
+  tab = open_plan(
+    Plan { ..test_plan(), obstacles: [Obstacle { ..barrier(0, 55_000), id: 1 }] },
+    panel: "Platform",
+  )
   enter(tab, "Start of Barrier 1", "-1")
   expect tab.is_visible("Start of Barrier 1 has to be from 0 to 60 m.")
 
@@ -135,10 +122,13 @@ test "a change that would take an obstacle beyond 1,000 m is refused" {
   points = [0, 30_000, 60_000].map(east => Point { x: east, y: 0 })
   obstacles = [barrier(-990_000, -989_000), barrier(989_000, 990_000)]
   plan = Plan { ..test_plan(), edge: Edge { points }, obstacles }
-  tab = open_platform(plan)
+  tab = open_plan(plan, panel: "Platform")
   way = each(Way.drag, Way.easting, Way.table_button)
   match way {
-    :drag => hold(tab, 0.0, -10.1)
+    :drag => {
+      tab.click("Edge")
+      hold(tab, [(0.0, 0.0), (-10.1, 0.0)])
+    }
     :easting => enter(tab, "Easting of point 1", each("-10.001", "10.001"))
     else => tab.click("Remove point 1")
   }
@@ -153,7 +143,8 @@ test "a change that would take an obstacle beyond 1,000 m is refused" {
 test "while the west end is held, the doors stay as they were, and so does the dimmed advice" {
   tab = open_plan()
   (shut, advice) = (shut_list(tab), tab.texts(css(".suggestion")))
-  hold(tab, 0.0, -10.0)
+  tab.click("Edge")
+  hold(tab, [(0.0, 0.0), (-10.0, 0.0)])
   expect flag(tab) == "Stop 60.6 m" and shut_list(tab) == shut
   expect tab.texts(css(".stale .suggestion")) == advice
   tab.press("escape")
@@ -161,17 +152,14 @@ test "while the west end is held, the doors stay as they were, and so does the d
   expect flag(tab) == "Stop 50.6 m" and saved_plan(tab) == test_plan()
 }
 
-fn click_with_edge_tool(tab: BrowserTab, x: F64) {
-  hold(tab, x, x)
-  tab.pointer_up()
-}
-
 test "a point that's added further west moves nothing on the ground, and is one step to undo" {
   tab = open_plan()
   shut = shut_list(tab)
-  click_with_edge_tool(tab, -10.0)
+  tab.click("Edge")
+  stroke(tab, [(-10.0, 0.0)])
   expect extents(tab) == [(40_000, 44_000), (60_000, 61_000)] and shut_list(tab) == shut
-  expect column(tab, 2) == ["60.6 m", "30.0 m", "40.0 m", "15.0 m"]
+  tab.click("Notice")
+  expect column(tab, 2) == "40.0 m|15.0 m|60.6 m|30.0 m"
   tab.click("Undo")
   expect saved_plan(tab) == test_plan() and tab.is_disabled("Undo")
 }
@@ -179,13 +167,15 @@ test "a point that's added further west moves nothing on the ground, and is one 
 test "a point can't be added so far west that an obstacle is left beyond 1,000 m" {
   plan = Plan { ..test_plan(), obstacles: [barrier(989_000, 990_000)] }
   tab = open_plan(plan)
-  click_with_edge_tool(tab, -10.1)
+  tab.click("Edge")
+  stroke(tab, [(-10.1, 0.0)])
   expect tab.is_visible(too_far) and saved_plan(tab) == plan
 }
 
 test "a point that's added anywhere else changes only the edge" {
   tab = open_plan()
-  click_with_edge_tool(tab, each(10.0, 70.0))
+  tab.click("Edge")
+  stroke(tab, [(each(10.0, 70.0), 0.0)])
   plan = saved_plan(tab)
   expect plan.edge.points.size == 3 and plan == Plan { ..test_plan(), edge: plan.edge }
 }
@@ -194,7 +184,8 @@ test "an exit keeps its place when the platform is lengthened, so the doors stay
   tab = open_plan(exit_plan())
   shut = shut_list(tab)
   if each(true, false) {
-    click_with_edge_tool(tab, -10.0)
+    tab.click("Edge")
+    stroke(tab, [(-10.0, 0.0)])
   } else {
     tab.click("Platform")
     enter(tab, "Easting of point 1", "-10")
@@ -207,7 +198,7 @@ test "an exit keeps its place when the platform is lengthened, so the doors stay
 }
 
 test "an exit that's left beyond the west end is kept, and is no way out" {
-  tab = open_platform(exit_plan())
+  tab = open_plan(exit_plan(), panel: "Platform")
   enter(tab, "Easting of point 1", "25")
   expect saved_plan(tab).exits == [Exit { id: 1, from: -15_000, to: -12_000 }]
   expect tab.texts(css(".tally")) == ["0 open 6 shut"]
@@ -218,7 +209,7 @@ test "an exit that's left beyond the west end is kept, and is no way out" {
 
 test "a change that would take an exit beyond 1,000 m is refused" {
   plan = exit_plan([Exit { id: 2, from: -990_000, to: -987_000 }])
-  tab = open_platform(plan)
+  tab = open_plan(plan, panel: "Platform")
   enter(tab, "Easting of point 1", "10.001")
   expect tab.is_visible("That would leave an exit more than 1,000 m from the west end.")
   expect saved_plan(tab) == plan
@@ -226,8 +217,8 @@ test "a change that would take an exit beyond 1,000 m is refused" {
 
 test "a sketch keeps the figures from the west end" {
   tab = open_plan()
-  hold(tab, -10.0, 60.0)
-  tab.pointer_up()
+  tab.click("Edge")
+  stroke(tab, [(-10.0, 0.0), (60.0, 0.0)])
   plan = saved_plan(tab)
   expect plan.edge.points[0].x == -10_000 and plan == Plan { ..test_plan(), edge: plan.edge }
 }
