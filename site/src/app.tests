@@ -62,3 +62,11 @@ test "nothing that's clicked or typed at random breaks the page" {
   set_time_limit(120s)
   open_plan().run_random_steps(120)
 }
+
+test "the help opens and closes" {
+  tab = open_plan()
+  tab.click("How it works")
+  expect tab.is_visible("Draw the edge")
+  tab.press("escape")
+  expect not tab.is_visible("Draw the edge")
+}

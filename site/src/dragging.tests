@@ -20,11 +20,14 @@ fn route_on(tab: BrowserTab, surface: Surface) -> Route {
   Route { target, start: width * 0.79, midway: width * 0.65, end: width * 0.5, y: 12.0 }
 }
 
+// The drag has left the mark here, in one step for Undo or in none, and the keys work again.
 fn expect_at_rest(tab: BrowserTab, mark: Int) {
   expect flag(tab) == "Stop {mark_text(mark)}" and tab.value("Mark") == "{mark}"
   expect saved_plan(tab).train_types[0].east_mark == mark
   tab.press_in("Mark", "right")
   expect saved_plan(tab).train_types[0].east_mark == mark + 1
+  for _ in 0..if mark == 506 { 1 } else { 2 } { tab.click("Undo") }
+  expect flag(tab) == "Stop 50.6 m" and tab.is_disabled("Undo")
 }
 
 test "a mouse's drag is saved when it's let go, unless Escape has called it off" {
@@ -38,6 +41,7 @@ test "a mouse's drag is saved when it's let go, unless Escape has called it off"
   if is_called_off { tab.press("escape") }
   tab.point_at(route.target, route.end, route.y)
   tab.pointer_up()
+  tab.point_at(route.target, route.midway, route.y)
   expect_at_rest(tab, if is_called_off { 506 } else { 300 })
 }
 
@@ -48,8 +52,22 @@ test "a finger's drag is saved when it's lifted, unless the browser cancels it" 
   route = route_on(tab, surface)
   tab.finger_down(route.target, route.start, route.y)
   for x in [route.midway, route.end] { tab.finger_move(route.target, x, route.y) }
+  expect flag(tab) == "Stop 30.0 m"
   if is_canceled { tab.cancel_touch() } else { tab.finger_up() }
   expect_at_rest(tab, if is_canceled { 506 } else { 300 })
+  tab.click("Notice")
+  expect tab.texts(css(".east .mark-sign"))[0] == "50.6 m"
+}
+
+test "a press on the chart moves the mark at once, and Escape puts it back" {
+  tab = open_plan()
+  tab.point_at(css("#chart"), 5.0, 50.0)
+  tab.pointer_down()
+  expect flag(tab) != "Stop 50.6 m"
+  tab.press("escape")
+  tab.point_at(css("#chart"), 90.0, 50.0)
+  tab.pointer_up()
+  expect_at_rest(tab, 506)
 }
 
 test "no drag moves a mark once two fingers are down, wherever the other is and whichever was first" {

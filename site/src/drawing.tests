@@ -175,20 +175,3 @@ test "the recommendations follow a barrier while it's held" {
   hold(tab, [(32.0, -3.0), (36.0, -3.0)])
   expect tab.texts(css(".own"))[0] == "1 25.3 m 3 of 3 doors 9.1 m to spare"
 }
-
-test "a strike is warned of while the edge is still held" {
-  tab = open_plan()
-  tab.click("Edge")
-  stroke(tab, [(30.0, 0.5)])
-  hold(tab, [(30.0, 0.0), (30.0, 2.0)])
-  expect tab.count(css(".strike")) == 0
-
-  // At a radius of 90 m, a car's middle swings in about 197 mm, and there are only 150 to spare.
-  // That holds to the millimeter for a little way round the bend's tip, and the first place is
-  // named.
-  tab.point_at(css("#plan"), 30.0, 5.0)
-  expect tab.has_text(
-    css(".strike"),
-    "Pair would strike the edge near 29 m, overlapping it by 47 mm.",
-  )
-}

@@ -1,3 +1,4 @@
+// Downloading a plan, and replacing it with a file or a sample.
 import json
 import random
 import test_tabs { BrowserTab, css }
@@ -177,12 +178,4 @@ test "a plan isn't lost to one slip in a menu, or to a look at another file" {
   tab.press("escape")
   tab.reload()
   expect saved_plan(tab) == test_plan()
-}
-
-test "the help opens and closes" {
-  tab = open_plan()
-  tab.click("How it works")
-  expect tab.is_visible("Draw the edge")
-  tab.press("escape")
-  expect not tab.is_visible("Draw the edge")
 }

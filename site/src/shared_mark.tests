@@ -1,6 +1,6 @@
 // The one mark for all trains.
 import test_tabs { BrowserTab, css }
-import ./fixtures { test_plan }
+import ./fixtures { mixed_plan, test_plan }
 import ./helpers { open_plan, saved_plan }
 import ./rules/examples { barrier, plain_train }
 import ./rules/plan { Plan, TrainType }
@@ -76,4 +76,31 @@ test "it keeps away from a place where any train's doors change, and not just th
   // and 1B from there on.
   plan = plan_with([(0, 20_000), (29_900, 60_000)], car_with_doors([5]), car_with_doors([2, 9]))
   expect offer(open_plan(plan)) == ["= 28.4 m 2 of 3 doors one mark for all trains"]
+}
+
+test "the shared mark moves every train, in this direction only" {
+  // With nothing in the way, the Pair fits from 34.2 m to 60.8 m, and so does the Single.
+  tab = open_plan(Plan { ..test_plan(), obstacles: [] })
+  expect tab.texts(css(".shared")) == ["= 47.5 m 9 of 9 doors one mark for all trains"]
+  tab.click(css(".shared"))
+  marks = saved_plan(tab).train_types.map(it => (Int(it.east_mark), Int(it.west_mark)))
+  expect marks == [(475, 300), (475, 50)]
+  expect tab.attribute(css(".shared"), "aria-pressed") == "true"
+}
+
+test "the shared mark counts every train, and westbound it sets the westbound marks" {
+  // The last doorway of both the Pair and the Mixed has to be on the platform, and so does each
+  // first one. That's from -0.8 m to 25.8 m for the Pair, and from -1.1 m to 26.3 m for the Mixed.
+  mixed = TrainType { ..mixed_plan().train_types[0], id: 3, west_mark: 125 }
+  var plan = Plan { ..test_plan(), obstacles: [] }
+  plan.train_types.push(mixed)
+  plan.train_types[2].train.width = 2800
+
+  tab = open_plan(plan)
+  tab.click("Westbound")
+  expect tab.texts(css(".shared")) == ["= 12.5 m 13 of 13 doors one mark for all trains"]
+  expect tab.attribute(css(".shared"), "aria-pressed") == "false"
+  tab.click(css(".shared"))
+  marks = saved_plan(tab).train_types.map(it => (Int(it.east_mark), Int(it.west_mark)))
+  expect marks == [(506, 125), (200, 125), (441, 125)]
 }

@@ -1,7 +1,7 @@
 // What the page says of a train that would strike the platform.
 import test_tabs { BrowserTab, css }
 import ./fixtures { test_plan }
-import ./helpers { enter, flag, hold, notice_lines, open_plan, saved_plan, shut_list }
+import ./helpers { enter, flag, hold, notice_lines, open_plan, saved_plan, shut_list, stroke }
 import ./rules/examples { circular_edge }
 import ./rules/plan { Plan }
 import ./rules/samples { Sample }
@@ -113,4 +113,36 @@ test "the notice's warnings and marks both follow the edge while it's held" {
     tab.point_at(css("#plan"), 30.0, y)
     expect (tab.count(css(".notice .alert")), tab.count(css(".mark-sign"))) == (warnings, marks)
   }
+}
+
+test "a bend that a car can't get round is warned of" {
+  expect open_plan().count(css(".strike")) == 0
+  tab = open_plan(Plan { ..test_plan(), edge: circular_edge(90.0) })
+  expect tab.has_text(css(".strike"), "Pair would strike the edge near")
+}
+
+test "the warning is about the train that's chosen" {
+  var plan = Plan { ..test_plan(), edge: circular_edge(90.0) }
+  plan.train_types[0].train.width = 2400
+  tab = open_plan(plan)
+  expect tab.count(css(".strike")) == 0
+  tab.click("Single")
+  expect tab.has_text(css(".strike"), "Single would strike the edge near")
+}
+
+test "a strike is warned of while the edge is still held" {
+  tab = open_plan()
+  tab.click("Edge")
+  stroke(tab, [(30.0, 0.5)])
+  hold(tab, [(30.0, 0.0), (30.0, 2.0)])
+  expect tab.count(css(".strike")) == 0
+
+  // At a radius of 90 m, a car's middle swings in about 197 mm, and there are only 150 to spare.
+  // That holds to the millimeter for a little way round the bend's tip, and the first place is
+  // named.
+  tab.point_at(css("#plan"), 30.0, 5.0)
+  expect tab.has_text(
+    css(".strike"),
+    "Pair would strike the edge near 29 m, overlapping it by 47 mm.",
+  )
 }
