@@ -1,7 +1,7 @@
 // The marks that are recommended for one train.
-import test_tabs { css }
+import test_tabs { css, open_tab }
 import ./fixtures { test_plan }
-import ./helpers { enter, flag, open_plan, shut_list }
+import ./helpers { enter, flag, notice_lines, open_plan, shut_list }
 import ./rules/examples { barrier }
 import ./rules/plan { Plan }
 
@@ -9,6 +9,20 @@ with test_tabs
 
 // The Single's doors are 2, 9 and 15 m behind its nose. Eastbound, all three are on the platform
 // and short of the barrier from 16.2 m to 30.5 m.
+// README.md has this as its example.
+test "in Foundry Street, the first recommended mark opens four more doors" {
+  tab = open_tab("/")
+  expect tab.texts(css(".station")) == ["Foundry Street"]
+  expect tab.texts(css(".stage-bar > .segmented [aria-pressed=true]")) == ["Eight-car", "Eastbound"]
+  expect flag(tab) == "Stop 145.0 m" and tab.texts(css(".tally")) == ["16 open 8 shut"]
+  expect tab.texts(css(".own strong"))[0] == "128.9 m"
+  tab.click(css(".own", showing: "128.9 m"))
+  expect tab.texts(css(".tally")) == ["20 open 4 shut"]
+  expect notice_lines(tab, "Eight-car")[0]
+    == "Eight-car: stop at 128.9 m. Keep shut: 1B, 3A, 3B, 8C. Open: 1A, 1C, 2A, 2B, 2C, 3C, 4A, 4B, "
+      + "4C, 5A, 5B, 5C, 6A, 6B, 6C, 7A, 7B, 7C, 8A, 8B."
+}
+
 test "the best mark is the middle of the longest clear run, and a click takes the train there" {
   tab = open_plan()
   tab.click("Single")

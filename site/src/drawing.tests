@@ -1,7 +1,7 @@
 // What each tool does when it's pressed or dragged on the drawing.
 import test_tabs { BrowserTab, css }
 import ./fixtures { exit_plan, test_plan }
-import ./helpers { flag, hold, open_plan, saved_plan, shut_list, stroke }
+import ./helpers { flag, hold, notice_lines, open_plan, saved_plan, shut_list, stroke }
 import ./rules/exits { Exit }
 
 with test_tabs
@@ -81,6 +81,15 @@ test "pillars and barriers are drawn on the platform, and nowhere else" {
     == ["pillar 9550 10450 2000", "barrier 18000 25000 0", "barrier 39500 44500 0"]
 }
 
+test "a pillar is moved even with the Barrier tool in hand" {
+  tab = open_plan()
+  tab.click("Barrier")
+  stroke(tab, [(50.5, -1.5), (45.5, -2.0)])
+  expect obstacles(tab) == ["barrier 30000 34000 0", "pillar 45000 46000 1500"]
+  expect notice_lines(tab, "Pair")[0]
+    == "Pair: stop at 50.6 m. Keep shut: 2A. Open: 1A, 1B, 1C, 2B, 2C."
+}
+
 test "an exit is drawn by a click or a drag, on the platform and nowhere else" {
   tab = open_plan()
   tab.click("Exit")
@@ -110,6 +119,16 @@ test "an exit is moved, stretched and removed, and the barrier with its number i
   expect exits(tab) == ["Exit 1 0 24500"]
   tab.press("delete")
   expect saved_plan(tab) == test_plan() and tab.is_disabled("Remove")
+}
+
+test "the west side of an exit or a barrier stops 20 cm short of its east side" {
+  tab = open_plan(exit_plan())
+  stroke(tab, [(10.0, -7.0), (20.0, -7.0)])
+  expect exits(tab) == ["Exit 1 12800 13000"]
+  stroke(tab, [(30.0, -3.5), (40.0, -3.5)])
+  expect obstacles(tab)[0] == "barrier 33800 34000 0"
+  expect notice_lines(tab, "Pair")[0]
+    == "Pair: stop at 50.6 m. Keep shut: 1A, 1B, 1C. Open: 2A, 2B, 2C."
 }
 
 test "the exits, the shading, the doors and the advice follow a held exit or barrier" {

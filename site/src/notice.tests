@@ -1,6 +1,6 @@
 import test_tabs { BrowserTab, css }
 import ./fixtures { exit_plan, mixed_plan, test_plan }
-import ./helpers { enter, notice_lines, open_plan }
+import ./helpers { column, enter, notice_lines, open_plan }
 import ./rules/examples { circular_edge }
 import ./rules/exits { Exit }
 import ./rules/plan { Plan }
@@ -53,6 +53,20 @@ test "one button moves every train to its best marks, and says what that gained"
   expect tab.texts(css(".mark-sign")) == ["30.0 m", "5.0 m", "50.6 m", "20.0 m"]
 }
 
+test "that button may move a mark for no gain" {
+  tab = open_plan(Plan { ..test_plan(), obstacles: [] })
+  for direction in ["Eastbound", "Westbound"] {
+    tab.click(direction)
+    tab.click(css(".shared"))
+  }
+
+  tab.click("Notice")
+  expect column(tab, 2) == "12.5 m|12.5 m|47.5 m|47.5 m"
+  tab.click("Use the best mark for every train")
+  expect tab.is_visible("No marks would open more doors than these.")
+  expect column(tab, 2) == "12.5 m|21.5 m|47.5 m|38.5 m"
+}
+
 test "the notice names each train that would strike the platform" {
   var plan = Plan { ..test_plan(), edge: circular_edge(90.0) }
   plan.train_types[0].train.width = 2400
@@ -90,6 +104,22 @@ test "the notice warns of each closed exit, when it's shown, printed or copied" 
   tab.reload()
   expect notice_lines(tab, "Exit").is_empty() and tab.count(css(".notice .alert")) == 0
   expect cells(tab, "east").starts_with("Pair | 50.6 m | 1A, 2A | ")
+}
+
+test "the notice warns of strikes, then of names, and then of exits" {
+  var plan = exit_plan([Exit { id: 2, from: 33_000, to: 36_000 }])
+  plan.train_types[1].name = "PAIR"
+  plan.train_types[1].train.width = 3200
+  tab = open_plan(plan, panel: "Notice")
+  warnings: List<Text> = [
+    "PAIR would strike the platform, and must not run through it.",
+    "More than one train is called Pair, so a driver can't tell which line to follow.",
+    "More than one train is called PAIR, so a driver can't tell which line to follow.",
+    "Exit 2 is closed.",
+  ]
+
+  expect tab.texts(css(".notice .alert")) == warnings
+  expect notice_lines(tab)[2..7] == warnings + [""]
 }
 
 test "a printout has the notice without the controls" {

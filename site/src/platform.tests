@@ -73,6 +73,17 @@ test "an obstacle is added, placed by its figures and removed" {
   expect shut(tab) == "1A 2C"
 }
 
+test "a pillar and a barrier are added halfway along, and share one run of numbers" {
+  tab = open_plan(panel: "Platform")
+  tab.click("Add a pillar")
+  tab.click("Add a barrier")
+  figures = ["Pillar 3", "Barrier 4"].map(name => {
+    ["Start", "Length", "Setback"].map(field => tab.value("{field} of {name}")).join(" ")
+  })
+
+  expect figures == ["29.55 0.9 1", "27.5 5 0"]
+}
+
 test "an obstacle keeps its length when its start is changed" {
   tab = open_plan(panel: "Platform")
   enter(tab, "Start of Barrier 1", "12.5")
@@ -119,4 +130,18 @@ test "the edge is bent by its figures" {
   // The radius is 30² / (2 × 1.5), and the arc is 8 × 1.5² / (3 × 60) longer than its chord.
   expect tab.is_visible("It's 60.1 m long, and its tightest bend has a radius of 300 m.")
   expect saved_plan(tab).edge.points[1].y == -1500
+}
+
+test "the last two points can't be removed, and a point isn't added where there's no room" {
+  tab = open_plan(panel: "Platform")
+  tab.click("Remove point 2")
+  expect tab.is_visible("An edge needs at least two points.") and tab.is_disabled("Undo")
+  for _ in 0..3 { tab.click("Add a point") }
+  before = saved_plan(tab)
+  expect before.edge.points.map(it => Int(it.x)) == [0, 15_000, 30_000, 45_000, 60_000]
+  tab.click("Add a point")
+  expect tab.is_visible("Each point has to be at least 8 m east of the one before.")
+  expect saved_plan(tab) == before
+  for _ in 0..3 { tab.click("Undo") }
+  expect saved_plan(tab) == test_plan() and tab.is_disabled("Undo")
 }

@@ -23,6 +23,16 @@ test "a barrier isn't removed by a key that's meant to clear a box" {
     == "Pair: stop at 50.6 m. Keep shut: 1A, 2A, 2B. Open: 1B, 1C, 2C."
 }
 
+test "a change of panel is enough to stop a key from removing a barrier" {
+  set_time_limit(120s)
+  tab = open_plan()
+  stroke(tab, [(32.0, -3.0)])
+  tab.click(each("Notice", "Trains", "Doors"))
+  tab.press("backspace")
+  expect saved_plan(tab) == test_plan() and not tab.screen().contains("Removed")
+  expect tab.is_enabled("Remove")
+}
+
 test "a key names the barrier that it removes, and one Undo brings that back" {
   tab = open_plan(panel: "Doors")
   stroke(tab, [(32.0, -3.0)])
