@@ -1,5 +1,5 @@
 import test_tabs { css, open_tab, wait }
-import ./fixtures { largest_plan }
+import ./fixtures { largest_plan, largest_running_plan }
 import ./helpers { open_plan, stroke }
 
 with test_tabs
@@ -56,6 +56,18 @@ test "the largest plan is drawn, and can't be added to" {
   expect tab.is_visible("A plan can have at most 60 pillars and barriers.")
   tab.click("Trains")
   expect tab.is_disabled("Add a car") and tab.is_disabled("Add a train type")
+}
+
+test "the largest plan's trains would strike, and open doors once the track is moved out" {
+  set_time_limit(120s)
+  tab = open_plan(largest_plan())
+  expect tab.has_text(css(".strike"), "overlapping it by 111 mm.")
+  expect tab.texts(css(".tally")) == ["0 open 96 shut"]
+  tab.close()
+
+  running = open_plan(largest_running_plan())
+  expect running.count(css(".strike")) == 0 and running.count(css("#plan .door:not(.shut)")) > 0
+  expect running.count(css(".own")) == 3
 }
 
 test "nothing that's clicked or typed at random breaks the page" {

@@ -49,7 +49,8 @@ pub fn mixed_plan() -> Plan {
   }
 }
 
-// As much as a plan may hold, on a long platform that winds as tightly as it may.
+// As much as a plan may hold, on a long platform that winds as tightly as it may. Every train would
+// strike, by 111 mm, so no door ever opens.
 pub fn largest_plan() -> Plan {
   doors = List.filled_by(most_doors, i => Door { at: 1500 + i * 3200 })
   cars = List.filled_by(most_cars, id => Car {
@@ -81,4 +82,11 @@ pub fn largest_plan() -> Plan {
       west_mark: 0,
     }),
   }
+}
+
+// The same, with the track far enough out for the trains to run, and with room for doors to open.
+pub fn largest_running_plan() -> Plan {
+  var plan = Plan { ..largest_plan(), track_offset: 1700 }
+  plan.limits.widest_gap = 600
+  plan
 }
