@@ -1,8 +1,9 @@
 // Plans for page tests. Most are simple enough that their answers can be worked out by hand.
-import ./rules/clearance { Limits, Obstacle }
+import ./rules/clearance { Limits }
 import ./rules/examples { barrier, mixed_train, plain_train, straight_edge }
 import ./rules/edge { Edge, Point }
 import ./rules/exits { Exit }
+import ./rules/obstacles { Obstacle }
 import ./rules/plan { Plan, TrainType, most_exits, most_obstacles, most_train_types }
 import ./rules/train { Car, Door, Train, most_cars, most_doors }
 

@@ -2,10 +2,10 @@
 import test_tabs { BrowserTab, css }
 import ./fixtures { exit_plan, test_plan }
 import ./helpers { column, enter, flag, hold, open_plan, saved_plan, shut_list, stroke }
-import ./rules/clearance { Obstacle }
 import ./rules/edge { Edge, Point }
 import ./rules/examples { barrier }
 import ./rules/exits { Exit }
+import ./rules/obstacles { Obstacle }
 import ./rules/plan { Plan }
 import ./rules/samples { Sample }
 

@@ -1,27 +1,9 @@
 // Whether a doorway is clear, with the train standing in one exact place.
 import json { Json }
 import ./exits { Exit, WayOut, is_passable }
+import ./obstacles { Obstacle }
 import ./seating { Reading }
-import ./units { Millimeters, Stretch }
-
-pub table Kind | label: Str {
-  pillar       | "Pillar"
-  barrier      | "Barrier"
-}
-
-pub type Setback = Int where 0 <= it <= 5000
-
-// It takes up the platform between `from` and `to`, and begins `setback` in from the edge.
-pub data Obstacle { key id: Int, kind: Kind, from: Millimeters, to: Millimeters, setback: Setback }
-  where from < to
-
-pub fn Obstacle.name(self) -> Text { "{@kind.label} {@id}" }
-
-pub fn Obstacle.stretch(self) -> Stretch { Stretch { from: @from, to: @to } }
-
-pub fn Obstacle.moved_to(self, next: Stretch) -> Obstacle {
-  Obstacle { ..self, from: next.from, to: next.to }
-}
+import ./units { Millimeters }
 
 pub type Gap = Int where 20 <= it <= 600
 pub type SideRoom = Int where 0 <= it <= 2000
@@ -39,7 +21,6 @@ pub data Limits {
   longest_walk: WalkLimit = 100_000,
 }
 
-pub Obstacle is Json
 pub Limits is Json
 
 // The platform as one train finds it. `is_struck` is whether that train would strike it anywhere.

@@ -1,8 +1,8 @@
 // The changes that are made by drawing on the plan.
-import ./clearance { Kind, Obstacle, Setback }
 import ./curve { Place }
 import ./edge { Edge, Flaw, Point }
 import ./exits { Exit }
+import ./obstacles { Kind, Obstacle, Setback }
 import ./plan { Plan, TrainType, first_mark, platform_length }
 import ./survey { step }
 import ./units { Millimeters, Stretch, from_meters, to_meters }

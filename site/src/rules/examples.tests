@@ -1,8 +1,9 @@
 // Shapes that several files' tests use, whose answers can be worked out by hand.
-import ./clearance { Limits, Obstacle, Site }
+import ./clearance { Limits, Site }
 import ./curve { Curve }
 import ./edge { Edge, Point }
 import ./exits { Exit }
+import ./obstacles { Obstacle }
 import ./seating { Track }
 import ./train { Car, Door, Train }
 import ./units { from_meters }

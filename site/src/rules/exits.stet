@@ -1,6 +1,6 @@
 // The exits in the back wall, and the floor from which each can be reached.
 import json { Json }
-import ./clearance { Obstacle }
+import ./obstacles { Obstacle }
 import ./units { Millimeters, Stretch }
 
 // It takes up the back wall between `from` and `to`, which are measured along the edge.

@@ -1,6 +1,7 @@
 import random { Rng }
-import ./clearance { Fault, Kind, Limits, Site }
+import ./clearance { Fault, Limits, Site }
 import ./examples { barrier, plain_train, site_with, straight_edge, track_along }
+import ./obstacles { Kind }
 import ./seating { Reading }
 import ./verdict { Trouble, judge }
 

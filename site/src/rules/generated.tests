@@ -1,8 +1,9 @@
 // Plans that are drawn at random from all that the page accepts, with a lean toward tight bends.
 import random { Rng }
-import ./clearance { Kind, Limits, Obstacle }
+import ./clearance { Limits }
 import ./edge { Edge, Point }
 import ./exits { Exit }
+import ./obstacles { Kind, Obstacle }
 import ./plan { Plan, TrainType }
 import ./train { Car, Direction, Door, Sides, Train, doors_are_apart, most_doors }
 

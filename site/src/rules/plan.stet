@@ -1,10 +1,11 @@
 // Everything that the planner enters. This is what's saved, and what Undo goes back through.
 import json { Json }
 import unicode
-import ./clearance { Limits, Obstacle, Site }
+import ./clearance { Limits, Site }
 import ./curve { Curve }
 import ./edge { Edge }
 import ./exits { Exit }
+import ./obstacles { Obstacle }
 import ./seating { Pinch, Reading, Track, like_trains_come_as_close }
 import ./survey { Tolerance, other_doors_read_as_before, read_doors, step }
 import ./train { Direction, Train, doors_keep_their_names }

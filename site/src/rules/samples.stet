@@ -1,7 +1,8 @@
 // Plans to start from. The stations and their trains are made up.
-import ./clearance { Limits, Obstacle }
+import ./clearance { Limits }
 import ./edge { Edge, Point }
 import ./exits { Exit }
+import ./obstacles { Obstacle }
 import ./plan { Plan, TrainType }
 import ./train { Car, Door, Train }
 

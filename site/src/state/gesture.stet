@@ -1,11 +1,11 @@
 // A press on the plan, from when the pointer goes down until it's let go or called off. All that a
 // drag does is done to the document's draft.
 import widgets/toasts
-import ../rules/clearance { Obstacle }
 import ../rules/curve { Place }
 import ../rules/drafting { Part, Refusal, snap }
 import ../rules/exits { Exit }
 import ../rules/framing { platform_depth }
+import ../rules/obstacles { Obstacle }
 import ../rules/plan { most_exits, most_obstacles }
 import ../rules/survey { step }
 import ../rules/train { DoorId }

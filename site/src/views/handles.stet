@@ -1,8 +1,8 @@
 // The parts of the drawing that are there to be taken hold of.
-import ../rules/clearance { Obstacle }
 import ../rules/drafting { Part }
 import ../rules/exits { WayOut }
 import ../rules/framing { platform_depth }
+import ../rules/obstacles { Obstacle }
 import ../rules/units { to_meters }
 import ../state/document
 import ../state/focus

@@ -2,9 +2,9 @@
 import fields
 import icons { Icon }
 import extra/data_table
-import ../rules/clearance { Kind, Obstacle }
 import ../rules/curve { Place }
 import ../rules/drafting { new_barrier, new_pillar, unused_id }
+import ../rules/obstacles { Kind, Obstacle }
 import ../rules/plan { most_obstacles }
 import ../state/document
 import ../state/focus

@@ -1,8 +1,9 @@
 // The parts of the drawing that stand still. They're in meters, and are styled in drawing.css.
-import ../rules/clearance { Obstacle, Site }
+import ../rules/clearance { Site }
 import ../rules/curve { Curve }
 import ../rules/exits { WayOut, cut_off_floor }
 import ../rules/framing { platform_depth }
+import ../rules/obstacles { Obstacle }
 import ../rules/seating { Track }
 import ../rules/units { to_meters }
 import ./shapes { at_place, band, line }
