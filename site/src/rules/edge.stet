@@ -1,7 +1,7 @@
 // The platform's edge as the planner draws it: a few points that a smooth curve passes through.
 import json { Json }
 import ./spline { Spline }
-import ./units { Millimeters, to_meters }
+import ./units { Millimeters, snap, to_meters }
 import ./vector { Vector }
 
 pub const most_points = 12
@@ -15,6 +15,8 @@ pub const least_radius = 60.0
 pub data Point { x: Millimeters, y: Millimeters }
 
 pub fn Point.vector(self) -> Vector { Vector { x: to_meters(@x), y: to_meters(@y) } }
+
+pub fn snapped_point(at: Vector) -> Point { Point { x: snap(at.x), y: snap(at.y) } }
 
 // No Edge has a flaw, whether it was drawn or read from a file. Seating the cars relies on that.
 pub data Edge { points: List<Point> } where find_flaw(points) is none

@@ -43,6 +43,14 @@ pub data Plan {
 
 pub Plan is Json
 
+pub fn unused_id(ids: [Int]) -> Int {
+  claim not ids.has(result)
+
+  var id = 1
+  while ids.has(id) { id += 1 }
+  id
+}
+
 // Whether a driver would take these for one name. Case and spacing don't tell trains apart.
 fn read_alike(one: Str, other: Str) -> Bool { one == other or name_key(one) == name_key(other) }
 

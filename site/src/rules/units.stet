@@ -14,6 +14,9 @@ pub fn from_meters(meters: F64) -> Millimeters {
   (meters * 1000.0).round().to_int_clamped(-1_000_000, 1_000_000)
 }
 
+// A pointer is no more exact than this, and round numbers are easier to read back.
+pub fn snap(meters: F64) -> Millimeters { from_meters((meters * 10.0).round() / 10.0) }
+
 // Writes a length in meters, without a unit or trailing zeros, as in "17.5".
 pub fn meters_text(length: Int) -> Text {
   var text = "{Meters.units(length)}"

@@ -1,7 +1,6 @@
 // Changes to the train types. Apart from adding one, they're all made to the chosen type.
 import widgets/toasts
-import ../rules/drafting { unused_id }
-import ../rules/plan { Name, TrainType }
+import ../rules/plan { Name, TrainType, unused_id }
 import ../rules/train { Car, CarWidth, DoorId, Train }
 import ./document
 import ./focus

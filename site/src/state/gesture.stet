@@ -2,14 +2,17 @@
 // drag does is done to the document's draft.
 import widgets/toasts
 import ../rules/curve { Place }
-import ../rules/drafting { Part, Refusal, snap }
+import ../rules/edge { snapped_point }
 import ../rules/exits { Exit }
+import ../rules/features { Part }
 import ../rules/framing { platform_depth }
 import ../rules/obstacles { Obstacle }
-import ../rules/plan { most_exits, most_obstacles }
+import ../rules/plan { most_exits, most_obstacles, unused_id }
+import ../rules/points { Refusal, with_point_added, with_point_at }
+import ../rules/sketch { sketched_edge }
 import ../rules/survey { step }
 import ../rules/train { DoorId }
-import ../rules/units { Millimeters }
+import ../rules/units { Millimeters, snap }
 import ../rules/vector { Vector }
 import ./document
 import ./fingers
@@ -101,7 +104,7 @@ fn grip_on_ground(at: Vector) -> Grip? {
     return none
   }
 
-  id = drafting.unused_id(document.settled.obstacles.map(it => it.id))
+  id = unused_id(document.settled.obstacles.map(it => it.id))
   if tools.tool == :pillar { :new_pillar(id) } else { :new_barrier(id) }
 }
 
@@ -111,7 +114,7 @@ fn grip_for_new_exit() -> Grip? {
     return none
   }
 
-  :new_exit(drafting.unused_id(document.settled.exits.map(it => it.id)))
+  :new_exit(unused_id(document.settled.exits.map(it => it.id)))
 }
 
 pub fn follow(event: PointerEvent, at: Vector) {
@@ -129,7 +132,7 @@ pub fn follow(event: PointerEvent, at: Vector) {
     :new_pillar(id) => draft_pillar(id, at)
     :new_barrier(id) => draft_barrier(id, from.along, to.along)
     :new_exit(id) =>
-      draft_new_exit(drafting.exit_between(id, from.along, to.along, focus.site.length))
+      draft_new_exit(features.exit_between(id, from.along, to.along, focus.site.length))
     :sketch => @stroke.push(at)
   }
 }
@@ -155,14 +158,14 @@ fn conclude(held: Press) {
       draft_barrier(id, along - 2.5, along + 2.5)
     }
     :new_exit(id) if not held.has_moved => {
-      draft_new_exit(drafting.new_exit(id, place_of(held.start).along, focus.site.length))
+      draft_new_exit(features.new_exit(id, place_of(held.start).along, focus.site.length))
     }
     :sketch if not held.has_moved => {
-      next = drafting.with_point_added(document.settled, snap(held.start.x))
+      next = with_point_added(document.settled, snap(held.start.x))
       document.draft_change(plan => plan = next)
     }
     :sketch => {
-      edge = drafting.sketched_edge(@stroke) catch flaw { fail Refusal.flawed(flaw) }
+      edge = sketched_edge(@stroke) catch flaw { fail Refusal.flawed(flaw) }
       document.draft_change(plan => plan.edge = edge)
     }
     else => {}
@@ -185,7 +188,7 @@ fn draft_obstacle(id: Int, part: Part, from: Place, to: Place) {
   length = focus.site.length
   document.draft_change(
     plan => for edit it in plan.obstacles {
-      if it.id == id { it = drafting.dragged(it, part, east, inward, length) }
+      if it.id == id { it = features.dragged(it, part, east, inward, length) }
     }
   )
 }
@@ -195,7 +198,7 @@ fn draft_exit(id: Int, part: Part, east: Millimeters) {
   document.draft_change(
     plan => for edit it in plan.exits {
       if it.id == id {
-        it = it.moved_to(drafting.dragged_along(it.stretch(), part, east, length))
+        it = it.moved_to(features.dragged_along(it.stretch(), part, east, length))
       }
     }
   )
@@ -203,8 +206,8 @@ fn draft_exit(id: Int, part: Part, east: Millimeters) {
 
 // If the edge can't go there, the draft stays at the last place that it could.
 fn draft_point(index: Size, shift: Vector) {
-  point = drafting.snapped_point(document.settled.edge.points[index].vector() + shift)
-  next = drafting.with_point_at(document.settled, index, point) catch why {
+  point = snapped_point(document.settled.edge.points[index].vector() + shift)
+  next = with_point_at(document.settled, index, point) catch why {
     @refusal = why
     return
   }
@@ -214,11 +217,11 @@ fn draft_point(index: Size, shift: Vector) {
 }
 
 fn draft_pillar(id: Int, at: Vector) {
-  draft_addition(drafting.new_pillar(id, place_of(at), focus.site.length))
+  draft_addition(features.new_pillar(id, place_of(at), focus.site.length))
 }
 
 fn draft_barrier(id: Int, one: F64, other: F64) {
-  draft_addition(drafting.new_barrier(id, one, other, focus.site.length))
+  draft_addition(features.new_barrier(id, one, other, focus.site.length))
 }
 
 fn draft_addition(obstacle: Obstacle) {

@@ -1,6 +1,6 @@
 // The tool that's in hand, and what's selected on the plan.
 import widgets/toasts
-import ../rules/drafting { without_point }
+import ../rules/points { without_point }
 import ./document
 
 pub table Tool | label: Str | hint: Str {

@@ -2,8 +2,8 @@
 import fields
 import icons { Icon }
 import extra/data_table
-import ../rules/drafting { with_point_at, with_widest_span_split }
 import ../rules/edge { Point }
+import ../rules/points { with_point_at, with_widest_span_split }
 import ../state/document
 import ../state/focus
 import ../state/tools

@@ -2,9 +2,9 @@
 import fields
 import icons { Icon }
 import extra/data_table
-import ../rules/drafting { new_exit, unused_id }
 import ../rules/exits { Exit }
-import ../rules/plan { most_exits }
+import ../rules/features { new_exit }
+import ../rules/plan { most_exits, unused_id }
 import ../rules/units { Stretch }
 import ../state/document
 import ../state/focus

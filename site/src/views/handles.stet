@@ -1,6 +1,6 @@
 // The parts of the drawing that are there to be taken hold of.
-import ../rules/drafting { Part }
 import ../rules/exits { WayOut }
+import ../rules/features { Part }
 import ../rules/framing { platform_depth }
 import ../rules/obstacles { Obstacle }
 import ../rules/units { to_meters }

@@ -3,9 +3,9 @@ import fields
 import icons { Icon }
 import extra/data_table
 import ../rules/curve { Place }
-import ../rules/drafting { new_barrier, new_pillar, unused_id }
+import ../rules/features { new_barrier, new_pillar }
 import ../rules/obstacles { Kind, Obstacle }
-import ../rules/plan { most_obstacles }
+import ../rules/plan { most_obstacles, unused_id }
 import ../state/document
 import ../state/focus
 import ../state/tools

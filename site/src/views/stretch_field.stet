@@ -1,5 +1,5 @@
 // The fields for where a pillar, a barrier or an exit starts, and for how long it is.
-import ../rules/drafting { least_size, placed }
+import ../rules/features { least_size, placed }
 import ../rules/units { Stretch }
 import ../state/focus
 import ./entry { LengthField, refuse }

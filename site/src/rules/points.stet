@@ -1,103 +1,10 @@
-// The changes that are made by drawing on the plan.
-import ./curve { Place }
+// Adding, moving and removing the edge's points, and remeasuring the plan when point 1 changes.
 import ./edge { Edge, Flaw, Point }
-import ./exits { Exit }
-import ./obstacles { Kind, Obstacle, Setback }
+import ./features { placed }
 import ./plan { Plan, TrainType, first_mark, platform_length }
 import ./survey { step }
-import ./units { Millimeters, Stretch, from_meters, to_meters }
-import ./vector { Vector }
+import ./units { Millimeters, from_meters, snap, to_meters }
 import ./verdict { Mark }
-
-pub const least_size = 200
-pub const pillar_size = 900
-const exit_size = 3000
-
-// A pointer is no more exact than this, and round numbers are easier to read back.
-pub fn snap(meters: F64) -> Millimeters { from_meters((meters * 10.0).round() / 10.0) }
-
-pub fn unused_id(ids: [Int]) -> Int {
-  claim not ids.has(result)
-
-  var id = 1
-  while ids.has(id) { id += 1 }
-  id
-}
-
-fn nearest_setback(length: Int) -> Setback { length.clamp(0, 5000) }
-
-// It's centered on the place, as nearly as the platform allows.
-pub fn new_pillar(id: Int, place: Place, platform: Millimeters) -> Obstacle {
-  from = (snap(place.along) - pillar_size / 2).clamp(0, platform - pillar_size)
-  setback = nearest_setback(snap(place.across - to_meters(pillar_size) / 2.0))
-  Obstacle { id, kind: Kind.pillar, from, to: from + pillar_size, setback }
-}
-
-// It's centered in the same way.
-pub fn new_exit(id: Int, along: F64, platform: Millimeters) -> Exit {
-  from = (snap(along) - exit_size / 2).clamp(0, platform - exit_size)
-  Exit { id, from, to: from + exit_size }
-}
-
-// It runs between two distances along the platform, which may be in either order.
-fn stretch_between(one: F64, other: F64, platform: Millimeters) -> Stretch {
-  from = snap(min(one, other)).clamp(0, platform - least_size)
-  Stretch { from, to: snap(max(one, other)).clamp(from + least_size, platform) }
-}
-
-pub fn exit_between(id: Int, one: F64, other: F64, platform: Millimeters) -> Exit {
-  Stretch { from, to } = stretch_between(one, other, platform)
-  Exit { id, from, to }
-}
-
-pub fn new_barrier(id: Int, one: F64, other: F64, platform: Millimeters) -> Obstacle {
-  Stretch { from, to } = stretch_between(one, other, platform)
-  Obstacle { id, kind: Kind.barrier, from, to, setback: 0 }
-}
-
-// The stretch with this start and this length, unless that's further than a plan can reach.
-pub fn placed(from: Int, size: Int) -> Stretch? {
-  require size > 0
-  claim never panics
-
-  to = try from.checked_add(size)
-  Stretch { from: try Millimeters.of(from), to: try Millimeters.of(to) }
-}
-
-pub type Part = whole | west_side | east_side
-
-// A drag can't take an obstacle further off the platform, or turn it inside out.
-pub fn dragged(
-  it: Obstacle,
-  part: Part,
-  east: Millimeters,
-  inward: Millimeters,
-  platform: Millimeters,
-) -> Obstacle {
-  claim result.from >= min(it.from, 0) and result.to <= max(it.to, platform)
-  claim if part == :whole { result.to - result.from == it.to - it.from }
-
-  setback = if part == :whole { nearest_setback(it.setback + inward) } else { it.setback }
-  Obstacle { ..it.moved_to(dragged_along(it.stretch(), part, east, platform)), setback }
-}
-
-pub fn dragged_along(it: Stretch, part: Part, east: Millimeters, platform: Millimeters) -> Stretch {
-  claim result.from >= min(it.from, 0) and result.to <= max(it.to, platform)
-  claim if part == :whole { result.to - result.from == it.to - it.from }
-
-  (most_west, most_east) = (min(-it.from, 0), max(platform - it.to, 0))
-  spare = max(it.to - it.from - least_size, 0)
-  match part {
-    :west_side => Stretch { ..it, from: it.from + east.clamp(most_west, spare) }
-    :east_side => Stretch { ..it, to: it.to + east.clamp(-spare, most_east) }
-    :whole => {
-      shift = east.clamp(most_west, most_east)
-      Stretch { from: it.from + shift, to: it.to + shift }
-    }
-  }
-}
-
-pub fn snapped_point(at: Vector) -> Point { Point { x: snap(at.x), y: snap(at.y) } }
 
 // Why a point can't be added, moved or removed.
 pub type Refusal = flawed(Flaw) | out_of_reach | exit_out_of_reach
@@ -228,34 +135,4 @@ spec fn stays_put(before: Plan, after: Plan, index: Size) -> Bool {
 spec fn is_same_place(was: Mark, old_end: Int, now: Mark, new_end: Int) -> Bool {
   from_east = old_end - max(was * 100, -5000)
   (now * 100 - min(max(new_end - from_east, -5000), 450_000)).abs() <= 50
-}
-
-// The edge that follows a freehand stroke. If that's too shaky for a train, fewer points are used,
-// which smooths it. It's never flattened to a straight line, since that isn't what was drawn.
-pub fn sketched_edge(stroke: [Vector]) -> Edge {
-  require not stroke.is_empty()
-
-  path = stroke.sorted_by(point => from_meters(point.x))
-  (west, east) = (path[0].x, path[path.size - 1].x)
-  if east - west < to_meters(edge.least_span) { fail Flaw.too_short }
-
-  var pieces = ((east - west) / 35.0).round().to_int_clamped(2, 7)
-  loop {
-    points = List.filled_by(pieces + 1, i => {
-      snapped_point(point_on(path, west + (east - west) * F64(i) / F64(pieces)))
-    })
-
-    return Edge.through(points) catch flaw {
-      if pieces == 2 { fail flaw }
-      pieces -= 1
-      continue
-    }
-  }
-}
-
-fn point_on(path: [Vector], x: F64) -> Vector {
-  next = path.partition_point(point => point.x < x).clamp(1, path.size - 1)
-  (before, after) = (path[next - 1], path[next])
-  if after.x - before.x < 0.001 { return after }
-  before + (after - before) * ((x - before.x) / (after.x - before.x))
 }

@@ -1,0 +1,23 @@
+import ./examples { barrier }
+
+fn extent(it: Obstacle) -> (Int, Int, Int) { (it.from, it.to, it.setback) }
+
+test "a new obstacle is kept on the platform" {
+  expect extent(new_pillar(1, Place { along: 20.03, across: 2.45 }, 60_000))
+    == (19_550, 20_450, 2000)
+  expect extent(new_pillar(1, Place { along: 60.0, across: 0.1 }, 60_000)) == (59_100, 60_000, 0)
+  expect extent(new_barrier(1, 12.0, -40.0, 60_000)) == (0, 12_000, 0)
+  expect extent(new_barrier(1, 70.0, 70.0, 60_000)) == (59_800, 60_000, 0)
+}
+
+test "a new exit is 3 m long, even at an end of the platform" {
+  expect [-1.0, 20.05, 59.0].map(along => new_exit(1, along, 60_000)).map(it => (it.from, it.to))
+    == [(0, 3000), (18_600, 21_600), (57_000, 60_000)]
+}
+
+test "a barrier's side stops short of its other side" {
+  it = barrier(10_000, 14_000)
+  expect extent(dragged(it, :west_side, 9000, 700, 60_000)) == (13_800, 14_000, 0)
+  expect extent(dragged(it, :east_side, 2000, 700, 60_000)) == (10_000, 16_000, 0)
+  expect extent(dragged(it, :whole, -11_000, 700, 60_000)) == (0, 4000, 700)
+}
