@@ -1,4 +1,5 @@
 import ./examples { barrier }
+import ./samples { Sample }
 
 fn extent(it: Obstacle) -> (Int, Int, Int) { (it.from, it.to, it.setback) }
 
@@ -20,4 +21,25 @@ test "a barrier's side stops short of its other side" {
   expect extent(dragged(it, :west_side, 9000, 700, 60_000)) == (13_800, 14_000, 0)
   expect extent(dragged(it, :east_side, 2000, 700, 60_000)) == (10_000, 16_000, 0)
   expect extent(dragged(it, :whole, -11_000, 700, 60_000)) == (0, 4000, 700)
+}
+
+test "an obstacle and an exit with one number are changed apart, and the rest keep their order" {
+  // Foundry Street has Barrier 1 and Exit 1.
+  (before, id) = (Sample.foundry.plan(), each(FeatureId.obstacle(1), FeatureId.exit(1)))
+  var plan = Sample.foundry.plan(), expected = Sample.foundry.plan()
+  moved = (find(before, id) else panic("it's there")).moved_to(Stretch { from: 0, to: 500 })
+  update(edit plan, moved)
+  if id == :exit(1) {
+    expected.exits[0] = Exit { id: 1, from: 0, to: 500 }
+  } else {
+    expected.obstacles[0] = Obstacle { ..before.obstacles[0], from: 0, to: 500 }
+  }
+
+  expect plan == expected
+
+  // One that's gone isn't brought back by a late change.
+  remove(edit plan, id)
+  update(edit plan, moved)
+  _ = if id == :exit(1) { expected.exits.remove(0).id } else { expected.obstacles.remove(0).id }
+  expect plan == expected
 }

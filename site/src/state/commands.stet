@@ -3,6 +3,7 @@ import widgets/shortcuts { Command }
 import ./document
 import ./fingers
 import ./gesture
+import ./platform
 import ./tools { Tool }
 
 pub type Action = undo | redo | remove | escape | take_up(Tool)
@@ -35,7 +36,7 @@ pub fn press(key: KeyEvent) {
   match action {
     :undo => document.undo()
     :redo => document.redo()
-    :remove => tools.remove_by_key()
+    :remove => platform.remove_by_key()
     :escape => tools.take_up(:move)
     :take_up(tool) => tools.take_up(tool)
   }

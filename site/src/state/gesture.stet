@@ -1,34 +1,27 @@
 // A press on the plan, from when the pointer goes down until it's let go or called off. All that a
 // drag does is done to the document's draft.
-import widgets/toasts
 import ../rules/curve { Place }
 import ../rules/edge { snapped_point }
-import ../rules/exits { Exit }
-import ../rules/features { Part }
+import ../rules/features { FeatureId, FeatureKind, Part }
 import ../rules/framing { platform_depth }
-import ../rules/obstacles { Obstacle }
-import ../rules/plan { most_exits, most_obstacles, unused_id }
-import ../rules/points { Refusal, with_point_added, with_point_at }
-import ../rules/sketch { sketched_edge }
+import ../rules/points { Refusal }
 import ../rules/survey { step }
 import ../rules/train { DoorId }
-import ../rules/units { Millimeters, snap }
+import ../rules/units { snap }
 import ../rules/vector { Vector }
 import ./document
 import ./fingers
 import ./focus
 import ./layout
+import ./platform
 import ./tools
 
 pub type Grip =
   | train
   | door(DoorId)
-  | obstacle(id: Int, part: Part)
-  | exit(id: Int, part: Part)
+  | feature(id: FeatureId, part: Part)
   | point(index: Size)
-  | new_pillar(id: Int)
-  | new_barrier(id: Int)
-  | new_exit(id: Int)
+  | new_feature(FeatureKind)
   | sketch
 
 data Press { pointer: Int, grip: Grip, start: Vector, on_screen: Vector, has_moved: Bool = false }
@@ -76,14 +69,14 @@ pub fn begin(event: PointerEvent, at: Vector) -> Bool {
 
   @press = Press { pointer: event.id, grip, start: at, on_screen: screen_point(event) }
   tools.select(match grip {
-    :obstacle(id, _) | :new_pillar(id) | :new_barrier(id) => :obstacle(id)
-    :exit(id, _) | :new_exit(id) => :exit(id)
+    :feature(id, _) => :feature(id)
+    :new_feature(kind) => :feature(platform.new_feature(kind, place_of(at)).id())
     :point(index) => :point(index)
     else => :nothing
   })
 
   match grip {
-    :new_pillar(id) => draft_pillar(id, at)
+    :new_feature(:pillar) => draft_clicked_feature(:pillar, at)
     :sketch => @stroke = [at]
     else => {}
   }
@@ -92,29 +85,18 @@ pub fn begin(event: PointerEvent, at: Vector) -> Bool {
 }
 
 fn grip_on_ground(at: Vector) -> Grip? {
-  if tools.tool == :edge { return :sketch }
+  kind: FeatureKind = match tools.tool {
+    :move => return none
+    :edge => return :sketch
+    :pillar => :pillar
+    :barrier => :barrier
+    :exit => :exit
+  }
 
   place = place_of(at)
   is_on_floor = -2.0 <= place.along <= focus.track.curve.length + 2.0
     and -1.0 <= place.across <= platform_depth + 1.0
-  if tools.tool == :move or not is_on_floor { return none }
-  if tools.tool == :exit { return grip_for_new_exit() }
-  if document.settled.obstacles.size == most_obstacles {
-    toasts.show("A plan can have at most {most_obstacles} pillars and barriers.", kind: :warning)
-    return none
-  }
-
-  id = unused_id(document.settled.obstacles.map(it => it.id))
-  if tools.tool == :pillar { :new_pillar(id) } else { :new_barrier(id) }
-}
-
-fn grip_for_new_exit() -> Grip? {
-  if document.settled.exits.size == most_exits {
-    toasts.show("A plan can have at most {most_exits} exits.", kind: :warning)
-    return none
-  }
-
-  :new_exit(unused_id(document.settled.exits.map(it => it.id)))
+  if is_on_floor and platform.check_room_for(kind) { :new_feature(kind) } else { none }
 }
 
 pub fn follow(event: PointerEvent, at: Vector) {
@@ -126,13 +108,9 @@ pub fn follow(event: PointerEvent, at: Vector) {
   (from, to) = (place_of(held.start), place_of(at))
   match held.grip {
     :train | :door(_) => draft_mark(to.along - from.along)
-    :obstacle(id, part) => draft_obstacle(id, part, from, to)
-    :exit(id, part) => draft_exit(id, part, snap(to.along - from.along))
+    :feature(id, part) => platform.draft_dragged_feature(id, part, from, to)
     :point(index) => draft_point(index, at - held.start)
-    :new_pillar(id) => draft_pillar(id, at)
-    :new_barrier(id) => draft_barrier(id, from.along, to.along)
-    :new_exit(id) =>
-      draft_new_exit(features.exit_between(id, from.along, to.along, focus.site.length))
+    :new_feature(kind) => platform.draft_drawn_feature(kind, from, to)
     :sketch => @stroke.push(at)
   }
 }
@@ -141,7 +119,7 @@ pub fn finish(event: PointerEvent) {
   held = @press else return
   if event.id != held.pointer { return }
 
-  _ = conclude(held) catch why { toasts.show(why.message(), kind: :warning) }
+  conclude(held)
   document.keep_draft()
   cancel()
 }
@@ -149,24 +127,13 @@ pub fn finish(event: PointerEvent) {
 // Most grips have done their work by the time that they're let go. These are the rest.
 fn conclude(held: Press) {
   match held.grip {
-    :door(id) if not held.has_moved => {
+    :sketch if held.has_moved => platform.sketch_edge(@stroke)
+    _ if held.has_moved => {}
+    :sketch => platform.add_point_at(snap(held.start.x))
+    :new_feature(kind) if kind != :pillar => draft_clicked_feature(kind, held.start)
+    :door(id) => {
       focus.pick_door(id)
       layout.go_to(:doors)
-    }
-    :new_barrier(id) if not held.has_moved => {
-      along = place_of(held.start).along
-      draft_barrier(id, along - 2.5, along + 2.5)
-    }
-    :new_exit(id) if not held.has_moved => {
-      draft_new_exit(features.new_exit(id, place_of(held.start).along, focus.site.length))
-    }
-    :sketch if not held.has_moved => {
-      next = with_point_added(document.settled, snap(held.start.x))
-      document.draft_change(plan => plan = next)
-    }
-    :sketch => {
-      edge = sketched_edge(@stroke) catch flaw { fail Refusal.flawed(flaw) }
-      document.draft_change(plan => plan.edge = edge)
     }
     else => {}
   }
@@ -183,52 +150,14 @@ fn draft_mark(meters_east: F64) {
   focus.slide_mark(mark + snap(meters_east) / step)
 }
 
-fn draft_obstacle(id: Int, part: Part, from: Place, to: Place) {
-  (east, inward) = (snap(to.along - from.along), snap(to.across - from.across))
-  length = focus.site.length
-  document.draft_change(
-    plan => for edit it in plan.obstacles {
-      if it.id == id { it = features.dragged(it, part, east, inward, length) }
-    }
-  )
-}
-
-fn draft_exit(id: Int, part: Part, east: Millimeters) {
-  length = focus.site.length
-  document.draft_change(
-    plan => for edit it in plan.exits {
-      if it.id == id {
-        it = it.moved_to(features.dragged_along(it.stretch(), part, east, length))
-      }
-    }
-  )
-}
-
-// If the edge can't go there, the draft stays at the last place that it could.
 fn draft_point(index: Size, shift: Vector) {
   point = snapped_point(document.settled.edge.points[index].vector() + shift)
-  next = with_point_at(document.settled, index, point) catch why {
-    @refusal = why
-    return
-  }
-
-  @refusal = none
-  document.draft_change(plan => plan = next)
+  @refusal = platform.draft_point(index, point)
 }
 
-fn draft_pillar(id: Int, at: Vector) {
-  draft_addition(features.new_pillar(id, place_of(at), focus.site.length))
+fn draft_clicked_feature(kind: FeatureKind, at: Vector) {
+  platform.draft_addition(platform.new_feature(kind, place_of(at)))
 }
-
-fn draft_barrier(id: Int, one: F64, other: F64) {
-  draft_addition(features.new_barrier(id, one, other, focus.site.length))
-}
-
-fn draft_addition(obstacle: Obstacle) {
-  document.draft_change(plan => plan.obstacles.push(obstacle))
-}
-
-fn draft_new_exit(exit: Exit) { document.draft_change(plan => plan.exits.push(exit)) }
 
 fn place_of(at: Vector) -> Place {
   focus.track.curve.locate(at, at.x - document.plan.edge.west_end().x)

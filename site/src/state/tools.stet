@@ -1,6 +1,5 @@
 // The tool that's in hand, and what's selected on the plan.
-import widgets/toasts
-import ../rules/points { without_point }
+import ../rules/features { FeatureId }
 import ./document
 
 pub table Tool | label: Str | hint: Str {
@@ -11,78 +10,38 @@ pub table Tool | label: Str | hint: Str {
   exit         | "Exit"     | "Click the platform to put an exit in its back wall, or drag along it."
 }
 
-pub type Selection = nothing | obstacle(id: Int) | exit(id: Int) | point(index: Size)
+pub type Selection = nothing | feature(FeatureId) | point(index: Size)
 
 pub var tool = Tool.move
-var chosen = Selection.nothing
+var selected = Selection.nothing
 
 // Once the planner has turned to something else, Delete and Backspace aren't meant for what's
-// chosen.
-var is_just_chosen = false
+// selected.
+pub var is_just_selected = false
 
-// An Undo may have taken away what was chosen.
-pub live selection: Selection = match @chosen {
-  :obstacle(id) if document.plan.obstacles.any(it => it.id == id) => @chosen
-  :exit(id) if document.plan.exits.any(it => it.id == id) => @chosen
-  :point(index) if index < document.plan.edge.points.size => @chosen
+// An Undo may have taken away what was selected.
+pub live selection: Selection = match @selected {
+  :feature(id) if features.find(document.plan, id) is not none => @selected
+  :point(index) if index < document.plan.edge.points.size => @selected
   else => :nothing
 }
 
 pub fn take_up(next: Tool) {
   @tool = next
-  @chosen = :nothing
+  @selected = :nothing
 }
 
 pub fn select(next: Selection) {
-  @chosen = next
-  @is_just_chosen = true
+  @selected = next
+  @is_just_selected = true
 }
 
-pub fn turn_away() { @is_just_chosen = false }
+pub fn turn_away() { @is_just_selected = false }
 
-// A key may be pressed by mistake, so this says what it has removed.
-pub fn remove_by_key() {
-  if not @is_just_chosen { return }
-  name = selected_name() else return
-  before = document.settled
-  remove_selected()
-  if document.settled != before { toasts.show("Removed {name}.") }
-}
-
-fn selected_name() -> Text? {
+pub fn selection_name() -> Text? {
   match @selection {
-    :obstacle(id) => document.plan.obstacles.first_where(it => it.id == id)?.name()
-    :exit(id) => document.plan.exits.first_where(it => it.id == id)?.name()
+    :feature(id) => features.find(document.plan, id)?.name()
     :point(index) => "point {index + 1}"
     :nothing => none
   }
-}
-
-pub fn remove_selected() {
-  match @selection {
-    :obstacle(id) => remove_obstacle(id)
-    :exit(id) => remove_exit(id)
-    :point(index) => remove_point(index)
-    :nothing => {}
-  }
-}
-
-pub fn remove_obstacle(id: Int) {
-  document.change(plan => plan.obstacles.retain(it => it.id != id))
-  @chosen = :nothing
-}
-
-pub fn remove_exit(id: Int) {
-  document.change(plan => plan.exits.retain(it => it.id != id))
-  @chosen = :nothing
-}
-
-pub fn remove_point(index: Size) {
-  next = without_point(document.settled, index) catch refusal {
-    toasts.show(refusal.message(), kind: :warning)
-    return
-  }
-
-  document.change(plan => plan = next)
-  @chosen = :nothing
 }

@@ -3,11 +3,10 @@ import fields
 import icons { Icon }
 import extra/data_table
 import ../rules/edge { Point }
-import ../rules/points { with_point_at, with_widest_span_split }
 import ../state/document
 import ../state/focus
-import ../state/tools
-import ./entry { LengthField, refuse }
+import ../state/platform
+import ./entry { LengthField }
 
 data PointRow { index: Size, point: Point }
 pub PointRow is fields.Fields
@@ -30,7 +29,7 @@ pub view EdgeTable() {
   <section class="edge">
     <header class="section-heading">
       <h2>"Edge"</h2>
-      <button class="small" on.click={add_point()}>"Add a point"</button>
+      <button class="small" on.click={platform.add_point()}>"Add a point"</button>
     </header>
     <data_table.Table table={@table} label="Points of the edge" class="figures" cards={false}>
       view cell(row, field) {
@@ -59,34 +58,21 @@ view Cell(index: Size, point: Point, field: Str) {
       length={point.x}
       least={-farthest}
       most={farthest}
-      on.enter={move_point(index, Point { ..point, x: value })}
+      on.enter={platform.move_point(index, Point { ..point, x: value })}
     />
     "north" => <LengthField
       label="Northing of {name}"
       length={-point.y}
       least={-farthest}
       most={farthest}
-      on.enter={move_point(index, Point { ..point, y: -value })}
+      on.enter={platform.move_point(index, Point { ..point, y: -value })}
     />
     else => <button
       class="ghost icon small"
       aria-label="Remove {name}"
-      on.click={tools.remove_point(index)}
+      on.click={platform.remove(:point(index))}
     >
       <Icon name={icons.x}/>
     </button>
   }
-}
-
-fn move_point(index: Size, point: Point) {
-  next = with_point_at(document.settled, index, point) catch refusal {
-    return refuse(refusal.message())
-  }
-
-  document.change(plan => plan = next)
-}
-
-fn add_point() {
-  next = with_widest_span_split(document.settled) catch refusal { return refuse(refusal.message()) }
-  document.change(plan => plan = next)
 }

@@ -1,15 +1,11 @@
 // The exits, each with fields for its place and its length.
 import fields
-import icons { Icon }
 import extra/data_table
 import ../rules/exits { Exit }
-import ../rules/features { new_exit }
-import ../rules/plan { most_exits, unused_id }
-import ../rules/units { Stretch }
-import ../state/document
+import ../rules/plan { most_exits }
 import ../state/focus
-import ../state/tools
-import ./stretch_field { StretchField }
+import ../state/platform
+import ./feature_cell { FeatureCell }
 
 data ExitRow { name: Text, exit: Exit, is_closed: Bool }
 pub ExitRow is fields.Fields
@@ -34,7 +30,11 @@ pub view ExitTable() {
   <section class="exits">
     <header class="section-heading">
       <h2>"Exits"</h2>
-      <button class="small" disabled={@rows.size == most_exits} on.click={add()}>
+      <button
+        class="small"
+        disabled={@rows.size == most_exits}
+        on.click={platform.add_feature(:exit)}
+      >
         "Add an exit"
       </button>
     </header>
@@ -45,49 +45,16 @@ pub view ExitTable() {
       cards={false}
       empty="This platform has no exits yet."
     >
-      view cell(row, field) { <Cell row={row} field={field}/> }
+      view cell(row, field) {
+        match field {
+          "is_closed" => if row.is_closed {
+            <strong class="shuts">"Closed"</strong>
+          } else {
+            "Open"
+          }
+          else => <FeatureCell feature={:exit(row.exit)} field={field}/>
+        }
+      }
     </data_table.Table>
   </section>
-}
-
-view Cell(row: ExitRow, field: Str) {
-  fn place(next: Stretch) {
-    document.change(
-      plan => for edit it in plan.exits {
-        if it.id == row.exit.id { it = it.moved_to(next) }
-      }
-    )
-  }
-
-  match field {
-    "name" => <button
-      class="plain"
-      aria-pressed={tools.selection == :exit(row.exit.id)}
-      on.click={tools.select(:exit(row.exit.id))}
-    >
-      {row.name}
-    </button>
-    "from" | "length" => <StretchField
-      name={row.name}
-      stretch={row.exit.stretch()}
-      field={field}
-      on.enter={place(value)}
-    />
-    "is_closed" => if row.is_closed { <strong class="shuts">"Closed"</strong> } else { "Open" }
-    else => <button
-      class="ghost icon small"
-      aria-label="Remove {row.name}"
-      on.click={tools.remove_exit(row.exit.id)}
-    >
-      <Icon name={icons.x}/>
-    </button>
-  }
-}
-
-// It appears halfway along the platform, and is selected so that it's easy to spot.
-fn add() {
-  id = unused_id(document.settled.exits.map(it => it.id))
-  exit = new_exit(id, focus.track.curve.length / 2.0, focus.site.length)
-  document.change(plan => plan.exits.push(exit))
-  tools.select(:exit(id))
 }

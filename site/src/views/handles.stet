@@ -14,8 +14,8 @@ import ./shapes { at_place, coordinates }
 pub view MovableObstacle(obstacle: Obstacle) {
   <g
     class="movable"
-    class.selected={tools.selection == :obstacle(obstacle.id)}
-    on.pointerdown={gesture.touch(:obstacle(obstacle.id, :whole))}
+    class.selected={tools.selection == :feature(:obstacle(obstacle.id))}
+    on.pointerdown={gesture.touch(:feature(:obstacle(obstacle.id), :whole))}
   >
     <ObstacleShape curve={focus.track.curve} obstacle={obstacle}/>
     match obstacle.kind {
@@ -48,15 +48,15 @@ view BarrierSide(obstacle: Obstacle, part: Part, along: Int) {
     height="2.2"
     rx="0.35"
     transform={at_place(focus.track.curve, to_meters(along), across: middle)}
-    on.pointerdown={gesture.touch(:obstacle(obstacle.id, part))}
+    on.pointerdown={gesture.touch(:feature(:obstacle(obstacle.id), part))}
   />
 }
 
 pub view MovableExit(way: WayOut) {
   <g
     class="movable"
-    class.selected={tools.selection == :exit(way.exit.id)}
-    on.pointerdown={gesture.touch(:exit(way.exit.id, :whole))}
+    class.selected={tools.selection == :feature(:exit(way.exit.id))}
+    on.pointerdown={gesture.touch(:feature(:exit(way.exit.id), :whole))}
   >
     <ExitShape curve={focus.track.curve} way={way}/>
     <ExitSide id={way.exit.id} part={:west_side} along={way.exit.from}/>
@@ -73,7 +73,7 @@ view ExitSide(id: Int, part: Part, along: Int) {
     height="1.6"
     rx="0.2"
     transform={at_place(focus.track.curve, to_meters(along), across: platform_depth)}
-    on.pointerdown={gesture.touch(:exit(id, part))}
+    on.pointerdown={gesture.touch(:feature(:exit(id), part))}
   />
 }
 

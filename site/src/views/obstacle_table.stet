@@ -1,16 +1,13 @@
 // The pillars and the barriers, each with fields for its place and its size.
 import fields
-import icons { Icon }
 import extra/data_table
-import ../rules/curve { Place }
-import ../rules/features { new_barrier, new_pillar }
-import ../rules/obstacles { Kind, Obstacle }
-import ../rules/plan { most_obstacles, unused_id }
+import ../rules/features { FeatureKind }
+import ../rules/obstacles { Obstacle }
+import ../rules/plan { most_obstacles }
 import ../state/document
-import ../state/focus
-import ../state/tools
+import ../state/platform
 import ./entry { LengthField }
-import ./stretch_field { StretchField }
+import ./feature_cell { FeatureCell }
 
 data ObstacleRow { name: Text, obstacle: Obstacle }
 pub ObstacleRow is fields.Fields
@@ -30,8 +27,12 @@ pub view ObstacleTable() {
   <section class="obstacles">
     <header class="section-heading">
       <h2>"Pillars and barriers"</h2>
-      for kind in Kind.all {
-        <button class="small" disabled={@rows.size == most_obstacles} on.click={add(kind)}>
+      for kind in [FeatureKind.pillar, FeatureKind.barrier] {
+        <button
+          class="small"
+          disabled={@rows.size == most_obstacles}
+          on.click={platform.add_feature(kind)}
+        >
           "Add a {kind.name}"
         </button>
       }
@@ -44,61 +45,21 @@ pub view ObstacleTable() {
       empty="Nothing stands on this platform yet."
     >
       view cell(row, field) {
-        <Cell name={row.name} obstacle={row.obstacle} field={field}/>
+        match field {
+          "setback" => <SetbackField obstacle={row.obstacle}/>
+          else => <FeatureCell feature={:obstacle(row.obstacle)} field={field}/>
+        }
       }
     </data_table.Table>
   </section>
 }
 
-view Cell(name: Str, obstacle: Obstacle, field: Str) {
-  fn update(next: Obstacle) {
-    document.change(
-      plan => for edit it in plan.obstacles {
-        if it.id == next.id { it = next }
-      }
-    )
-  }
-
-  match field {
-    "name" => <button
-      class="plain"
-      aria-pressed={tools.selection == :obstacle(obstacle.id)}
-      on.click={tools.select(:obstacle(obstacle.id))}
-    >
-      {name}
-    </button>
-    "from" | "length" => <StretchField
-      name={name}
-      stretch={obstacle.stretch()}
-      field={field}
-      on.enter={update(obstacle.moved_to(value))}
-    />
-    "setback" => <LengthField
-      label="Setback of {name}"
-      length={obstacle.setback}
-      least={0}
-      most={5000}
-      on.enter={update(Obstacle { ..obstacle, setback: value })}
-    />
-    else => <button
-      class="ghost icon small"
-      aria-label="Remove {name}"
-      on.click={tools.remove_obstacle(obstacle.id)}
-    >
-      <Icon name={icons.x}/>
-    </button>
-  }
-}
-
-// It appears halfway along the platform, and is selected so that it's easy to spot.
-fn add(kind: Kind) {
-  id = unused_id(document.settled.obstacles.map(it => it.id))
-  (middle, length) = (focus.track.curve.length / 2.0, focus.site.length)
-  obstacle = match kind {
-    :pillar => new_pillar(id, Place { along: middle, across: 1.45 }, length)
-    :barrier => new_barrier(id, middle - 2.5, middle + 2.5, length)
-  }
-
-  document.change(plan => plan.obstacles.push(obstacle))
-  tools.select(:obstacle(id))
+view SetbackField(obstacle: Obstacle) {
+  <LengthField
+    label="Setback of {obstacle.name()}"
+    length={obstacle.setback}
+    least={0}
+    most={5000}
+    on.enter={platform.update_feature(:obstacle(Obstacle { ..obstacle, setback: value }))}
+  />
 }

@@ -1,6 +1,7 @@
 // The platform in figures, for when a drawing isn't exact enough, or there's only a keyboard.
 import ../rules/settings { Setting }
 import ../state/document
+import ../state/platform
 import ./edge_table { EdgeTable }
 import ./entry { LengthField, NameField }
 import ./exit_table { ExitTable }
@@ -14,7 +15,7 @@ pub view PlatformPanel() {
         <NameField
           label="Station name"
           name={document.plan.name}
-          on.enter={document.change(plan => plan.name = value)}
+          on.enter={platform.rename(value)}
         />
         for setting in Setting.all {
           <label>
@@ -25,7 +26,7 @@ pub view PlatformPanel() {
               unit={setting.unit}
               least={setting.least}
               most={setting.most}
-              on.enter={document.change(plan => setting.set(edit plan, value))}
+              on.enter={platform.set(setting, value)}
             />
             <small>{setting.hint}</small>
           </label>

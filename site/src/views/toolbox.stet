@@ -3,11 +3,16 @@ import icons { Icon }
 import ../rules/units { to_meters }
 import ../state/focus
 import ../state/gesture
+import ../state/platform
 import ../state/tools { Tool }
 
 pub view Toolbox() {
   <div class="toolbox">
-    <button class="ghost" disabled={tools.selection == :nothing} on.click={tools.remove_selected()}>
+    <button
+      class="ghost"
+      disabled={tools.selection == :nothing}
+      on.click={platform.remove(tools.selection)}
+    >
       <Icon name={icons.trash_2}/>
       "Remove"
     </button>
