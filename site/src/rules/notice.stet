@@ -1,12 +1,12 @@
 // The notice for drivers: where each train stops in each direction, and which doors stay shut.
+import ./approaches { Approaches }
 import ./exits { Exit }
 import ./outlook { outlook_for }
-import ./pinches { Pinches }
 import ./plan {
   Name, Plan, TrainType, as_seen, first_mark, last_mark, lay_track, mark_text, nearest_mark,
   platform_length,
 }
-import ./seating { Pinch, Track }
+import ./seating { Approach, Track }
 import ./train { Direction, Train, list_names, no_two_doors_share_a_name }
 import ./units { Millimeters }
 import ./verdict { Mark, Verdict, open_doors, shut_doors }
@@ -17,20 +17,26 @@ pub data Order { train: Text, mark: Mark?, shut: List<Text>, open: List<Text> }
 
 pub const do_not_run = "Do not run"
 
-pub fn orders(plan: Plan, pinches: Pinches, direction: Direction) -> List<Order> {
+pub fn orders(plan: Plan, approaches: Approaches, direction: Direction) -> List<Order> {
   claim result.size == plan.train_types.size
   claim if lay_track(plan.edge, plan.track_offset) returns track {
     every i, it in plan.train_types {
-      result[i] == order_for(plan, track, it, track.find_pinch(it.train), direction)
+      result[i] == order_for(plan, track, it, track.closest_approach(it.train), direction)
     }
   }
 
   track = lay_track(plan.edge, plan.track_offset)
-  plan.train_types.map(it => order_for(plan, track, it, pinches.get(plan, it.train), direction))
+  plan.train_types.map(it => order_for(plan, track, it, approaches.get(plan, it.train), direction))
 }
 
-fn order_for(plan: Plan, track: Track, it: TrainType, pinch: Pinch, direction: Direction) -> Order {
-  proved require pinch == track.find_pinch(it.train)
+fn order_for(
+  plan: Plan,
+  track: Track,
+  it: TrainType,
+  approach: Approach,
+  direction: Direction,
+) -> Order {
+  proved require approach == track.closest_approach(it.train)
   claim never panics
   claim terminates
   claim result.train == it.name
@@ -62,9 +68,9 @@ fn order_for(plan: Plan, track: Track, it: TrainType, pinch: Pinch, direction: D
     if it.train.is_out_of_use(id, direction) { result.shut.has(name) and not result.open.has(name) }
   }
 
-  verdicts = plan.verdicts(track, it, pinch, direction)
+  verdicts = plan.verdicts(track, it, approach, direction)
   (shut, open) = name_doors(it.train, direction, verdicts)
-  mark: Mark? = if pinch.is_strike() { none } else { it.mark(track, direction) }
+  mark: Mark? = if approach.is_strike() { none } else { it.mark(track, direction) }
   Order { train: it.name, mark, shut, open }
 }
 
@@ -93,7 +99,7 @@ fn name_doors(train: Train, direction: Direction, verdicts: [Verdict]) -> (List<
   (train.labels(shut_doors(verdicts), direction), train.labels(open_doors(verdicts), direction))
 }
 
-pub fn warnings(plan: Plan, pinches: Pinches) -> List<Text> {
+pub fn warnings(plan: Plan, approaches: Approaches) -> List<Text> {
   // A driver finds a train's line by its name, so two lines never go out under one unremarked.
   claim every i, one in plan.train_types {
     every j, other in plan.train_types {
@@ -101,25 +107,25 @@ pub fn warnings(plan: Plan, pinches: Pinches) -> List<Text> {
     }
   }
 
-  claim if strike_warnings(plan, pinches) returns strikes {
+  claim if strike_warnings(plan, approaches) returns strikes {
     if name_warnings(plan) returns names {
       if exit_warnings(plan) returns closed { result == strikes + names + closed }
     }
   }
 
-  strike_warnings(plan, pinches) + name_warnings(plan) + exit_warnings(plan)
+  strike_warnings(plan, approaches) + name_warnings(plan) + exit_warnings(plan)
 }
 
-fn strike_warnings(plan: Plan, pinches: Pinches) -> List<Text> {
+fn strike_warnings(plan: Plan, approaches: Approaches) -> List<Text> {
   claim if lay_track(plan.edge, plan.track_offset) returns track {
-    result.size == plan.train_types.count(it => track.find_pinch(it.train).gap <= 0)
+    result.size == plan.train_types.count(it => track.closest_approach(it.train).gap <= 0)
       and every it in plan.train_types {
-        if track.find_pinch(it.train).gap <= 0 { result.has(strike_warning(it.name)) }
+        if track.closest_approach(it.train).gap <= 0 { result.has(strike_warning(it.name)) }
       }
   }
 
   plan.train_types
-    .filter(it => pinches.get(plan, it.train).is_strike())
+    .filter(it => approaches.get(plan, it.train).is_strike())
     .map(it => strike_warning(it.name))
 }
 
@@ -181,11 +187,11 @@ pub fn preamble(plan: Plan) -> Text {
 }
 
 pub fn plain_text(plan: Plan) -> Text {
-  pinches = Pinches.of(plan)
-  var lines = [title(plan), preamble(plan)] + warnings(plan, pinches)
+  approaches = Approaches.of(plan)
+  var lines = [title(plan), preamble(plan)] + warnings(plan, approaches)
   for direction in Direction.all {
     lines.extend(["", direction.label])
-    for order in orders(plan, pinches, direction) {
+    for order in orders(plan, approaches, direction) {
       (shut, open) = (list_names(order.shut), list_names(order.open))
       stop = if order.mark is some(mark) { "stop at {mark_text(mark)}" } else { do_not_run }
       lines.push("{order.train}: {stop}. Keep shut: {shut}. Open: {open}.")
@@ -237,6 +243,6 @@ fn best_mark(plan: Plan, track: Track, it: TrainType, direction: Direction) -> M
 }
 
 pub fn total_open(plan: Plan) -> Int {
-  pinches = Pinches.of(plan)
-  Direction.all.sum(direction => orders(plan, pinches, direction).sum(order => order.open.size))
+  approaches = Approaches.of(plan)
+  Direction.all.sum(direction => orders(plan, approaches, direction).sum(order => order.open.size))
 }

@@ -122,7 +122,7 @@ pub spec fn Outlook.is_well_advised(self) -> Bool {
 
 // How many doors a train's list has as open, at its own mark.
 spec fn listed_open(plan: Plan, track: Track, it: TrainType, direction: Direction) -> Int {
-  open_doors(plan.verdicts(track, it, track.find_pinch(it.train), direction)).size
+  open_doors(plan.verdicts(track, it, track.closest_approach(it.train), direction)).size
 }
 
 // This ties the advice to the door lists. Wherever the planner has put a train's mark, the number

@@ -6,7 +6,7 @@ import ./curve { Curve }
 import ./edge { Edge }
 import ./exits { Exit }
 import ./obstacles { Obstacle }
-import ./seating { Pinch, Reading, Track, like_trains_come_as_close }
+import ./seating { Approach, Reading, Track, like_trains_come_as_close }
 import ./survey { Tolerance, other_doors_read_as_before, read_doors, step }
 import ./train { Direction, Train, doors_keep_their_names }
 import ./units { Millimeters, from_meters, read_meters, to_meters }
@@ -100,18 +100,19 @@ pub fn lay_track(edge: Edge, offset: TrackOffset) -> Track {
 // Measured along the edge.
 pub fn platform_length(edge: Edge) -> Millimeters { from_meters(Curve(edge).length) }
 
-// The site for a train with this pinch. That's slow to find, so the page keeps it and passes it in.
-pub fn Plan.site(self, track: Track, pinch: Pinch) -> Site {
+// The site for a train with this closest approach. That's slow to find, so the page keeps it and
+// passes it in.
+pub fn Plan.site(self, track: Track, approach: Approach) -> Site {
   claim result.limits == @limits and result.obstacles == @obstacles
   claim result.ways_out.map(way => way.exit) == @exits
   claim (F64(result.length) - track.curve.length * 1000.0).abs() <= 0.51
-  claim result.is_struck == (pinch.gap <= 0)
+  claim result.is_struck == (approach.gap <= 0)
 
-  Site(from_meters(track.curve.length), @limits, @obstacles, @exits, pinch.is_strike())
+  Site(from_meters(track.curve.length), @limits, @obstacles, @exits, approach.is_strike())
 }
 
 pub fn Plan.site_for(self, track: Track, train: Train) -> Site {
-  @site(track, track.find_pinch(train))
+  @site(track, track.closest_approach(train))
 }
 
 pub const first_mark: Mark = -overrun
@@ -181,30 +182,30 @@ pub fn Plan.verdicts(
   self,
   track: Track,
   chosen: TrainType,
-  pinch: Pinch,
+  approach: Approach,
   direction: Direction,
 ) -> List<Verdict> {
   claim never panics
   claim terminates
   claim result.map(it => it.id) == chosen.train.platform_doors(direction)
 
-  spec is_own_pinch = pinch == track.find_pinch(chosen.train)
-  claim if is_own_pinch {
+  spec is_own_approach = approach == track.closest_approach(chosen.train)
+  claim if is_own_approach {
     every door, verdict in result {
       verdict.is_open() == @may_open(track, chosen, direction, door)
     }
   }
 
-  claim if is_own_pinch {
+  claim if is_own_approach {
     open_doors(result).size == @score(track, chosen.train, direction, chosen.mark(track, direction))
   }
 
   // A train that would strike has no door to open.
-  claim if pinch.gap <= 0 { result.all(it => not it.is_open()) }
+  claim if approach.gap <= 0 { result.all(it => not it.is_open()) }
 
   judge(
     track,
-    @site(track, pinch),
+    @site(track, approach),
     chosen.train,
     direction,
     chosen.mark(track, direction),

@@ -7,7 +7,7 @@ test "each sample can be saved and read back, and its trains clear the edge" {
     it = sample.plan()
     expect json.try_decode<Plan>(json.encode(it)) == it
     track = lay_track(it.edge, it.track_offset)
-    expect it.train_types.all(each => track.find_pinch(each.train).gap > 0)
+    expect it.train_types.all(each => track.closest_approach(each.train).gap > 0)
   }
 }
 

@@ -151,12 +151,12 @@ pub proof fn a_door_is_read_by_its_own_car(
 }
 
 // The closest that a train's side comes to the edge, and where.
-pub data Pinch { gap: Millimeters, at: Millimeters }
+pub data Approach { gap: Millimeters, at: Millimeters }
 
-pub fn Pinch.is_strike(self) -> Bool { @gap <= 0 }
+pub fn Approach.is_strike(self) -> Bool { @gap <= 0 }
 
 // Every car has to get past the whole platform, wherever the train is going to stop.
-pub fn Track.find_pinch(self, train: Train) -> Pinch {
+pub fn Track.closest_approach(self, train: Train) -> Approach {
   claim never panics
   claim every car in train.cars { result.gap <= @run_past(bare(car), train.width).gap }
   claim any car in train.cars { result == @run_past(bare(car), train.width) }
@@ -165,8 +165,8 @@ pub fn Track.find_pinch(self, train: Train) -> Pinch {
   for at in 1..train.cars.size {
     (ahead, body) = (train.cars[..at], bare(train.cars[at]))
     if ahead.any(it => bare(it) == body) { continue }
-    pinch = @run_past(body, train.width)
-    if pinch.gap < closest.gap { closest = pinch }
+    approach = @run_past(body, train.width)
+    if approach.gap < closest.gap { closest = approach }
   }
 
   closest
@@ -180,36 +180,36 @@ fn bare(car: Car) -> Car {
 }
 
 // Whether a train can run through the platform without striking it.
-pub spec fn Track.clears(self, train: Train) -> Bool { @find_pinch(train).gap > 0 }
+pub spec fn Track.clears(self, train: Train) -> Bool { @closest_approach(train).gap > 0 }
 
 // Which doors are out of use makes no difference to whether a train strikes.
 pub proof fn like_trains_come_as_close(track: Track, train: Train, other: Train) {
   require train.is_built_like(other)
-  claim track.find_pinch(train).gap == track.find_pinch(other).gap
+  claim track.closest_approach(train).gap == track.closest_approach(other).gap
 
   prove every i, car in train.cars { bare(car) == bare(other.cars[i]) }
 }
 
 // Watches a car's side, as it's moved past the platform a quarter of a meter at a time.
-fn Track.run_past(self, car: Car, width: CarWidth) -> Pinch {
+fn Track.run_past(self, car: Car, width: CarWidth) -> Approach {
   claim never panics
 
   (length, side) = (to_meters(car.length), to_meters(width) / 2.0)
-  var pinch = Pinch { gap: from_meters(@offset), at: 0 }
+  var approach = Approach { gap: from_meters(@offset), at: 0 }
   for quarters in 0..=((@curve.length + length) * 4.0).to_int_clamped(0, 4000) {
     for place in @trace_side(@seat_car(car, :east, F64(quarters) / 4.0), length, side) {
-      if 0.0 <= place.along <= @curve.length { pinch.narrow_to(place) }
+      if 0.0 <= place.along <= @curve.length { approach.narrow_to(place) }
     }
   }
 
   // The gap may still be closing where the platform ends, so the side is also tried right there.
   for end in [0.0, @curve.length] {
     for i in -32..=32 {
-      pinch.narrow_to(@bring_level(car, length * F64(i) / 64.0, side, end))
+      approach.narrow_to(@bring_level(car, length * F64(i) / 64.0, side, end))
     }
   }
 
-  pinch
+  approach
 }
 
 // The places of 17 points down a car's side, and of the tip of any bulge between them. That's found
@@ -229,9 +229,9 @@ fn Track.trace_side(self, seat: Seat, length: F64, out: F64) -> List<Place> {
   places
 }
 
-fn Pinch.narrow_to(edit self, place: Place) {
+fn Approach.narrow_to(edit self, place: Place) {
   gap = from_meters(-place.across)
-  if gap < @gap { self = Pinch { gap, at: from_meters(place.along) } }
+  if gap < @gap { self = Approach { gap, at: from_meters(place.along) } }
 }
 
 // The place of a point on a car, when the car stands so that the point is level with `along`.

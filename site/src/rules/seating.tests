@@ -95,15 +95,15 @@ test "a train that's reversed and sent the other way stands just where it did" {
   }
 }
 
-test "the pinch is at a car's middle on a bulge, and at its corner in a hollow" {
-  expect track_along(straight_edge(100)).find_pinch(plain_train(1)).gap == 150
+test "the closest approach is at a car's middle on a bulge, and at its corner in a hollow" {
+  expect track_along(straight_edge(100)).closest_approach(plain_train(1)).gap == 150
 
   // The ends of these edges aren't quite circles, which is worth a few millimeters.
-  bulging = track_along(circular_edge(300.0)).find_pinch(plain_train(1))
+  bulging = track_along(circular_edge(300.0)).closest_approach(plain_train(1))
   expect F64(bulging.gap).is_near(gap_on_circle(300.0, 0.0), 3.0)
-  hollow = track_along(circular_edge(-300.0)).find_pinch(plain_train(1))
+  hollow = track_along(circular_edge(-300.0)).closest_approach(plain_train(1))
   expect F64(hollow.gap).is_near(gap_on_circle(-300.0, 9.0), 3.0)
-  expect track_along(circular_edge(90.0)).find_pinch(plain_train(1)).gap < 0
+  expect track_along(circular_edge(90.0)).closest_approach(plain_train(1)).gap < 0
 }
 
 test "one long car strikes the edge, wherever it is in the train" {
@@ -112,11 +112,12 @@ test "one long car strikes the edge, wherever it is in the train" {
   track = track_along(circular_edge(200.0))
   [short, long] = mixed_train().cars else panic("it has two cars")
   cars = List.filled_by(3, id => Car { ..short, id })
-  expect F64(track.find_pinch(Train { width: 2800, cars }).gap).is_near(110.0, 3.0)
+  expect F64(track.closest_approach(Train { width: 2800, cars }).gap).is_near(110.0, 3.0)
 
   for place in 0..=3 {
-    pinch = track.find_pinch(Train { width: 2800, cars: cars[..place] + [long] + cars[place..] })
-    expect pinch.is_strike() and F64(pinch.gap).is_near(-51.0, 3.0)
+    approach =
+      track.closest_approach(Train { width: 2800, cars: cars[..place] + [long] + cars[place..] })
+    expect approach.is_strike() and F64(approach.gap).is_near(-51.0, 3.0)
   }
 }
 
@@ -124,13 +125,13 @@ test "a car is tried even if it differs from the one ahead only in its bogies" {
   // With its bogies 16 m apart, its middle swings in by 159 mm. At 12 m it's 89 mm.
   var train = plain_train(2)
   train.cars[1].wheelbase = 16_000
-  expect F64(track_along(circular_edge(200.0)).find_pinch(train).gap).is_near(-9.0, 3.0)
+  expect F64(track_along(circular_edge(200.0)).closest_approach(train).gap).is_near(-9.0, 3.0)
 }
 
 test "a car that just touches the edge strikes it" {
   track = track_along(straight_edge(100))
-  expect track.find_pinch(Train { ..plain_train(1), width: 3100 }).is_strike()
-  expect not track.find_pinch(Train { ..plain_train(1), width: 3098 }).is_strike()
+  expect track.closest_approach(Train { ..plain_train(1), width: 3100 }).is_strike()
+  expect not track.closest_approach(Train { ..plain_train(1), width: 3098 }).is_strike()
 }
 
 test "a car that only catches the platform's very end strikes it" {
@@ -140,13 +141,13 @@ test "a car that only catches the platform's very end strikes it" {
   ]
   track = lay_track(Edge { points: surveyed.map(((x, y)) => Point { x, y }) }, 1689)
   car = Car { id: 0, length: 24_721, wheelbase: 18_985, door_width: 1400, doors: [] }
-  pinch = track.find_pinch(Train { width: 2080, cars: [car] })
-  expect pinch.is_strike() and pinch.at == 0
+  approach = track.closest_approach(Train { width: 2080, cars: [car] })
+  expect approach.is_strike() and approach.at == 0
 
   mirrored =
     lay_track(Edge { points: surveyed.reversed().map(((x, y)) => Point { x: -x, y }) }, 1689)
-  at_east_end = mirrored.find_pinch(Train { width: 2080, cars: [car] })
-  expect at_east_end == Pinch { gap: pinch.gap, at: from_meters(mirrored.curve.length) }
+  at_east_end = mirrored.closest_approach(Train { width: 2080, cars: [car] })
+  expect at_east_end == Approach { gap: approach.gap, at: from_meters(mirrored.curve.length) }
 }
 
 test "a long car that only grazes the tip of a short bulge strikes it" {
@@ -154,7 +155,7 @@ test "a long car that only grazes the tip of a short bulge strikes it" {
   surveyed = [(96, 172), (8836, -198), (17_318, 64), (25_677, -146), (34_001, 96)]
   track = lay_track(Edge { points: surveyed.map(((x, y)) => Point { x, y }) }, 1600)
   car = Car { id: 0, length: 23_934, wheelbase: 23_139, door_width: 1400, doors: [] }
-  expect track.find_pinch(Train { width: 2748, cars: [car] }).is_strike()
+  expect track.closest_approach(Train { width: 2748, cars: [car] }).is_strike()
 }
 
 test "on any plan, each doorway is where the slow geometry puts it" (
@@ -218,16 +219,16 @@ fn least_gap(ground: Ground, train: Train) -> F64 {
   least
 }
 
-test "on any plan, no car comes closer to the edge than the pinch says" (seed: u32) {
+test "on any plan, no car comes closer to the edge than its closest approach says" (seed: u32) {
   set_time_limit(120s)
   var rng = random.new(seed)
   it = any_plan(edit rng)
   train = it.train_types[0].train
   for edge in [it.edge, winding_edge(edit rng)] {
-    pinch = lay_track(edge, it.track_offset).find_pinch(train)
+    approach = lay_track(edge, it.track_offset).closest_approach(train)
     least = least_gap(Ground(edge, it.track_offset), train)
 
     // The slow search can pass over the platform's very end, so it may find a little more room.
-    expect least - 15.0 <= F64(pinch.gap) <= least + 1.0
+    expect least - 15.0 <= F64(approach.gap) <= least + 1.0
   }
 }

@@ -19,10 +19,10 @@ pub live train = @chosen.train
 pub live mark = @chosen.mark(@track, @direction)
 
 // Where the chosen train comes closest to the edge.
-pub live pinch = @track.find_pinch(@train)
+pub live approach = @track.closest_approach(@train)
 
-pub live site = document.plan.site(@track, @pinch)
-pub live verdicts = document.plan.verdicts(@track, @chosen, @pinch, @direction)
+pub live site = document.plan.site(@track, @approach)
+pub live verdicts = document.plan.verdicts(@track, @chosen, @approach, @direction)
 
 // The door to look at closely. Until one is picked, it's the one with the widest gap.
 pub live picked = @verdicts.max_by(it => (it.id == @picked_id, @site.gap(it.at_mark) else 0))

@@ -16,11 +16,11 @@ live trains = document.settled.train_types.map(it => it.train)
 
 live track = lay_track(@edge, @track_offset)
 live surveys = @trains.map(train => survey_platform(@track, train, focus.direction, @tolerance))
-live pinches = @trains.map(train => @track.find_pinch(train))
+live approaches = @trains.map(train => @track.closest_approach(train))
 
 // A drag of the west end changes the obstacles' figures, which then don't fit the settled track.
 live scored = if @is_stale { document.settled } else { document.plan }
-live sites = @pinches.map(pinch => @scored.site(@track, pinch))
+live sites = @approaches.map(approach => @scored.site(@track, approach))
 pub live outlooks = List.filled_by(@sites.size, i => Outlook(@sites[i], @surveys[i], @tolerance))
 pub live outlook = @outlooks[focus.index]
 pub live closures = find_closures(@sites[focus.index], @surveys[focus.index], @tolerance)

@@ -30,7 +30,7 @@ data Press { pointer: Int, grip: Grip, start: Vector, on_screen: Vector, has_mov
 const click_slop = 3.0
 
 var press: Press? = none
-var touched: Grip? = none
+var grabbed: Grip? = none
 pub var stroke = List<Vector>()
 
 // Why the point that's being dragged has stopped following.
@@ -47,13 +47,13 @@ task cancel_when_overtaken {
 }
 
 // A piece of the drawing reports the press first, and then the drawing calls `begin`.
-pub fn touch(grip: Grip) {
-  if @touched is none { @touched = grip }
+pub fn grab(grip: Grip) {
+  if @grabbed is none { @grabbed = grip }
 }
 
 // Returns false if the press isn't for the plan, and can pan or zoom the picture instead.
 pub fn begin(event: PointerEvent, at: Vector) -> Bool {
-  piece = @touched.take()
+  piece = @grabbed.take()
   if fingers.is_pinching {
     tools.select(:nothing)
     return false

@@ -120,14 +120,14 @@ view StandingTrain() {
   live seats =
     focus.track.seat_train(focus.train, focus.direction, stop_meters(focus.mark) + motion.lag)
 
-  <g class="train" on.pointerdown={gesture.touch(:train)}>
+  <g class="train" on.pointerdown={gesture.grab(:train)}>
     for index, seat in @seats key index {
       <CarBody train={focus.train} index={index} seat={seat} direction={focus.direction}/>
     }
     for verdict in focus.verdicts {
       <g
         class="door"
-        on.pointerdown={gesture.touch(:door(verdict.id))}
+        on.pointerdown={gesture.grab(:door(verdict.id))}
         class.shut={not verdict.is_open()}
         class.picked={layout.panel == :doors and focus.picked?.id == verdict.id}
         transform={at_sill(focus.train, verdict, @seats[verdict.id.car], focus.direction)}
@@ -148,15 +148,15 @@ view MarkFlag() {
 
   <g
     class="flag"
-    class.forbids={focus.pinch.is_strike()}
-    on.pointerdown={gesture.touch(:train)}
+    class.forbids={focus.approach.is_strike()}
+    on.pointerdown={gesture.grab(:train)}
     transform={at_place(focus.track.curve, stop_meters(focus.mark))}
   >
     <rect class="tolerance" x={-tolerance} y="-0.6" width={2.0 * tolerance} height="4.4"/>
     <path d="M 0 3.8 V {-platform_depth - 3.0}"/>
     <rect class="sign" x="-5.6" y={-platform_depth - 5.6} width="11.2" height="2.7" rx="0.6"/>
     <text y={-platform_depth - 3.75}>
-      if focus.pinch.is_strike() { {do_not_run} } else { "Stop {mark_text(focus.mark)}" }
+      if focus.approach.is_strike() { {do_not_run} } else { "Stop {mark_text(focus.mark)}" }
     </text>
   </g>
 }

@@ -15,7 +15,7 @@ pub view MovableObstacle(obstacle: Obstacle) {
   <g
     class="movable"
     class.selected={tools.selection == :feature(:obstacle(obstacle.id))}
-    on.pointerdown={gesture.touch(:feature(:obstacle(obstacle.id), :whole))}
+    on.pointerdown={gesture.grab(:feature(:obstacle(obstacle.id), :whole))}
   >
     <ObstacleShape curve={focus.track.curve} obstacle={obstacle}/>
     match obstacle.kind {
@@ -48,7 +48,7 @@ view BarrierSide(obstacle: Obstacle, part: Part, along: Int) {
     height="2.2"
     rx="0.35"
     transform={at_place(focus.track.curve, to_meters(along), across: middle)}
-    on.pointerdown={gesture.touch(:feature(:obstacle(obstacle.id), part))}
+    on.pointerdown={gesture.grab(:feature(:obstacle(obstacle.id), part))}
   />
 }
 
@@ -56,7 +56,7 @@ pub view MovableExit(way: WayOut) {
   <g
     class="movable"
     class.selected={tools.selection == :feature(:exit(way.exit.id))}
-    on.pointerdown={gesture.touch(:feature(:exit(way.exit.id), :whole))}
+    on.pointerdown={gesture.grab(:feature(:exit(way.exit.id), :whole))}
   >
     <ExitShape curve={focus.track.curve} way={way}/>
     <ExitSide id={way.exit.id} part={:west_side} along={way.exit.from}/>
@@ -73,7 +73,7 @@ view ExitSide(id: Int, part: Part, along: Int) {
     height="1.6"
     rx="0.2"
     transform={at_place(focus.track.curve, to_meters(along), across: platform_depth)}
-    on.pointerdown={gesture.touch(:feature(:exit(id), part))}
+    on.pointerdown={gesture.grab(:feature(:exit(id), part))}
   />
 }
 
@@ -85,7 +85,7 @@ pub view EdgeHandles() {
       cx={point.vector().x}
       cy={point.vector().y}
       r="1"
-      on.pointerdown={gesture.touch(:point(index))}
+      on.pointerdown={gesture.grab(:point(index))}
     />
   }
   if gesture.stroke.size > 1 {

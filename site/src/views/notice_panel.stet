@@ -3,8 +3,8 @@ import fields
 import icons { Icon }
 import extra/data_table
 import widgets/toasts
+import ../rules/approaches { Approaches }
 import ../rules/notice { Order }
-import ../rules/pinches { Pinches }
 import ../rules/plan { mark_text }
 import ../rules/train { Direction, list_names }
 import ../state/document
@@ -19,14 +19,14 @@ const columns = [
   data_table.column("open", "Open", sortable: false, cell_class: "wrap"),
 ]
 
-// The pinches follow only the parts of the plan that they need.
+// The approaches follow only the parts of the plan that they need.
 live edge = document.plan.edge
 live track_offset = document.plan.track_offset
 live trains = document.plan.train_types.map(it => it.train)
-live pinches = Pinches(@edge, @track_offset, @trains)
+live approaches = Approaches(@edge, @track_offset, @trains)
 
 pub view NoticePanel() {
-  live warnings = notice.warnings(document.plan, @pinches)
+  live warnings = notice.warnings(document.plan, @approaches)
 
   <section class="notice">
     <header class="section-heading">
@@ -46,7 +46,7 @@ pub view NoticePanel() {
 }
 
 view Orders(direction: Direction) {
-  live orders = notice.orders(document.plan, @pinches, direction)
+  live orders = notice.orders(document.plan, @approaches, direction)
   live rows = List.filled_by(@orders.size, i => row_for(i, @orders[i]))
   live table = data_table.table(@rows, row => "{row.position}", columns)
 

@@ -11,7 +11,7 @@ import ./shapes { at_place, band, line }
 const half_gauge = 0.72
 
 // The track is drawn this far past each end, which is always out of the frame.
-const approach = 110.0
+const run_on = 110.0
 
 // An exit is drawn this deep, with its middle on the back wall.
 const exit_depth = 1.4
@@ -42,15 +42,12 @@ pub view Patterns() {
 }
 
 pub view Rails(track: Track) {
-  end = track.curve.length + approach
+  end = track.curve.length + run_on
 
-  <path class="ballast" d={line(track.curve, -approach, end, -track.offset)}/>
-  <path class="sleepers" d={line(track.curve, -approach, end, -track.offset)}/>
+  <path class="ballast" d={line(track.curve, -run_on, end, -track.offset)}/>
+  <path class="sleepers" d={line(track.curve, -run_on, end, -track.offset)}/>
   for side in [-1, 1] {
-    <path
-      class="rail"
-      d={line(track.curve, -approach, end, F64(side) * half_gauge - track.offset)}
-    />
+    <path class="rail" d={line(track.curve, -run_on, end, F64(side) * half_gauge - track.offset)}/>
   }
 }
 

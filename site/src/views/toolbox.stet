@@ -37,10 +37,10 @@ pub view Toolbox() {
 pub view Hint() {
   if gesture.refusal is some(refusal) {
     <p class="hint alarm" role="alert">{refusal.message()}</p>
-  } else if focus.pinch.is_strike() {
+  } else if focus.approach.is_strike() {
     <p class="hint alarm strike" role="alert">
-      "{focus.chosen.name} would strike the edge near {to_meters(focus.pinch.at).to_fixed(0)} m, "
-      "overlapping it by {-focus.pinch.gap} mm. Ease the bend, or widen the track offset."
+      "{focus.chosen.name} would strike the edge near {to_meters(focus.approach.at).to_fixed(0)} m, "
+      "overlapping it by {-focus.approach.gap} mm. Ease the bend, or widen the track offset."
     </p>
   } else {
     <p class="hint">{tools.tool.hint}</p>
