@@ -1,7 +1,9 @@
 // A mark can be dragged in three places, and a drag has to end in the same way in all of them.
+import json
 import test_tabs { BrowserTab, css }
+import ./fixtures { test_plan }
 import ./helpers { flag, open_plan, saved_plan }
-import ./rules/plan { mark_text }
+import ./rules/plan { Plan, mark_text }
 
 with test_tabs
 
@@ -87,4 +89,18 @@ test "no drag moves a mark once two fingers are down, wherever the other is and 
   tab.finger_move(route.target, route.end, route.y, finger: dragger)
   tab.finger_up(finger: dragger)
   expect_at_rest(tab, 506)
+}
+
+test "a drag is called off when another tab changes the plan" {
+  set_time_limit(120s)
+  tab = open_plan()
+  route = route_on(tab, each(Surface.all))
+  tab.point_at(route.target, route.start, route.y)
+  tab.pointer_down()
+  tab.point_at(route.target, route.midway, route.y)
+  tab.store(:local, "plan", json.encode(Plan { ..test_plan(), name: "Other Road" }))
+  tab.point_at(route.target, route.end, route.y)
+  tab.pointer_up()
+  expect_at_rest(tab, 506)
+  expect saved_plan(tab).name == "Other Road"
 }

@@ -50,6 +50,33 @@ test "a drag that's called off leaves no trace" {
   expect saved_plan(tab) == test_plan() and shut_list(tab).size == 2 and tab.is_disabled("Undo")
 }
 
+test "a drag is called off by a change of train, direction or tool" {
+  set_time_limit(120s)
+  tab = open_plan()
+  hold(tab, [(32.0, -3.0), (12.0, -3.0)])
+  tab.press_in(each("Single", "Westbound", "Pillar"), "enter")
+  tab.point_at(css("#plan"), 5.0, -3.0)
+  tab.pointer_up()
+  expect saved_plan(tab) == test_plan() and tab.is_disabled("Undo")
+}
+
+test "a drag that's called off takes its stroke or its refusal with it" {
+  tab = open_plan()
+  tab.click("Edge")
+  for (path, shown) in [
+    ([(10.0, -5.0), (50.0, -5.0)], ".stroke"),
+    ([(60.0, 0.0), (20.0, 0.0)], ".alarm"),
+  ] {
+    hold(tab, path)
+    expect tab.count(css(shown)) == 1
+    tab.press("escape")
+    expect tab.count(css(shown)) == 0
+    tab.pointer_up()
+  }
+
+  expect saved_plan(tab) == test_plan()
+}
+
 test "a canceled touch undoes a drag" {
   tab = open_plan()
   tab.finger_down(css("#plan"), 45.0, 1.5)

@@ -115,6 +115,17 @@ test "no shortcut changes the plan until every finger is lifted or canceled" {
   expect saved_plan(tab) == test_plan()
 }
 
+test "during a pinch, neither a button nor a key on the slider moves the mark" {
+  tab = open_plan()
+  for finger in [1, 2] { land(tab, finger, (F64(finger) * 10.0, -3.0)) }
+  tab.press_in("10 cm east", "enter")
+  tab.press_in("Mark", "right")
+  expect flag(tab) == "Stop 50.6 m" and saved_plan(tab) == test_plan()
+  for finger in [1, 2] { tab.finger_up(finger) }
+  tab.press_in("10 cm east", "enter")
+  expect flag(tab) == "Stop 50.7 m"
+}
+
 test "a car that a finger is dragging goes back to its place if another finger lands" {
   lifts: List<Int> = each([1], [1, 2], [2, 1])
   is_called_off = lifts.size == 2
