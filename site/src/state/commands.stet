@@ -1,8 +1,7 @@
 // The keyboard's shortcuts.
 import widgets/shortcuts { Command }
 import ./document
-import ./fingers
-import ./gesture
+import ./drag
 import ./platform
 import ./tools { Tool }
 
@@ -25,13 +24,7 @@ var listener = shortcuts.Listener()
 
 pub fn press(key: KeyEvent) {
   action = @listener.press(key, commands) else return
-  if fingers.is_pinching { return }
-
-  // In the middle of a drag, any shortcut only calls it off.
-  if gesture.is_active or document.has_draft {
-    document.drop_draft()
-    return gesture.cancel()
-  }
+  if drag.call_off_for_a_shortcut() { return }
 
   match action {
     :undo => document.undo()

@@ -3,12 +3,11 @@ import storage
 import extra/undo
 import ../rules/plan { Plan }
 import ../rules/samples { Sample }
-import ./fingers
 
 live saved = storage.slot("plan", Sample.foundry.plan(), on.outside_change: forget_history())
 
 // While something is being dragged, this is the plan as it would be if that were let go. So a drag
-// is saved once, is one step to undo, and leaves no trace if it's called off.
+// is saved once, is one step to undo, and leaves no trace if drag.stet calls it off.
 var draft: Plan? = none
 
 var history = undo.History<Plan>.new(max_steps: 200)
@@ -20,21 +19,13 @@ pub live is_unreadable = @saved.is_unreadable
 pub live can_undo = @history.can_undo()
 pub live can_redo = @history.can_redo()
 
-task call_off_for_a_pinch {
-  run while fingers.is_pinching
-
-  drop_draft()
-}
-
 pub fn change(make_change: fn(edit Plan)) {
   @draft = changed(make_change)
   keep_draft()
 }
 
-// Each draft starts again from the settled plan. Nothing can be dragged during a pinch.
-pub fn draft_change(make_change: fn(edit Plan)) {
-  if not fingers.is_pinching { @draft = changed(make_change) }
-}
+// Each draft starts again from the settled plan.
+pub fn draft_change(make_change: fn(edit Plan)) { @draft = changed(make_change) }
 
 fn changed(make_change: fn(edit Plan)) -> Plan {
   var next = @settled

@@ -1,8 +1,9 @@
 // Changes to the train types. Apart from adding one, they're all made to the chosen type.
 import widgets/toasts
-import ../rules/plan { Name, TrainType, unused_id }
+import ../rules/plan { Name, TrainType, nearest_mark, unused_id }
 import ../rules/train { Car, CarWidth, DoorId, Train }
 import ./document
+import ./drag
 import ./focus
 
 fn change_type(make_change: fn(edit TrainType)) {
@@ -22,6 +23,18 @@ pub fn rename(name: Name) {
   }
 
   change_type(it => it.name = name)
+}
+
+// Shows the train at another mark in the chosen direction, until the draft is kept or dropped.
+pub fn draft_mark(stop: Int) {
+  (index, direction, next) = (focus.index, focus.direction, nearest_mark(focus.track, stop))
+  drag.draft(plan => plan.train_types[index].set_mark(direction, next))
+}
+
+// Like a drag, it does nothing during a pinch.
+pub fn set_mark(stop: Int) {
+  draft_mark(stop)
+  document.keep_draft()
 }
 
 pub fn set_width(width: CarWidth) { change_type(it => it.train.width = width) }

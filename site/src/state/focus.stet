@@ -1,5 +1,5 @@
 // Which train the planner is looking at, and what the plan means for it.
-import ../rules/plan { lay_track, nearest_mark }
+import ../rules/plan { lay_track }
 import ../rules/train { Direction, DoorId }
 import ./document
 
@@ -34,14 +34,3 @@ pub fn pick_door(id: DoorId) { @picked_id = id }
 pub fn choose_train(id: Int) { @chosen_id = id }
 
 pub fn choose_direction(next: Direction) { @direction = next }
-
-// Shows the train at another mark, until the draft is kept or dropped.
-pub fn slide_mark(stop: Int) {
-  (at, heading, next) = (@index, @direction, nearest_mark(@track, stop))
-  document.draft_change(it => it.train_types[at].set_mark(heading, next))
-}
-
-pub fn set_mark(stop: Int) {
-  slide_mark(stop)
-  document.keep_draft()
-}

@@ -1,5 +1,5 @@
-// A press on the plan, from when the pointer goes down until it's let go or called off. All that a
-// drag does is done to the document's draft.
+// What a press on the drawing does, from when the pointer goes down until it's let go. drag.stet
+// may call it off before then.
 import ../rules/curve { Place }
 import ../rules/edge { snapped_point }
 import ../rules/features { FeatureId, FeatureKind, Part }
@@ -10,7 +10,8 @@ import ../rules/train { DoorId }
 import ../rules/units { snap }
 import ../rules/vector { Vector }
 import ./document
-import ./fingers
+import ./drag
+import ./fleet
 import ./focus
 import ./layout
 import ./platform
@@ -36,14 +37,12 @@ pub var stroke = List<Vector>()
 // Why the point that's being dragged has stopped following.
 pub var refusal: Refusal? = none
 
-pub live is_active = @press is not none
+task forget_ended_press {
+  run while not drag.is_in_drawing
 
-// A drag is measured against the plan as it was, so it ends if anything else changes that. A
-// second finger ends it too.
-task cancel_when_overtaken {
-  restart on document.settled, focus.chosen.id, focus.direction, tools.tool, fingers.is_pinching
-
-  cancel()
+  @press = none
+  @stroke = []
+  @refusal = none
 }
 
 // A piece of the drawing reports the press first, and then the drawing calls `begin`.
@@ -54,12 +53,12 @@ pub fn grab(grip: Grip) {
 // Returns false if the press isn't for the plan, and can pan or zoom the picture instead.
 pub fn begin(event: PointerEvent, at: Vector) -> Bool {
   piece = @grabbed.take()
-  if fingers.is_pinching {
+  if not drag.is_allowed {
     tools.select(:nothing)
     return false
   }
 
-  if @is_active { return true }
+  if drag.is_in_drawing { return true }
   if event.button != 0 { return false }
 
   grip = piece else grip_on_ground(at) else {
@@ -67,6 +66,7 @@ pub fn begin(event: PointerEvent, at: Vector) -> Bool {
     return false
   }
 
+  drag.begin_in_drawing()
   @press = Press { pointer: event.id, grip, start: at, on_screen: screen_point(event) }
   tools.select(match grip {
     :feature(id, _) => :feature(id)
@@ -107,7 +107,7 @@ pub fn follow(event: PointerEvent, at: Vector) {
   @press = Press { ..held, has_moved: true }
   (from, to) = (place_of(held.start), place_of(at))
   match held.grip {
-    :train | :door(_) => draft_mark(to.along - from.along)
+    :train | :door(_) => draft_train(to.along - from.along)
     :feature(id, part) => platform.draft_dragged_feature(id, part, from, to)
     :point(index) => draft_point(index, at - held.start)
     :new_feature(kind) => platform.draft_drawn_feature(kind, from, to)
@@ -120,8 +120,7 @@ pub fn finish(event: PointerEvent) {
   if event.id != held.pointer { return }
 
   conclude(held)
-  document.keep_draft()
-  cancel()
+  drag.finish_in_drawing()
 }
 
 // Most grips have done their work by the time that they're let go. These are the rest.
@@ -139,15 +138,9 @@ fn conclude(held: Press) {
   }
 }
 
-pub fn cancel() {
-  if @press.take() is not none { document.drop_draft() }
-  @stroke = []
-  @refusal = none
-}
-
-fn draft_mark(meters_east: F64) {
+fn draft_train(meters_east: F64) {
   mark = document.settled.train_types[focus.index].mark(focus.track, focus.direction)
-  focus.slide_mark(mark + snap(meters_east) / step)
+  fleet.draft_mark(mark + snap(meters_east) / step)
 }
 
 fn draft_point(index: Size, shift: Vector) {

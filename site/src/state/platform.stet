@@ -11,6 +11,7 @@ import ../rules/sketch { sketched_edge }
 import ../rules/units { Millimeters, snap }
 import ../rules/vector { Vector }
 import ./document
+import ./drag
 import ./focus
 import ./tools { Selection }
 
@@ -50,9 +51,7 @@ pub fn add_feature(kind: FeatureKind) {
 
 pub fn update_feature(next: Feature) { document.change(plan => features.update(edit plan, next)) }
 
-pub fn draft_addition(added: Feature) {
-  document.draft_change(plan => features.add(edit plan, added))
-}
+pub fn draft_addition(added: Feature) { drag.draft(plan => features.add(edit plan, added)) }
 
 pub fn draft_drawn_feature(kind: FeatureKind, from: Place, to: Place) {
   draft_addition(features.new_between(document.settled, kind, from, to, focus.site.length))
@@ -62,7 +61,7 @@ pub fn draft_dragged_feature(id: FeatureId, part: Part, from: Place, to: Place) 
   held = features.find(document.settled, id) else return
   (east, inward) = (snap(to.along - from.along), snap(to.across - from.across))
   next = held.dragged(part, east, inward, focus.site.length)
-  document.draft_change(plan => features.update(edit plan, next))
+  drag.draft(plan => features.update(edit plan, next))
 }
 
 // Returns false, and says why, if the change is refused.
@@ -94,7 +93,7 @@ pub fn sketch_edge(stroke: [Vector]) {
 // could.
 pub fn draft_point(index: Size, point: Point) -> Refusal? {
   next = points.with_point_at(document.settled, index, point) catch refusal { return refusal }
-  document.draft_change(plan => plan = next)
+  drag.draft(plan => plan = next)
   none
 }
 

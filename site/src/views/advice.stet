@@ -2,6 +2,7 @@
 import ../rules/outlook { Suggestion }
 import ../rules/plan { mark_text }
 import ../state/document
+import ../state/fleet
 import ../state/focus
 import ../state/forecast
 import ../state/motion
@@ -27,7 +28,7 @@ view OwnMark(rank: Int, suggestion: Suggestion) {
   <button
     class="plain suggestion own"
     aria-pressed={focus.mark == suggestion.mark}
-    on.click={motion.roll_after(() => focus.set_mark(suggestion.mark))}
+    on.click={motion.roll_after(() => fleet.set_mark(suggestion.mark))}
   >
     <span class="rank">"{rank}"</span>
     " "

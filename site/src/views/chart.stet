@@ -4,6 +4,8 @@ import ../rules/clearance { Fault }
 import ../rules/outlook { Closure }
 import ../rules/plan { first_mark }
 import ../state/document
+import ../state/drag
+import ../state/fleet
 import ../state/focus
 import ../state/forecast
 
@@ -14,11 +16,11 @@ live span = "{F64(first_mark) - 0.5} 0 {@mark_count} {@door_count}"
 fn percent_across(mark: Int) -> F64 { (F64(mark - first_mark) + 0.5) / F64(@mark_count) * 100.0 }
 
 pub view Chart() {
-  var is_sliding = false
+  live slide = drag.slide()
 
-  fn slide(event: PointerEvent) {
+  fn follow(event: PointerEvent) {
     steps = (event.x / event.width * F64(@mark_count)).floor().to_int_clamped(0, @mark_count - 1)
-    focus.slide_mark(first_mark + steps)
+    fleet.draft_mark(first_mark + steps)
   }
 
   <div
@@ -29,12 +31,12 @@ pub view Chart() {
     aria-label="How many doors open at each mark, and why the others are shut"
     on.pointerdown={
       if event.button != 0 { return }
-      @is_sliding = true
-      slide(event)
+      @slide.begin()
+      follow(event)
     }
-    on.pointermove={if @is_sliding and document.has_draft { slide(event) }}
-    on.pointerup={if replace(edit @is_sliding, false) { document.keep_draft() }}
-    on.pointercancel={if replace(edit @is_sliding, false) { document.drop_draft() }}
+    on.pointermove={if @slide.is_on { follow(event) }}
+    on.pointerup={@slide.finish()}
+    on.pointercancel={@slide.cancel()}
   >
     <Counts/>
     <Lanes/>

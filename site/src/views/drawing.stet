@@ -7,6 +7,7 @@ import ../rules/plan { mark_text }
 import ../rules/survey { stop_meters }
 import ../rules/vector { Vector }
 import ../state/document
+import ../state/drag
 import ../state/fingers
 import ../state/focus
 import ../state/gesture
@@ -33,7 +34,7 @@ pub view Drawing() {
   task keep_nose_in_view {
     restart on focus.mark, focus.direction, @frame
 
-    if gesture.is_active or fingers.is_pinching { return }
+    if drag.is_in_drawing or fingers.is_pinching { return }
     if @zoom.scale > 1.0 { @zoom = zoom_on_nose(@frame, @zoom.scale) }
   }
 
@@ -51,15 +52,15 @@ pub view Drawing() {
 
   fn follow(event: PointerEvent) {
     if @earlier_zoom is some(earlier) {
-      if gesture.is_active { @zoom = earlier } else { @earlier_zoom = @zoom }
+      if drag.is_in_drawing { @zoom = earlier } else { @earlier_zoom = @zoom }
     }
 
     gesture.follow(event, point_under(event))
   }
 
   fn release(event: PointerEvent) {
-    was_for_plan = replace(edit @was_last_press_for_plan, gesture.is_active)
-    if @earlier_zoom.take() is some(earlier) and (gesture.is_active or was_for_plan) {
+    was_for_plan = replace(edit @was_last_press_for_plan, drag.is_in_drawing)
+    if @earlier_zoom.take() is some(earlier) and (drag.is_in_drawing or was_for_plan) {
       @zoom = earlier
     }
 
@@ -73,7 +74,7 @@ pub view Drawing() {
     on.pointerup={release(event)}
     on.pointercancel={
       @earlier_zoom = none
-      gesture.cancel()
+      drag.cancel_in_drawing()
     }
   >
     <Zoomable label="Platform plan" class="board" zoom={edit @zoom} fills>

@@ -2,6 +2,8 @@
 import icons { Icon }
 import ../rules/plan { first_mark, last_mark, mark_text }
 import ../state/document
+import ../state/drag
+import ../state/fleet
 import ../state/focus
 import ./advice { Advice }
 import ./chart { Chart }
@@ -15,7 +17,7 @@ pub view MarkPanel() {
 }
 
 view MarkSlider() {
-  var is_held = false
+  live slide = drag.slide()
 
   <div class="mark-heading">
     <h2>"Nose stops at " <output>{mark_text(focus.mark)}</output></h2>
@@ -23,7 +25,7 @@ view MarkSlider() {
       class="icon small"
       aria-label="10 cm west"
       data-tip="10 cm west"
-      on.click={focus.set_mark(focus.mark - 1)}
+      on.click={fleet.set_mark(focus.mark - 1)}
     >
       <Icon name={icons.chevron_left}/>
     </button>
@@ -31,7 +33,7 @@ view MarkSlider() {
       class="icon small"
       aria-label="10 cm east"
       data-tip="10 cm east"
-      on.click={focus.set_mark(focus.mark + 1)}
+      on.click={fleet.set_mark(focus.mark + 1)}
     >
       <Icon name={icons.chevron_right}/>
     </button>
@@ -49,14 +51,13 @@ view MarkSlider() {
     value={Int(focus.mark)}
     on.pointerdown={
       if event.button != 0 { return }
-      @is_held = true
-      focus.slide_mark(focus.mark)
+      @slide.begin()
+      fleet.draft_mark(focus.mark)
     }
-    // If it's held and there's no draft, the drag has been called off.
-    on.input={if not @is_held or document.has_draft { focus.slide_mark(value) }}
+    on.input={if not @slide.is_called_off { fleet.draft_mark(value) }}
     on.change={document.keep_draft()}
     // A thumb that's put back where it began sends no change.
-    on.pointerup={if replace(edit @is_held, false) { document.keep_draft() }}
-    on.pointercancel={if replace(edit @is_held, false) { document.drop_draft() }}
+    on.pointerup={@slide.finish()}
+    on.pointercancel={@slide.cancel()}
   />
 }

@@ -5,7 +5,7 @@ import ../rules/plan { most_train_types }
 import ../rules/train { Car, most_cars }
 import ../rules/units { meters_text }
 import ../state/document
-import ../state/fingers
+import ../state/drag
 import ../state/fleet
 import ../state/focus
 import ./car_row { CarRow }
@@ -75,12 +75,9 @@ view Cars() {
       label="Cars"
       class="cars"
       by_handle_only
-      // Sortable's drag can't be called off from outside, so a pinch only voids the drop.
-      on.move={
-        if not fingers.is_pinching {
-          fleet.change_cars(cars => value.apply(edit cars, car => car.id))
-        }
-      }
+      on.move={drag.drop_in_list(
+        () => fleet.change_cars(cars => value.apply(edit cars, car => car.id))
+      )}
     >
       view row(car) { <CarRow car={car} number={number_of(car)}/> }
     </Sortable>
