@@ -11,7 +11,6 @@ import ./state/layout { Panel }
 import ./state/tools
 import ./views/door_lists { Tally }
 import ./views/doors_panel { DoorsPanel }
-import ./views/drawing { Drawing }
 import ./views/mark_panel { MarkPanel }
 import ./views/masthead { Masthead }
 import ./views/notice_panel { NoticePanel }
@@ -19,6 +18,7 @@ import ./views/platform_panel { PlatformPanel }
 import ./views/toolbox { Hint, Toolbox }
 import ./views/train_bar { TrainBar }
 import ./views/trains_panel { TrainsPanel }
+import ./views/viewport { Viewport }
 
 // The browser holds just one plan, so nobody's is swapped for another without their say.
 claim before files.replace_plan(_) { dialog.confirm returned true }
@@ -29,7 +29,7 @@ view Page() {
     <main>
       <section class="stage dark" aria-label="Plan">
         <div class="stage-bar"><TrainBar/><Tally/><Toolbox/></div>
-        <Drawing/>
+        <Viewport/>
         <Hint/>
       </section>
       <Desk/>
