@@ -3,7 +3,8 @@ import json
 import test_tabs { BrowserTab, css }
 import ./fixtures { test_plan }
 import ./helpers { flag, open_plan, saved_plan }
-import ./rules/plan { Plan, mark_text }
+import ./rules/plan { Plan }
+import ./rules/steps { steps_text }
 
 with test_tabs
 
@@ -24,7 +25,7 @@ fn route_on(tab: BrowserTab, surface: Surface) -> Route {
 
 // The drag has left the mark here, in one step for Undo or in none, and the keys work again.
 fn expect_at_rest(tab: BrowserTab, mark: Int) {
-  expect flag(tab) == "Stop {mark_text(mark)}" and tab.value("Mark") == "{mark}"
+  expect flag(tab) == "Stop {steps_text(mark)}" and tab.value("Mark") == "{mark}"
   expect saved_plan(tab).train_types[0].east_mark == mark
   tab.press_in("Mark", "right")
   expect saved_plan(tab).train_types[0].east_mark == mark + 1

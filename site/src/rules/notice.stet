@@ -1,12 +1,13 @@
 // The notice for drivers: where each train stops in each direction, and which doors stay shut.
 import ./approaches { Approaches }
 import ./exits { Exit }
+import ./names { as_seen }
 import ./outlook { outlook_for }
 import ./plan {
-  Name, Plan, TrainType, as_seen, first_mark, last_mark, lay_track, mark_text, nearest_mark,
-  platform_length,
+  Name, Plan, TrainType, first_mark, last_mark, lay_track, nearest_mark, platform_length,
 }
 import ./seating { Approach, Track }
+import ./steps { steps_text }
 import ./train { Direction, Train, list_names, no_two_doors_share_a_name }
 import ./units { Millimeters }
 import ./verdict { Mark, Verdict, open_doors, shut_doors }
@@ -181,7 +182,7 @@ fn exit_warning(exit: Exit) -> Text { "{exit.name()} is closed." }
 pub fn title(plan: Plan) -> Text { "{plan.name}: stopping marks and doors" }
 
 pub fn preamble(plan: Plan) -> Text {
-  "Stop with the nose within {mark_text(plan.tolerance)} of the mark, which is measured east from the "
+  "Stop with the nose within {steps_text(plan.tolerance)} of the mark, which is measured east from the "
     + "platform's west end. Cars and doors are counted from the front, so 2A is the second car's first "
     + "door on the platform's side."
 }
@@ -193,7 +194,7 @@ pub fn plain_text(plan: Plan) -> Text {
     lines.extend(["", direction.label])
     for order in orders(plan, approaches, direction) {
       (shut, open) = (list_names(order.shut), list_names(order.open))
-      stop = if order.mark is some(mark) { "stop at {mark_text(mark)}" } else { do_not_run }
+      stop = if order.mark is some(mark) { "stop at {steps_text(mark)}" } else { do_not_run }
       lines.push("{order.train}: {stop}. Keep shut: {shut}. Open: {open}.")
     }
   }

@@ -1,15 +1,17 @@
-// Everything that the planner enters. This is what's saved, and what Undo goes back through.
+// Everything that the planner enters, and what it means for a train at its mark. A Plan is what's
+// saved, and what Undo goes back through.
 import json { Json }
-import unicode
 import ./clearance { Limits, Site }
 import ./curve { Curve }
 import ./edge { Edge }
 import ./exits { Exit }
+import ./names { read_alike }
 import ./obstacles { Obstacle }
-import ./seating { Approach, Reading, Track, like_trains_come_as_close }
-import ./survey { Tolerance, other_doors_read_as_before, read_doors, step }
+import ./seating { Approach, Track, like_trains_come_as_close }
+import ./steps { step }
+import ./survey { Tolerance, other_doors_read_as_before, read_doors }
 import ./train { Direction, Train, doors_keep_their_names }
-import ./units { Millimeters, from_meters, read_meters, to_meters }
+import ./units { Millimeters, from_meters, to_meters }
 import ./verdict { Mark, Verdict, is_usable, judge, open_doors, usable_count }
 
 pub const most_train_types = 6
@@ -49,35 +51,6 @@ pub fn unused_id(ids: [Int]) -> Int {
   var id = 1
   while ids.has(id) { id += 1 }
   id
-}
-
-// Whether a driver would take these for one name. Case and spacing don't tell trains apart.
-fn read_alike(one: Str, other: Str) -> Bool { one == other or name_key(one) == name_key(other) }
-
-fn name_key(name: Str) -> Text { unicode.name_key(as_seen(name)) }
-
-// A name without the characters that show nothing, and with one ordinary space between its words.
-// An accent is joined to its letter, however it was typed.
-pub fn as_seen(name: Str) -> Text {
-  var shown = ""
-  for it in name.chars {
-    if it.is_space() or it == braille_blank {
-      shown.push(' ')
-    } else if not shows_nothing(it) {
-      shown.push_char(it)
-    }
-  }
-
-  unicode.nfc(shown.words().list().join(" "))
-}
-
-const braille_blank: Char = '\u{2800}'
-
-// The last few mark where pasted text had an annotation or a picture.
-fn shows_nothing(it: Char) -> Bool {
-  unicode.is_default_ignorable(it)
-    or unicode.category(it) == :control
-    or it is '\u{fff9}'..='\u{fffc}'
 }
 
 // Whether a train type goes by this name, leaving out the one at the index `except`.
@@ -134,10 +107,13 @@ pub fn TrainType.mark(self, track: Track, direction: Direction) -> Mark {
     result == @entered_mark(direction)
   }
 
-  nearest_mark(track, if direction == :east { @east_mark } else { @west_mark })
+  nearest_mark(track, @entered_mark(direction))
 }
 
 pub fn TrainType.entered_mark(self, direction: Direction) -> Mark {
+  claim direction != :east or result == @east_mark
+  claim direction != :west or result == @west_mark
+
   match direction {
     :east => @east_mark
     :west => @west_mark
@@ -241,62 +217,3 @@ pub proof fn other_doors_open_as_before(
     other_doors_read_as_before(track, train, other, direction, stop, door)
   }
 }
-
-// Whether someone who stands at this place can walk to an open exit within the longest walk, and
-// pass no barrier that cuts the platform. It shares nothing with the rules that it's a check on.
-spec fn Plan.lets_out(self, along: Int, length: Int) -> Bool {
-  any exit in @exits {
-    goal = min(max(along, exit.from), exit.to)
-    0 <= exit.from
-      and exit.to <= length
-      and (goal - along).abs() <= @limits.longest_walk
-      and every it in @obstacles {
-        is_at_exit = it.from < exit.to and exit.from < it.to
-        is_on_the_way = it.from < max(along, goal) and min(along, goal) < it.to
-        it.kind == :pillar
-          or not (is_at_exit or (is_on_the_way and it.setback < @limits.least_walkway))
-      }
-  }
-}
-
-// Nobody is let out where they can't leave. That's so anywhere in an open doorway, at any stop in
-// the tolerance. A doorway overlaps where it was a step before, so it's so between the stops too.
-pub proof fn everyone_can_get_out(
-  plan: Plan,
-  track: Track,
-  chosen: TrainType,
-  direction: Direction,
-  door: Int,
-  stop: Int,
-  along: Int,
-) {
-  require not plan.exits.is_empty() and plan.may_open(track, chosen, direction, door)
-  require (stop - chosen.mark(track, direction)).abs() <= plan.tolerance
-
-  claim if read_doors(track, chosen.train, direction, stop) returns readings {
-    if readings[door].from <= along <= readings[door].to {
-      plan.lets_out(along, from_meters(track.curve.length))
-    }
-  }
-
-  reading = read_doors(track, chosen.train, direction, stop)[door]
-  clear_doorway_lets_out(plan, plan.site_for(track, chosen.train), reading, along)
-}
-
-proof fn clear_doorway_lets_out(plan: Plan, site: Site, door: Reading, along: Int) {
-  require site.limits == plan.limits and site.obstacles == plan.obstacles
-  require site.ways_out.map(way => way.exit) == plan.exits
-  require not plan.exits.is_empty() and site.is_clear(door)
-  claim if door.from <= along <= door.to { plan.lets_out(along, site.length) }
-}
-
-pub fn mark_text(mark: Int) -> Text { "{survey.stop_meters(mark).to_fixed(1)} m" }
-
-// A mark's text is the very distance at which the nose is put. There are few enough marks for the
-// build to try them all.
-const marks_read_true: Bool = List.filled_by(4701, i => i - 200).all(mark => {
-  written = read_meters(mark_text(mark).strip_suffix(" m") else "")
-  written == mark * step and written == from_meters(survey.stop_meters(mark))
-})
-
-pub proof fn a_mark_is_written_exactly() { claim marks_read_true }

@@ -2,7 +2,7 @@
 import ./edge { Edge, Flaw, Point }
 import ./features { placed }
 import ./plan { Plan, TrainType, first_mark, platform_length }
-import ./survey { step }
+import ./steps { step }
 import ./units { Millimeters, from_meters, snap, to_meters }
 import ./verdict { Mark }
 

@@ -1,6 +1,6 @@
 // The numbers that apply to a whole plan, with the words and the limits for entering them.
 import ./plan { Plan }
-import ./survey { step }
+import ./steps { step }
 import ./units { Unit }
 
 // The limits are in millimeters, whatever the unit.

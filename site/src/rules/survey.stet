@@ -1,16 +1,12 @@
 // Readings of a train's doors, with the train stopped at each of a run of places.
 import ./seating { Reading, Track, like_trains_are_seated_alike }
+import ./steps { stop_meters }
 import ./train { Direction, DoorId, Train, doors_keep_their_names }
-
-// A train's nose is placed in steps of 10 cm from the platform's west end.
-pub const step = 100
 
 pub type Stop = Int where -5000 <= it <= 5000
 
 // How many steps short of its mark, or past it, a train may stop.
 pub type Tolerance = Int where 0 <= it <= 30
-
-pub fn stop_meters(stop: Int) -> F64 { F64(stop) / 10.0 }
 
 // `rows[i][j]` is the reading of `doors[j]`, with the nose at the stop `first + i`.
 pub type Survey {

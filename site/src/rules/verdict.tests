@@ -3,7 +3,7 @@ import ./edge { Edge, Point }
 import ./examples { barrier, circular_edge, plain_train, site_with, straight_edge, track_along }
 import ./generated { any_plan, any_plan_with_exits, with_doors_out_of_use }
 import ./plan { Plan, lay_track }
-import ./survey { stop_meters }
+import ./steps { stop_meters }
 
 fn labels(ids: [DoorId]) -> Text { ids.map(id => plain_train(2).label(id, :east)).join(" ") }
 

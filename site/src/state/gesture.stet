@@ -5,7 +5,7 @@ import ../rules/edge { snapped_point }
 import ../rules/features { FeatureId, FeatureKind, Part }
 import ../rules/framing { platform_depth }
 import ../rules/points { Refusal }
-import ../rules/survey { step }
+import ../rules/steps { step }
 import ../rules/train { DoorId }
 import ../rules/units { snap }
 import ../rules/vector { Vector }

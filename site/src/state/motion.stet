@@ -1,6 +1,6 @@
 // The train rolls to its mark when it arrives or is sent there. This only moves its picture, and
 // every figure on the page is about the mark itself.
-import ../rules/survey { stop_meters }
+import ../rules/steps { stop_meters }
 import ./focus
 
 const run_in_meters = 30.0

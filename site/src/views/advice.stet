@@ -1,6 +1,6 @@
 // The marks that the page recommends.
 import ../rules/outlook { Suggestion }
-import ../rules/plan { mark_text }
+import ../rules/steps { steps_text }
 import ../state/document
 import ../state/fleet
 import ../state/focus
@@ -32,7 +32,7 @@ view OwnMark(rank: Int, suggestion: Suggestion) {
   >
     <span class="rank">"{rank}"</span>
     " "
-    <strong>{mark_text(suggestion.mark)}</strong>
+    <strong>{steps_text(suggestion.mark)}</strong>
     " "
     <span>"{suggestion.open_count} of {forecast.outlook.door_count} doors"</span>
     " "
@@ -40,7 +40,7 @@ view OwnMark(rank: Int, suggestion: Suggestion) {
       if suggestion.slack == 0 {
         "no room to spare"
       } else {
-        "{mark_text(suggestion.slack)} to spare"
+        "{steps_text(suggestion.slack)} to spare"
       }
     </small>
   </button>
@@ -61,7 +61,7 @@ view SharedMark(shared: Suggestion) {
   >
     <span class="rank">"="</span>
     " "
-    <strong>{mark_text(shared.mark)}</strong>
+    <strong>{steps_text(shared.mark)}</strong>
     " "
     <span>"{shared.open_count} of {@door_count} doors"</span>
     " "

@@ -1,6 +1,6 @@
 // One door from close by, where the gap is large enough to see. It's drawn to scale.
 import ../rules/seating { Seat, door_offset }
-import ../rules/survey { stop_meters }
+import ../rules/steps { stop_meters }
 import ../rules/units { to_meters }
 import ../rules/verdict { Verdict }
 import ../state/document

@@ -1,8 +1,7 @@
 // The plan of the platform, with the chosen train standing at its mark.
 import ../rules/framing { Frame, platform_depth }
 import ../rules/notice { do_not_run }
-import ../rules/plan { mark_text }
-import ../rules/survey { stop_meters }
+import ../rules/steps { steps_text, stop_meters }
 import ../state/document
 import ../state/focus
 import ../state/gesture
@@ -87,7 +86,7 @@ view MarkFlag() {
     <path d="M 0 3.8 V {-platform_depth - 3.0}"/>
     <rect class="sign" x="-5.6" y={-platform_depth - 5.6} width="11.2" height="2.7" rx="0.6"/>
     <text y={-platform_depth - 3.75}>
-      if focus.approach.is_strike() { {do_not_run} } else { "Stop {mark_text(focus.mark)}" }
+      if focus.approach.is_strike() { {do_not_run} } else { "Stop {steps_text(focus.mark)}" }
     </text>
   </g>
 }

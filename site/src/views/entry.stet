@@ -2,7 +2,8 @@
 // so it never shows something other than what the plan uses.
 import unicode
 import widgets/toasts
-import ../rules/plan { Name, as_seen }
+import ../rules/names { as_seen }
+import ../rules/plan { Name }
 import ../rules/units { Unit }
 
 pub fn refuse(reason: Str) { toasts.show(reason, kind: :warning) }

@@ -1,6 +1,7 @@
 // Where the planner slides the stopping mark, and sees what comes of it.
 import icons { Icon }
-import ../rules/plan { first_mark, last_mark, mark_text }
+import ../rules/plan { first_mark, last_mark }
+import ../rules/steps { steps_text }
 import ../state/document
 import ../state/drag
 import ../state/fleet
@@ -20,7 +21,7 @@ view MarkSlider() {
   live slide = drag.slide()
 
   <div class="mark-heading">
-    <h2>"Nose stops at " <output>{mark_text(focus.mark)}</output></h2>
+    <h2>"Nose stops at " <output>{steps_text(focus.mark)}</output></h2>
     <button
       class="icon small"
       aria-label="10 cm west"
@@ -38,14 +39,14 @@ view MarkSlider() {
       <Icon name={icons.chevron_right}/>
     </button>
     <small class="muted">
-      "from the west end, give or take {mark_text(document.plan.tolerance)}"
+      "from the west end, give or take {steps_text(document.plan.tolerance)}"
     </small>
   </div>
   <input
     type="range"
     class="mark-slider"
     aria-label="Mark"
-    aria-valuetext={mark_text(focus.mark)}
+    aria-valuetext={steps_text(focus.mark)}
     min={first_mark}
     max={last_mark(focus.track)}
     value={Int(focus.mark)}

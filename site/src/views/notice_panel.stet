@@ -5,7 +5,7 @@ import extra/data_table
 import widgets/toasts
 import ../rules/approaches { Approaches }
 import ../rules/notice { Order }
-import ../rules/plan { mark_text }
+import ../rules/steps { steps_text }
 import ../rules/train { Direction, list_names }
 import ../state/document
 
@@ -75,7 +75,7 @@ fn row_for(position: Int, order: Order) -> OrderRow {
   OrderRow {
     position,
     train: order.train,
-    mark: order.mark.map(mark => mark_text(mark)),
+    mark: order.mark.map(mark => steps_text(mark)),
     shut: list_names(order.shut),
     open: list_names(order.open),
   }

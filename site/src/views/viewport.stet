@@ -3,7 +3,7 @@
 import page
 import extra/zoomable { Zoom, Zoomable }
 import ../rules/framing { Frame }
-import ../rules/survey { stop_meters }
+import ../rules/steps { stop_meters }
 import ../rules/vector { Vector }
 import ../state/document
 import ../state/drag

@@ -1,7 +1,6 @@
 // The page's words for what the rules have found.
 import ../rules/clearance { Site }
-import ../rules/plan { mark_text }
-import ../rules/survey { step }
+import ../rules/steps { steps_text, step }
 import ../rules/train { Direction }
 import ../rules/verdict { Verdict }
 
@@ -10,11 +9,11 @@ pub fn reason(verdict: Verdict, direction: Direction) -> Text {
   trouble = verdict.trouble else return ""
   if trouble.drift == 0 { return trouble.fault.label }
   way = if trouble.drift * direction.sign > 0 { "long" } else { "short" }
-  "{trouble.fault.label}, if it stops {mark_text(trouble.drift.abs())} {way}"
+  "{trouble.fault.label}, if it stops {steps_text(trouble.drift.abs())} {way}"
 }
 
 // Where people go from an open door, as in "11.3 m to Exit 1". The walk is rounded up.
 pub fn way_out(verdict: Verdict, site: Site) -> Text {
   walk = site.shortest_walk(verdict.at_mark) else return ""
-  "{mark_text(walk.length.ceil_div(step))} to {walk.exit.name()}"
+  "{steps_text(walk.length.ceil_div(step))} to {walk.exit.name()}"
 }
