@@ -4,6 +4,8 @@ import ./curve { Curve }
 import ./edge { Edge, Point }
 import ./exits { Exit }
 import ./obstacles { Obstacle }
+import ./plan { Plan, TrainType }
+import ./samples { Sample }
 import ./seating { Track }
 import ./train { Car, Door, Train }
 import ./units { from_meters }
@@ -69,4 +71,11 @@ pub fn site_with(meters: Int, obstacles: [Obstacle], exits: [Exit] = []) -> Site
 
 pub fn barrier(from: Int, to: Int, setback: Int = 0) -> Obstacle {
   Obstacle { id: from, kind: :barrier, from, to, setback }
+}
+
+// The train's doorways take up 5.6 m to 33.2 m behind its nose eastbound, and 1.6 m to 33.2 m
+// westbound. At these marks, only car 1 is beside the platform.
+pub fn half_in() -> Plan {
+  mixed = TrainType { id: 1, name: "Mixed", train: mixed_train(), east_mark: 130, west_mark: 500 }
+  Plan { ..Sample.blank.plan(), edge: straight_edge(60), tolerance: 12, train_types: [mixed] }
 }

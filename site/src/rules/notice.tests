@@ -1,15 +1,7 @@
 import random
 import unicode
-import ./examples { barrier, mixed_train, straight_edge }
+import ./examples { half_in }
 import ./generated { any_plan }
-import ./samples { Sample }
-
-// The train's doorways take up 5.6 m to 33.2 m behind its nose eastbound, and 1.6 m to 33.2 m
-// westbound. At these marks, only car 1 is beside the platform.
-fn half_in() -> Plan {
-  mixed = TrainType { id: 1, name: "Mixed", train: mixed_train(), east_mark: 130, west_mark: 500 }
-  Plan { ..Sample.blank.plan(), edge: straight_edge(60), tolerance: 12, train_types: [mixed] }
-}
 
 test "the notice gives the plan's own tolerance, and names each door from its own side" {
   lines = plain_text(half_in()).lines()
@@ -22,19 +14,6 @@ test "the notice gives the plan's own tolerance, and names each door from its ow
     Westbound
     Mixed: stop at 50.0 m. Keep shut: 2A, 2B. Open: 1A, 1B.
     """
-}
-
-test "the best marks open more doors in both directions" {
-  // Every door opens from 34.4 m to 64.4 m eastbound, and from -0.4 m to 25.6 m
-  // westbound.
-  improved = with_best_marks(half_in())
-  expect (improved.train_types[0].east_mark, improved.train_types[0].west_mark) == (494, 126)
-  expect (total_open(half_in()), total_open(improved)) == (4, 9)
-}
-
-test "a train keeps its marks if no door could open at any" {
-  closed = Plan { ..half_in(), obstacles: [barrier(0, 60_000)] }
-  expect with_best_marks(closed) == closed
 }
 
 test "on any plan, a train's lines give a mark unless it's warned of, and then open nothing" (

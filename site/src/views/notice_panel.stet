@@ -4,6 +4,7 @@ import icons { Icon }
 import extra/data_table
 import widgets/toasts
 import ../rules/approaches { Approaches }
+import ../rules/best_marks { with_best_marks }
 import ../rules/notice { Order }
 import ../rules/steps { steps_text }
 import ../rules/train { Direction, list_names }
@@ -82,7 +83,7 @@ fn row_for(position: Int, order: Order) -> OrderRow {
 }
 
 fn use_best_marks() {
-  improved = notice.with_best_marks(document.settled)
+  improved = with_best_marks(document.settled)
   gain = notice.total_open(improved) - notice.total_open(document.settled)
   document.change(plan => plan = improved)
   if gain > 0 {
