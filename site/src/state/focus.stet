@@ -1,7 +1,7 @@
 // Which train the planner is looking at, and what the plan means for it.
-import ../rules/plan { lay_track }
 import ../rules/train { Direction, DoorId }
 import ./document
+import ./tracks
 
 var chosen_id: Int? = none
 pub var direction = Direction.east
@@ -11,15 +11,13 @@ var picked_id: DoorId? = none
 pub live index = document.plan.train_types.find_where(it => it.id == @chosen_id) else 0
 pub live chosen = document.plan.train_types[@index]
 
-live edge = document.plan.edge
-live track_offset = document.plan.track_offset
-pub live track = lay_track(@edge, @track_offset)
-
+pub live track = tracks.drafted
 pub live train = @chosen.train
 pub live mark = @chosen.mark(@track, @direction)
 
 // Where the chosen train comes closest to the edge.
-pub live approach = @track.closest_approach(@train)
+live approaches = tracks.drafted_approaches_of([@train])
+pub live approach = @approaches.get(document.plan, @train)
 
 pub live site = document.plan.site(@track, @approach)
 pub live verdicts = document.plan.verdicts(@track, @chosen, @approach, @direction)

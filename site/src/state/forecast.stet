@@ -4,23 +4,24 @@
 // settled plan, and only the parts of it that they need. Scoring them is quick, and follows a
 // barrier as it's dragged.
 import ../rules/outlook { Outlook, find_closures, shared_suggestion, survey_platform }
-import ../rules/plan { first_mark, lay_track }
+import ../rules/plan { first_mark }
 import ../rules/verdict { Mark, open_doors }
 import ./document
 import ./focus
+import ./tracks
 
-live edge = document.settled.edge
-live track_offset = document.settled.track_offset
 live tolerance = document.settled.tolerance
-live trains = document.settled.train_types.map(it => it.train)
 
-live track = lay_track(@edge, @track_offset)
-live surveys = @trains.map(train => survey_platform(@track, train, focus.direction, @tolerance))
-live approaches = @trains.map(train => @track.closest_approach(train))
+live surveys =
+  tracks.trains.map(train => survey_platform(tracks.settled, train, focus.direction, @tolerance))
 
 // A drag of the west end changes the obstacles' figures, which then don't fit the settled track.
 live scored = if @is_stale { document.settled } else { document.plan }
-live sites = @approaches.map(approach => @scored.site(@track, approach))
+
+live sites = tracks.trains.map(train => {
+  @scored.site(tracks.settled, tracks.settled_approaches.get(@scored, train))
+})
+
 pub live outlooks = List.filled_by(@sites.size, i => Outlook(@sites[i], @surveys[i], @tolerance))
 pub live outlook = @outlooks[focus.index]
 pub live closures = find_closures(@sites[focus.index], @surveys[focus.index], @tolerance)
@@ -31,7 +32,7 @@ pub live is_sharing = @runners.size >= 2
 pub live shared = if @is_sharing { shared_suggestion(@outlooks) } else { none }
 
 // While the edge is being dragged, all of this is still about the old one.
-pub live is_stale = document.plan.edge != @edge
+pub live is_stale = tracks.is_edge_dragged
 
 // The proofs tie the advice to the door lists only if both are given the same plan, train and
 // direction. This file and focus.stet each pick those out for themselves.

@@ -3,12 +3,12 @@ import fields
 import icons { Icon }
 import extra/data_table
 import widgets/toasts
-import ../rules/approaches { Approaches }
 import ../rules/best_marks { with_best_marks }
 import ../rules/notice { Order }
 import ../rules/steps { steps_text }
 import ../rules/train { Direction, list_names }
 import ../state/document
+import ../state/tracks
 
 data OrderRow { position: Int, train: Text, mark: Text?, shut: Text, open: Text }
 pub OrderRow is fields.Fields
@@ -20,14 +20,8 @@ const columns = [
   data_table.column("open", "Open", sortable: false, cell_class: "wrap"),
 ]
 
-// The approaches follow only the parts of the plan that they need.
-live edge = document.plan.edge
-live track_offset = document.plan.track_offset
-live trains = document.plan.train_types.map(it => it.train)
-live approaches = Approaches(@edge, @track_offset, @trains)
-
 pub view NoticePanel() {
-  live warnings = notice.warnings(document.plan, @approaches)
+  live warnings = notice.warnings(document.plan, tracks.drafted_approaches)
 
   <section class="notice">
     <header class="section-heading">
@@ -47,7 +41,7 @@ pub view NoticePanel() {
 }
 
 view Orders(direction: Direction) {
-  live orders = notice.orders(document.plan, @approaches, direction)
+  live orders = notice.orders(document.plan, tracks.drafted_approaches, direction)
   live rows = List.filled_by(@orders.size, i => row_for(i, @orders[i]))
   live table = data_table.table(@rows, row => "{row.position}", columns)
 
