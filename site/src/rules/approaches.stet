@@ -2,21 +2,29 @@
 // of a drag, so the page keeps the answers until the track or a train changes.
 import ./edge { Edge }
 import ./plan { Plan, TrackOffset, lay_track }
-import ./seating { Approach }
+import ./seating { Approach, Track }
 import ./train { Train }
+
+// A track with what it was laid from, so that it's laid just once however many trains are tried.
+pub type LaidTrack { edge: Edge, offset: TrackOffset, pub readonly track: Track }
+  claim if lay_track(@edge, @offset) returns track { identical(@track, track) }
+
+pub fn LaidTrack.new(edge: Edge, offset: TrackOffset) -> LaidTrack {
+  LaidTrack { edge, offset, track: lay_track(edge, offset) }
+}
 
 pub type Approaches { edge: Edge, offset: TrackOffset, found: List<(Train, Approach)> }
   claim if lay_track(@edge, @offset) returns track {
     every it in @found { it.1 == track.closest_approach(it.0) }
   }
 
-pub fn Approaches.new(edge: Edge, offset: TrackOffset, trains: [Train]) -> Approaches {
-  track = lay_track(edge, offset)
-  Approaches { edge, offset, found: trains.map(train => (train, track.closest_approach(train))) }
+pub fn Approaches.new(laid: LaidTrack, trains: [Train]) -> Approaches {
+  found = trains.map(train => (train, laid.track.closest_approach(train)))
+  Approaches { edge: laid.edge, offset: laid.offset, found }
 }
 
 pub fn Approaches.of(plan: Plan) -> Approaches {
-  Approaches(plan.edge, plan.track_offset, plan.train_types.map(it => it.train))
+  Approaches(LaidTrack(plan.edge, plan.track_offset), plan.train_types.map(it => it.train))
 }
 
 // An answer that was found for another track or train is never given.

@@ -1,4 +1,5 @@
 // Which train the planner is looking at, and what the plan means for it.
+import ../rules/approaches { Approaches }
 import ../rules/train { Direction, DoorId }
 import ./document
 import ./tracks
@@ -11,12 +12,12 @@ var picked_id: DoorId? = none
 pub live index = document.plan.train_types.find_where(it => it.id == @chosen_id) else 0
 pub live chosen = document.plan.train_types[@index]
 
-pub live track = tracks.drafted
+pub live track = tracks.drafted.track
 pub live train = @chosen.train
 pub live mark = @chosen.mark(@track, @direction)
 
 // Where the chosen train comes closest to the edge.
-live approaches = tracks.drafted_approaches_of([@train])
+live approaches = Approaches(tracks.drafted, [@train])
 pub live approach = @approaches.get(document.plan, @train)
 
 pub live site = document.plan.site(@track, @approach)

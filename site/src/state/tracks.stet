@@ -4,10 +4,8 @@
 // All are kept in one shape, and differ only in which edge and which trains they're for:
 // - The forecast is too slow to follow a drag, so it has the settled edge, and every train.
 // - The notice follows a drag, so it has the drafted edge, and every train.
-// - The drawing has the drafted edge too, but only the chosen train, so that a drag stays quick.
-import ../rules/approaches { Approaches }
-import ../rules/plan { lay_track }
-import ../rules/train { Train }
+// - focus.stet has the drafted edge too, but only the chosen train, so that a drag stays quick.
+import ../rules/approaches { Approaches, LaidTrack }
 import ./document
 
 live settled_edge = document.settled.edge
@@ -18,12 +16,8 @@ pub live is_edge_dragged = @drafted_edge != @settled_edge
 live offset = document.settled.track_offset
 pub live trains = document.settled.train_types.map(it => it.train)
 
-pub live settled = lay_track(@settled_edge, @offset)
-pub live drafted = lay_track(@drafted_edge, @offset)
+pub live settled = LaidTrack(@settled_edge, @offset)
+pub live drafted = LaidTrack(@drafted_edge, @offset)
 
-pub live settled_approaches = Approaches(@settled_edge, @offset, @trains)
-pub live drafted_approaches = drafted_approaches_of(@trains)
-
-pub fn drafted_approaches_of(some_trains: [Train]) -> Approaches {
-  Approaches(@drafted_edge, @offset, some_trains)
-}
+pub live settled_approaches = Approaches(@settled, @trains)
+pub live drafted_approaches = Approaches(@drafted, @trains)
