@@ -16,7 +16,10 @@ live surveys = tracks.trains.map(it => survey_platform(@track, it, focus.directi
 
 // A drag of the west end changes the obstacles' figures, which then don't fit the settled track.
 live scored = if @is_stale { document.settled } else { document.plan }
-live sites = tracks.trains.map(it => @scored.site(@track, tracks.settled_approaches.get(@scored, it)))
+
+live sites =
+  tracks.trains.map(it => @scored.site(@track, tracks.settled_approaches.get(@scored, it)))
+
 pub live outlooks = List.filled_by(@sites.size, i => Outlook(@sites[i], @surveys[i], @tolerance))
 pub live outlook = @outlooks[focus.index]
 pub live closures = find_closures(@sites[focus.index], @surveys[focus.index], @tolerance)
